@@ -1,0 +1,41 @@
+# Notes
+
+## Open questions about the spec
+
+1. **What is "an old version"?** We take it to be one that's older than the cure, or that had already been replaced when the complaint came. A complaint that has raised a flag keeps it up through later rewrites, until one ticks its reason again. Otherwise mending a typo would hide a failed cure.
+2. **Is a late complaint "earlier"?** Someone may still be reading version 1 when version 2 is saved, and complain afterward. We file that under version 1. Version 2 doesn't set it aside, since its writer never saw it, so it stands until a later rewrite ticks its reason. It never raises a flag.
+3. **May a reader change their verdict?** We let them until its version is replaced. They still have just one.
+4. **Does the same complaint about two versions count twice?** It does, since each is a verdict of its own.
+
+## Rules that must always hold
+
+### Who may see and do what
+- A **visitor** can search and read the published articles, and nothing else.
+- A **reader** is anyone who has signed in. They can also give verdicts, and see their own and what became of them.
+- A **writer** can also publish, rewrite, archive and restore any article, and see the ranking, the complaints and the earlier versions.
+- An **admin** can also invite people, give roles and disable accounts. A writer can't, so they can't shut out a critic.
+- Nobody is shown who gave someone else's verdict, not even an admin.
+
+### Verdicts
+- Each reader has one verdict per version of an article: it helped, or one reason why it didn't.
+- Nobody can give, alter or remove a verdict for someone else.
+- A verdict is about the version that its reader had on screen.
+- Once a version is replaced, the verdicts that it has can't change.
+- Nobody rates a version that they wrote.
+
+### Rewrites
+- A saved version never changes, and nor do its ticks.
+- A rewrite sets aside only earlier complaints with the ticked reasons. The rest carry forward.
+- A complaint about an old version never counts as a failed cure.
+- A reason is flagged while a complaint stands that was raised after a rewrite was meant to cure it.
+- Articles are ranked by their standing complaints, most first.
+
+## Other rules that a user would notice
+- A replaced version takes first verdicts for another 24 hours, from people who still had it open.
+- A verdict can have a comment of up to 500 characters.
+- A rewrite has to change something, and can only tick reasons if it changes the title or the text.
+- A writer may tick a reason that nobody has raised yet. A later complaint with that reason is flagged like any other.
+- Among articles with as many standing complaints, the one with more flags ranks first, and then they go by title.
+- An archived article is hidden from readers, takes no verdicts and isn't ranked. Restoring it brings its complaints and flags back. Nothing is ever deleted.
+- A title has up to 100 characters, a topic up to 40 and an article's text up to 10,000. Topics that differ only in case are one topic.
+- A disabled reader's verdicts still count.
