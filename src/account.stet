@@ -2,23 +2,27 @@
 import calls
 import server/backend { Password, Session, User }
 import ../share/joining { anyone_may_join }
+import ./access
 import ./account_mail
-import ./roles { Role }
 import ./state { database, State }
 
 pub type UserName = state.UserName
 
 pub fn name_of(db: State, user_id: Str) -> Text { db.names.get(user_id) else "" }
 
-pub data Profile { name: Text }
+pub data Profile { name: Text, is_writer: Bool, is_admin: Bool }
 
 // Gives none to a visitor.
 export query me(user: User?, db: State) -> Profile? by anyone {
-  Profile { name: name_of(db, (try user).id) }
+  member = try user
+  Profile {
+    name: name_of(db, member.id),
+    is_writer: access.is_writer(member),
+    is_admin: access.is_admin(member),
+  }
 }
 
-export query is_staff(user: User) -> Bool { user.role >= Role.staff.rank() }
-export query is_admin(user: User) -> Bool { user.role >= Role.admin.rank() }
+export query my_name(user: User, db: State) -> Text { name_of(db, user.id) }
 
 // The page calls this twice: the first call mails a code, and the second brings it. Without that, a
 // stranger could take someone's address, and be given their records by staff who go by it. The

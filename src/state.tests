@@ -17,10 +17,10 @@ fn version_by(author_id: Str) -> Version {
   Version { content, author_id, saved_at: Moment.epoch() }
 }
 
-test "only staff can set someone else's name" {
-  expect is_allowed("ann", current => current.names.put("ann", "Ann"))
-  expect not is_allowed("bo", current => current.names.put("ann", "Ann"))
-  expect is_allowed("bo", Role.staff.rank(), current => current.names.put("ann", "Ann"))
+test "only an admin can set someone else's name" {
+  expect is_allowed("ann", db => db.names.put("ann", "Ann"))
+  expect not is_allowed("bo", each(0, Role.writer.rank()), db => db.names.put("ann", "Ann"))
+  expect is_allowed("bo", Role.admin.rank(), db => db.names.put("ann", "Ann"))
 }
 
 test "a saved version never changes" {

@@ -1,17 +1,22 @@
 // A user's own account.
 import ../../src/account
-import ./layout { Field, Bare }
+import ./layout { Field, Shell }
 
-view AccountScreen() at "/account" in Bare {
-  live is_staff = await Server.account.is_staff()
+view AccountScreen() at "/account" in Shell {
+  live name = await Server.account.my_name()
+
+  <title>"Your password"</title>
+  <main class="flow narrow">
+    <header>
+      <hgroup><h1>"Your password"</h1><p>"You're signed in as {@name}."</p></hgroup>
+    </header>
+    <PasswordForm/>
+  </main>
+}
+
+view PasswordForm() {
   var is_changed = false
 
-  <title>"Your account"</title>
-  <nav class="row">
-    <a href="/">"Back"</a>
-    if @is_staff { <a href="/people">"People"</a> }
-  </nav>
-  <h1>"Your account"</h1>
   <form
     class="card"
     on.submit={

@@ -35,7 +35,7 @@ pub view Shell(children: view()) in Layout {
     <header>
       <Brand/>
       if @me is some(me) {
-        <Navigation/>
+        <Navigation me={me}/>
         <AccountMenu me={me}/>
       } else {
         <SignInButton label="Sign in or join" class="end"/>
@@ -49,15 +49,21 @@ view Brand() {
   <a class="brand" href="/"><Icon name={icons.life_buoy}/>{app_name}</a>
 }
 
-view Navigation() {
-  live section = router.segments().first() else "articles"
-
+view Navigation(me: Profile) {
   <nav>
-    <a href="/" aria-current={if @section == "articles" { "page" }}>
-      <Icon name={icons.book_open}/>
-      "Articles"
-    </a>
+    <SectionLink section="articles" href="/"><Icon name={icons.book_open}/>"Articles"</SectionLink>
+    if me.is_admin {
+      <SectionLink section="people" href="/people"><Icon name={icons.users}/>"People"</SectionLink>
+    }
   </nav>
+}
+
+view SectionLink(section: Str, children: view(), ...a) {
+  live is_current = (router.segments().first() else "articles") == section
+
+  <a aria-current={if @is_current { "page" }} ...>
+    children()
+  </a>
 }
 
 view AccountMenu(me: Profile) {
