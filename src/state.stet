@@ -3,6 +3,7 @@
 import server/members
 import server/saved_state
 import server/store
+import ../share/reasons { Reason }
 import ./roles { Role }
 
 // A form shows the message that follows each `where`.
@@ -18,20 +19,37 @@ pub type Topic = Text
 pub type Body = Text
   where not it.is_blank() and it.char_count() <= 10_000, "Enter a text of up to 10,000 characters."
 
+pub type ChangeNote = Text where it.char_count() <= 200, "Keep the note to 200 characters."
+
 // What a reader sees of an article.
 pub data Content { title: Title, topic: Topic, body: Body }
 
-pub data Version { content: Content, author_id: Text, saved_at: Moment }
+// `latest` is the number of the version that readers are shown.
+pub data Article { latest: Int, is_archived: Bool = false }
+
+pub data Version {
+  content: Content,
+  author_id: Text,
+  saved_at: Moment,
+  cures: List<Reason> = [],  // the reasons that its writer ticked
+  note: ChangeNote = "",
+}
 
 pub type State {
   // By user id. Show these to others, and not email addresses.
   pub names: store.Table<Text, UserName> = store.Table(),
+
+  pub articles: store.Table<Text, Article> = store.Table(),  // by id
 
   // By article id and version number, which counts from 1.
   pub versions: store.Table<(Text, Int), Version> = store.Table(),
 }
 
 pub State is store.Tables
+
+pub fn State.version(self, article_id: Str, number: Int) -> Version {
+  @versions.get((article_id, number)) else panic("an article has each version up to its latest")
+}
 
 pub const database = saved_state.Database<State>.new()
 
@@ -53,7 +71,7 @@ pub State is saved_state.Stored {
   // This runs after every change, whichever mutation, job or sign-up made it. If a rule is broken,
   // nothing is saved. Each has a test in state.tests.
   fn rules(before: State, after: State, edit tx: saved_state.Tx) {
-    State { names, versions } = after
+    State { names, articles, versions } = after
 
     only_own_name = names.all_changes(before.names, (member_id, _, _) => member_id == tx.user_id)
     tx.guard_rule(
@@ -64,5 +82,25 @@ pub State is saved_state.Stored {
     versions_are_fixed = versions.all_old_rows(before.versions, _ => false)
     kept_versions = tx.keeps_rule("a saved version never changes", versions_are_fixed)
     proved require kept_versions
+
+    is_writer = tx.role >= Role.writer.rank()
+    only_writers = articles.all_changes(before.articles, (_, _, _) => is_writer)
+      and versions.all_changes(before.versions, (_, _, version) => {
+        is_writer and version?.author_id == tx.user_id
+      })
+
+    kept_writers =
+      tx.keeps_rule("only a writer changes an article, in their own name", only_writers)
+    proved require kept_writers
+
+    in_order = articles.all_changes(before.articles, (id, old_article, new_article) => {
+      article = new_article else return false
+      article.latest == old_article?.latest
+        or (article.latest - 1 == (old_article?.latest else 0)
+          and versions.has((id, article.latest)))
+    })
+      and versions.all_changes(before.versions, (key, _, _) => articles.get(key.0)?.latest == key.1)
+    kept_order = tx.keeps_rule("an article stays, and gains one version at a time", in_order)
+    proved require kept_order
   }
 }

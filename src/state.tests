@@ -1,11 +1,14 @@
 // These tests break each rule in `State.rules` on purpose. The mutations never do, so nothing else
 // would notice if a rule were weakened or removed.
 
+const writer = Role.writer.rank()
+
 // Returns whether the rules let `user_id` make this edit, starting from a State in which Ann has
 // published an article.
 fn is_allowed(user_id: Str, role: Int = 0, make_edit: fn(edit State)) -> Bool {
   var before = State {}
   before.versions.insert(("wifi", 1), version_by("ann"))
+  before.articles.insert("wifi", Article { latest: 1 })
   var after = copy before, tx = saved_state.fake_tx(user_id, Moment.epoch(), role)
   make_edit(edit after)
   saved_state.run_rules(before, after, edit tx)
@@ -19,11 +22,33 @@ fn version_by(author_id: Str) -> Version {
 
 test "only an admin can set someone else's name" {
   expect is_allowed("ann", db => db.names.put("ann", "Ann"))
-  expect not is_allowed("bo", each(0, Role.writer.rank()), db => db.names.put("ann", "Ann"))
+  expect not is_allowed("bo", each(0, writer), db => db.names.put("ann", "Ann"))
   expect is_allowed("bo", Role.admin.rank(), db => db.names.put("ann", "Ann"))
 }
 
 test "a saved version never changes" {
-  expect not is_allowed("ann", db => db.versions.put(("wifi", 1), version_by("bo")))
-  expect not is_allowed("ann", db => db.versions.remove(("wifi", 1)))
+  expect not is_allowed("ann", writer, db => db.versions.put(("wifi", 1), version_by("bo")))
+  expect not is_allowed("ann", writer, db => db.versions.remove(("wifi", 1)))
+}
+
+fn add_version(edit db: State, number: Int, author_id: Str) {
+  db.versions.put(("wifi", number), version_by(author_id))
+  db.articles.put("wifi", Article { latest: number })
+}
+
+test "only a writer changes an article, in their own name" {
+  expect is_allowed("bo", writer, db => add_version(edit db, 2, "bo"))
+  expect not is_allowed("bo", db => add_version(edit db, 2, "bo"))
+  expect not is_allowed("bo", writer, db => add_version(edit db, 2, "ann"))
+
+  archived = Article { latest: 1, is_archived: true }
+  expect is_allowed("bo", writer, db => db.articles.put("wifi", archived))
+  expect not is_allowed("bo", db => db.articles.put("wifi", archived))
+}
+
+test "an article stays, and gains one version at a time" {
+  expect not is_allowed("ann", writer, db => db.articles.remove("wifi"))
+  expect not is_allowed("ann", writer, db => add_version(edit db, 3, "ann"))
+  expect not is_allowed("ann", writer, db => db.articles.put("wifi", Article { latest: 2 }))
+  expect not is_allowed("ann", writer, db => db.versions.put(("wifi", 2), version_by("ann")))
 }

@@ -1,0 +1,66 @@
+// Publishing an article, and rewriting it. Each save adds a version, and none is ever edited.
+import calls { Edit }
+import unicode
+import server/backend { Staff, Tx }
+import ../share/reasons { Reason }
+import ./access
+import ./state { Article, Body, Content, State, Title, Topic, Version }
+
+pub type ChangeNote = state.ChangeNote
+
+// Returns the new article's id.
+export mutation publish(_: Staff, edit db: State, edit tx: Tx, content: Content) -> Text {
+  id = tx.new_id()
+  version = Version { content: trimmed(content), author_id: tx.user_id, saved_at: tx.now }
+  db.versions.insert((id, 1), version)
+  db.articles.insert(id, Article { latest: 1 })
+  id
+}
+
+// `cures` has the reasons that the writer ticked.
+export mutation rewrite(
+  _: Staff,
+  edit db: State,
+  edit tx: Tx,
+  id: Text,
+  change: Edit<Content>,
+  cures: List<Reason>,
+  note: ChangeNote,
+) -> Content {
+  var article = access.published_article(db, id)
+  current = db.version(id, article.latest).content
+  content = trimmed(change.over(current))
+  check_changed(current, content, cures)
+
+  article.latest += 1
+  version = Version {
+    content,
+    author_id: tx.user_id,
+    saved_at: tx.now,
+    cures: Reason.all.filter(reason => cures.has(reason)),
+    note,
+  }
+
+  db.versions.insert((id, article.latest), version)
+  db.articles.put(id, article)
+  content
+}
+
+// Without this, a writer could wave complaints away by ticking them and saving the same words.
+fn check_changed(current: Content, content: Content, cures: [Reason]) {
+  if not cures.is_empty() and content.title == current.title and content.body == current.body {
+    fail calls.invalid("To cure a complaint, change the title or the text.")
+  }
+
+  if content == current {
+    fail calls.invalid("Nothing has changed, so there's nothing to save.")
+  }
+}
+
+fn trimmed(content: Content) -> Content {
+  Content {
+    title: Title.of(unicode.trim(content.title)) else fail calls.invalid("Enter a title."),
+    topic: Topic.of(unicode.trim(content.topic)) else fail calls.invalid("Enter a topic."),
+    body: Body.of(unicode.trim(content.body)) else fail calls.invalid("Enter some text."),
+  }
+}

@@ -1,0 +1,93 @@
+import tasks
+import server/scenarios { TestClient, anonymous }
+import ./account { joined, signed_in }
+import ./library
+import ./main { play }
+import ./people { invited }
+
+pub fn writer(name: Str) -> TestClient { invited(name, :writer).0 }
+
+// Returns the article's id.
+pub fn published(
+  author: TestClient,
+  title: Str,
+  topic: Str = "Network",
+  body: Str = "Pick Office.",
+) -> Text {
+  author.send(Server.writing.publish(Content { title, topic, body }))
+}
+
+// Saves a version that has one more sentence.
+pub fn rewritten(author: TestClient, id: Str, cures: List<Reason>) {
+  current = author.send(Server.library.article(id)).content
+  change = Edit.of(current, Content { ..current, body: "{current.body} Then wait." })
+  _ = author.send(Server.writing.rewrite(id, change, cures, ""))
+}
+
+const wifi = Content { title: "Wi-Fi", topic: "Network", body: "Pick Office." }
+
+test "a rewrite becomes the version that everyone reads" with scenarios {
+  play(() => {
+    id = published(writer("wes"), " Wi-Fi ")
+    expect anonymous().send(Server.library.article(id)).content == wifi
+    rewritten(writer("win"), id, [:unclear, :outdated, :unclear])
+    page = anonymous().send(Server.library.article(id))
+    expect (page.version, page.author) == (2, "win")
+    expect page.content.body == "Pick Office. Then wait."
+  })
+}
+
+test "only a writer can publish or rewrite" with scenarios {
+  play(() => {
+    (id, ann) = (published(signed_in("admin"), "Wi-Fi"), joined("ann"))
+    change = Edit.of(wifi, Content { ..wifi, body: "Buy my pills." })
+    expect ann.send(Server.writing.publish(wifi)) fails e and e.kind is :forbidden
+    expect ann.send(Server.writing.rewrite(id, change, [], "")) fails e and e.kind is :forbidden
+    expect anonymous().send(Server.writing.publish(wifi)) fails e and e.kind is :signed_out
+  })
+}
+
+test "a rewrite has to change something, and a cure has to change the words" with scenarios {
+  play(() => {
+    wes = writer("wes")
+    id = published(wes, "Wi-Fi")
+    padded = Edit.of(wifi, Content { ..wifi, body: "Pick Office.\n\u{a0}" })
+    moved = Edit.of(wifi, Content { ..wifi, topic: "Office" })
+    expect wes.send(Server.writing.rewrite(id, padded, [], "")) fails e
+      and e.message == "Nothing has changed, so there's nothing to save."
+    for change in [padded, copy moved] {
+      expect wes.send(Server.writing.rewrite(id, change, [:unclear], "")) fails e
+        and e.message == "To cure a complaint, change the title or the text."
+    }
+
+    expect wes.send(Server.writing.rewrite(id, moved, [], "")).topic == "Office"
+  })
+}
+
+test "of three writers who rewrite one version at once, only one succeeds" with scenarios {
+  play(() => {
+    writers = ["wes", "win", "wyn"].map(name => writer(name))
+    id = published(writers[0], "Wi-Fi")
+    simulate(only: [], () => {
+      replies = tasks.map_index(writers.size, i => {
+        change = Edit.of(wifi, Content { ..wifi, body: "Pick network {i}." })
+        writers[i].post_call(Server.writing.rewrite(id, change, [], ""))
+      })
+
+      expect replies.count(reply => reply.status() == 200) == 1
+    })
+
+    expect anonymous().send(Server.library.article(id)).version == 2
+  })
+}
+
+test "a rewrite is saved once, even if the server crashes or its disk fails" with scenarios {
+  play(() => {
+    id = published(signed_in("admin"), "Wi-Fi")
+    sender = signed_in("admin").with_header("idempotency-key", "one-rewrite")
+    call = Server.writing.rewrite(id, Edit.of(wifi, Content { ..wifi, body: "Ask." }), [], "")
+    _ = simulate(() => sender.post_call(call))
+    _ = sender.send(call)
+    expect anonymous().send(Server.library.article(id)).version == 2
+  })
+}
