@@ -8,6 +8,10 @@
   --tint: color-mix(in oklab, var(--primary) 8%, var(--background));
 }
 
+h1, hgroup { overflow-wrap: anywhere }
+.back { display: flex; align-items: center; gap: 0.35rem; width: fit-content; color: var(--muted-foreground); text-decoration: none }
+.back:hover { color: var(--primary-text) }
+
 .brand svg { color: var(--primary-text) }
 .bare > .brand { display: flex; justify-content: center; align-items: center; gap: 0.5rem; color: inherit; font-weight: 600; text-decoration: none }
 .own-name { max-width: 12rem; overflow: hidden; text-overflow: ellipsis }

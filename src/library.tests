@@ -1,10 +1,57 @@
-import test_tabs { open_tab }
-import server/scenarios
+import test_tabs { css, open_tab }
+import server/scenarios { becomes_true, wait }
 import ./main { play }
+import ./writing { published, rewritten, writer }
 
 test "a new server shows a visitor an empty library" with scenarios, test_tabs {
   play(() => {
     tab = open_tab("/")
     expect tab.is_visible("No articles have been published yet.")
+  })
+}
+
+test "the library is arranged by topic, and a search needs every word" with scenarios, test_tabs {
+  play(() => {
+    wes = writer("wes")
+    _ = published(wes, "Wi-Fi", topic: "Network", body: "Ask in the café.")
+    _ = published(wes, "Refunds", topic: "Billing", body: "Ask us.")
+    rewritten(wes, published(wes, "eduroam", topic: "network"), [])
+
+    tab = open_tab("/")
+    expect tab.texts(css(".shelf h2")) == ["Billing", "Network"]
+    expect tab.texts(css(".shelf a")) == ["Refunds", "eduroam", "Wi-Fi"]
+    tab.type("Search the articles", "CAFE ask")
+    expect becomes_true(2s, () => tab.texts(css(".shelf a")) == ["Wi-Fi"])
+    tab.type("Search the articles", "wait")
+    expect becomes_true(2s, () => tab.texts(css(".shelf a")) == ["eduroam"])
+    tab.type("Search the articles", "wait refunds")
+    expect becomes_true(2s, () => tab.is_visible("No article has all of those words. Try fewer."))
+  })
+}
+
+test "a visitor reads an article, whose links can't run a script" with scenarios, test_tabs {
+  play(() => {
+    body = "1. Press **Go**\n> Wait\n2. See [this](/x) or [that](javascript:go)"
+    _ = published(writer("wes"), "Wi-Fi", body: body)
+    tab = open_tab("/")
+    tab.click("Wi-Fi")
+    expect tab.texts(css("article li")) == ["Press Go", "See this or that"]
+    expect tab.attribute(css("ol:last-child"), "start") == "2"
+    expect tab.texts(css("article a[href]")) == ["this"]
+    tab.visit("/articles/nothing")
+    expect tab.is_visible("There's no such article.")
+  })
+}
+
+test "a rewrite waits for the person who is reading" with scenarios, test_tabs {
+  play(() => {
+    wes = writer("wes")
+    id = published(wes, "Wi-Fi")
+    tab = open_tab("/articles/{id}")
+    rewritten(wes, id, [])
+    wait(5s)
+    expect tab.is_visible("Pick Office.") and tab.has_text(css(".byline"), "Version 1, by wes")
+    tab.click("Show the new version")
+    expect tab.is_visible("Pick Office. Then wait.") and tab.has_text(css(".byline"), "Version 2")
   })
 }

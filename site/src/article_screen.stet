@@ -1,0 +1,41 @@
+// An article, as a reader sees it.
+import icons { Icon }
+import widgets/relative_time { RelativeTime }
+import ../../src/library { ArticlePage }
+import ./article_text { ArticleText }
+import ./layout { BackLink, Shell }
+
+view ArticleScreen(id: Text) at "/articles/{id}" in Shell {
+  live newest = await Server.library.article(id)
+
+  // A rewrite doesn't replace the text while it's being read. If it did, someone could follow one
+  // version's steps, and give their verdict to the next.
+  var shown = @newest
+
+  <title>{@shown.content.title}</title>
+  <main class="flow narrow">
+    <BackLink href="/">"All articles"</BackLink>
+    if @newest.version > @shown.version {
+      <div class="alert primary row" role="status">
+        <Icon name={icons.refresh_cw}/>
+        <p>"This article was rewritten while you had it open."</p>
+        <button class="small end" on.click={@shown = @newest}>"Show the new version"</button>
+      </div>
+    }
+    <Reading page={@shown}/>
+  </main>
+}
+
+view Reading(page: ArticlePage) {
+  <article>
+    <hgroup>
+      <p class="topic">{page.content.topic}</p>
+      <h1>{page.content.title}</h1>
+      <p class="byline">
+        "Version {page.version}, by {page.author}, "
+        <RelativeTime at={page.saved_at} is_past={true}/>
+      </p>
+    </hgroup>
+    <ArticleText body={page.content.body}/>
+  </article>
+}

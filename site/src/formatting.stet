@@ -1,0 +1,78 @@
+// Reads the little formatting that an article can have. Whatever isn't understood stays as text.
+
+pub type Style = plain | bold | code | link(address: Text)
+pub data Span { style: Style, text: Text }
+
+// A step keeps the number that was typed, so a list can go on after a note.
+pub type Kind = paragraph | heading | step(number: Int) | bullet | note
+pub data Line { kind: Kind, spans: List<Span> }
+
+pub fn parse(body: Str) -> List<Line> {
+  body.lines().filter(line => not line.is_blank()).map(line => parse_line(line.trim()))
+}
+
+// Gathers neighboring steps, and neighboring bullets, into lists. Any other line is by itself.
+pub fn blocks(body: Str) -> List<List<Line>> {
+  var found = List<List<Line>>()
+  for line in parse(body) {
+    match (found.last()?.first()?.kind, line.kind) {
+      (some(:step(_)), :step(_)) | (some(:bullet), :bullet) => found[found.size - 1].push(line)
+      else => found.push([line])
+    }
+  }
+
+  found
+}
+
+fn parse_line(line: Str) -> Line {
+  if line.cut(' ') is (marker, some(rest)) and kind_marked_by(marker) is some(kind) {
+    return Line { kind, spans: parse_spans(rest.trim()) }
+  }
+
+  Line { kind: :paragraph, spans: parse_spans(line) }
+}
+
+fn kind_marked_by(marker: Str) -> Kind? {
+  match marker {
+    "#" | "##" => :heading
+    "-" | "*" => :bullet
+    ">" => :note
+    else => :step(try (try marker.strip_suffix(".")).parse_digits(10))
+  }
+}
+
+fn parse_spans(text: Str) -> List<Span> {
+  var spans = List<Span>(), done = 0
+  for at, byte in text.bytes {
+    if at < done or byte is not ('*' | '`' | '[') { continue }
+    (span, rest) = styled_start(text[at..]) else continue
+    spans.push(Span { style: :plain, text: text[done..at] })
+    spans.push(span)
+    done = text.size - rest.size
+  }
+
+  spans.push(Span { style: :plain, text: text[done..] })
+  spans.filter(span => not span.text.is_empty())
+}
+
+// If `text` starts with bold words, code or a link, returns that and what follows it.
+fn styled_start(text: Str) -> (Span, Str)? {
+  if enclosed(text, "**", "**") is some((words, rest)) {
+    return (Span { style: :bold, text: words }, rest)
+  }
+
+  if enclosed(text, "`", "`") is some((words, rest)) {
+    return (Span { style: :code, text: words }, rest)
+  }
+
+  (label, after_label) = try enclosed(text, "[", "]")
+  (address, rest) = try enclosed(after_label, "(", ")")
+  (Span { style: :link(address), text: label }, rest)
+}
+
+fn enclosed(text: Str, opening: Str, closing: Str) -> (Str, Str)? {
+  from text
+
+  (inside, rest) = (try text.strip_prefix(opening)).cut_text(closing)
+  if inside.is_empty() { none } else { (inside, try rest) }
+}
