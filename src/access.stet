@@ -2,8 +2,9 @@
 // test the user themselves.
 import calls
 import server/backend { Staff, User }
+import server/private_rows { Private }
 import ./roles { Role }
-import ./state { Article, State }
+import ./state { Article, State, Verdict }
 
 pub fn is_writer(user: User) -> Bool { user.role >= Role.writer.rank() }
 pub fn is_admin(user: User) -> Bool { user.role >= Role.admin.rank() }
@@ -11,6 +12,8 @@ pub fn is_admin(user: User) -> Bool { user.role >= Role.admin.rank() }
 pub fn check_admin(staff: Staff) {
   if not is_admin(User.of_staff(staff)) { fail calls.forbidden("Only an admin can manage people.") }
 }
+
+// ## Articles
 
 // Anyone may read an article, unless it has been archived.
 pub fn published_article(db: State, id: Str) -> Article {
@@ -27,4 +30,40 @@ pub fn published_articles(db: State) -> Map<Text, Article> {
 
 fn any_article(db: State, id: Str) -> Article {
   db.articles.get(id) else fail calls.not_found("There's no such article.")
+}
+
+// ## Verdicts
+
+pub fn wrote(db: State, user_id: Str, article_id: Str, version: Int) -> Bool {
+  db.versions.get((article_id, version))?.author_id == user_id
+}
+
+pub fn article_to_rate(db: State, user_id: Str, id: Str, version: Int) -> Article {
+  article = published_article(db, id)
+  if version > article.latest or not db.versions.has((id, version)) {
+    fail calls.not_found("That article has no such version.")
+  }
+
+  if wrote(db, user_id, id, version) {
+    fail calls.forbidden("You can't rate a version that you wrote.")
+  }
+
+  article
+}
+
+pub fn articles_rated_by(db: State, user: User) -> List<Text> {
+  ids = db.verdicts.all_with_key(it => it.reader, user.id).map(row => row.key().0)
+  Set.of(ids).keys()
+}
+
+// The user's verdicts on one article, oldest version first.
+pub fn own_verdicts(db: State, user: User, article_id: Str) -> List<Verdict> {
+  rows = db.verdicts.all_with_key(it => it.reader, user.id).under(article_id).values()
+  rows.filter_map(stored => read_own(user, stored))
+}
+
+pub fn read_own(user: User, stored: Private<Verdict>) -> Verdict? {
+  claim (result is not none) == (stored.owner == user.id)
+
+  stored.read(private_rows.read_as(user.id))
 }

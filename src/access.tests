@@ -4,6 +4,8 @@ import server/two_worlds
 import ./account { joined, signed_in }
 import ./main { play }
 import ./people { invited }
+import ./verdicts { complain }
+import ./writing { published }
 
 // This fails if a user can see or change what's another's, or use what's only for staff. It finds
 // each export by itself.
@@ -13,6 +15,7 @@ test "each route keeps users apart" with scenarios {
     :shared("/_calls/account/join"),
     :shared("/_calls/reset/*"),
     :shared("/_calls/library/*"),
+    :shared_input("/_calls/verdicts/*", "article_id"),  // Everyone rates the same articles.
   ])
 }
 
@@ -38,6 +41,7 @@ fn set_up_users(name: Str) -> Customer {
   expect signed_out.post("/_calls/sign_out", "").status() == 204
   ((writer, _), (leaver, leaver_id)) =
     (invited("writer-{name}", :writer), invited("left-{name}", :writer))
+  complain(user, published(admin, "Wi-Fi"), 1, :unclear, comment: "{name} got lost")
   Customer {
     people: [user],
     staff: [copy admin, copy writer],  // They may see every user's data.

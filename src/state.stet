@@ -1,9 +1,11 @@
 // What the server saves, and the rules that it follows. Rows are held in memory, and each change is
 // synced to a log on disk before the reply is sent.
 import server/members
+import server/private_rows { Private }
 import server/saved_state
 import server/store
 import ../share/reasons { Reason }
+import ./cures { Complaint, Rewrite }
 import ./roles { Role }
 
 // A form shows the message that follows each `where`.
@@ -20,6 +22,7 @@ pub type Body = Text
   where not it.is_blank() and it.char_count() <= 10_000, "Enter a text of up to 10,000 characters."
 
 pub type ChangeNote = Text where it.char_count() <= 200, "Keep the note to 200 characters."
+pub type Comment = Text where it.char_count() <= 500, "Keep your comment to 500 characters."
 
 // What a reader sees of an article.
 pub data Content { title: Title, topic: Topic, body: Body }
@@ -35,6 +38,32 @@ pub data Version {
   note: ChangeNote = "",
 }
 
+pub type Answer = helpful | failed(Reason)
+
+// `given_during` is the version that was current when the verdict came.
+pub data Verdict {
+  answer: Answer,
+  comment: Comment,
+  version: Int,
+  given_during: Int,
+  given_at: Moment,
+} where version <= given_during
+
+pub fn Verdict.complaint(self) -> Complaint? {
+  :failed(reason) = @answer else return none
+  Complaint { reason, version: @version, given_during: @given_during }
+}
+
+// The article's id, the version's number and the reader's id. A table has one row for a key, so a
+// reader can't have two verdicts on a version.
+pub type VerdictKey = (Text, Int, Text)
+
+pub data VerdictIndexes { reader: store.Index<Text> }
+
+pub VerdictIndexes is store.Indexes<VerdictKey, Private<Verdict>> {
+  fn add_keys(edit self, key: VerdictKey, _verdict: Private<Verdict>) { @reader.add(key.2) }
+}
+
 pub type State {
   // By user id. Show these to others, and not email addresses.
   pub names: store.Table<Text, UserName> = store.Table(),
@@ -43,12 +72,19 @@ pub type State {
 
   // By article id and version number, which counts from 1.
   pub versions: store.Table<(Text, Int), Version> = store.Table(),
+  pub verdicts: store.Table<VerdictKey, Private<Verdict>, store.InMemory, VerdictIndexes> =
+    store.Table(),
 }
 
 pub State is store.Tables
 
 pub fn State.version(self, article_id: Str, number: Int) -> Version {
   @versions.get((article_id, number)) else panic("an article has each version up to its latest")
+}
+
+pub fn State.rewrites(self, article_id: Str) -> List<Rewrite> {
+  history = @versions.all().under(article_id)
+  history.map(row => Rewrite { number: row.key().1, cures: row.value().cures })
 }
 
 pub const database = saved_state.Database<State>.new()
@@ -71,7 +107,7 @@ pub State is saved_state.Stored {
   // This runs after every change, whichever mutation, job or sign-up made it. If a rule is broken,
   // nothing is saved. Each has a test in state.tests.
   fn rules(before: State, after: State, edit tx: saved_state.Tx) {
-    State { names, articles, versions } = after
+    State { names, articles, versions, verdicts } = after
 
     only_own_name = names.all_changes(before.names, (member_id, _, _) => member_id == tx.user_id)
     tx.guard_rule(
@@ -102,5 +138,36 @@ pub State is saved_state.Stored {
       and versions.all_changes(before.versions, (key, _, _) => articles.get(key.0)?.latest == key.1)
     kept_order = tx.keeps_rule("an article stays, and gains one version at a time", in_order)
     proved require kept_order
+
+    only_own = verdicts.all_changes(before.verdicts, (key, _, stored) => {
+      key.2 == tx.user_id and stored?.owner == tx.user_id
+    })
+
+    kept_own =
+      tx.keeps_rule("only its reader gives or alters a verdict, and nobody removes one", only_own)
+    proved require kept_own
+
+    by_others = verdicts.all_changes(before.verdicts, (key, _, _) => {
+      versions.get((key.0, key.1)) is some(version) and version.author_id != key.2
+    })
+
+    kept_others = tx.keeps_rule("a verdict is on a version that someone else wrote", by_others)
+    proved require kept_others
+
+    past_is_fixed = verdicts.all_changes(before.verdicts, (key, old_verdict, _) => {
+      old_verdict is none or articles.get(key.0)?.latest == key.1
+    })
+
+    kept_past = tx.keeps_rule("a verdict on a replaced version can't change", past_is_fixed)
+    proved require kept_past
+
+    // Which complaints are set aside, and which are failed cures, depends on these two numbers.
+    is_dated = verdicts.all_changes(before.verdicts, (key, _, stored) => {
+      verdict = (stored else return true).read(private_rows.read_as(key.2)) else return false
+      verdict.version == key.1 and articles.get(key.0)?.latest == verdict.given_during
+    })
+
+    kept_dates = tx.keeps_rule("a verdict records its version, and the current one", is_dated)
+    proved require kept_dates
   }
 }

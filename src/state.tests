@@ -4,11 +4,17 @@
 const writer = Role.writer.rank()
 
 // Returns whether the rules let `user_id` make this edit, starting from a State in which Ann has
-// published an article.
+// written two articles. "wifi" has one version and "vpn" has two, both of which Bo has rated.
 fn is_allowed(user_id: Str, role: Int = 0, make_edit: fn(edit State)) -> Bool {
   var before = State {}
   before.versions.insert(("wifi", 1), version_by("ann"))
   before.articles.insert("wifi", Article { latest: 1 })
+  before.articles.insert("vpn", Article { latest: 2 })
+  for number in 1..=2 {
+    before.versions.insert(("vpn", number), version_by("ann"))
+    rate(edit before, "bo", number, given_during: number, answer: :failed(:unclear))
+  }
+
   var after = copy before, tx = saved_state.fake_tx(user_id, Moment.epoch(), role)
   make_edit(edit after)
   saved_state.run_rules(before, after, edit tx)
@@ -51,4 +57,47 @@ test "an article stays, and gains one version at a time" {
   expect not is_allowed("ann", writer, db => add_version(edit db, 3, "ann"))
   expect not is_allowed("ann", writer, db => db.articles.put("wifi", Article { latest: 2 }))
   expect not is_allowed("ann", writer, db => db.versions.put(("wifi", 2), version_by("ann")))
+}
+
+// Saves a verdict on "vpn", without any of the mutation's checks.
+fn rate(
+  edit db: State,
+  reader: Str,
+  version: Int,
+  given_during: Int = 2,
+  answer: Answer = :helpful,
+) {
+  verdict = Verdict { answer, comment: "", version, given_during, given_at: Moment.epoch() }
+  db.verdicts.put(("vpn", version, reader), Private(reader, verdict))
+}
+
+test "only its reader gives or alters a verdict, and nobody removes one" {
+  expect is_allowed("bo", db => rate(edit db, "bo", 2))
+  role = each(0, writer, Role.admin.rank())
+  expect not is_allowed("ann", role, db => rate(edit db, each("bo", "cy"), 2))
+  expect not is_allowed(each("ann", "bo"), role, db => db.verdicts.remove(("vpn", 2, "bo")))
+}
+
+test "a verdict is on a version that someone else wrote" {
+  expect not is_allowed("ann", writer, db => rate(edit db, "ann", 2))
+  expect not is_allowed("cy", db => rate(edit db, "cy", 0))
+}
+
+test "a verdict on a replaced version can't change" {
+  expect is_allowed("cy", db => rate(edit db, "cy", 1))
+  expect not is_allowed("bo", db => rate(edit db, "bo", 1))
+}
+
+test "a verdict records its version, and the current one" {
+  expect not is_allowed("cy", db => rate(edit db, "cy", 1, given_during: each(1, 3)))
+
+  misfiled = Verdict {
+    answer: :helpful,
+    comment: "",
+    version: 2,
+    given_during: 2,
+    given_at: Moment.epoch(),
+  }
+
+  expect not is_allowed("cy", db => db.verdicts.put(("vpn", 1, "cy"), Private("cy", misfiled)))
 }

@@ -1,0 +1,96 @@
+// A reader's own verdicts: giving one, and seeing what became of it.
+import calls
+import server/backend { Tx, User }
+import server/private_rows { Private }
+import ./access
+import ./cures
+import ./state { Answer, State, Verdict }
+
+pub type Comment = state.Comment
+
+// How long a replaced version still takes verdicts, from the people who had it open.
+const grace_period = 24h
+
+// `version` is the one that the reader has on screen. A second verdict on it replaces their first.
+export mutation give(
+  _: User,
+  edit db: State,
+  edit tx: Tx,
+  article_id: Text,
+  version: Int,
+  answer: Answer,
+  comment: Comment,
+) {
+  article = access.article_to_rate(db, tx.user_id, article_id, version)
+  key = (article_id, version, tx.user_id)
+  if version < article.latest {
+    if db.verdicts.has(key) {
+      fail calls.forbidden("That version has been replaced, so your verdict on it can't change.")
+    }
+
+    if tx.now > db.version(article_id, version + 1).saved_at + grace_period {
+      fail calls.forbidden("That version was replaced over a day ago. Please rate the new one.")
+    }
+  }
+
+  verdict = Verdict { answer, comment, version, given_during: article.latest, given_at: tx.now }
+  db.verdicts.put(key, Private(tx.user_id, verdict))
+}
+
+pub data OwnVerdict {
+  article_id: Text,
+  title: Text,  // as it was in the version that they read
+  version: Int,
+  answer: Answer,
+  comment: Text,
+  given_at: Moment,
+  set_aside_by: Int?,
+  awaits_verdict: Bool,  // There's a newer version that they could rate, and haven't.
+  is_archived: Bool,
+}
+
+// Gives the newest first.
+export query mine(user: User, db: State) -> List<OwnVerdict> {
+  articles = access.articles_rated_by(db, user)
+  found = articles.flat_map(id => own_verdicts_on(db, user, id))
+  found.sorted_by(verdict => verdict.given_at).reversed()
+}
+
+// What the rating form needs to know about its user. `verdicts` has the oldest version first.
+pub data Ballot { verdicts: List<OwnVerdict>, versions_written: List<Int> }
+
+// Gives none to a visitor.
+export query ballot(user: User?, db: State, article_id: Text) -> Ballot? by anyone {
+  reader = try user
+  latest = access.published_article(db, article_id).latest
+  numbers = List.filled_by(latest, i => i + 1)
+  Ballot {
+    verdicts: own_verdicts_on(db, reader, article_id),
+    versions_written: numbers.filter(number => access.wrote(db, reader.id, article_id, number)),
+  }
+}
+
+fn own_verdicts_on(db: State, user: User, article_id: Str) -> List<OwnVerdict> {
+  article = db.articles.get(article_id) else panic("an article is never removed")
+  given = access.own_verdicts(db, user, article_id)
+  rewrites = db.rewrites(article_id)
+  awaits_verdict = not article.is_archived
+    and not given.any(verdict => verdict.version == article.latest)
+    and not access.wrote(db, user.id, article_id, article.latest)
+
+  given.map(verdict => OwnVerdict {
+    article_id,
+    title: db.version(article_id, verdict.version).content.title,
+    version: verdict.version,
+    answer: verdict.answer,
+    comment: verdict.comment,
+    given_at: verdict.given_at,
+    set_aside_by: if verdict.complaint() is some(it) {
+      cures.set_aside_by(it, rewrites)
+    } else {
+      none
+    },
+    awaits_verdict,
+    is_archived: article.is_archived,
+  })
+}

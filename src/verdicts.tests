@@ -1,0 +1,97 @@
+import calls { Edit }
+import tasks
+import server/scenarios { TestClient, anonymous, kill, start, wait }
+import ../share/reasons { Reason }
+import ./account { joined }
+import ./main { play }
+import ./state { Content }
+import ./writing { published, rewritten, writer }
+import ./library
+
+pub fn complain(reader: TestClient, id: Str, version: Int, reason: Reason, comment: Str = "") {
+  reader.send(Server.verdicts.give(id, version, :failed(reason), comment))
+}
+
+pub fn praise(reader: TestClient, id: Str, version: Int) {
+  reader.send(Server.verdicts.give(id, version, :helpful, ""))
+}
+
+fn answers_of(reader: TestClient) -> List<(Int, Answer)> {
+  reader.send(Server.verdicts.mine()).map(verdict => (verdict.version, verdict.answer))
+}
+
+test "a reader has one verdict per version, and can change it until a rewrite" with scenarios {
+  play(() => {
+    (wes, ann) = (writer("wes"), joined("ann"))
+    id = published(wes, "Wi-Fi")
+    praise(ann, id, 1)
+    complain(ann, id, 1, :unclear)
+    rewritten(wes, id, [:unclear])
+    expect praise(ann, id, 1) fails e and e.message.contains("your verdict on it can't change")
+    praise(ann, id, 2)
+
+    kill()
+    start([])
+    expect answers_of(ann) == [(2, :helpful), (1, :failed(:unclear))]
+  })
+}
+
+test "a writer's verdict is their own, and never on a version that they wrote" with scenarios {
+  play(() => {
+    (wes, win, ann) = (writer("wes"), writer("win"), joined("ann"))
+    id = published(wes, "Wi-Fi")
+    complain(ann, id, 1, :outdated)
+    expect praise(wes, id, 1) fails e and e.message == "You can't rate a version that you wrote."
+    praise(win, id, 1)
+    rewritten(win, id, [])
+    praise(wes, id, 2)
+    expect answers_of(ann) == [(1, :failed(:outdated))]
+    expect answers_of(win) == [(1, :helpful)] and answers_of(wes) == [(2, :helpful)]
+  })
+}
+
+test "a verdict needs an account, and a version that exists" with scenarios {
+  play(() => {
+    (id, ann) = (published(writer("wes"), "Wi-Fi"), joined("ann"))
+    expect praise(anonymous(), id, 1) fails e and e.kind is :signed_out
+    expect praise(ann, "nothing", 1) fails e and e.kind is :not_found
+    for version in [-1, 0, 2, Int.max_value()] {
+      expect praise(ann, id, version) fails e and e.message == "That article has no such version."
+    }
+  })
+}
+
+test "a replaced version takes a first verdict for a day, which isn't set aside" with scenarios {
+  play(() => {
+    (wes, ann, bo) = (writer("wes"), joined("ann"), joined("bo"))
+    id = published(wes, "Wi-Fi")
+    wait(2h)
+    rewritten(wes, id, [:outdated])
+    wait(23h)
+    complain(ann, id, 1, :outdated)
+    expect ann.send(Server.verdicts.mine())[0].set_aside_by is none
+
+    rewritten(wes, id, [:outdated])
+    expect ann.send(Server.verdicts.mine())[0].set_aside_by == 3
+    wait(61m)
+    expect complain(bo, id, 1, :outdated) fails e and e.message.contains("over a day ago")
+  })
+}
+
+test "verdicts that race each other and a rewrite leave each reader with one" with scenarios {
+  play(() => {
+    (wes, readers) = (writer("wes"), [joined("ann"), joined("bo")])
+    id = published(wes, "Wi-Fi")
+    first = wes.send(Server.library.article(id)).content
+    change = Edit.of(first, Content { ..first, body: "Ask." })
+    simulate(only: [], () => {
+      _ = tasks.map_index(5, i => match i {
+        0 => wes.post_call(Server.writing.rewrite(id, change, [:unclear], ""))
+        1 | 2 => readers[i - 1].post_call(Server.verdicts.give(id, 1, :helpful, ""))
+        else => readers[i - 3].post_call(Server.verdicts.give(id, 1, :failed(:unclear), ""))
+      })
+    })
+
+    for reader in readers { expect answers_of(reader) is [(1, _)] }
+  })
+}
