@@ -12,6 +12,15 @@ h1, hgroup { overflow-wrap: anywhere }
 .back { display: flex; align-items: center; gap: 0.35rem; width: fit-content; color: var(--muted-foreground); text-decoration: none }
 .back:hover { color: var(--primary-text) }
 
+.comment { display: block; overflow-wrap: anywhere; white-space: pre-line }
+
+/* A radio button or a checkbox whose whole box can be pressed. */
+.choice { display: flex; align-items: center; gap: 0.75rem; width: auto; padding: 0.6rem 0.85rem; border: 1px solid var(--border); border-radius: var(--radius); background: var(--card); cursor: pointer }
+.choice:has(:checked) { border-color: var(--primary); box-shadow: 0 0 0 1px var(--primary) }
+.choice > span { display: grid; flex: 1 }
+.choice b { font-weight: 600 }
+.choice > svg { color: var(--muted-foreground) }
+
 .brand svg { color: var(--primary-text) }
 .bare > .brand { display: flex; justify-content: center; align-items: center; gap: 0.5rem; color: inherit; font-weight: 600; text-decoration: none }
 .own-name { max-width: 12rem; overflow: hidden; text-overflow: ellipsis }

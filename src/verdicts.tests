@@ -16,7 +16,7 @@ pub fn praise(reader: TestClient, id: Str, version: Int) {
   reader.send(Server.verdicts.give(id, version, :helpful, ""))
 }
 
-fn answers_of(reader: TestClient) -> List<(Int, Answer)> {
+pub fn answers_of(reader: TestClient) -> List<(Int, Answer)> {
   reader.send(Server.verdicts.mine()).map(verdict => (verdict.version, verdict.answer))
 }
 

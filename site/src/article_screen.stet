@@ -2,11 +2,14 @@
 import icons { Icon }
 import widgets/relative_time { RelativeTime }
 import ../../src/library { ArticlePage }
+import ../../src/verdicts
 import ./article_text { ArticleText }
 import ./layout { BackLink, Shell }
+import ./rating { Rating }
 
 view ArticleScreen(id: Text) at "/articles/{id}" in Shell {
   live newest = await Server.library.article(id)
+  live ballot = await Server.verdicts.ballot(id)
 
   // A rewrite doesn't replace the text while it's being read. If it did, someone could follow one
   // version's steps, and give their verdict to the next.
@@ -23,6 +26,12 @@ view ArticleScreen(id: Text) at "/articles/{id}" in Shell {
       </div>
     }
     <Reading page={@shown}/>
+    <Rating
+      key={@shown.version}
+      page={@shown}
+      is_current={@shown.version == @newest.version}
+      ballot={@ballot}
+    />
   </main>
 }
 

@@ -1,0 +1,84 @@
+// The box under an article, through the page.
+import test_tabs { css, open_tab }
+import server/scenarios { wait }
+import ./account { joined, sign_in_by_form }
+import ./main { play }
+import ./verdicts { answers_of, complain }
+import ./writing { published, rewritten, writer }
+
+test "a visitor signs in under an article, and marks it helpful" with scenarios, test_tabs {
+  play(() => {
+    (id, ann) = (published(writer("wes"), "Wi-Fi"), joined("ann"))
+    tab = open_tab("/articles/{id}")
+    tab.click("Sign in to tell us")
+    sign_in_by_form(tab, "ann", "a-password")
+    tab.click("Yes")
+    expect tab.texts(css("aside .badge")) == ["Helpful"]
+    expect answers_of(ann) == [(1, :helpful)]
+  })
+}
+
+test "a complaint needs a reason, and can be changed" with scenarios, test_tabs {
+  play(() => {
+    (id, ann) = (published(writer("wes"), "Wi-Fi"), joined("ann"))
+    tab = ann.open_tab("/articles/{id}")
+    tab.click("No")
+    tab.type("Where did you get stuck? (optional)", "Which password?")
+    tab.click("Send")
+    expect tab.is_visible(css(".field-error")) and answers_of(ann).is_empty()
+    tab.click("Unclear")
+    tab.click("Send")
+    expect tab.texts(css("aside .badge")) == ["Unclear"]
+
+    tab.click("Change my answer")
+    tab.click("No")
+    expect tab.is_checked("Unclear")
+    tab.click("Missing a step")
+    tab.click("Send")
+    expect tab.is_visible("Which password?") and answers_of(ann) == [(1, :failed(:missing_step))]
+  })
+}
+
+test "a verdict goes to the version on screen, even after a rewrite" with scenarios, test_tabs {
+  play(() => {
+    (wes, ann) = (writer("wes"), joined("ann"))
+    id = published(wes, "Wi-Fi")
+    tab = ann.open_tab("/articles/{id}")
+    tab.click("No")
+    tab.click("Outdated")
+    rewritten(wes, id, [:outdated])
+    wait(5s)
+    tab.click("Send")
+    expect answers_of(ann) == [(1, :failed(:outdated))] and not tab.is_visible("Change my answer")
+
+    tab.click("Show the new version")
+    tab.click("Yes")
+    expect answers_of(ann) == [(2, :helpful), (1, :failed(:outdated))]
+  })
+}
+
+test "a reader is reminded of their complaint, and a writer isn't asked" with scenarios, test_tabs {
+  play(() => {
+    (wes, ann, bo) = (writer("wes"), joined("ann"), joined("bo"))
+    id = published(wes, "Wi-Fi")
+    complain(ann, id, 1, :outdated)
+    complain(bo, id, 1, :unclear)
+    rewritten(wes, id, [:outdated])
+
+    reminder = "You marked version 1 “Outdated”. Version 2 was meant to cure that."
+    expect ann.open_tab("/articles/{id}").is_visible(reminder)
+    expect not bo.open_tab("/articles/{id}").has_text(css("aside"), "meant to cure")
+    expect wes.open_tab("/articles/{id}").has_text(css("aside"), "You wrote this version")
+  })
+}
+
+test "a verdict is saved once, whatever the network does" with scenarios, test_tabs {
+  play(() => {
+    (id, ann) = (published(writer("wes"), "Wi-Fi"), joined("ann"))
+    tab = ann.open_tab("/articles/{id}")
+    tab.set_network(each(:lost_request(1), :lost_reply(1), :repeat(5s)))
+    tab.click("Yes")
+    wait(45s)
+    expect tab.texts(css("aside .badge")) == ["Helpful"] and answers_of(ann) == [(1, :helpful)]
+  })
+}
