@@ -1,5 +1,6 @@
 import calls { Edit }
 import tasks
+import test_tabs { css }
 import server/scenarios { TestClient, anonymous, kill, start, wait }
 import ../share/reasons { Reason }
 import ./account { joined }
@@ -93,5 +94,28 @@ test "verdicts that race each other and a rewrite leave each reader with one" wi
     })
 
     for reader in readers { expect answers_of(reader) is [(1, _)] }
+  })
+}
+
+test "a reader sees what came of their own verdicts, and is asked about a cure"
+    with scenarios, test_tabs {
+  play(() => {
+    (wes, ann, bo) = (writer("wes"), joined("ann"), joined("bo"))
+    (wifi, vpn, mail) = (published(wes, "Wi-Fi"), published(wes, "VPN"), published(wes, "Mail"))
+    complain(ann, wifi, 1, :outdated)
+    praise(ann, mail, 1)
+    complain(ann, vpn, 1, :unclear)
+    for id in [copy wifi, vpn] { rewritten(wes, id, [:outdated]) }
+
+    tab = ann.open_tab("/verdicts")
+    expect tab.texts(css("li .title")) == ["VPN", "Mail", "Wi-Fi"]
+    expect tab.texts(css("li .badge")) == ["Unclear", "Helpful", "Outdated"]
+    expect tab.texts(css("li .status")) == ["Still standing", "Version 2 was meant to cure this"]
+    tab.click("Did it work?")
+    expect tab.address() == "/articles/{wifi}"
+    tab.click("Yes")
+    tab.click("Your verdicts")
+    expect tab.count(css("li .title")) == 4 and not tab.is_visible("Did it work?")
+    expect bo.open_tab("/verdicts").has_text(css("main"), "You haven't rated anything yet.")
   })
 }

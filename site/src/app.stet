@@ -6,6 +6,7 @@ import ./layout { Bare }
 import ./account_screen
 import ./article_screen
 import ./library_screen
+import ./my_verdicts_screen
 import ./people_screen
 import ./reset_screens
 import ./sign_in { SignInForm }

@@ -52,6 +52,9 @@ view Brand() {
 view Navigation(me: Profile) {
   <nav>
     <SectionLink section="articles" href="/"><Icon name={icons.book_open}/>"Articles"</SectionLink>
+    <SectionLink section="verdicts" href="/verdicts">
+      <Icon name={icons.message_square}/>"Your verdicts"
+    </SectionLink>
     if me.is_admin {
       <SectionLink section="people" href="/people"><Icon name={icons.users}/>"People"</SectionLink>
     }

@@ -1,0 +1,4 @@
+.details { display: grid; gap: 0.25rem; padding-block: 0.25rem }
+.details > .row { margin-top: 0.25rem }
+.title { width: fit-content; color: inherit; font-weight: 600; overflow-wrap: anywhere; text-decoration: none }
+a.title:hover { text-decoration: underline }
