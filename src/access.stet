@@ -3,6 +3,7 @@
 import calls
 import server/backend { Staff, User }
 import server/private_rows { Private }
+import ./feedback { Feedback }
 import ./roles { Role }
 import ./state { Article, State, Verdict }
 
@@ -66,4 +67,17 @@ pub fn read_own(user: User, stored: Private<Verdict>) -> Verdict? {
   claim (result is not none) == (stored.owner == user.id)
 
   stored.read(private_rows.read_as(user.id))
+}
+
+// A writer may read all of an article's verdicts, without their readers' ids.
+pub fn feedback_on(db: State, staff: Staff, article_id: Str) -> Feedback {
+  claim if succeeds { staff.role >= Role.writer.rank() }
+
+  if staff.role < Role.writer.rank() { fail calls.forbidden("Only a writer can see that.") }
+  rows = db.verdicts.all().under(article_id).values()
+  verdicts = rows.filter_map(stored => copy stored.read(private_rows.read_as(stored.owner)))
+
+  // The rows are in the order of their readers' ids, which would hint at who said what.
+  by_time = verdicts.sorted_by(verdict => verdict.given_at)
+  Feedback { rewrites: db.rewrites(article_id), verdicts: by_time }
 }

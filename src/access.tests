@@ -5,7 +5,7 @@ import ./account { joined, signed_in }
 import ./main { play }
 import ./people { invited }
 import ./verdicts { complain }
-import ./writing { published }
+import ./writing { published, writer }
 
 // This fails if a user can see or change what's another's, or use what's only for staff. It finds
 // each export by itself.
@@ -34,6 +34,30 @@ test "only an admin can tell what a member's email address is" with scenarios {
   })
 }
 
+test "no other reader or visitor can tell that someone has complained" with scenarios {
+  set_time_limit(5m)
+  two_worlds.run(play, worlds => {
+    (ann, bo, id) = (joined("ann"), joined("bo"), published(signed_in("admin"), "Wi-Fi"))
+    _ = worlds.secretly(owner: ann, outsiders: [bo, anonymous()], () => {
+      ann.post_call(Server.verdicts.give(id, 1, :failed(:unclear), "Which password?"))
+    })
+  })
+}
+
+test "neither a writer nor an admin can tell which reader complained" with scenarios {
+  set_time_limit(5m)
+  two_worlds.run(play, worlds => {
+    (ann, bo, wes) = (joined("ann"), joined("bo"), writer("wes"))
+    complaint = Server.verdicts.give(published(wes, "Wi-Fi"), 1, :failed(:unclear), "Which one?")
+    _ = worlds.secretly_either(
+      owner: ann,
+      outsiders: [wes, signed_in("admin")],
+      () => ann.post_call(complaint),
+      () => bo.post_call(complaint),
+    )
+  })
+}
+
 // This is called for each of two users, on one server. If the test can't make an export work, it
 // prints a line to add here, and a release waits for that.
 fn set_up_users(name: Str) -> Customer {
@@ -45,7 +69,7 @@ fn set_up_users(name: Str) -> Customer {
   Customer {
     people: [user],
     staff: [copy admin, copy writer],  // They may see every user's data.
-    staff_only: ["/_calls/people/*", "/_calls/writing/*"],
+    staff_only: ["/_calls/people/*", "/_calls/ranking/*", "/_calls/writing/*"],
     refused: [(signed_out, "/_calls/account/my_name"), (writer, "/_calls/people/*")],
     leavers: [(leaver, admin.new_call(Server.people.set_disabled(leaver_id, true)))],
   }

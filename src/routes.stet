@@ -5,6 +5,7 @@ import ./account
 import ./account_mail
 import ./library
 import ./people
+import ./ranking
 import ./reset
 import ./state { database }
 import ./verdicts
@@ -22,6 +23,7 @@ pub fn add(edit router: backend.Router) {
   account.add_routes(edit router)
   library.add_routes(edit router)
   people.add_routes(edit router)
+  ranking.add_routes(edit router)
   reset.add_routes(edit router)
   verdicts.add_routes(edit router)
   writing.add_routes(edit router)

@@ -1,0 +1,40 @@
+// Adds up what readers have said about one article. cures.stet decides what each complaint counts
+// as.
+import ../share/reasons { Reason }
+import ./cures { Complaint, Rewrite }
+import ./state { Verdict }
+
+// Nothing in here says who gave a verdict.
+pub data Feedback { rewrites: List<Rewrite>, verdicts: List<Verdict> }
+
+pub fn Feedback.complaints(self) -> List<Complaint> {
+  @verdicts.filter_map(verdict => verdict.complaint())
+}
+
+// A reason's standing complaints. It's flagged if any of them were raised again after a cure.
+pub data Tally { key reason: Reason, standing: Int, raised_again: Int }
+
+// Has the reasons with standing complaints, commonest first.
+pub fn Feedback.tallies(self) -> List<Tally> {
+  complaints = @complaints()
+  all = Reason.all.map(reason => tally(reason, complaints, @rewrites))
+  all.filter(it => it.standing > 0).sorted_by(it => -it.standing)
+}
+
+fn tally(reason: Reason, complaints: [Complaint], rewrites: [Rewrite]) -> Tally {
+  Tally {
+    reason,
+    standing: complaints.count(it => it.reason == reason and cures.is_standing(it, rewrites)),
+    raised_again: complaints.count(it => it.reason == reason and cures.raises_flag(it, rewrites)),
+  }
+}
+
+// How many verdicts a version has had, and how many of them said that it helped.
+pub data Score { helpful: Int, verdicts: Int }
+
+pub fn Feedback.score(self, version: Int) -> Score {
+  Score {
+    helpful: @verdicts.count(it => it.version == version and it.answer == :helpful),
+    verdicts: @verdicts.count(it => it.version == version),
+  }
+}

@@ -1,0 +1,110 @@
+import server/scenarios { TestClient, anonymous }
+import ../share/reasons { Reason }
+import ./account { joined, signed_in }
+import ./main { play }
+import ./verdicts { complain, praise }
+import ./writing { published, rewritten, writer }
+
+test "articles rank by standing complaints, then by flags, then by title" with scenarios {
+  play(() => {
+    (wes, ann, bo) = (writer("wes"), joined("ann"), joined("bo"))
+    [cured, flagged, zebra, apple, worst] =
+      ["Cured", "Flagged", "Zebra", "apple", "Worst"].map(title => published(wes, title)) else never
+    for id in [copy cured, copy worst] { complain(bo, id, 1, :outdated) }
+    for id in [copy cured, zebra, apple, worst] { complain(ann, id, 1, :outdated) }
+    rewritten(wes, cured, [:outdated])
+    rewritten(wes, flagged, [:unclear])
+    complain(ann, flagged, 2, :unclear)
+
+    ranked = wes.send(Server.ranking.articles()).map(it => "{it.title} {it.standing} {it.flags}")
+    expect ranked == ["Worst 2 0", "Flagged 1 1", "apple 1 0", "Zebra 1 0", "Cured 0 0"]
+  })
+}
+
+test "only writers see the ranking" with scenarios {
+  play(() => {
+    expect joined("ann").send(Server.ranking.articles()) fails e and e.kind is :forbidden
+    expect anonymous().send(Server.ranking.articles()) fails e and e.kind is :signed_out
+  })
+}
+
+// ## A model
+// The server works each figure out from the whole history. This keeps a pile of slips instead, as
+// a person would, and throws some away at each rewrite. It shares no code with cures.stet.
+
+type ReaderIndex = Int where 0 <= it <= 2
+type Lag = Int where 0 <= it <= 2
+
+// A reader's screen may be some versions `behind`. With no reason, they found it helpful.
+type Step = rate(reader: ReaderIndex, behind: Lag, reason: Reason?) | rewrite(ticks: List<Reason>)
+type Steps = List<Step> where it.size <= 40
+
+data Slip { reader: Int, version: Int, reason: Reason, is_failed_cure: Bool }
+
+data Model {
+  latest: Int = 1,
+  pile: List<Slip> = [],
+  ever_ticked: List<Reason> = [],
+  rated: List<(Int, Int)> = [],
+}
+
+fn Model.rewrite(edit self, ticks: [Reason]) {
+  @latest += 1
+  @pile.retain(slip => not ticks.has(slip.reason))
+  @ever_ticked.extend(ticks)
+}
+
+// Returns whether the verdict is accepted.
+fn Model.rate(edit self, reader: Int, version: Int, complaint: Reason?) -> Bool {
+  is_current = version == @latest
+  if not is_current and @rated.has((reader, version)) { return false }
+  @rated.push((reader, version))
+  @pile.retain(slip => slip.reader != reader or slip.version != version)
+  if complaint is some(reason) {
+    is_failed_cure = is_current and @ever_ticked.has(reason)
+    @pile.push(Slip { reader, version, reason, is_failed_cure })
+  }
+
+  true
+}
+
+fn is_accepted(reader: TestClient, id: Str, version: Int, complaint: Reason?) -> Bool {
+  match complaint {
+    some(reason) => not (complain(reader, id, version, reason) fails _)
+    none => not (praise(reader, id, version) fails _)
+  }
+}
+
+fn expect_same(row: RankedArticle, model: Model) {
+  expect row.standing == model.pile.size
+  for reason in Reason.all {
+    tally = row.tallies.first_where(it => it.reason == reason)
+    slips = model.pile.filter(slip => slip.reason == reason)
+    expect (tally?.standing else 0) == slips.size
+    expect (tally?.raised_again else 0) == slips.count(slip => slip.is_failed_cure)
+  }
+}
+
+test "the server agrees with a pile of slips after every step" (steps: Steps) with scenarios {
+  set_time_limit(5m)
+  play(() => {
+    (admin, readers) = (signed_in("admin"), ["ann", "bo", "cy"].map(name => joined(name)))
+    id = published(admin, "Wi-Fi")
+    var model = Model {}
+    for step in steps {
+      match step {
+        :rewrite(ticks) => {
+          rewritten(admin, id, ticks)
+          model.rewrite(ticks)
+        }
+        :rate(reader, behind, reason) => {
+          version = max(1, model.latest - behind)
+          expected = model.rate(reader, version, reason)
+          expect is_accepted(readers[reader], id, version, reason) == expected
+        }
+      }
+
+      expect_same(admin.send(Server.ranking.articles())[0], model)
+    }
+  })
+}
