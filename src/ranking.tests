@@ -1,6 +1,8 @@
-import server/scenarios { TestClient, anonymous }
+import test_tabs { css }
+import server/scenarios { TestClient, anonymous, becomes_true }
 import ../share/reasons { Reason }
 import ./account { joined, signed_in }
+import ./help_center
 import ./main { play }
 import ./verdicts { complain, praise }
 import ./writing { published, rewritten, writer }
@@ -25,6 +27,39 @@ test "only writers see the ranking" with scenarios {
   play(() => {
     expect joined("ann").send(Server.ranking.articles()) fails e and e.kind is :forbidden
     expect anonymous().send(Server.ranking.articles()) fails e and e.kind is :signed_out
+  })
+}
+
+test "the ranking screen shows each figure, and follows a rewrite" with scenarios, test_tabs {
+  play(() => {
+    center = help_center.set_up()
+    expect not center.ann.open_tab("/").is_visible("Ranking")
+    tab = center.wes.open_tab("/")
+    tab.click("Ranking")
+    expect tab.texts(css(".stats dd")) == ["6", "1", "1 of 3"]
+    expect tab.texts(css(".flags b")) == ["VPN"]
+    expect tab.is_visible("“Outdated” is back, in 2 verdicts")
+    expect tab.texts(css("td:nth-child(1)")) == ["1", "2", "3"]
+    expect tab.texts(css(".row-link")) == ["VPN", "Refunds", "Mail"]
+    expect tab.texts(css("td:nth-child(4)")) == ["5", "1", "0"]
+    expect tab.texts(css("td .badge"))
+      == ["Outdated 3", "Unclear 1", "Didn't work 1", "Off topic 1"]
+    expect tab.texts(css("td .badge.danger")) == ["Outdated 3"]
+    expect tab.texts(css(".score")) == ["3 of 5", "0 of 1", "No verdicts yet"]
+    expect tab.attribute(css("tr:has(.danger) .fill"), "style")?.contains("60") == true
+
+    rewritten(center.wes, center.vpn, [:outdated, :unclear, :did_not_work])
+    expect becomes_true(5s, () => tab.texts(css(".stats dd")) == ["1", "0", "2 of 3"])
+    expect tab.texts(css(".row-link")) == ["Refunds", "Mail", "VPN"]
+    expect not tab.is_visible("Raised again after a cure")
+  })
+}
+
+test "the ranking starts out empty" with scenarios, test_tabs {
+  play(() => {
+    tab = signed_in("admin").open_tab("/ranking")
+    expect tab.texts(css(".stats dd")) == ["0", "0", "0 of 0"]
+    expect tab.is_visible("No articles have been published yet.")
   })
 }
 

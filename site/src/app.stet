@@ -8,6 +8,7 @@ import ./article_screen
 import ./library_screen
 import ./my_verdicts_screen
 import ./people_screen
+import ./ranking_screen
 import ./reset_screens
 import ./sign_in { SignInForm }
 

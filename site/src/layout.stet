@@ -55,6 +55,11 @@ view Navigation(me: Profile) {
     <SectionLink section="verdicts" href="/verdicts">
       <Icon name={icons.message_square}/>"Your verdicts"
     </SectionLink>
+    if me.is_writer {
+      <SectionLink section="ranking" href="/ranking">
+        <Icon name={icons.list_ordered}/>"Ranking"
+      </SectionLink>
+    }
     if me.is_admin {
       <SectionLink section="people" href="/people"><Icon name={icons.users}/>"People"</SectionLink>
     }

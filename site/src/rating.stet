@@ -72,6 +72,7 @@ view Question(given: OwnVerdict?, on.answer: (Answer, Comment)) {
 view ComplaintForm(given: OwnVerdict?, on.answer: (Answer, Comment)) {
   fn send(reason: Reason, comment: Comment) { await on.answer((:failed(reason), comment)) }
 
+  // allow(unchecked-edit): nobody else can change this verdict, and the latest one is meant to win.
   <form on.submit={await send(form)}>
     <fieldset name="reason">
       <legend>"What went wrong?"</legend>

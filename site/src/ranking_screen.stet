@@ -1,0 +1,89 @@
+// The writers' first screen: the cures that have failed, and the articles from worst to best.
+import fields
+import icons { Icon }
+import extra/data_table { DataTable }
+import ../../src/feedback { Tally }
+import ../../src/ranking { RankedArticle }
+import ./figures { ScoreBar, Tallies }
+import ./layout { Shell }
+
+view RankingScreen() at "/ranking" in Shell {
+  live articles = await Server.ranking.articles()
+  live flags = @articles.sum(article => article.flags)
+
+  <title>"Ranking"</title>
+  <main class="flow">
+    <header>
+      <hgroup>
+        <h1>"What needs a rewrite"</h1>
+        <p>"A complaint stands until a later rewrite ticks its reason."</p>
+      </hgroup>
+    </header>
+    <dl class="stats">
+      <div><dt>"Standing complaints"</dt><dd>"{@articles.sum(it => it.standing)}"</dd></div>
+      <div><dt>"Failed cures"</dt><dd class.danger={@flags > 0}>"{@flags}"</dd></div>
+      <div>
+        <dt>"Articles in the clear"</dt>
+        <dd>"{@articles.count(it => it.standing == 0)} of {@articles.size}"</dd>
+      </div>
+    </dl>
+    if @flags > 0 {
+      <section>
+        <h2>"Raised again after a cure"</h2>
+        <ul class="flags">
+          for article in @articles {
+            for tally in article.tallies if tally.raised_again > 0 {
+              <Flag article={article} tally={tally}/>
+            }
+          }
+        </ul>
+      </section>
+    }
+    <section>
+      <h2>"Articles by standing complaints"</h2><RankingTable articles={@articles}/>
+    </section>
+  </main>
+}
+
+view Flag(article: RankedArticle, tally: Tally) {
+  <li>
+    <a href="/articles/{article.id}">
+      <Icon name={icons.flag}/>
+      <b>{article.title}</b>
+      <span>
+        "“{tally.reason.label}” is back, in {tally.raised_again.with_noun("verdict", "verdicts")}"
+      </span>
+    </a>
+  </li>
+}
+
+// `rank` stays with its article when the table is searched, or sorted some other way.
+data Row { rank: Int, article: RankedArticle }
+
+Row is fields.Fields
+
+view RankingTable(articles: [RankedArticle]) {
+  live rows = List.filled_by(articles.size, i => Row { rank: i + 1, article: articles[i] })
+  live columns = [
+    data_table.column("rank", "Rank", width: 80, cell_class: "wide-only", searchable: false),
+    data_table.column("article.title", "Article", cell_class: "wrap card-top"),
+    data_table.column("article.topic", "Topic", filter: true),
+    data_table.column("article.standing", "Standing", searchable: false),
+    data_table.column("reasons", "Reasons", cell_class: "wrap", has_data: false),
+    data_table.column("score", "This version helped", has_data: false),
+  ]
+  live table = data_table.table(@rows, row => row.article.id, @columns, default_sort: "rank")
+
+  <DataTable table={@table} label="Articles" empty="No articles have been published yet.">
+    view cell(row, field) {
+      match field {
+        "article.title" => <a class="row-link" href="/articles/{row.article.id}">
+          {row.article.title}
+        </a>
+        "reasons" => <Tallies tallies={row.article.tallies}/>
+        "score" => <ScoreBar score={row.article.score}/>
+        else => "{@table.cell_text(row, field)}"
+      }
+    }
+  </DataTable>
+}
