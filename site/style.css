@@ -6,6 +6,8 @@
   --font-size: 15px;
   --font-heading: Charter, "Bitstream Charter", "Sitka Text", Cambria, Georgia, serif;
   --tint: color-mix(in oklab, var(--primary) 8%, var(--background));
+  --flag-border: color-mix(in oklab, var(--destructive) 30%, var(--card));
+  --flag-tint: color-mix(in oklab, var(--destructive) 6%, var(--card));
 }
 
 h1, hgroup { overflow-wrap: anywhere }

@@ -29,6 +29,9 @@ pub fn published_articles(db: State) -> Map<Text, Article> {
   articles
 }
 
+// A writer may see an archived article too.
+pub fn article_for_writer(db: State, _staff: Staff, id: Str) -> Article { any_article(db, id) }
+
 fn any_article(db: State, id: Str) -> Article {
   db.articles.get(id) else fail calls.not_found("There's no such article.")
 }

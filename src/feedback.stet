@@ -38,3 +38,27 @@ pub fn Feedback.score(self, version: Int) -> Score {
     verdicts: @verdicts.count(it => it.version == version),
   }
 }
+
+// How one tick has turned out. `verdicts` counts those that could have raised its reason again,
+// which are the ones on its version and later ones, until the reason was next ticked.
+pub data CureResult {
+  key reason: Reason,
+  version: Int,
+  set_aside: Int,
+  raised_again: Int,
+  verdicts: Int,
+}
+
+pub fn Feedback.cure_result(self, version: Int, reason: Reason) -> CureResult {
+  complaints = @complaints().filter(it => it.reason == reason)
+  CureResult {
+    reason,
+    version,
+    set_aside: complaints.count(it => cures.set_aside_by(it, @rewrites) == version),
+    raised_again: complaints.count(it => cures.failed_cure(it, @rewrites) == version),
+    verdicts: @verdicts.count(it => {
+      had_they_complained = Complaint { reason, version: it.version, given_during: it.given_during }
+      cures.failed_cure(had_they_complained, @rewrites) == version
+    }),
+  }
+}

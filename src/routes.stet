@@ -6,6 +6,7 @@ import ./account_mail
 import ./library
 import ./people
 import ./ranking
+import ./report
 import ./reset
 import ./state { database }
 import ./verdicts
@@ -24,6 +25,7 @@ pub fn add(edit router: backend.Router) {
   library.add_routes(edit router)
   people.add_routes(edit router)
   ranking.add_routes(edit router)
+  report.add_routes(edit router)
   reset.add_routes(edit router)
   verdicts.add_routes(edit router)
   writing.add_routes(edit router)

@@ -9,6 +9,7 @@ import ./library_screen
 import ./my_verdicts_screen
 import ./people_screen
 import ./ranking_screen
+import ./report_screen
 import ./reset_screens
 import ./sign_in { SignInForm }
 

@@ -7,9 +7,9 @@
   gap: 0.1rem 0.7rem;
   height: 100%;
   padding: 0.85rem 1rem;
-  border: 1px solid color-mix(in oklab, var(--destructive) 30%, var(--card));
+  border: 1px solid var(--flag-border);
   border-radius: var(--radius);
-  background: color-mix(in oklab, var(--destructive) 6%, var(--card));
+  background: var(--flag-tint);
   color: inherit;
   overflow-wrap: anywhere;
   text-decoration: none;

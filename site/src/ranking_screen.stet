@@ -47,7 +47,7 @@ view RankingScreen() at "/ranking" in Shell {
 
 view Flag(article: RankedArticle, tally: Tally) {
   <li>
-    <a href="/articles/{article.id}">
+    <a href="/ranking/{article.id}">
       <Icon name={icons.flag}/>
       <b>{article.title}</b>
       <span>
@@ -77,7 +77,7 @@ view RankingTable(articles: [RankedArticle]) {
   <DataTable table={@table} label="Articles" empty="No articles have been published yet.">
     view cell(row, field) {
       match field {
-        "article.title" => <a class="row-link" href="/articles/{row.article.id}">
+        "article.title" => <a class="row-link" href="/ranking/{row.article.id}">
           {row.article.title}
         </a>
         "reasons" => <Tallies tallies={row.article.tallies}/>
