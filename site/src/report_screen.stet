@@ -1,12 +1,30 @@
 // One article's record, for the writers.
 import icons { Icon }
+import extra/data_table { Query }
+import ../../src/complaints
 import ../../src/report { Report }
+import ./complaints_table { ComplaintsTable }
 import ./cure_results { LatestCures }
 import ./figures { Tallies }
 import ./layout { BackLink, Shell }
 
-view ReportScreen(id: Text) at "/ranking/{id}" in Shell {
+view ReportScreen(
+  id: Text,
+  edit search: Text = "",
+  edit filter: Text = "",
+  edit sort: Text = "",
+  edit page: Int = 1,
+  edit page_size: Int = 25,
+) at "/ranking/{id}" in Shell {
   live overview = await Server.report.overview(id)
+  live found = await Server.complaints.list(id, Query {
+    search: @search,
+    filter: @filter,
+    sort: @sort,
+    page: @page,
+    page_size: @page_size,
+  })
+
   live summary = @overview.summary
 
   <title>"Report on {@summary.title}"</title>
@@ -23,6 +41,17 @@ view ReportScreen(id: Text) at "/ranking/{id}" in Shell {
       <h2>"Did the cures hold?"</h2>
       <LatestCures results={@overview.versions.flat_map(version => version.cures)}/>
     </section>
+    <ComplaintsTable
+      found={@found}
+      query={Query {
+        search: @search,
+        filter: @filter,
+        sort: @sort,
+        page: @page,
+        page_size: @page_size,
+      }}
+      on.query={(@search, @filter, @sort, @page, @page_size) = value.parts()}
+    />
   </main>
 }
 

@@ -1,0 +1,62 @@
+// An article's complaints, and what has become of each. The server sends a page at a time.
+import extra/data_table
+import extra/data_table { DataTable, FilterOption, Query, ServerPage }
+import widgets/relative_time { RelativeTime }
+import ../../share/reasons { Reason }
+import ../../src/complaints { ListedComplaint }
+import ./reason_badge { ReasonBadge }
+
+fn columns() -> List<data_table.Column> {
+  reasons = Reason.all.map(reason => FilterOption { value: reason.name, label: reason.label })
+  statuses: List<FilterOption> = [
+    FilterOption { value: "standing", label: "Standing" },
+    FilterOption { value: "set_aside", label: "Set aside" },
+  ]
+
+  [
+    data_table.column("reason", "Reason", sortable: false, options: reasons),
+    data_table.column("comment", "Comment", sortable: false, cell_class: "wrap"),
+    data_table.column("version", "Version"),
+    data_table.column("given_at", "When"),
+    data_table.column("status", "Status", sortable: false, options: statuses),
+  ]
+}
+
+pub view ComplaintsTable(found: ServerPage<ListedComplaint>, query: Query, on.query: Query) {
+  live table = data_table.table(
+    found.rows,
+    complaint => "{complaint.position}",
+    columns(),
+    query,
+    default_sort: "-given_at",
+    server_total: found.total,
+    is_loading: found.query != query,
+    on.query: on.query(value),
+  )
+
+  <DataTable table={@table} label="Complaints" empty="Nobody has complained.">
+    view cell(complaint, field) {
+      match field {
+        "reason" => <ReasonBadge reason={complaint.reason}/>
+        "comment" => if not complaint.comment.is_blank() {
+          <q class="comment">{complaint.comment}</q>
+        }
+        "given_at" => <RelativeTime at={complaint.given_at} is_past={true}/>
+        "status" => <Fate complaint={complaint}/>
+        else => "{@table.cell_text(complaint, field)}"
+      }
+    }
+  </DataTable>
+}
+
+view Fate(complaint: ListedComplaint) {
+  if complaint.set_aside_by is some(cure) {
+    <span class="status muted">"Set aside by version {cure}"</span>
+  } else if complaint.failed_cure is some(cure) {
+    <span class="status danger">"Raised again, despite version {cure}"</span>
+  } else if complaint.is_late {
+    <span class="status warning">"Standing, sent after a rewrite"</span>
+  } else {
+    <span class="status warning">"Standing"</span>
+  }
+}

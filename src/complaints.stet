@@ -1,0 +1,66 @@
+// An article's complaints, one by one, for its writers. None says who made it.
+import fields
+import text_search
+import extra/data_table { Query, ServerPage }
+import server/backend { Staff }
+import ../share/reasons { Reason }
+import ./access
+import ./cures
+import ./cures { Rewrite }
+import ./state { State, Verdict }
+
+pub type Status = standing | set_aside
+
+pub data ListedComplaint {
+  position: Int,  // among the article's verdicts, oldest first
+  reason: Reason,
+  comment: Text,
+  version: Int,
+  given_at: Moment,
+  is_late: Bool,  // Its version had already been replaced.
+  status: Status,
+  set_aside_by: Int?,
+  failed_cure: Int?,
+}
+
+pub ListedComplaint is fields.Fields
+
+export query list(staff: Staff, db: State, id: Text, query: Query) -> ServerPage<ListedComplaint> {
+  (reasons, statuses) = (query.filter_values("reason"), query.filter_values("status"))
+  words = query.search_words()
+  var found = oldest_first(db, staff, id)
+  found.retain(it => reasons.is_empty() or reasons.has(it.reason.name))
+  found.retain(it => statuses.is_empty() or statuses.has(it.status.name))
+  found.retain(it => words.all(word => text_search.contains(it.comment, word)))
+
+  order = query.order("-given_at")
+  if order.field == "version" { found.sort_by(it => it.version) }
+  if order.is_descending { found.reverse() }
+  query.page_of(found)
+}
+
+pub fn oldest_first(db: State, staff: Staff, id: Str) -> List<ListedComplaint> {
+  heard = access.feedback_on(db, staff, id)
+  var found = List<ListedComplaint>()
+  for position, verdict in heard.verdicts {
+    if listed(position, verdict, heard.rewrites) is some(complaint) { found.push(complaint) }
+  }
+
+  found
+}
+
+fn listed(position: Int, verdict: Verdict, rewrites: [Rewrite]) -> ListedComplaint? {
+  complaint = try verdict.complaint()
+  set_aside_by = cures.set_aside_by(complaint, rewrites)
+  ListedComplaint {
+    position,
+    reason: complaint.reason,
+    comment: verdict.comment,
+    version: verdict.version,
+    given_at: verdict.given_at,
+    is_late: verdict.version < verdict.given_during,
+    status: if set_aside_by is none { :standing } else { :set_aside },
+    set_aside_by,
+    failed_cure: cures.failed_cure(complaint, rewrites),
+  }
+}
