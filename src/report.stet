@@ -1,10 +1,11 @@
 // What a writer sees of one article: its complaints, its versions, and whether their cures held.
+import calls
 import server/backend { Staff }
 import ./access
 import ./account
 import ./feedback { CureResult, Score }
 import ./ranking { RankedArticle }
-import ./state { State, Version }
+import ./state { Content, State, Version }
 
 pub data VersionEntry {
   key number: Int,
@@ -36,4 +37,12 @@ export query overview(staff: Staff, db: State, id: Text) -> Report {
 
   summary = ranking.summary(db, staff, id, article.latest)
   Report { summary, is_archived: article.is_archived, versions }
+}
+
+// `before` is none for an article's first version.
+pub data Change { before: Content?, after: Content }
+
+export query change(_: Staff, db: State, id: Text, version: Int) -> Change {
+  saved = db.versions.get((id, version)) else fail calls.not_found("There's no such version.")
+  Change { before: db.versions.get((id, version - 1))?.content, after: saved.content }
 }

@@ -37,9 +37,31 @@ test "a second cure starts afresh, and can fail in its turn" with scenarios, tes
   })
 }
 
+test "the history has each version's score, cures and changes" with scenarios, test_tabs {
+  play(() => {
+    center = help_center.set_up()
+    rewritten(center.wes, center.vpn, [:outdated])
+    complain(center.ann, center.vpn, 4, :unclear)
+    tab = center.wes.open_tab("/ranking/{center.vpn}")
+    tab.click("Versions")
+    expect tab.texts(css(".history .score")) == ["0 of 1", "3 of 5", "1 of 2", "0 of 5"]
+    expect tab.texts(css(".history .evidence")) == [
+      "Set 3 aside. 0 of 1 later verdict raised it again.",
+      "Set 1 aside. 0 of 6 later verdicts raised it again.",
+      "Set 2 aside. 2 of 7 later verdicts raised it again.",
+    ]
+
+    tab.click("The first text")
+    expect tab.has_text(css(".history"), "Pick Office.") and tab.count(css("ins")) == 0
+    tab.click("What version 2 changed")
+    expect tab.texts(css("ins")) == ["Then wait."]
+  })
+}
+
 test "a reader can't open a report" with scenarios {
   play(() => {
     center = help_center.set_up()
     expect center.ann.send(Server.report.overview(center.vpn)) fails e and e.kind is :forbidden
+    expect center.ann.send(Server.report.change(center.vpn, 1)) fails e and e.kind is :forbidden
   })
 }

@@ -1,15 +1,23 @@
 // One article's record, for the writers.
 import icons { Icon }
 import extra/data_table { Query }
+import widgets/tabs
 import ../../src/complaints
 import ../../src/report { Report }
 import ./complaints_table { ComplaintsTable }
 import ./cure_results { LatestCures }
 import ./figures { Tallies }
+import ./history { History }
 import ./layout { BackLink, Shell }
+
+table Tab    | label: Str {
+  complaints | "Complaints"
+  versions   | "Versions"
+}
 
 view ReportScreen(
   id: Text,
+  edit tab: Tab = :complaints,
   edit search: Text = "",
   edit filter: Text = "",
   edit sort: Text = "",
@@ -41,17 +49,32 @@ view ReportScreen(
       <h2>"Did the cures hold?"</h2>
       <LatestCures results={@overview.versions.flat_map(version => version.cures)}/>
     </section>
-    <ComplaintsTable
-      found={@found}
-      query={Query {
-        search: @search,
-        filter: @filter,
-        sort: @sort,
-        page: @page,
-        page_size: @page_size,
-      }}
-      on.query={(@search, @filter, @sort, @page, @page_size) = value.parts()}
-    />
+    <tabs.Tabs
+      id="record"
+      aria-label="Record"
+      items={Tab.all}
+      selected={@tab}
+      on.select={@tab = value}
+    >
+      view label(choice) { {choice.label} }
+    </tabs.Tabs>
+    <tabs.Panel id="record">
+      if @tab is :versions {
+        <History article_id={id} versions={@overview.versions}/>
+      } else {
+        <ComplaintsTable
+          found={@found}
+          query={Query {
+            search: @search,
+            filter: @filter,
+            sort: @sort,
+            page: @page,
+            page_size: @page_size,
+          }}
+          on.query={(@search, @filter, @sort, @page, @page_size) = value.parts()}
+        />
+      }
+    </tabs.Panel>
   </main>
 }
 

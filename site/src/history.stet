@@ -1,0 +1,94 @@
+// An article's versions, newest first, with what each one changed.
+import extra/diff_view
+import extra/prose_diff
+import widgets/relative_time { RelativeTime }
+import ../../src/report { VersionEntry }
+import ../../src/state { Content }
+import ./cure_results { Outcome, evidence }
+import ./figures { ScoreBar }
+import ./formatting
+import ./reason_badge { ReasonBadge }
+
+pub view History(article_id: Text, versions: [VersionEntry]) {
+  <ol class="history">
+    for version in versions { <Entry article_id={article_id} version={version}/> }
+  </ol>
+}
+
+view Entry(article_id: Text, version: VersionEntry) {
+  var is_open = false
+
+  <li>
+    <div class="row">
+      <h3>"Version {version.number}"</h3>
+      <small class="muted">
+        "{version.author}, "<RelativeTime at={version.saved_at} is_past={true}/>
+      </small>
+      <span class="row end">
+        <small class="muted">"Helped"</small><ScoreBar score={version.score}/>
+      </span>
+    </div>
+    if not version.note.is_blank() { <p class="comment">{version.note}</p> }
+    for cure in version.cures {
+      <div class="row">
+        <ReasonBadge reason={cure.reason}/>
+        <Outcome cure={cure}/>
+        <small class="muted evidence">"Set {cure.set_aside} aside. {evidence(cure)}"</small>
+      </div>
+    }
+    <button class="link" aria-expanded={@is_open} on.click={@is_open = not @is_open}>
+      if version.number == 1 { "The first text" } else { "What version {version.number} changed" }
+    </button>
+    if @is_open {
+      <Changes article_id={article_id} number={version.number}/>
+    }
+  </li>
+}
+
+view Changes(article_id: Text, number: Int) {
+  live texts = Server.report.change(article_id, number)
+
+  if @texts is some(texts) {
+    <diff_view.Prose
+      class="card"
+      before={paragraphs(texts.before else texts.after)}
+      after={paragraphs(texts.after)}
+      whole_text={texts.before is none}
+    />
+  }
+}
+
+fn paragraphs(content: Content) -> List<prose_diff.Paragraph> {
+  var found: List<prose_diff.Paragraph> = [
+    prose_diff.Paragraph {
+      kind: :other("Topic"),
+      spans: [prose_diff.Span { text: content.topic }],
+    },
+    prose_diff.Paragraph { kind: :heading(1), spans: [prose_diff.Span { text: content.title }] },
+  ]
+
+  for line in formatting.parse(content.body) {
+    spans = line.spans.map(span => prose_diff.Span { text: span.text, marks: marks(span.style) })
+    label = if line.kind is :step(number) { some("{number}.") } else { none }
+    found.push(prose_diff.Paragraph { kind: paragraph_kind(line.kind), spans, label })
+  }
+
+  found
+}
+
+table paragraph_kind(kind: formatting.Kind) -> prose_diff.Kind {
+  :paragraph => :paragraph
+  :heading   => :heading(2)
+  :step(_)   => :numbered(1)
+  :bullet    => :bullet(1)
+  :note      => :quote
+}
+
+fn marks(style: formatting.Style) -> List<prose_diff.Mark> {
+  match style {
+    :plain => []
+    :bold => [:bold]
+    :code => [:code]
+    :link(address) => [:link(address)]
+  }
+}
