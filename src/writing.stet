@@ -4,9 +4,13 @@ import unicode
 import server/backend { Staff, Tx }
 import ../share/reasons { Reason }
 import ./access
+import ./account
+import ./complaints
 import ./state { Article, Body, Content, State, Title, Topic, Version }
 
 pub type ChangeNote = state.ChangeNote
+
+export query byline(staff: Staff, db: State) -> Text { account.name_of(db, staff.id) }
 
 // Returns the new article's id.
 export mutation publish(_: Staff, edit db: State, edit tx: Tx, content: Content) -> Text {
@@ -15,6 +19,28 @@ export mutation publish(_: Staff, edit db: State, edit tx: Tx, content: Content)
   db.versions.insert((id, 1), version)
   db.articles.insert(id, Article { latest: 1 })
   id
+}
+
+// One reason's standing complaints, with the newest few of their comments.
+pub data Grievance { key reason: Reason, standing: Int, is_flagged: Bool, comments: List<Text> }
+
+// What a writer starts a rewrite from.
+pub data Brief { version: Int, content: Content, grievances: List<Grievance> }
+
+const comments_shown = 3
+
+export query brief(staff: Staff, db: State, id: Text) -> Brief {
+  version = access.published_article(db, id).latest
+  standing = complaints.oldest_first(db, staff, id).filter(it => it.status is :standing).reversed()
+  grievances = Reason.all.map(reason => {
+    found = standing.filter(it => it.reason == reason)
+    var comments = found.map(it => it.comment).filter(comment => not comment.is_blank())
+    comments.truncate(comments_shown)
+    is_flagged = found.any(it => it.failed_cure is not none)
+    Grievance { reason, standing: found.size, is_flagged, comments }
+  })
+
+  Brief { version, content: db.version(id, version).content, grievances }
 }
 
 // `cures` has the reasons that the writer ticked.

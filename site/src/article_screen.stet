@@ -1,6 +1,7 @@
 // An article, as a reader sees it.
 import icons { Icon }
 import widgets/relative_time { RelativeTime }
+import ../../src/account
 import ../../src/library { ArticlePage }
 import ../../src/verdicts
 import ./article_text { ArticleText }
@@ -10,6 +11,7 @@ import ./rating { Rating }
 view ArticleScreen(id: Text) at "/articles/{id}" in Shell {
   live newest = await Server.library.article(id)
   live ballot = await Server.verdicts.ballot(id)
+  live me = await Server.account.me()
 
   // A rewrite doesn't replace the text while it's being read. If it did, someone could follow one
   // version's steps, and give their verdict to the next.
@@ -17,7 +19,13 @@ view ArticleScreen(id: Text) at "/articles/{id}" in Shell {
 
   <title>{@shown.content.title}</title>
   <main class="flow narrow">
-    <BackLink href="/">"All articles"</BackLink>
+    <div class="row">
+      <BackLink href="/">"All articles"</BackLink>
+      if @me?.is_writer == true {
+        <a class="button ghost end" href="/ranking/{id}">"Report"</a>
+        <a class="button" href="/ranking/{id}/rewrite"><Icon name={icons.pencil}/>"Rewrite"</a>
+      }
+    </div>
     if @newest.version > @shown.version {
       <div class="alert primary row" role="status">
         <Icon name={icons.refresh_cw}/>

@@ -1,8 +1,10 @@
 // What the screens share.
 import avatar { Avatar }
+import drafts
 import icons { Icon }
 import router
 import widgets/menus
+import widgets/toasts
 import ../../src/account { Profile }
 import ./sign_in { SignInAgain, SignInButton }
 
@@ -43,6 +45,8 @@ pub view Shell(children: view()) in Layout {
     </header>
     children()
   </div>
+  <drafts.UnsavedDrafts/>
+  <toasts.ToastList/>
 }
 
 view Brand() {

@@ -18,6 +18,7 @@ view RankingScreen() at "/ranking" in Shell {
         <h1>"What needs a rewrite"</h1>
         <p>"A complaint stands until a later rewrite ticks its reason."</p>
       </hgroup>
+      <a class="button primary" href="/ranking/new"><Icon name={icons.plus}/>"New article"</a>
     </header>
     <dl class="stats">
       <div><dt>"Standing complaints"</dt><dd>"{@articles.sum(it => it.standing)}"</dd></div>

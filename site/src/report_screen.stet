@@ -43,6 +43,9 @@ view ReportScreen(
         <h1>{@summary.title}</h1><p>"{@summary.topic} · Version {@summary.version}"</p>
       </hgroup>
       <a class="button" href="/articles/{id}"><Icon name={icons.book_open}/>"Read"</a>
+      <a class="button primary" href="/ranking/{id}/rewrite">
+        <Icon name={icons.pencil}/>"Rewrite"
+      </a>
     </header>
     <Totals overview={@overview}/>
     <section>

@@ -1,0 +1,97 @@
+// Publishing and rewriting, through the page.
+import test_tabs { css }
+import server/scenarios { wait }
+import ./account { joined }
+import ./help_center
+import ./main { play }
+import ./report
+import ./writing { published, writer }
+
+test "a writer previews an article, mends a mistake and publishes it" with scenarios, test_tabs {
+  play(() => {
+    tab = writer("wes").open_tab("/ranking")
+    tab.click("New article")
+    tab.type("Title", "x".repeat(101))
+    tab.type("Topic", "Network")
+    tab.type("Text", "1. Open **Settings**\n2. Pick Office")
+    tab.click("Preview")
+    expect tab.texts(css(".article-text li")) == ["Open Settings", "Pick Office"]
+    tab.click("Publish")
+    expect tab.is_visible("Enter a title of up to 100 characters.")
+    tab.type("Title", "Wi-Fi")
+    tab.set_network(:lost_reply(1))
+    tab.click("Publish")
+    wait(45s)
+    expect tab.has_text(css(".byline"), "Version 1, by wes")
+    tab.click("All articles")
+    expect tab.texts(css(".shelf a")) == ["Wi-Fi"]
+  })
+}
+
+test "the ticked complaints are set aside, and the rest carry forward" with scenarios, test_tabs {
+  play(() => {
+    center = help_center.set_up()
+    tab = center.wes.open_tab("/articles/{center.vpn}")
+    tab.click("Rewrite")
+    expect tab.texts(css(".count")) == [3, 1, 0, 1, 0].map(count => "{count} standing")
+    expect tab.texts(css(".cure:has(.danger) b")) == ["Outdated"]
+    expect tab.texts(css(".cure q")) == ["Still the old menu.", "I was slow.", "Which profile?"]
+
+    tab.click("Outdated")
+    tab.click("Didn't work")
+    tab.click("Publish the rewrite")
+    expect tab.is_visible("To cure a complaint, change the title or the text.")
+    tab.type("Text", "Use the new menu.")
+    tab.type("What changed? (optional, for writers only)", "The menu")
+    tab.click("Publish the rewrite")
+    expect tab.texts(css(".stats .badge")) == ["Unclear 1"]
+    tab.click("Versions")
+    expect tab.is_visible("The menu")
+
+    tab.click("Rewrite")
+    expect not tab.is_checked("Outdated") and tab.value("Text") == "Use the new menu."
+  })
+}
+
+test "a rewrite doesn't undo a colleague's until its writer says so" with scenarios, test_tabs {
+  play(() => {
+    (wes, win) = (writer("wes"), writer("win"))
+    id = published(wes, "Wi-Fi")
+    (first, second) = (wes.open_tab("/ranking/{id}/rewrite"), win.open_tab("/ranking/{id}/rewrite"))
+    first.type("Text", "Pick Guest.")
+    second.type("Text", "Pick Staff.")
+    first.click("Publish the rewrite")
+    second.click("Publish the rewrite")
+    expect wes.send(Server.report.overview(id)).versions.size == 2
+    second.click("Keep mine")
+    second.click("Publish the rewrite")
+    expect wes.send(Server.report.overview(id)).versions.map(it => it.author)
+      == ["win", "wes", "wes"]
+  })
+}
+
+test "a draft lasts through a reload, until its writer cancels" with scenarios, test_tabs {
+  play(() => {
+    wes = writer("wes")
+    tab = wes.open_tab("/ranking/{published(wes, "Wi-Fi")}/rewrite")
+    tab.type("Text", "Pick Guest.")
+    wait(5s)
+    tab.reload()
+    expect tab.value("Text") == "Pick Guest."
+    tab.click("Cancel")
+    tab.click("Rewrite")
+    expect tab.value("Text") == "Pick Office."
+  })
+}
+
+test "a reader isn't offered an editor, and can't open one" with scenarios, test_tabs {
+  play(() => {
+    id = published(writer("wes"), "Wi-Fi")
+    tab = joined("ann").open_tab("/articles/{id}")
+    expect not tab.is_visible("Rewrite")
+    for path in ["new", "{id}/rewrite"] {
+      tab.visit("/ranking/{path}")
+      expect tab.texts(css("h1")) == ["You don't have permission to do that."]
+    }
+  })
+}
