@@ -5,7 +5,7 @@
 :root {
   --font-size: 15px;
   --font-heading: Charter, "Bitstream Charter", "Sitka Text", Cambria, Georgia, serif;
-  --tint: color-mix(in oklab, var(--primary) 8%, var(--background));
+  --tint: color-mix(in oklab, var(--primary) 8%, var(--card));
   --flag-border: color-mix(in oklab, var(--destructive) 30%, var(--card));
   --flag-tint: color-mix(in oklab, var(--destructive) 6%, var(--card));
 }
@@ -23,12 +23,12 @@ h1, hgroup { overflow-wrap: anywhere }
 .choice b { font-weight: 600 }
 .choice > svg { color: var(--muted-foreground) }
 
-.brand svg { color: var(--primary-text) }
-.bare > .brand { display: flex; justify-content: center; align-items: center; gap: 0.5rem; color: inherit; font-weight: 600; text-decoration: none }
+td > .badge { margin-inline: 0 }
 .own-name { max-width: 12rem; overflow: hidden; text-overflow: ellipsis }
 
 .sign-in-dialog { width: 24rem; padding: 0; border: 0 }
 .sign-in { width: 100%; max-width: 24rem; margin-inline: auto }
+.sign-in button { width: 100% }
 .signed-out { visibility: hidden }
 .sign-in-again { width: 26rem; border: 0; background: none; box-shadow: none }
 .sign-in-again[open] { display: grid; gap: 1rem }

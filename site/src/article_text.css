@@ -5,4 +5,4 @@ ol, ul { padding-inline-start: 1.75em }
 li { padding-inline-start: 0.25em }
 li + li { margin-top: 0.4em }
 li::marker { color: var(--primary-text); font-weight: 650 }
-.note { padding: 0.7em 1em; border-inline-start: 3px solid var(--primary); border-radius: 4px; background: var(--tint) }
+.note { max-width: none; padding: 0.7em 1em; border-inline-start: 3px solid var(--primary); border-radius: 4px; background: var(--tint) }

@@ -5,6 +5,7 @@ import ./reason_badge { ReasonIcon }
 
 pub view Tallies(tallies: [Tally]) {
   <span class="tallies">
+    if tallies.is_empty() { <span class="muted">"All clear"</span> }
     for tally in tallies {
       is_flagged = tally.raised_again > 0
       <span class="badge" class.danger={is_flagged}>

@@ -8,7 +8,7 @@ import widgets/toasts
 import ../../src/account { Profile }
 import ./sign_in { SignInAgain, SignInButton }
 
-pub const app_name = "Did This Page Help"
+const app_name = "Did This Page Help"
 
 // Goes around every screen, including the sign-in form.
 pub view Layout(children: view()) {
@@ -22,12 +22,7 @@ pub view Layout(children: view()) {
   if Server.session_ended { <title>"Sign in again"</title> }
 }
 
-// Goes around a screen that has no navigation, such as an error or a form for a password.
-pub view Bare(children: view()) in Layout {
-  <main class="flow narrow bare"><Brand/> children()</main>
-}
-
-// Goes around the other screens.
+// Adds the navigation. Each screen draws its own <main>, since they differ in width.
 pub view Shell(children: view()) in Layout {
   live me = await Server.account.me()
 
@@ -35,7 +30,7 @@ pub view Shell(children: view()) in Layout {
 
   <div class="shell">
     <header>
-      <Brand/>
+      <a class="brand" href="/"><Icon name={icons.life_buoy}/>{app_name}</a>
       if @me is some(me) {
         <Navigation me={me}/>
         <AccountMenu me={me}/>
@@ -49,9 +44,8 @@ pub view Shell(children: view()) in Layout {
   <toasts.ToastList/>
 }
 
-view Brand() {
-  <a class="brand" href="/"><Icon name={icons.life_buoy}/>{app_name}</a>
-}
+// For a screen that's just one short form.
+pub view Narrow(children: view()) in Shell { <main class="flow narrow">children()</main> }
 
 view Navigation(me: Profile) {
   <nav>

@@ -4,12 +4,13 @@
   gap: 0.75rem;
   padding: clamp(2rem, 6vw, 4rem) 1.25rem;
   border-radius: calc(var(--radius) * 2);
-  background: var(--tint);
+  background: linear-gradient(135deg, #22337f, #3b56c4);
+  color: white;
   text-align: center;
 }
-.hero h1 { font-size: clamp(1.9rem, 5vw, 2.75rem) }
-.hero p { color: var(--muted-foreground) }
-.hero .input { width: min(100%, 32rem); min-height: 3rem; margin-top: 0.75rem; background: var(--card) }
+.hero h1 { margin: 0; color: inherit; font-size: clamp(1.9rem, 5vw, 2.75rem) }
+.hero p { margin: 0 }
+.hero input { width: min(100%, 32rem); min-height: 3rem; margin-top: 0.75rem; background-color: var(--card); color: var(--foreground) }
 
 .shelves { display: grid; grid-template-columns: repeat(auto-fill, minmax(min(100%, 19rem), 1fr)); gap: 1rem }
 .shelf { overflow-wrap: anywhere }

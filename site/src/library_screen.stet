@@ -10,15 +10,12 @@ view LibraryScreen(edit search: Text = "") at "/" in Shell {
     <div class="hero">
       <h1>"How can we help?"</h1>
       <p>"Short answers, which get better each time you tell us that one didn't work."</p>
-      <div class="input">
-        <Icon name={icons.search}/>
-        <input
-          type="search"
-          aria-label="Search the articles"
-          placeholder="Search the articles"
-          value={edit @search}
-        />
-      </div>
+      <input
+        type="search"
+        aria-label="Search the articles"
+        placeholder="Search the articles"
+        value={edit @search}
+      />
     </div>
     if not @shelves.is_empty() {
       <div class="shelves">

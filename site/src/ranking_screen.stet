@@ -68,7 +68,7 @@ view RankingTable(articles: [RankedArticle]) {
   live columns = [
     data_table.column("rank", "Rank", width: 80, cell_class: "wide-only", searchable: false),
     data_table.column("article.title", "Article", cell_class: "wrap card-top"),
-    data_table.column("article.topic", "Topic", filter: true),
+    data_table.column("article.topic", "Topic", filter: true, cell_class: "wide-only"),
     data_table.column("article.standing", "Standing", searchable: false),
     data_table.column("reasons", "Reasons", cell_class: "wrap", has_data: false),
     data_table.column("score", "This version helped", has_data: false),

@@ -57,7 +57,7 @@ view Reminder(previous: OwnVerdict, shown: Int) {
 view Question(given: OwnVerdict?, on.answer: (Answer, Comment)) {
   var is_complaining = false
 
-  <div class="row">
+  <div class="row answers">
     <button on.click={await on.answer((:helpful, ""))}><Icon name={icons.thumbs_up}/>"Yes"</button>
     <button aria-expanded={@is_complaining} on.click={@is_complaining = not @is_complaining}>
       <Icon name={icons.thumbs_down}/>
