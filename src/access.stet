@@ -32,6 +32,12 @@ pub fn published_articles(db: State) -> Map<Text, Article> {
 // A writer may see an archived article too.
 pub fn article_for_writer(db: State, _staff: Staff, id: Str) -> Article { any_article(db, id) }
 
+pub fn archived_articles(db: State, _staff: Staff) -> Map<Text, Article> {
+  var articles = db.articles.all().to_map()
+  articles.retain((_, article) => article.is_archived)
+  articles
+}
+
 fn any_article(db: State, id: Str) -> Article {
   db.articles.get(id) else fail calls.not_found("There's no such article.")
 }

@@ -70,8 +70,8 @@ fn set_up_users(name: Str) -> Customer {
     people: [user],
     staff: [copy admin, copy writer],  // They may see every user's data.
     staff_only: [
-      "/_calls/complaints/*", "/_calls/people/*", "/_calls/ranking/*", "/_calls/report/*",
-      "/_calls/writing/*",
+      "/_calls/archive/*", "/_calls/complaints/*", "/_calls/people/*", "/_calls/ranking/*",
+      "/_calls/report/*", "/_calls/writing/*",
     ],
     refused: [(signed_out, "/_calls/account/my_name"), (writer, "/_calls/people/*")],
     leavers: [(leaver, admin.new_call(Server.people.set_disabled(leaver_id, true)))],

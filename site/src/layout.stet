@@ -3,6 +3,7 @@ import avatar { Avatar }
 import drafts
 import icons { Icon }
 import router
+import widgets/dialog
 import widgets/menus
 import widgets/toasts
 import ../../src/account { Profile }
@@ -41,6 +42,7 @@ pub view Shell(children: view()) in Layout {
     children()
   </div>
   <drafts.UnsavedDrafts/>
+  <dialog.ConfirmDialog/>
   <toasts.ToastList/>
 }
 

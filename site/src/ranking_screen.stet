@@ -2,13 +2,16 @@
 import fields
 import icons { Icon }
 import extra/data_table { DataTable }
+import ../../src/archive
 import ../../src/feedback { Tally }
+import ../../src/library { Listing }
 import ../../src/ranking { RankedArticle }
 import ./figures { ScoreBar, Tallies }
 import ./layout { Shell }
 
 view RankingScreen() at "/ranking" in Shell {
   live articles = await Server.ranking.articles()
+  live archived = await Server.archive.list()
   live flags = @articles.sum(article => article.flags)
 
   <title>"Ranking"</title>
@@ -43,6 +46,7 @@ view RankingScreen() at "/ranking" in Shell {
     <section>
       <h2>"Articles by standing complaints"</h2><RankingTable articles={@articles}/>
     </section>
+    if not @archived.is_empty() { <Archived articles={@archived}/> }
   </main>
 }
 
@@ -56,6 +60,17 @@ view Flag(article: RankedArticle, tally: Tally) {
       </span>
     </a>
   </li>
+}
+
+view Archived(articles: [Listing]) {
+  <section>
+    <h2>"Archived"</h2>
+    <ul class="list">
+      for article in articles {
+        <li><a href="/ranking/{article.id}">{article.title}</a></li>
+      }
+    </ul>
+  </section>
 }
 
 // `rank` stays with its article when the table is searched, or sorted some other way.

@@ -1,7 +1,10 @@
 // One article's record, for the writers.
+import calls
 import icons { Icon }
 import extra/data_table { Query }
+import widgets/dialog
 import widgets/tabs
+import ../../src/archive { Edition }
 import ../../src/complaints
 import ../../src/report { Report }
 import ./complaints_table { ComplaintsTable }
@@ -42,11 +45,13 @@ view ReportScreen(
       <hgroup>
         <h1>{@summary.title}</h1><p>"{@summary.topic} · Version {@summary.version}"</p>
       </hgroup>
-      <a class="button" href="/articles/{id}"><Icon name={icons.book_open}/>"Read"</a>
-      <a class="button primary" href="/ranking/{id}/rewrite">
-        <Icon name={icons.pencil}/>"Rewrite"
-      </a>
+      <Actions
+        edition={Edition { id, version: @summary.version, is_archived: @overview.is_archived }}
+      />
     </header>
+    if @overview.is_archived {
+      <p class="alert warning">"This article is archived, so readers can't see it."</p>
+    }
     <Totals overview={@overview}/>
     <section>
       <h2>"Did the cures hold?"</h2>
@@ -79,6 +84,31 @@ view ReportScreen(
       }
     </tabs.Panel>
   </main>
+}
+
+view Actions(edition: Edition) {
+  live decision = calls.deciding_on(edition)
+
+  fn ask_to_archive() {
+    detail = "Readers won't be able to see it. Its verdicts are kept, and you can restore it."
+    if await dialog.confirm("Archive this article?", detail: detail, accept: "Archive it") {
+      await Server.archive.set_archived(@decision.seen, true)
+    }
+  }
+
+  if edition.is_archived {
+    <button class="primary" on.click={await Server.archive.set_archived(@decision.seen, false)}>
+      "Restore"
+    </button>
+  } else {
+    <button class="ghost" on.click={await ask_to_archive()}>
+      <Icon name={icons.archive}/>"Archive"
+    </button>
+    <a class="button" href="/articles/{edition.id}"><Icon name={icons.book_open}/>"Read"</a>
+    <a class="button primary" href="/ranking/{edition.id}/rewrite">
+      <Icon name={icons.pencil}/>"Rewrite"
+    </a>
+  }
 }
 
 view Totals(overview: Report) {
