@@ -1,7 +1,7 @@
 // The box under an article, through the page.
 import test_tabs { css, open_tab }
 import server/scenarios { wait }
-import ./account { joined, sign_in_by_form }
+import ./account { join_by_form, joined, sign_in_by_form }
 import ./main { play }
 import ./verdicts { answers_of, complain }
 import ./writing { published, rewritten, writer }
@@ -15,6 +15,15 @@ test "a visitor signs in under an article, and marks it helpful" with scenarios,
     tab.click("Yes")
     expect tab.texts(css("aside .badge")) == ["Helpful"]
     expect answers_of(ann) == [(1, :helpful)]
+  })
+}
+
+test "a visitor who joins under an article comes back to its question" with scenarios, test_tabs {
+  play(() => {
+    tab = open_tab("/articles/{published(writer("wes"), "Wi-Fi")}")
+    tab.click("Sign in to tell us")
+    join_by_form(tab, "ann")
+    expect tab.is_visible("Pick Office.") and tab.is_visible("Yes")
   })
 }
 
@@ -48,6 +57,7 @@ test "a verdict goes to the version on screen, even after a rewrite" with scenar
     tab.click("Outdated")
     rewritten(wes, id, [:outdated])
     wait(5s)
+    expect tab.has_text(css("aside"), "This is about version 1")
     tab.click("Send")
     expect answers_of(ann) == [(1, :failed(:outdated))] and not tab.is_visible("Change my answer")
 

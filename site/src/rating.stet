@@ -10,6 +10,11 @@ import ./sign_in { SignInButton }
 pub view Rating(page: ArticlePage, is_current: Bool, ballot: Ballot?) {
   <aside class="card stack rating" aria-label="Your verdict" tabindex="-1">
     <h2>"Did this page help?"</h2>
+    if not is_current {
+      <p class="muted">
+        "This is about version {page.version}, which you've been reading. There's a newer one."
+      </p>
+    }
     match ballot {
       none => <div><SignInButton label="Sign in to tell us" class="primary"/></div>
       some(own) if own.versions_written.has(page.version) => {
