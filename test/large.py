@@ -1,0 +1,108 @@
+#!/usr/bin/env python3
+"""Fills the built server with the longest articles and comments, from several readers at once.
+Then it restarts the server, and checks the ranking."""
+import http.client
+import json
+import os
+import re
+import subprocess
+import tempfile
+import time
+from concurrent.futures import ThreadPoolExecutor
+from contextlib import contextmanager
+from pathlib import Path
+
+ARTICLES, VERSIONS, READERS = 200, 3, 5
+PASSWORD = "a-password"
+
+
+class Client:
+    cookie = ""
+
+    def call(self, export, **arguments):
+        connection = http.client.HTTPConnection("127.0.0.1", int(os.environ["PORT"]), timeout=60)
+        headers = {"content-type": "application/json", "cookie": self.cookie}
+        connection.request("POST", f"/_calls/{export}", json.dumps(arguments), headers)
+        reply = connection.getresponse()
+        body = reply.read()
+        connection.close()
+        assert reply.status == 200, (export, reply.status, body)
+        if cookies := reply.headers.get_all("set-cookie"):
+            self.cookie = "; ".join(cookie.split(";")[0] for cookie in cookies)
+        return json.loads(body)
+
+    def timed(self, export, **arguments):
+        start = time.monotonic()
+        result = self.call(export, **arguments)
+        print(f"{export}: {1000 * (time.monotonic() - start):.0f} ms")
+        return result
+
+
+def wait_for(log, pattern):
+    for _ in range(600):
+        if found := re.search(pattern, log.read_text()):
+            return found
+        time.sleep(0.1)
+    raise TimeoutError(f"{pattern} isn't in the log:\n{log.read_text()[-2000:]}")
+
+
+@contextmanager
+def server(folder):
+    log = Path(folder, "log")
+    settings = {
+        "DATA": f"{folder}/data",
+        "SMTP": "log",
+        "ADMIN_EMAIL": "admin@example.com",
+        "ADMIN_PASSWORD": PASSWORD,
+    }
+    with log.open("w") as output:
+        program = os.environ["PROGRAM"]
+        process = subprocess.Popen(program, env=os.environ | settings, stdout=output, stderr=output)
+    try:
+        wait_for(log, r"ready \d+")
+        yield log
+    finally:
+        process.kill()
+        process.wait()
+
+
+def joined(log, name):
+    reader = Client()
+    details = {"name": name, "email": f"{name}@example.com", "password": PASSWORD}
+    reader.call("account/join", code=None, **details)
+    code = wait_for(log, rf"{name}@example\.com.*\n.* (\w+-\w+-\w+)\n")[1]
+    reader.call("account/join", code=code, **details)
+    return reader
+
+
+def content(version):
+    return {"title": "🛟" * 100, "topic": "é" * 40, "body": "🛟" * 9_999 + str(version)}
+
+
+def add_article(writer, readers):
+    """The first reader finds every version unclear, and the rest find it outdated."""
+    article = writer.call("writing/publish", content=content(1))
+    for version in range(1, VERSIONS + 1):
+        if version > 1:
+            change = {"was": content(version - 1), "now": content(version)}
+            writer.call("writing/rewrite", id=article, change=change, cures=["outdated"], note="")
+        for reader in readers:
+            answer = {"failed": "unclear" if reader is readers[0] else "outdated"}
+            verdict = {"version": version, "answer": answer, "comment": "🛟" * 500}
+            reader.call("verdicts/give", article_id=article, **verdict)
+
+
+with tempfile.TemporaryDirectory() as folder:
+    admin = Client()
+    with server(folder) as log, ThreadPoolExecutor(8) as pool:
+        admin.call("account/sign_in", email="admin@example.com", password=PASSWORD)
+        readers = [joined(log, f"reader{number}") for number in range(READERS)]
+        list(pool.map(lambda _: add_article(admin, readers), range(ARTICLES)))
+
+    with server(folder):
+        ranked = admin.timed("ranking/articles")
+        standing = VERSIONS + (READERS - 1)
+        assert [(row["standing"], row["flags"]) for row in ranked] == [(standing, 1)] * ARTICLES
+        [shelf] = Client().timed("library/shelves", search=str(VERSIONS))
+        assert len(shelf["articles"]) == ARTICLES
+        assert len(readers[0].timed("verdicts/mine")) == ARTICLES * VERSIONS
