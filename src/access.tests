@@ -1,11 +1,13 @@
 import server/access_test { Customer }
+import server/request_search
 import server/scenarios { anonymous }
 import server/two_worlds
 import ./account { joined, signed_in }
+import ./archive { archiving }
 import ./main { play }
 import ./people { invited }
 import ./verdicts { complain }
-import ./writing { published, writer }
+import ./writing { published, rewritten, writer }
 
 // This fails if a user can see or change what's another's, or use what's only for staff. It finds
 // each export by itself.
@@ -58,22 +60,29 @@ test "neither a writer nor an admin can tell which reader complained" with scena
   })
 }
 
+test "no request breaks a rule or panics" (seed: request_search.Seed) with scenarios {
+  set_time_limit(10m)
+  request_search.run(play, seed, set_up_users)
+}
+
 // This is called for each of two users, on one server. If the test can't make an export work, it
 // prints a line to add here, and a release waits for that.
 fn set_up_users(name: Str) -> Customer {
   (user, signed_out, admin) = (joined(name), joined("old-{name}"), signed_in("admin"))
   expect signed_out.post("/_calls/sign_out", "").status() == 204
-  ((writer, _), (leaver, leaver_id)) =
-    (invited("writer-{name}", :writer), invited("left-{name}", :writer))
-  complain(user, published(admin, "Wi-Fi"), 1, :unclear, comment: "{name} got lost")
+  (author, (leaver, leaver_id)) = (writer("writer-{name}"), invited("left-{name}", :writer))
+  id = published(admin, "Wi-Fi")
+  complain(user, id, 1, :unclear, comment: "{name} got lost")
+  rewritten(admin, id, [:unclear])
+  admin.send(archiving(published(admin, "Fax"), 1))
   Customer {
     people: [user],
-    staff: [copy admin, copy writer],  // They may see every user's data.
+    staff: [copy admin, copy author],  // They may see every user's data.
     staff_only: [
       "/_calls/archive/*", "/_calls/complaints/*", "/_calls/people/*", "/_calls/ranking/*",
       "/_calls/report/*", "/_calls/writing/*",
     ],
-    refused: [(signed_out, "/_calls/account/my_name"), (writer, "/_calls/people/*")],
+    refused: [(signed_out, "/_calls/account/my_name"), (author, "/_calls/people/*")],
     leavers: [(leaver, admin.new_call(Server.people.set_disabled(leaver_id, true)))],
   }
 }

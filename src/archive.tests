@@ -51,6 +51,6 @@ test "archiving takes a writer who has seen the latest version" with scenarios {
   })
 }
 
-fn archiving(id: Str, version: Int) -> calls.ExportCall<()> {
+pub fn archiving(id: Str, version: Int) -> calls.ExportCall<()> {
   Server.archive.set_archived(Seen.of(Edition { id, version, is_archived: false }), true)
 }
