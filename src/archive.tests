@@ -17,8 +17,9 @@ test "an archived article leaves the ranking, and comes back with its complaints
     expect not tab.is_visible("Rewrite")
     tab.click("Back to the ranking")
     expect tab.texts(css(".stats dd")) == ["1", "0", "1 of 2"]
-    expect center.ann.open_tab("/verdicts").texts(css("li .title"))
-      == ["VPN (archived)", "VPN (archived)"]
+    own = center.ann.open_tab("/verdicts")
+    expect own.texts(css("li .title")) == ["VPN (archived)", "VPN (archived)"]
+    expect not own.is_visible("Did it work?")
 
     tab.click("VPN")
     tab.click("Restore")

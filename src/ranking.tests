@@ -1,3 +1,4 @@
+import random
 import test_tabs { css }
 import server/scenarios { TestClient, anonymous, becomes_true }
 import ../share/reasons { Reason }
@@ -122,6 +123,24 @@ fn expect_same(row: RankedArticle, model: Model) {
 
 test "the server agrees with a pile of slips after every step" (steps: Steps) with scenarios {
   set_time_limit(5m)
+  compare_with_model(steps)
+}
+
+// Generated lists are mostly too short for a reason to be cured, fail and be cured again.
+test "and it still agrees through a long history" with scenarios {
+  set_time_limit(5m)
+  var dice = random.new(each(1, 2, 3, 4)), steps = List<Step>()
+  for _ in 0..120 { steps.push(random_step(edit dice)) }
+  compare_with_model(steps)
+}
+
+fn random_step(edit dice: random.Rng) -> Step {
+  if dice.below(5) == 0 { return :rewrite(Reason.all.filter(_ => dice.below(3) == 0)) }
+  behind = if dice.below(3) == 0 { 1 + dice.below(2) } else { 0 }
+  :rate(dice.below(3), behind, Reason.all.get(dice.below(Reason.all.size + 1)))
+}
+
+fn compare_with_model(steps: [Step]) {
   play(() => {
     (admin, readers) = (signed_in("admin"), ["ann", "bo", "cy"].map(name => joined(name)))
     id = published(admin, "Wi-Fi")
