@@ -28,6 +28,21 @@ test "a writer previews an article, mends a mistake and publishes it" with scena
   })
 }
 
+test "a rewrite can move an article to a topic that's suggested" with scenarios, test_tabs {
+  play(() => {
+    wes = writer("wes")
+    _ = published(wes, "Refunds", topic: "Billing")
+    tab = wes.open_tab("/ranking/{published(wes, "Wi-Fi")}/rewrite")
+    tab.type("Topic", "")
+    tab.click("Publish the rewrite")
+    expect tab.is_visible("Enter a topic of up to 40 characters.")
+    tab.type("Topic", "bil")
+    tab.click("Billing")
+    tab.click("Publish the rewrite")
+    expect tab.is_visible("Billing · Version 2")
+  })
+}
+
 test "the ticked complaints are set aside, and the rest carry forward" with scenarios, test_tabs {
   play(() => {
     center = help_center.set_up()

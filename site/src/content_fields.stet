@@ -1,8 +1,11 @@
 // The fields for an article's title, topic and text, with a preview.
+import editing
 import editing { Draft }
+import text_search
+import widgets/combobox { Combobox }
 import widgets/tabs
 import ../../src/library
-import ../../src/state { Content }
+import ../../src/state { Content, Topic }
 import ./article_text { ArticleText }
 import ./layout { Field }
 
@@ -12,16 +15,12 @@ table Mode | label: Str {
 }
 
 pub view ContentFields(edit draft: Draft<Content>) {
-  live shelves = Server.library.shelves("")
   var mode = Mode.write
 
   <div class="names">
     <Field label="Title" value={edit @draft.title} required/>
-    <Field label="Topic" value={edit @draft.topic} list="topics" required/>
+    <TopicField topic={edit @draft.topic}/>
   </div>
-  <datalist id="topics">
-    for shelf in @shelves else [] { <option value={shelf.topic}></option> }
-  </datalist>
   <div>
     <tabs.Tabs
       id="mode"
@@ -42,6 +41,28 @@ pub view ContentFields(edit draft: Draft<Content>) {
         <div class="card preview"><ArticleText body={@draft.body.text()}/></div>
       }
     </tabs.Panel>
+  </div>
+}
+
+// Suggests the topics that are in use, but takes a new one too.
+view TopicField(edit topic: Draft<Topic>) {
+  live shelves = Server.library.shelves("")
+  live topics = (@shelves else []).map(shelf => shelf.topic)
+
+  <div>
+    <label>
+      "Topic"
+      <Combobox
+        aria-label="Topic"
+        text={@topic.text()}
+        options={@topics.filter(it => text_search.contains(it, @topic.text()))}
+        form-part={edit @topic}
+        on.input={editing.enter(edit @topic, value)}
+        on.pick={editing.enter(edit @topic, value)}
+      >
+        view row(name) { {name} }
+      </Combobox>
+    </label>
   </div>
 }
 
