@@ -1,4 +1,4 @@
-import test_tabs { open_tab }
+import test_tabs { css }
 import server/scenarios { TestClient, anonymous, checkpoint }
 import ./account { mailed_code, signed_in }
 import ./main { play }
@@ -37,6 +37,7 @@ test "an admin invites someone as a writer, demotes them, and disables them"
     expect ann.send(Server.account.me())?.is_writer == false
     office.click("Manage ann@example.com")
     office.click("Disable")
+    expect office.texts(css("td .badge")) == ["admin", "reader", "disabled"]
     expect ann.send(Server.account.my_name()) fails e and e.kind is :signed_out
   })
 }

@@ -1,6 +1,7 @@
 // The admins' list of accounts. For anyone else the query is refused, and they get the error page.
-import avatar { Avatar }
 import icons { Icon }
+import extra/data_table
+import extra/data_table { DataTable }
 import widgets/menus
 import ../../src/people { Person }
 import ../../src/roles { Role }
@@ -22,9 +23,7 @@ view PeopleScreen() at "/people" in Shell {
     <div class="columns">
       <section class="wide">
         <h2>"Accounts"</h2>
-        <ul class="list">
-          for person in @everyone { <PersonRow person={person}/> }
-        </ul>
+        <PeopleTable everyone={@everyone}/>
       </section>
       <section><h2>"Invite someone"</h2><InvitationForm/></section>
     </div>
@@ -53,15 +52,32 @@ view InvitationForm() {
   </form>
 }
 
-view PersonRow(person: Person) {
-  <li tabindex="-1">
-    <Avatar name={person.name}/>
-    <div>{person.name} <small>{person.email}</small></div>
+view PeopleTable(everyone: List<Person>) {
+  live columns = [
+    data_table.column("name", "Name", cell_class: "wrap"),
+    data_table.column("email", "Email", cell_class: "wrap"),
+    data_table.column("role", "Role", filter: true),
+    data_table.actions_column("Manage"),
+  ]
+  live table = data_table.table(everyone, person => person.id, @columns, default_sort: "-role,name")
+
+  <DataTable table={@table} label="Accounts">
+    view cell(person, field) {
+      match field {
+        "role" => <RoleBadges person={person}/>
+        "actions" => <PersonMenu person={person}/>
+        else => "{@table.cell_text(person, field)}"
+      }
+    }
+  </DataTable>
+}
+
+view RoleBadges(person: Person) {
+  <span class="row">
+    <span class="badge" class.primary={person.role != :reader}>{person.role.name}</span>
     if person.is_invited { <span class="badge warning">"invited"</span> }
     if person.is_disabled { <span class="badge danger">"disabled"</span> }
-    <span class="badge" class.primary={person.role != :reader}>{person.role.name}</span>
-    <PersonMenu person={person}/>
-  </li>
+  </span>
 }
 
 view PersonMenu(person: Person) {
