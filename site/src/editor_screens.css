@@ -1,4 +1,4 @@
-.rewrite { max-width: none }
+form { max-width: none }
 .rewrite fieldset { display: grid; gap: 0.5rem; align-content: start }
 .cure { align-items: start }
 .cure input { margin-top: 0.2rem }
