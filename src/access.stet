@@ -87,6 +87,5 @@ pub fn feedback_on(db: State, staff: Staff, article_id: Str) -> Feedback {
   verdicts = rows.filter_map(stored => copy stored.read(private_rows.read_as(stored.owner)))
 
   // The rows are in the order of their readers' ids, which would hint at who said what.
-  by_time = verdicts.sorted_by(verdict => verdict.given_at)
-  Feedback { rewrites: db.rewrites(article_id), verdicts: by_time }
+  Feedback { rewrites: db.rewrites(article_id), verdicts: feedback.oldest_first(verdicts) }
 }

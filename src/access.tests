@@ -1,13 +1,15 @@
+import extra/data_table { Query }
 import server/access_test { Customer }
 import server/request_search
-import server/scenarios { anonymous }
+import server/scenarios { TestClient, Reply, anonymous, move_clock }
 import server/two_worlds
 import ./account { joined, signed_in }
 import ./archive { archiving }
 import ./main { play }
 import ./people { invited }
-import ./verdicts { complain }
+import ./verdicts { complain, praise }
 import ./writing { published, rewritten, writer }
+import ./complaints
 
 // This fails if a user can see or change what's another's, or use what's only for staff. It finds
 // each export by itself.
@@ -58,6 +60,30 @@ test "neither a writer nor an admin can tell which reader complained" with scena
       () => bo.post_call(complaint),
     )
   })
+}
+
+test "nor can they tell from the order of verdicts that came at the same moment" with scenarios {
+  set_time_limit(5m)
+  two_worlds.run(play, worlds => {
+    (ann, bo, cy, wes) = (joined("ann"), joined("bo"), joined("cy"), writer("wes"))
+    id = published(wes, "Wi-Fi")
+    move_clock(-30s)  // The store's time stands still until the clock has caught up.
+    _ = worlds.secretly_either(
+      owner: ann,
+      outsiders: [copy wes, signed_in("admin")],
+      () => give_three_verdicts(id, ann, bo, cy),
+      () => give_three_verdicts(id, cy, ann, bo),
+    )
+
+    [first, second] = wes.send(Server.complaints.list(id, Query {})).rows else panic("not listed")
+    expect first.given_at == second.given_at
+  })
+}
+
+fn give_three_verdicts(id: Str, first: TestClient, second: TestClient, third: TestClient) -> Reply {
+  praise(first, id, 1)
+  complain(second, id, 1, :unclear, comment: "Which one?")
+  third.post_call(Server.verdicts.give(id, 1, :failed(:unclear), "Where is it?"))
 }
 
 test "no request breaks a rule or panics" (seed: request_search.Seed) with scenarios {

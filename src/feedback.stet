@@ -2,10 +2,32 @@
 // as.
 import ../share/reasons { Reason }
 import ./cures { Complaint, Rewrite }
-import ./state { Verdict }
+import ./state { Answer, Verdict }
 
 // Nothing in here says who gave a verdict.
 pub data Feedback { rewrites: List<Rewrite>, verdicts: List<Verdict> }
+
+// The key has every field of a verdict, since any that tied would stay in the order that they came
+// in, which is that of their readers' ids.
+pub fn oldest_first(verdicts: [Verdict]) -> List<Verdict> {
+  verdicts.sorted_by(
+    it => (it.given_at, it.given_during, it.version, sort_key(it.answer), it.comment[..])
+  )
+}
+
+fn sort_key(answer: Answer) -> Int {
+  match answer {
+    :helpful => -1
+    :failed(reason) => Int(reason)
+  }
+}
+
+// Nothing is left of the order that the verdicts were stored in.
+pub proof fn stored_order_is_lost(one: [Verdict], other: [Verdict]) {
+  require is_permutation(one, other)
+
+  claim identical(oldest_first(one), oldest_first(other))
+}
 
 pub fn Feedback.complaints(self) -> List<Complaint> {
   @verdicts.filter_map(verdict => verdict.complaint())
