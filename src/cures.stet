@@ -6,6 +6,12 @@ import ../share/reasons { Reason }
 // A version's number, and the reasons that its writer ticked.
 pub data Rewrite { number: Int, cures: List<Reason> }
 
+pub spec fn are_oldest_first(rewrites: [Rewrite]) -> Bool {
+  every later in 0..rewrites.size {
+    every earlier in 0..later { rewrites[earlier].number < rewrites[later].number }
+  }
+}
+
 // `version` is the one that the reader judged, and `given_during` is the one that was current by
 // then. They differ if the article was rewritten while they had it open.
 pub data Complaint { reason: Reason, version: Int, given_during: Int } where version <= given_during
@@ -20,6 +26,15 @@ pub fn set_aside_by(complaint: Complaint, rewrites: [Rewrite]) -> Int? {
   claim if result is some(number) {
     number > complaint.given_during and any rewrite in rewrites {
       rewrite.number == number and rewrite.cures.has(complaint.reason)
+    }
+  }
+
+  // It's the first such rewrite.
+  claim if are_oldest_first(rewrites) and result is some(number) {
+    every rewrite in rewrites {
+      if complaint.given_during < rewrite.number < number {
+        not rewrite.cures.has(complaint.reason)
+      }
     }
   }
 
@@ -49,6 +64,13 @@ pub fn failed_cure(complaint: Complaint, rewrites: [Rewrite]) -> Int? {
     }
   }
 
+  // It counts against the latest cure that its reader had.
+  claim if are_oldest_first(rewrites) and result is some(number) {
+    every rewrite in rewrites {
+      if number < rewrite.number <= complaint.version { not rewrite.cures.has(complaint.reason) }
+    }
+  }
+
   if complaint.version < complaint.given_during { return none }
   rewrite = try rewrites.last_where(it => {
     it.number <= complaint.version and it.cures.has(complaint.reason)
@@ -62,6 +84,14 @@ pub fn is_standing(complaint: Complaint, rewrites: [Rewrite]) -> Bool {
 }
 
 pub fn raises_flag(complaint: Complaint, rewrites: [Rewrite]) -> Bool {
+  // Its version was current, and its reason had been ticked by then and hasn't been since.
+  claim result
+    == (complaint.version == complaint.given_during
+      and any rewrite in rewrites { rewrite.cures.has(complaint.reason) }
+      and every rewrite in rewrites {
+        if rewrite.cures.has(complaint.reason) { rewrite.number <= complaint.version }
+      })
+
   is_standing(complaint, rewrites) and failed_cure(complaint, rewrites) is not none
 }
 
