@@ -82,6 +82,10 @@ pub fn State.version(self, article_id: Str, number: Int) -> Version {
   @versions.get((article_id, number)) else panic("an article has each version up to its latest")
 }
 
+fn State.is_archived(self, article_id: Str) -> Bool {
+  @articles.get(article_id)?.is_archived == true
+}
+
 pub fn State.rewrites(self, article_id: Str) -> List<Rewrite> {
   history = @versions.all().under(article_id)
   history.map(row => Rewrite { number: row.key().1, cures: row.value().cures })
@@ -139,6 +143,27 @@ pub State is saved_state.Stored {
     kept_order = tx.keeps_rule("an article stays, and gains one version at a time", in_order)
     proved require kept_order
 
+    changes_enough = versions.all_changes(before.versions, (key, _, saved) => {
+      version = saved else return true
+      if not before.articles.has(key.0) { return version.cures.is_empty() }
+      previous = versions.get((key.0, key.1 - 1)) else return false
+      (was, now) = (previous.content, version.content)
+      now.title != was.title
+        or now.body != was.body
+        or (now.topic != was.topic and version.cures.is_empty())
+    })
+
+    kept_changes =
+      tx.keeps_rule("a rewrite changes something, and a cure changes the words", changes_enough)
+    proved require kept_changes
+
+    archive_is_closed = verdicts.all_changes(before.verdicts, (key, _, _) => {
+      not before.is_archived(key.0) and not after.is_archived(key.0)
+    }) and versions.all_changes(before.versions, (key, _, _) => not before.is_archived(key.0))
+
+    kept_archive = tx.keeps_rule("an archived article isn't rated or rewritten", archive_is_closed)
+    proved require kept_archive
+
     only_own = verdicts.all_changes(before.verdicts, (key, _, stored) => {
       key.2 == tx.user_id and stored?.owner == tx.user_id
     })
@@ -169,5 +194,13 @@ pub State is saved_state.Stored {
 
     kept_dates = tx.keeps_rule("a verdict records its version, and the current one", is_dated)
     proved require kept_dates
+
+    in_time = verdicts.all_changes(before.verdicts, (key, _, _) => {
+      if key.1 >= (articles.get(key.0)?.latest else 0) { return true }
+      versions.get((key.0, key.1 + 1)) is some(next) and tx.now <= next.saved_at + 24h
+    })
+
+    kept_time = tx.keeps_rule("a replaced version takes verdicts for a day at most", in_time)
+    proved require kept_time
   }
 }

@@ -5,25 +5,34 @@ const writer = Role.writer.rank()
 
 // Returns whether the rules let `user_id` make this edit, starting from a State in which Ann has
 // written two articles. "wifi" has one version and "vpn" has two, both of which Bo has rated.
-fn is_allowed(user_id: Str, role: Int = 0, make_edit: fn(edit State)) -> Bool {
+// `age` is how long ago that was, and `are_archived` applies to both.
+fn is_allowed(
+  user_id: Str,
+  role: Int = 0,
+  age: Duration = 0s,
+  are_archived: Bool = false,
+  make_edit: fn(edit State),
+) -> Bool {
   var before = State {}
   before.versions.insert(("wifi", 1), version_by("ann"))
-  before.articles.insert("wifi", Article { latest: 1 })
-  before.articles.insert("vpn", Article { latest: 2 })
+  before.articles.insert("wifi", Article { latest: 1, is_archived: are_archived })
+  before.articles.insert("vpn", Article { latest: 2, is_archived: are_archived })
   for number in 1..=2 {
     before.versions.insert(("vpn", number), version_by("ann"))
     rate(edit before, "bo", number, given_during: number, answer: :failed(:unclear))
   }
 
-  var after = copy before, tx = saved_state.fake_tx(user_id, Moment.epoch(), role)
+  var after = copy before, tx = saved_state.fake_tx(user_id, Moment.epoch() + age, role)
   make_edit(edit after)
   saved_state.run_rules(before, after, edit tx)
   tx.broken_rule is none  // It's an Error, whose text() is the rule's message, or else its name.
 }
 
+const original = Content { title: "Join the Wi-Fi", topic: "Network", body: "Pick Office." }
+const reworded = Content { ..original, body: "Pick Guest." }
+
 fn version_by(author_id: Str) -> Version {
-  content = Content { title: "Join the Wi-Fi", topic: "Network", body: "Pick Office." }
-  Version { content, author_id, saved_at: Moment.epoch() }
+  Version { content: original, author_id, saved_at: Moment.epoch() }
 }
 
 test "only an admin can set someone else's name" {
@@ -37,8 +46,14 @@ test "a saved version never changes" {
   expect not is_allowed("ann", writer, db => db.versions.remove(("wifi", 1)))
 }
 
-fn add_version(edit db: State, number: Int, author_id: Str) {
-  db.versions.put(("wifi", number), version_by(author_id))
+fn add_version(
+  edit db: State,
+  number: Int,
+  author_id: Str,
+  content: Content = reworded,
+  cures: List<Reason> = [],
+) {
+  db.versions.put(("wifi", number), Version { ..version_by(author_id), content, cures })
   db.articles.put("wifi", Article { latest: number })
 }
 
@@ -56,7 +71,46 @@ test "an article stays, and gains one version at a time" {
   expect not is_allowed("ann", writer, db => db.articles.remove("wifi"))
   expect not is_allowed("ann", writer, db => add_version(edit db, 3, "ann"))
   expect not is_allowed("ann", writer, db => db.articles.put("wifi", Article { latest: 2 }))
-  expect not is_allowed("ann", writer, db => db.versions.put(("wifi", 2), version_by("ann")))
+  expect not is_allowed("ann", writer, db => db.articles.put("vpn", Article { latest: 1 }))
+  unlisted = Version { ..version_by("ann"), content: reworded }
+  expect not is_allowed("ann", writer, db => db.versions.put(("wifi", 2), unlisted))
+}
+
+fn may_rewrite(content: Content, cures: List<Reason>) -> Bool {
+  is_allowed("ann", writer, db => add_version(edit db, 2, "ann", content, cures))
+}
+
+test "a rewrite changes something, and a cure changes the words" {
+  moved = Content { ..original, topic: "Office" }
+  expect may_rewrite(each(reworded, Content { ..original, title: "Get online" }), [:unclear])
+  expect may_rewrite(moved, []) and not may_rewrite(original, [])
+  expect not may_rewrite(each(original, moved), [:unclear])
+}
+
+test "a first version cures nothing" {
+  cures = Reason.all[..each(0, 1)]
+  is_published = is_allowed("ann", writer, db => {
+    db.versions.put(("fax", 1), Version { ..version_by("ann"), cures })
+    db.articles.put("fax", Article { latest: 1 })
+  })
+
+  expect is_published == cures.is_empty()
+}
+
+test "an archived article isn't rated or rewritten" {
+  expect not is_allowed("cy", are_archived: true, db => rate(edit db, "cy", each(1, 2)))
+  expect not is_allowed("bo", are_archived: true, db => rate(edit db, "bo", 2))
+  expect not is_allowed("ann", writer, are_archived: true, db => add_version(edit db, 2, "ann"))
+}
+
+test "nor is it rated in the change that archives or restores it" {
+  (was_archived, is_rated) = (each(false, true), each(false, true))
+  is_saved = is_allowed("cy", writer, are_archived: was_archived, db => {
+    db.articles.put("vpn", Article { latest: 2, is_archived: not was_archived })
+    if is_rated { rate(edit db, "cy", 2) }
+  })
+
+  expect is_saved != is_rated
 }
 
 // Saves a verdict on "vpn", without any of the mutation's checks.
@@ -100,4 +154,10 @@ test "a verdict records its version, and the current one" {
   }
 
   expect not is_allowed("cy", db => db.verdicts.put(("vpn", 1, "cy"), Private("cy", misfiled)))
+}
+
+test "a replaced version takes verdicts for a day at most" {
+  expect is_allowed("cy", age: 24h, db => rate(edit db, "cy", 1))
+  expect not is_allowed("cy", age: 24h + 1ms, db => rate(edit db, "cy", 1))
+  expect is_allowed("cy", age: 9_000h, db => rate(edit db, "cy", 2))
 }
