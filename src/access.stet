@@ -4,6 +4,7 @@ import calls
 import server/backend { Staff, User }
 import server/private_rows { Private }
 import ./feedback { Feedback }
+import ./meaning
 import ./roles { Role }
 import ./state { Article, State, Verdict }
 
@@ -24,6 +25,10 @@ pub fn published_article(db: State, id: Str) -> Article {
 }
 
 pub fn published_articles(db: State) -> Map<Text, Article> {
+  claim every id: Text {
+    result.get(id) == if meaning.is_published(db, id) { db.articles.row(id) } else { none }
+  }
+
   var articles = db.articles.all().to_map()
   articles.retain((_, article) => not article.is_archived)
   articles
@@ -80,11 +85,14 @@ pub fn read_own(user: User, stored: Private<Verdict>) -> Verdict? {
 
 // A writer may read all of an article's verdicts, without their readers' ids.
 pub fn feedback_on(db: State, staff: Staff, article_id: Str) -> Feedback {
-  claim if succeeds { staff.role >= Role.writer.rank() }
+  claim succeeds == (staff.role >= Role.writer.rank())
+  claim if succeeds {
+    is_permutation(result.verdicts, meaning.verdicts_on(db, article_id))
+  }
 
   if staff.role < Role.writer.rank() { fail calls.forbidden("Only a writer can see that.") }
-  rows = db.verdicts.all().under(article_id).values()
-  verdicts = rows.filter_map(stored => copy stored.read(private_rows.read_as(stored.owner)))
+  rows = db.verdict_rows(article_id)
+  verdicts = rows.filter_map(((_, stored)) => copy stored.read(private_rows.read_as(stored.owner)))
 
   // The rows are in the order of their readers' ids, which would hint at who said what.
   Feedback { rewrites: db.rewrites(article_id), verdicts: feedback.oldest_first(verdicts) }

@@ -6,6 +6,7 @@ import server/saved_state
 import server/store
 import ../share/reasons { Reason }
 import ./cures { Complaint, Rewrite }
+import ./meaning
 import ./roles { Role }
 
 // A form shows the message that follows each `where`.
@@ -87,8 +88,30 @@ fn State.is_archived(self, article_id: Str) -> Bool {
 }
 
 pub fn State.rewrites(self, article_id: Str) -> List<Rewrite> {
-  history = @versions.all().under(article_id)
-  history.map(row => Rewrite { number: row.key().1, cures: row.value().cures })
+  claim meaning.are_rewrites_of(self, article_id, result)
+
+  history = @versions.all().under(article_id).to_list()
+  history.map(((key, version)) => Rewrite { number: key.1, cures: version.cures })
+}
+
+pub fn State.verdict_rows(self, article_id: Str) -> List<(VerdictKey, Private<Verdict>)> {
+  spec wanted = @verdicts.entries().filter(row => row.0.0 == article_id)
+  claim identical(result, wanted)
+
+  rows = @verdicts.all().under(article_id).to_list()
+  prove rows.strictly_sorted((a, b) => a.0 < b.0)
+  prove @verdicts.entries().strictly_sorted((a, b) => a.0 < b.0)
+  prove wanted.strictly_sorted((a, b) => a.0 < b.0)
+  prove every row in rows {
+    any other in wanted { identical(row, other) }
+  }
+
+  prove every row in wanted {
+    any other in rows { identical(row, other) }
+  }
+
+  proof same_members_sorted(rows, wanted, (a, b) => a.0 < b.0)
+  rows
 }
 
 pub const database = saved_state.Database<State>.new()
