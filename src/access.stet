@@ -86,9 +86,7 @@ pub fn read_own(user: User, stored: Private<Verdict>) -> Verdict? {
 // A writer may read all of an article's verdicts, without their readers' ids.
 pub fn feedback_on(db: State, staff: Staff, article_id: Str) -> Feedback {
   claim succeeds == (staff.role >= Role.writer.rank())
-  claim if succeeds {
-    is_permutation(result.verdicts, meaning.verdicts_on(db, article_id))
-  }
+  claim if succeeds { meaning.is_feedback_on(db, article_id, result) }
 
   if staff.role < Role.writer.rank() { fail calls.forbidden("Only a writer can see that.") }
   rows = db.verdict_rows(article_id)

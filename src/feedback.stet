@@ -36,19 +36,39 @@ pub fn Feedback.complaints(self) -> List<Complaint> {
 // A reason's standing complaints. It's flagged if any of them were raised again after a cure.
 pub data Tally { key reason: Reason, standing: Int, raised_again: Int }
 
-// Has the reasons with standing complaints, commonest first.
-pub fn Feedback.tallies(self) -> List<Tally> {
-  complaints = @complaints()
-  all = Reason.all.map(reason => tally(reason, complaints, @rewrites))
-  all.filter(it => it.standing > 0).sorted_by(it => -it.standing)
-}
-
-fn tally(reason: Reason, complaints: [Complaint], rewrites: [Rewrite]) -> Tally {
+pub fn Feedback.tally(self, reason: Reason) -> Tally {
   Tally {
     reason,
-    standing: complaints.count(it => it.reason == reason and cures.is_standing(it, rewrites)),
-    raised_again: complaints.count(it => it.reason == reason and cures.raises_flag(it, rewrites)),
+    standing: @verdicts.count(
+      it => it.answer == :failed(reason) and cures.is_standing(it.as_complaint(reason), @rewrites)
+    ),
+    raised_again: @verdicts.count(
+      it => it.answer == :failed(reason) and cures.raises_flag(it.as_complaint(reason), @rewrites)
+    ),
   }
+}
+
+// Has the reasons with standing complaints, commonest first.
+pub fn Feedback.tallies(self) -> List<Tally> {
+  claim result.all_distinct(it => it.reason)
+  claim every it in result { it == @tally(it.reason) and it.standing > 0 }
+  claim every reason: Reason { result.has(@tally(reason)) or @tally(reason).standing == 0 }
+  claim result.sum(it => it.standing) == Reason.all.sum(reason => @tally(reason).standing)
+  claim result.count(it => it.raised_again > 0)
+    == Reason.all.count(reason => @tally(reason).raised_again > 0)
+
+  commonest_first(Reason.all.map(reason => @tally(reason)))
+}
+
+fn commonest_first(all: [Tally]) -> List<Tally> {
+  proved require every it in all { 0 <= it.raised_again <= it.standing }
+  claim every it in result { all.has(it) and it.standing > 0 }
+  claim every it in all { result.has(it) or it.standing == 0 }
+  claim if all.all_distinct(it => it.reason) { result.all_distinct(it => it.reason) }
+  claim result.sum(it => it.standing) == all.sum(it => it.standing)
+  claim result.count(it => it.raised_again > 0) == all.count(it => it.raised_again > 0)
+
+  all.filter(it => it.standing > 0).sorted_by(it => -it.standing)
 }
 
 // How many verdicts a version has had, and how many of them said that it helped.

@@ -1,8 +1,13 @@
 // What the writers' figures mean, in terms of the saved rows alone. Only claims use this. It
 // mustn't call the code that works the figures out, or one slip would change both.
 import server/private_rows { Private }
+import ../share/reasons { Reason }
 import ./cures { Rewrite, are_oldest_first }
-import ./state { State, Verdict }
+import ./feedback { Feedback, Score, Tally }
+import ./ranking { RankedArticle }
+import ./state { State, Verdict, VerdictKey }
+
+// ## An article's rows
 
 pub spec fn is_published(db: State, id: Text) -> Bool {
   db.articles.row(id) is some(article) and not article.is_archived
@@ -10,6 +15,10 @@ pub spec fn is_published(db: State, id: Text) -> Bool {
 
 pub spec fn verdict_in(stored: Private<Verdict>) -> Verdict? {
   stored.read(private_rows.read_as(stored.owner))
+}
+
+pub spec fn verdict_at(db: State, key: VerdictKey) -> Verdict? {
+  verdict_in(try db.verdicts.row(key))
 }
 
 pub spec fn verdicts_on(db: State, id: Text) -> [Verdict] {
@@ -24,4 +33,64 @@ pub spec fn are_rewrites_of(db: State, id: Text, rewrites: [Rewrite]) -> Bool {
   }
 
   none_is_made_up and none_is_missed and are_oldest_first(rewrites)
+}
+
+pub spec fn is_feedback_on(db: State, id: Text, heard: Feedback) -> Bool {
+  is_permutation(heard.verdicts, verdicts_on(db, id)) and are_rewrites_of(db, id, heard.rewrites)
+}
+
+pub spec fn is_ticked(db: State, id: Text, version: Int, reason: Reason) -> Bool {
+  db.versions.row((id, version)) is some(saved) and saved.cures.has(reason)
+}
+
+// ## The ranking
+
+// The verdict gives this reason, and no version that was saved after it ticks that.
+pub spec fn stands(db: State, id: Text, verdict: Verdict, reason: Reason) -> Bool {
+  verdict.answer == :failed(reason) and every version: Int {
+    version <= verdict.given_during or not is_ticked(db, id, version, reason)
+  }
+}
+
+// Its reader had the current version, and that or an earlier one was meant to cure the reason.
+pub spec fn follows_a_cure(db: State, id: Text, verdict: Verdict, reason: Reason) -> Bool {
+  verdict.version == verdict.given_during and any version: Int {
+    version <= verdict.version and is_ticked(db, id, version, reason)
+  }
+}
+
+pub spec fn standing(db: State, id: Text, reason: Reason) -> Int {
+  verdicts_on(db, id).count(it => stands(db, id, it, reason))
+}
+
+pub spec fn raised_again(db: State, id: Text, reason: Reason) -> Int {
+  verdicts_on(db, id).count(it => stands(db, id, it, reason) and follows_a_cure(db, id, it, reason))
+}
+
+// Each reason with standing complaints has one tally, and no other has any.
+pub spec fn are_tallies_of(db: State, id: Text, tallies: [Tally]) -> Bool {
+  each_is_true = every it in tallies {
+    0 < it.standing
+      and it.standing == standing(db, id, it.reason)
+      and it.raised_again == raised_again(db, id, it.reason)
+  }
+
+  none_is_missed = every reason: Reason {
+    standing(db, id, reason) == 0 or any it in tallies { it.reason == reason }
+  }
+
+  each_is_true and none_is_missed and tallies.all_distinct(it => it.reason)
+}
+
+pub spec fn is_score_of(db: State, id: Text, version: Int, score: Score) -> Bool {
+  given = verdicts_on(db, id)
+  score.verdicts == given.count(it => it.version == version)
+    and score.helpful == given.count(it => it.version == version and it.answer == :helpful)
+}
+
+pub spec fn has_true_figures(db: State, row: RankedArticle) -> Bool {
+  row.standing == Reason.all.sum(reason => standing(db, row.id, reason))
+    and row.flags == Reason.all.count(reason => raised_again(db, row.id, reason) > 0)
+    and are_tallies_of(db, row.id, row.tallies)
+    and is_score_of(db, row.id, row.version, row.score)
 }

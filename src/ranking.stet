@@ -1,9 +1,13 @@
 // The writers' list of which articles most need a rewrite.
 import text_search
 import server/backend { Staff }
+import ../share/reasons { Reason }
 import ./access
 import ./feedback { Score, Tally }
-import ./state { State }
+import ./meaning
+import ./meaning_proofs
+import ./roles { Role }
+import ./state { State, Verdict, VerdictKey }
 
 pub data RankedArticle {
   key id: Text,
@@ -17,14 +21,39 @@ pub data RankedArticle {
 }
 
 export query articles(staff: Staff, db: State) -> List<RankedArticle> {
+  claim if staff.role >= Role.writer.rank() { succeeds }
+
+  // Each published article is listed once, and no other is.
+  claim if succeeds { result.all_distinct(row => row.id) }
+  claim if succeeds {
+    every id: Text {
+      meaning.is_published(db, id) == any row in result { row.id == id }
+    }
+  }
+
+  // Its figures are those of its own saved verdicts and ticks.
+  claim if succeeds {
+    every row in result {
+      db.articles.row(row.id)?.latest == row.version and meaning.has_true_figures(db, row)
+    }
+  }
+
+  claim if succeeds { are_worst_first(result) }
+
   published = access.published_articles(db)
   worst_first(published.map((id, article) => summary(db, staff, id, article.latest)))
 }
 
 pub fn summary(db: State, staff: Staff, id: Str, version: Int) -> RankedArticle {
+  claim succeeds == (staff.role >= Role.writer.rank())
+  claim if succeeds { result.id == id and result.version == version }
+  claim if succeeds { meaning.has_true_figures(db, result) }
+
   content = db.version(id, version).content
   heard = access.feedback_on(db, staff, id)
   tallies = heard.tallies()
+  proof meaning_proofs.tallies_agree(db, id, heard)
+  proof meaning_proofs.score_agrees(db, id, heard, version)
   RankedArticle {
     id,
     title: content.title,
@@ -37,10 +66,72 @@ pub fn summary(db: State, staff: Staff, id: Str, version: Int) -> RankedArticle 
   }
 }
 
+// The most standing complaints come first, and among equals, the most flags.
+spec fn are_worst_first(rows: [RankedArticle]) -> Bool {
+  every i in 1..rows.size {
+    (rows[i - 1].standing, rows[i - 1].flags) >= (rows[i].standing, rows[i].flags)
+  }
+}
+
 fn worst_first(rows: [RankedArticle]) -> List<RankedArticle> {
   claim is_permutation(result, rows)
-  claim every i in 1..result.size { result[i - 1].standing >= result[i].standing }
+  claim are_worst_first(result)
 
   by_flags = rows.sorted_by(row => (-row.flags, text_search.fold(row.title)))
   by_flags.sorted_by(row => -row.standing)
+}
+
+// ## The harm that true figures rule out
+
+// A reader's complaint shows in the ranking for as long as no later version ticks its reason.
+pub proof fn no_complaint_goes_unheard(
+  db: State,
+  row: RankedArticle,
+  key: VerdictKey,
+  verdict: Verdict,
+  reason: Reason,
+) {
+  require meaning.has_true_figures(db, row)
+  require key.0 == row.id and meaning.verdict_at(db, key) == verdict
+  require verdict.answer == :failed(reason)
+  require every version: Int {
+    if meaning.is_ticked(db, row.id, version, reason) { version <= verdict.given_during }
+  }
+
+  claim row.standing > 0 and any tally in row.tallies { tally.reason == reason }
+
+  meaning_proofs.saved_verdict_is_listed(db, key, verdict)
+  prove meaning.stands(db, row.id, verdict, reason)
+  prove meaning.standing(db, row.id, reason) > 0
+  prove every other: Reason { meaning.standing(db, row.id, other) >= 0 }
+  prove Reason.all.has(reason)
+}
+
+// A writer's cure isn't flagged over what was said of older versions, or sent too late.
+pub proof fn no_cure_is_blamed_for_the_past(
+  db: State,
+  row: RankedArticle,
+  cure: Int,
+  reason: Reason,
+) {
+  require meaning.has_true_figures(db, row) and meaning.is_ticked(db, row.id, cure, reason)
+  require every key: VerdictKey {
+    if key.0 == row.id
+        and meaning.verdict_at(db, key) is some(it)
+        and it.answer == :failed(reason) {
+      it.version < cure or it.version < it.given_during
+    }
+  }
+
+  claim every tally in row.tallies {
+    if tally.reason == reason { tally.raised_again == 0 }
+  }
+
+  prove every it in meaning.verdicts_on(db, row.id) {
+    not (meaning.stands(db, row.id, it, reason) and it.version == it.given_during)
+  } by {
+    meaning_proofs.listed_verdict_is_saved(db, row.id, it)
+  }
+
+  prove meaning.raised_again(db, row.id, reason) == 0
 }

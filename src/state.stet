@@ -52,6 +52,11 @@ pub data Verdict {
 
 pub fn Verdict.complaint(self) -> Complaint? {
   :failed(reason) = @answer else return none
+  @as_complaint(reason)
+}
+
+// The complaint that this would be, had its reader given that reason.
+pub fn Verdict.as_complaint(self, reason: Reason) -> Complaint {
   Complaint { reason, version: @version, given_during: @given_during }
 }
 

@@ -1,0 +1,67 @@
+// Lemmas that tie what feedback.stet counts in its lists to what meaning.stet says of the tables.
+import ../share/reasons { Reason }
+import ./cures { Rewrite }
+import ./feedback { Feedback }
+import ./meaning
+import ./state { State, Verdict, VerdictKey }
+
+pub proof fn tallies_agree(db: State, id: Text, heard: Feedback) {
+  require meaning.is_feedback_on(db, id, heard)
+
+  claim every reason: Reason {
+    heard.tally(reason).standing == meaning.standing(db, id, reason)
+      and heard.tally(reason).raised_again == meaning.raised_again(db, id, reason)
+  } by {
+    tally_agrees(db, id, heard, reason)
+  }
+}
+
+proof fn tally_agrees(db: State, id: Text, heard: Feedback, reason: Reason) {
+  require meaning.is_feedback_on(db, id, heard)
+
+  claim heard.tally(reason).standing == meaning.standing(db, id, reason)
+  claim heard.tally(reason).raised_again == meaning.raised_again(db, id, reason)
+
+  prove every it in heard.verdicts {
+    if it.answer == :failed(reason) {
+      cures.is_standing(it.as_complaint(reason), heard.rewrites)
+        == meaning.stands(db, id, it, reason)
+    }
+  }
+
+  prove every it in heard.verdicts {
+    (cures.failed_cure(it.as_complaint(reason), heard.rewrites) is not none)
+      == meaning.follows_a_cure(db, id, it, reason)
+  }
+}
+
+pub proof fn score_agrees(db: State, id: Text, heard: Feedback, version: Int) {
+  require meaning.is_feedback_on(db, id, heard)
+
+  claim meaning.is_score_of(db, id, version, heard.score(version))
+}
+
+pub proof fn saved_verdict_is_listed(db: State, key: VerdictKey, verdict: Verdict) {
+  require meaning.verdict_at(db, key) == verdict
+
+  claim meaning.verdicts_on(db, key.0).has(verdict)
+
+  prove any row in db.verdicts.entries() { row.0 == key and meaning.verdict_in(row.1) == verdict }
+  prove any row in db.verdicts.entries().filter(it => it.0.0 == key.0) {
+    meaning.verdict_in(row.1) == verdict
+  }
+}
+
+pub proof fn listed_verdict_is_saved(db: State, id: Text, verdict: Verdict) {
+  require meaning.verdicts_on(db, id).has(verdict)
+
+  claim any key: VerdictKey { key.0 == id and meaning.verdict_at(db, key) == verdict }
+
+  prove any row in db.verdicts.entries().filter(it => it.0.0 == id) {
+    meaning.verdict_in(row.1) == verdict
+  }
+
+  prove any row in db.verdicts.entries() {
+    row.0.0 == id and meaning.verdict_at(db, row.0) == verdict
+  }
+}
