@@ -1,7 +1,7 @@
 // Adds up what readers have said about one article. cures.stet decides what each complaint counts
 // as.
 import ../share/reasons { Reason }
-import ./cures { Complaint, Rewrite }
+import ./cures { Rewrite }
 import ./state { Answer, Verdict }
 
 // Nothing in here says who gave a verdict.
@@ -27,10 +27,6 @@ pub proof fn stored_order_is_lost(one: [Verdict], other: [Verdict]) {
   require is_permutation(one, other)
 
   claim identical(oldest_first(one), oldest_first(other))
-}
-
-pub fn Feedback.complaints(self) -> List<Complaint> {
-  @verdicts.filter_map(verdict => verdict.complaint())
 }
 
 // A reason's standing complaints. It's flagged if any of them were raised again after a cure.
@@ -92,15 +88,19 @@ pub data CureResult {
 }
 
 pub fn Feedback.cure_result(self, version: Int, reason: Reason) -> CureResult {
-  complaints = @complaints().filter(it => it.reason == reason)
   CureResult {
     reason,
     version,
-    set_aside: complaints.count(it => cures.set_aside_by(it, @rewrites) == version),
-    raised_again: complaints.count(it => cures.failed_cure(it, @rewrites) == version),
-    verdicts: @verdicts.count(it => {
-      had_they_complained = Complaint { reason, version: it.version, given_during: it.given_during }
-      cures.failed_cure(had_they_complained, @rewrites) == version
-    }),
+    set_aside: @verdicts.count(
+      it => it.answer == :failed(reason)
+        and cures.set_aside_by(it.as_complaint(reason), @rewrites) == version
+    ),
+    raised_again: @verdicts.count(
+      it => it.answer == :failed(reason)
+        and cures.failed_cure(it.as_complaint(reason), @rewrites) == version
+    ),
+    verdicts: @verdicts.count(
+      it => cures.failed_cure(it.as_complaint(reason), @rewrites) == version
+    ),
   }
 }

@@ -3,8 +3,9 @@
 import server/private_rows { Private }
 import ../share/reasons { Reason }
 import ./cures { Rewrite, are_oldest_first }
-import ./feedback { Feedback, Score, Tally }
+import ./feedback { CureResult, Feedback, Score, Tally }
 import ./ranking { RankedArticle }
+import ./report { VersionEntry }
 import ./state { State, Verdict, VerdictKey }
 
 // ## An article's rows
@@ -93,4 +94,46 @@ pub spec fn has_true_figures(db: State, row: RankedArticle) -> Bool {
     and row.flags == Reason.all.count(reason => raised_again(db, row.id, reason) > 0)
     and are_tallies_of(db, row.id, row.tallies)
     and is_score_of(db, row.id, row.version, row.score)
+}
+
+// ## The report
+
+// `cure` is the first version to tick the reason after the verdict came.
+pub spec fn is_next_cure(db: State, id: Text, verdict: Verdict, reason: Reason, cure: Int) -> Bool {
+  opaque
+  verdict.given_during < cure and is_ticked(db, id, cure, reason) and every other: Int {
+    if verdict.given_during < other < cure { not is_ticked(db, id, other, reason) }
+  }
+}
+
+// The verdict's reader had the current version, and `cure` was by then the latest to tick the
+// reason.
+pub spec fn tests_cure(db: State, id: Text, verdict: Verdict, reason: Reason, cure: Int) -> Bool {
+  opaque
+  verdict.version == verdict.given_during
+    and cure <= verdict.version
+    and is_ticked(db, id, cure, reason)
+    and every other: Int {
+      if cure < other <= verdict.version { not is_ticked(db, id, other, reason) }
+    }
+}
+
+pub spec fn is_true_result(db: State, id: Text, cure: CureResult) -> Bool {
+  (given, reason, version) = (verdicts_on(db, id), cure.reason, cure.version)
+  set_aside =
+    given.count(it => it.answer == :failed(reason) and is_next_cure(db, id, it, reason, version))
+  came_back =
+    given.count(it => it.answer == :failed(reason) and tests_cure(db, id, it, reason, version))
+  verdicts = given.count(it => tests_cure(db, id, it, reason, version))
+  cure.set_aside == set_aside and cure.raised_again == came_back and cure.verdicts == verdicts
+}
+
+// It has the version's score, and a result for each of its ticks.
+pub spec fn is_true_entry(db: State, id: Text, entry: VersionEntry) -> Bool {
+  db.versions.row((id, entry.number)) is some(saved)
+    and entry.cures.map(cure => cure.reason) == saved.cures
+    and is_score_of(db, id, entry.number, entry.score)
+    and every cure in entry.cures {
+      cure.version == entry.number and is_true_result(db, id, cure)
+    }
 }

@@ -41,6 +41,48 @@ pub proof fn score_agrees(db: State, id: Text, heard: Feedback, version: Int) {
   claim meaning.is_score_of(db, id, version, heard.score(version))
 }
 
+proof fn cures_agree(
+  db: State,
+  id: Text,
+  rewrites: [Rewrite],
+  verdict: Verdict,
+  reason: Reason,
+  cure: Int,
+) {
+  require meaning.are_rewrites_of(db, id, rewrites)
+
+  spec complaint = verdict.as_complaint(reason)
+  claim (cures.set_aside_by(complaint, rewrites) == cure)
+    == meaning.is_next_cure(db, id, verdict, reason, cure)
+  claim (cures.failed_cure(complaint, rewrites) == cure)
+    == meaning.tests_cure(db, id, verdict, reason, cure)
+}
+
+pub proof fn result_agrees(db: State, id: Text, heard: Feedback, version: Int, reason: Reason) {
+  require meaning.is_feedback_on(db, id, heard)
+
+  claim meaning.is_true_result(db, id, heard.cure_result(version, reason))
+
+  prove every it in heard.verdicts {
+    (cures.set_aside_by(it.as_complaint(reason), heard.rewrites) == version)
+        == meaning.is_next_cure(db, id, it, reason, version)
+      and (cures.failed_cure(it.as_complaint(reason), heard.rewrites) == version)
+        == meaning.tests_cure(db, id, it, reason, version)
+  } by {
+    cures_agree(db, id, heard.rewrites, it, reason, version)
+  }
+
+  spec counted = heard.cure_result(version, reason)
+  prove counted.set_aside == heard.verdicts.count(
+    it => it.answer == :failed(reason) and meaning.is_next_cure(db, id, it, reason, version)
+  )
+  prove counted.raised_again == heard.verdicts.count(
+    it => it.answer == :failed(reason) and meaning.tests_cure(db, id, it, reason, version)
+  )
+  prove counted.verdicts
+    == heard.verdicts.count(it => meaning.tests_cure(db, id, it, reason, version))
+}
+
 pub proof fn saved_verdict_is_listed(db: State, key: VerdictKey, verdict: Verdict) {
   require meaning.verdict_at(db, key) == verdict
 

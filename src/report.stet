@@ -3,8 +3,11 @@ import calls
 import server/backend { Staff }
 import ./access
 import ./account
-import ./feedback { CureResult, Score }
+import ./feedback { CureResult, Feedback, Score }
+import ./meaning
+import ./meaning_proofs
 import ./ranking { RankedArticle }
+import ./roles { Role }
 import ./state { Content, State, Version }
 
 pub data VersionEntry {
@@ -20,23 +23,56 @@ pub data VersionEntry {
 pub data Report { summary: RankedArticle, is_archived: Bool, versions: List<VersionEntry> }
 
 export query overview(staff: Staff, db: State, id: Text) -> Report {
+  claim succeeds == (staff.role >= Role.writer.rank() and db.articles.row(id) is not none)
+  claim if succeeds {
+    result.summary.id == id
+      and db.articles.row(id)?.latest == result.summary.version
+      and meaning.has_true_figures(db, result.summary)
+  }
+
+  // It has each version, newest first, with the figures of the saved verdicts and ticks.
+  claim if succeeds {
+    every entry in result.versions { meaning.is_true_entry(db, id, entry) }
+  }
+
+  claim if succeeds {
+    result.versions.strictly_sorted((a, b) => a.number > b.number)
+  }
+
+  claim if succeeds {
+    every number: Int {
+      db.versions.row((id, number)) is none
+        or any entry in result.versions { entry.number == number }
+    }
+  }
+
   article = access.article_for_writer(db, staff, id)
   heard = access.feedback_on(db, staff, id)
-  versions = db.versions.all().under(id).reversed().map(row => {
-    number = row.key().1
-    Version { author_id, saved_at, note, cures, .. } = row.value()
-    VersionEntry {
-      number,
-      author: account.name_of(db, author_id),
-      saved_at,
-      note,
-      score: heard.score(number),
-      cures: cures.map(reason => heard.cure_result(number, reason)),
-    }
-  })
-
+  versions = heard.rewrites.map(rewrite => entry_for(db, id, heard, rewrite.number)).reversed()
   summary = ranking.summary(db, staff, id, article.latest)
   Report { summary, is_archived: article.is_archived, versions }
+}
+
+fn entry_for(db: State, id: Str, heard: Feedback, number: Int) -> VersionEntry {
+  proved require meaning.is_feedback_on(db, id, heard)
+  claim result.number == number and meaning.is_true_entry(db, id, result)
+
+  Version { author_id, saved_at, note, cures, .. } = db.version(id, number)
+  proof meaning_proofs.score_agrees(db, id, heard, number)
+  prove every reason in cures {
+    meaning.is_true_result(db, id, heard.cure_result(number, reason))
+  } by {
+    meaning_proofs.result_agrees(db, id, heard, number, reason)
+  }
+
+  VersionEntry {
+    number,
+    author: account.name_of(db, author_id),
+    saved_at,
+    note,
+    score: heard.score(number),
+    cures: cures.map(reason => heard.cure_result(number, reason)),
+  }
 }
 
 // `before` is none for an article's first version.
