@@ -7,6 +7,7 @@ import ../share/reasons { Reason }
 import ./access
 import ./cures
 import ./cures { Rewrite }
+import ./feedback { Feedback }
 import ./state { State, Verdict }
 
 pub type Status = standing | set_aside
@@ -26,9 +27,13 @@ pub data ListedComplaint {
 pub ListedComplaint is fields.Fields
 
 export query list(staff: Staff, db: State, id: Text, query: Query) -> ServerPage<ListedComplaint> {
+  page_of(access.feedback_on(db, staff, id), query)
+}
+
+fn page_of(heard: Feedback, query: Query) -> ServerPage<ListedComplaint> {
   (reasons, statuses) = (query.filter_values("reason"), query.filter_values("status"))
   words = query.search_words()
-  var found = oldest_first(db, staff, id)
+  var found = oldest_first(heard)
   found.retain(it => reasons.is_empty() or reasons.has(it.reason.name))
   found.retain(it => statuses.is_empty() or statuses.has(it.status.name))
   found.retain(it => words.all(word => text_search.contains(it.comment, word)))
@@ -39,8 +44,7 @@ export query list(staff: Staff, db: State, id: Text, query: Query) -> ServerPage
   query.page_of(found)
 }
 
-pub fn oldest_first(db: State, staff: Staff, id: Str) -> List<ListedComplaint> {
-  heard = access.feedback_on(db, staff, id)
+pub fn oldest_first(heard: Feedback) -> List<ListedComplaint> {
   var found = List<ListedComplaint>()
   for position, verdict in heard.verdicts {
     if listed(position, verdict, heard.rewrites) is some(complaint) { found.push(complaint) }

@@ -3,11 +3,11 @@ import text_search
 import server/backend { Staff }
 import ../share/reasons { Reason }
 import ./access
-import ./feedback { Score, Tally }
+import ./feedback { Feedback, Score, Tally }
 import ./meaning
 import ./meaning_proofs
 import ./roles { Role }
-import ./state { State, Verdict, VerdictKey }
+import ./state { Article, Content, State, Verdict, VerdictKey }
 
 pub data RankedArticle {
   key id: Text,
@@ -41,7 +41,7 @@ export query articles(staff: Staff, db: State) -> List<RankedArticle> {
   claim if succeeds { are_worst_first(result) }
 
   published = access.published_articles(db)
-  worst_first(published.map((id, article) => summary(db, staff, id, article.latest)))
+  worst_first(published.keys().map(id => summary(db, staff, id, published[id].latest)))
 }
 
 pub fn summary(db: State, staff: Staff, id: Str, version: Int) -> RankedArticle {
@@ -51,9 +51,13 @@ pub fn summary(db: State, staff: Staff, id: Str, version: Int) -> RankedArticle 
 
   content = db.version(id, version).content
   heard = access.feedback_on(db, staff, id)
-  tallies = heard.tallies()
   proof meaning_proofs.tallies_agree(db, id, heard)
   proof meaning_proofs.score_agrees(db, id, heard, version)
+  row_for(id, version, content, heard)
+}
+
+fn row_for(id: Str, version: Int, content: Content, heard: Feedback) -> RankedArticle {
+  tallies = heard.tallies()
   RankedArticle {
     id,
     title: content.title,

@@ -6,6 +6,7 @@ import ../share/reasons { Reason }
 import ./access
 import ./account
 import ./complaints
+import ./feedback { Feedback }
 import ./state { Article, Body, Content, State, Title, Topic, Version }
 
 pub type ChangeNote = state.ChangeNote
@@ -31,16 +32,19 @@ const comments_shown = 3
 
 export query brief(staff: Staff, db: State, id: Text) -> Brief {
   version = access.published_article(db, id).latest
-  standing = complaints.oldest_first(db, staff, id).filter(it => it.status is :standing).reversed()
-  grievances = Reason.all.map(reason => {
+  grievances = grievances_in(access.feedback_on(db, staff, id))
+  Brief { version, content: db.version(id, version).content, grievances }
+}
+
+fn grievances_in(heard: Feedback) -> List<Grievance> {
+  standing = complaints.oldest_first(heard).filter(it => it.status is :standing).reversed()
+  Reason.all.map(reason => {
     found = standing.filter(it => it.reason == reason)
     var comments = found.map(it => it.comment).filter(comment => not comment.is_blank())
     comments.truncate(comments_shown)
     is_flagged = found.any(it => it.failed_cure is not none)
     Grievance { reason, standing: found.size, is_flagged, comments }
   })
-
-  Brief { version, content: db.version(id, version).content, grievances }
 }
 
 // `cures` has the reasons that the writer ticked.
