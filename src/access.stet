@@ -6,7 +6,7 @@ import server/private_rows { Private }
 import ./feedback { Feedback }
 import ./meaning
 import ./roles { Role }
-import ./state { Article, State, Verdict }
+import ./state { Article, State, Verdict, VerdictKey }
 
 pub fn is_writer(user: User) -> Bool { user.role >= Role.writer.rank() }
 pub fn is_admin(user: User) -> Bool { user.role >= Role.admin.rank() }
@@ -53,6 +53,11 @@ pub fn wrote(db: State, user_id: Str, article_id: Str, version: Int) -> Bool {
   db.versions.get((article_id, version))?.author_id == user_id
 }
 
+pub fn versions_written_by(db: State, user: User, article_id: Str) -> List<Int> {
+  history = db.versions.all().under(article_id).to_list()
+  history.filter_map(((key, version)) => if version.author_id == user.id { key.1 } else { none })
+}
+
 pub fn article_to_rate(db: State, user_id: Str, id: Str, version: Int) -> Article {
   article = published_article(db, id)
   if version > article.latest or not db.versions.has((id, version)) {
@@ -66,15 +71,19 @@ pub fn article_to_rate(db: State, user_id: Str, id: Str, version: Int) -> Articl
   article
 }
 
-pub fn articles_rated_by(db: State, user: User) -> List<Text> {
-  ids = db.verdicts.all_with_key(it => it.reader, user.id).map(row => row.key().0)
-  Set.of(ids).keys()
+pub fn own_keys(db: State, user: User) -> List<VerdictKey> {
+  claim result.strictly_sorted((a, b) => a < b)
+  claim every key: VerdictKey {
+    result.has(key) == (key.2 == user.id and db.verdicts.row(key) is not none)
+  }
+
+  db.verdicts.all_with_key(it => it.reader, user.id).keys()
 }
 
-// The user's verdicts on one article, oldest version first.
-pub fn own_verdicts(db: State, user: User, article_id: Str) -> List<Verdict> {
-  rows = db.verdicts.all_with_key(it => it.reader, user.id).under(article_id).values()
-  rows.filter_map(stored => read_own(user, stored))
+// The user's verdicts on these versions of an article.
+pub fn own_verdicts(db: State, user: User, article_id: Str, versions: [Int]) -> List<Verdict> {
+  rows = versions.map(version => db.verdicts.get((article_id, version, user.id)))
+  rows.filter_map(stored => read_own(user, try stored))
 }
 
 pub fn read_own(user: User, stored: Private<Verdict>) -> Verdict? {

@@ -1,27 +1,134 @@
-// Proves that these queries' replies don't depend on who gave a verdict. Nothing calls this code.
+// Proves that no query about articles or verdicts says who gave someone else's verdict. Each
+// function asks one query of two States that differ only in what its caller mustn't learn, and
+// claims that the replies are the same. Nothing calls this code, so add a function for each new
+// query.
 import extra/data_table { Query }
 import server/backend { Staff, User }
 import ./access
+import ./archive
 import ./complaints
-import ./feedback
+import ./feedback { Feedback }
+import ./library
 import ./meaning
 import ./ranking
 import ./report
 import ./roles { Role }
-import ./state { State }
+import ./state { State, VerdictKey }
+import ./verdicts
 import ./writing
-
-// Each article has had the same verdicts in both, but any of them may be from another reader.
-spec fn differ_only_in_readers(one: State, other: State) -> Bool {
-  identical(other, State { ..one, verdicts: other.verdicts }) and every id: Text {
-    is_permutation(meaning.verdicts_on(one, id), meaning.verdicts_on(other, id))
-  }
-}
 
 type Outcome<T, E> = replied(T) | refused(E)
 
 fn outcome<T, E>(query: fn() -> T fails E) -> Outcome<T, E> {
   :replied(query() catch refusal { return :refused(refusal) })
+}
+
+// A refusal can give a secret away too, so this compares those as well.
+fn same_reply<T, E>(one: State, other: State, query: fn(State) -> T fails E) -> ProofOnly<Bool> {
+  (first, second) = (outcome(() => query(one)), outcome(() => query(other)))
+  proof_only(identical(first, second))
+}
+
+// ## Queries that say nothing of any verdict
+
+spec fn differ_only_in_verdicts(one: State, other: State) -> Bool {
+  identical(other, State { ..one, verdicts: other.verdicts })
+}
+
+pub fn article_hides_verdicts(one: State, other: State, id: Text) -> ProofOnly<Bool> fails nothing {
+  proved require differ_only_in_verdicts(one, other)
+  claim result
+
+  same_reply(one, other, db => library.article(db, id))
+}
+
+pub fn library_hides_verdicts(one: State, other: State, search: Text) -> ProofOnly<Bool>
+    fails nothing {
+  proved require differ_only_in_verdicts(one, other)
+  claim result
+
+  same_reply(one, other, db => library.shelves(db, search))
+}
+
+pub fn archive_hides_verdicts(one: State, other: State, staff: Staff) -> ProofOnly<Bool>
+    fails nothing {
+  proved require differ_only_in_verdicts(one, other)
+  claim result
+
+  same_reply(one, other, db => archive.list(staff, db))
+}
+
+pub fn change_hides_verdicts(
+  one: State,
+  other: State,
+  staff: Staff,
+  id: Text,
+  version: Int,
+) -> ProofOnly<Bool> fails nothing {
+  proved require differ_only_in_verdicts(one, other)
+  claim result
+
+  same_reply(one, other, db => report.change(staff, db, id, version))
+}
+
+pub fn visitors_ballot_hides_verdicts(one: State, other: State, id: Text) -> ProofOnly<Bool>
+    fails nothing {
+  proved require differ_only_in_verdicts(one, other)
+  claim result
+
+  same_reply(one, other, db => verdicts.ballot(none, db, id))
+}
+
+// ## Queries that say nothing of other readers' verdicts
+
+spec fn differ_only_in_others_verdicts(one: State, other: State, user: User) -> Bool {
+  differ_only_in_verdicts(one, other) and every key: VerdictKey {
+    if key.2 == user.id { identical(one.verdicts.row(key), other.verdicts.row(key)) }
+  }
+}
+
+proof fn own_verdicts_are_the_same(one: State, other: State, user: User, id: Text) {
+  require differ_only_in_others_verdicts(one, other, user)
+
+  claim if verdicts.own_verdicts_on(one, user, id) returns first {
+    if verdicts.own_verdicts_on(other, user, id) returns second { identical(first, second) }
+  }
+}
+
+pub fn own_list_hides_others(one: State, other: State, user: User) -> ProofOnly<Bool>
+    fails nothing {
+  proved require differ_only_in_others_verdicts(one, other, user)
+  claim result
+
+  (keys, other_keys) = (access.own_keys(one, user), access.own_keys(other, user))
+  proof same_members_sorted(keys, other_keys, (a, b) => a < b)
+  prove every id: Text {
+    if verdicts.own_verdicts_on(one, user, id) returns a {
+      if verdicts.own_verdicts_on(other, user, id) returns b { identical(a, b) }
+    }
+  } by {
+    own_verdicts_are_the_same(one, other, user, id)
+  }
+
+  same_reply(one, other, db => verdicts.mine(user, db))
+}
+
+pub fn ballot_hides_others(one: State, other: State, user: User, id: Text) -> ProofOnly<Bool>
+    fails nothing {
+  proved require differ_only_in_others_verdicts(one, other, user)
+  claim result
+
+  proof own_verdicts_are_the_same(one, other, user, id)
+  same_reply(one, other, db => verdicts.ballot(user, db, id))
+}
+
+// ## The writers' queries, which say nothing of who gave each verdict
+
+// Each article has had the same verdicts in both, but any of them may be from another reader.
+spec fn differ_only_in_readers(one: State, other: State) -> Bool {
+  differ_only_in_verdicts(one, other) and every id: Text {
+    is_permutation(meaning.verdicts_on(one, id), meaning.verdicts_on(other, id))
+  }
 }
 
 proof fn feedback_is_the_same(one: State, other: State, staff: Staff, id: Text) {
@@ -42,6 +149,14 @@ proof fn summary_is_the_same(one: State, other: State, staff: Staff, id: Text, v
   feedback_is_the_same(one, other, staff, id)
 }
 
+proof fn history_is_the_same(one: State, other: State, id: Text, heard: Feedback) {
+  require differ_only_in_verdicts(one, other)
+
+  claim if report.history(one, id, heard) returns first {
+    if report.history(other, id, heard) returns second { identical(first, second) }
+  }
+}
+
 pub fn complaints_are_anonymous(
   one: State,
   other: State,
@@ -53,9 +168,7 @@ pub fn complaints_are_anonymous(
   claim result
 
   proof feedback_is_the_same(one, other, staff, id)
-  first = outcome(() => complaints.list(staff, one, id, query))
-  second = outcome(() => complaints.list(staff, other, id, query))
-  proof_only(identical(first, second))
+  same_reply(one, other, db => complaints.list(staff, db, id, query))
 }
 
 pub fn brief_is_anonymous(one: State, other: State, staff: Staff, id: Text) -> ProofOnly<Bool>
@@ -64,9 +177,7 @@ pub fn brief_is_anonymous(one: State, other: State, staff: Staff, id: Text) -> P
   claim result
 
   proof feedback_is_the_same(one, other, staff, id)
-  first = outcome(() => writing.brief(staff, one, id))
-  second = outcome(() => writing.brief(staff, other, id))
-  proof_only(identical(first, second))
+  same_reply(one, other, db => writing.brief(staff, db, id))
 }
 
 pub fn report_is_anonymous(one: State, other: State, staff: Staff, id: Text) -> ProofOnly<Bool>
@@ -79,9 +190,11 @@ pub fn report_is_anonymous(one: State, other: State, staff: Staff, id: Text) -> 
     proof summary_is_the_same(one, other, staff, id, article.latest)
   }
 
-  first = outcome(() => report.overview(staff, one, id))
-  second = outcome(() => report.overview(staff, other, id))
-  proof_only(identical(first, second))
+  if outcome(() => access.feedback_on(one, staff, id)) is :replied(heard) {
+    proof history_is_the_same(one, other, id, heard)
+  }
+
+  same_reply(one, other, db => report.overview(staff, db, id))
 }
 
 pub fn ranking_is_anonymous(one: State, other: State, staff: Staff) -> ProofOnly<Bool>
@@ -100,7 +213,5 @@ pub fn ranking_is_anonymous(one: State, other: State, staff: Staff) -> ProofOnly
     summary_is_the_same(one, other, staff, id, published[id].latest)
   }
 
-  first = outcome(() => ranking.articles(staff, one))
-  second = outcome(() => ranking.articles(staff, other))
-  proof_only(identical(first, second))
+  same_reply(one, other, db => ranking.articles(staff, db))
 }

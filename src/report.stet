@@ -9,6 +9,7 @@ import ./meaning_proofs
 import ./ranking { RankedArticle }
 import ./roles { Role }
 import ./state { Content, State, Version }
+import ../share/reasons
 
 pub data VersionEntry {
   key number: Int,
@@ -48,23 +49,27 @@ export query overview(staff: Staff, db: State, id: Text) -> Report {
 
   article = access.article_for_writer(db, staff, id)
   heard = access.feedback_on(db, staff, id)
-  versions = heard.rewrites.map(rewrite => entry_for(db, id, heard, rewrite.number)).reversed()
+  versions = history(db, id, heard)
   summary = ranking.summary(db, staff, id, article.latest)
   Report { summary, is_archived: article.is_archived, versions }
 }
 
-fn entry_for(db: State, id: Str, heard: Feedback, number: Int) -> VersionEntry {
-  proved require meaning.is_feedback_on(db, id, heard)
-  claim result.number == number and meaning.is_true_entry(db, id, result)
+pub fn history(db: State, id: Str, heard: Feedback) -> List<VersionEntry> {
+  heard.rewrites.map(rewrite => entry_for(db, id, heard, rewrite.number)).reversed()
+}
 
-  Version { author_id, saved_at, note, cures, .. } = db.version(id, number)
-  proof meaning_proofs.score_agrees(db, id, heard, number)
-  prove every reason in cures {
-    meaning.is_true_result(db, id, heard.cure_result(number, reason))
-  } by {
-    meaning_proofs.result_agrees(db, id, heard, number, reason)
+fn entry_for(db: State, id: Str, heard: Feedback, number: Int) -> VersionEntry {
+  claim result.number == number
+  claim if meaning.is_feedback_on(db, id, heard) { meaning.is_true_entry(db, id, result) } by {
+    meaning_proofs.score_agrees(db, id, heard, number)
+    prove every reason: reasons.Reason {
+      meaning.is_true_result(db, id, heard.cure_result(number, reason))
+    } by {
+      meaning_proofs.result_agrees(db, id, heard, number, reason)
+    }
   }
 
+  Version { author_id, saved_at, note, cures, .. } = db.version(id, number)
   VersionEntry {
     number,
     author: account.name_of(db, author_id),

@@ -4,7 +4,7 @@ import server/backend { Tx, User }
 import server/private_rows { Private }
 import ./access
 import ./cures
-import ./state { Answer, State, Verdict }
+import ./state { Answer, State, Verdict, VerdictKey }
 
 pub type Comment = state.Comment
 
@@ -51,10 +51,17 @@ pub data OwnVerdict {
 
 // Gives the newest first.
 export query mine(user: User, db: State) -> List<OwnVerdict> {
-  articles = access.articles_rated_by(db, user)
-  found = articles.flat_map(id => own_verdicts_on(db, user, id))
+  articles = articles_in(access.own_keys(db, user))
+  newest_first(articles.map(id => own_verdicts_on(db, user, id)))
+}
+
+fn newest_first(take by_article: List<List<OwnVerdict>>) -> List<OwnVerdict> {
+  var found = List<OwnVerdict>()
+  for given in take by_article { found.append(given) }
   found.sorted_by(verdict => verdict.given_at).reversed()
 }
+
+fn articles_in(keys: [VerdictKey]) -> List<Text> { Set.of(keys.map(key => key.0)).keys() }
 
 // What the rating form needs to know about its user. `verdicts` has the oldest version first.
 pub data Ballot { verdicts: List<OwnVerdict>, versions_written: List<Int> }
@@ -62,18 +69,17 @@ pub data Ballot { verdicts: List<OwnVerdict>, versions_written: List<Int> }
 // Gives none to a visitor.
 export query ballot(user: User?, db: State, article_id: Text) -> Ballot? by anyone {
   reader = try user
-  latest = access.published_article(db, article_id).latest
-  numbers = List.filled_by(latest, i => i + 1)
+  _ = access.published_article(db, article_id)
   Ballot {
     verdicts: own_verdicts_on(db, reader, article_id),
-    versions_written: numbers.filter(number => access.wrote(db, reader.id, article_id, number)),
+    versions_written: access.versions_written_by(db, reader, article_id),
   }
 }
 
-fn own_verdicts_on(db: State, user: User, article_id: Str) -> List<OwnVerdict> {
+pub fn own_verdicts_on(db: State, user: User, article_id: Str) -> List<OwnVerdict> {
   article = db.articles.get(article_id) else panic("an article is never removed")
-  given = access.own_verdicts(db, user, article_id)
   rewrites = db.rewrites(article_id)
+  given = access.own_verdicts(db, user, article_id, rewrites.map(it => it.number))
   awaits_verdict = not article.is_archived
     and not given.any(verdict => verdict.version == article.latest)
     and not access.wrote(db, user.id, article_id, article.latest)
