@@ -72,7 +72,7 @@ test "nor can they tell from the order of verdicts that came at the same moment"
       owner: ann,
       outsiders: [copy wes, signed_in("admin")],
       () => give_three_verdicts(id, ann, bo, cy),
-      () => give_three_verdicts(id, cy, ann, bo),
+      () => give_three_verdicts(id, cy, bo, ann),
     )
 
     [first, second] = wes.send(Server.complaints.list(id, Query {})).rows else panic("not listed")
