@@ -4,12 +4,23 @@ import server/backend { Tx, User }
 import server/private_rows { Private }
 import ./access
 import ./cures
+import ./meaning
 import ./state { Answer, State, Verdict, VerdictKey }
 
 pub type Comment = state.Comment
 
 // How long a replaced version still takes verdicts, from the people who had it open.
 const grace_period = 24h
+
+spec fn may_rate(db: State, reader_id: Text, id: Text, version: Int, now: Moment) -> Bool {
+  article = db.articles.row(id) else return false
+  rated = db.versions.row((id, version)) else return false
+  if article.is_archived or rated.author_id == reader_id { return false }
+  if version >= article.latest { return version == article.latest }
+
+  is_their_first = db.verdicts.row((id, version, reader_id)) is none
+  is_their_first and db.versions.row((id, version + 1)) is some(next) and now <= next.saved_at + 24h
+}
 
 // `version` is the one that the reader has on screen. A second verdict on it replaces their first.
 export mutation give(
@@ -21,6 +32,19 @@ export mutation give(
   answer: Answer,
   comment: Comment,
 ) {
+  claim succeeds == may_rate(old db, tx.user_id, article_id, version, tx.now)
+
+  // It's saved as it was sent, and no other verdict is touched.
+  spec own_key = (article_id, version, (old tx).user_id)
+  claim if succeeds {
+    meaning.verdict_at(db, own_key) is some(saved)
+      and saved.answer == answer
+      and saved.comment == comment
+      and saved.given_at == tx.now
+  }
+
+  claim db.verdicts.differs_only_at(old db.verdicts, own_key)
+
   article = access.article_to_rate(db, tx.user_id, article_id, version)
   key = (article_id, version, tx.user_id)
   if version < article.latest {

@@ -7,6 +7,7 @@ import ./access
 import ./account
 import ./complaints
 import ./feedback { Feedback }
+import ./meaning
 import ./state { Article, Body, Content, State, Title, Topic, Version }
 
 pub type ChangeNote = state.ChangeNote
@@ -57,6 +58,16 @@ export mutation rewrite(
   cures: List<Reason>,
   note: ChangeNote,
 ) -> Content {
+  // The new version is the current one, and has just the ticks that were sent.
+  claim if succeeds {
+    db.articles.row(id) is some(after)
+      and after.latest - 1 == (old db).articles.row(id)?.latest
+      and db.versions.row((id, after.latest))?.content == result
+      and every reason: Reason {
+        meaning.is_ticked(db, id, after.latest, reason) == cures.has(reason)
+      }
+  }
+
   var article = access.published_article(db, id)
   current = db.version(id, article.latest).content
   content = trimmed(change.over(current))
