@@ -1,6 +1,7 @@
+import tasks
 import test_tabs { css }
-import server/scenarios { TestClient, anonymous, checkpoint }
-import ./account { mailed_code, signed_in }
+import server/scenarios { TestClient, anonymous, checkpoint, stored_rows }
+import ./account { joined, mailed_code, signed_in }
 import ./main { play }
 import ./people
 import ./reset
@@ -61,5 +62,84 @@ test "an admin can disable another, even the first, but not themselves" with sce
     ann.send(Server.people.set_disabled(id_of(ann, "admin"), true))
     expect first.send(Server.people.list()) fails e and e.kind is :signed_out
     expect ann.send(Server.people.set_disabled(ann_id, true)) fails e and e.kind is :forbidden
+  })
+}
+
+// ## Withdrawing an invitation
+
+// Invites Ann as a writer, and returns her account's id and the code in her link.
+fn invite_ann(admin: TestClient) -> (Text, Text) {
+  since = checkpoint()
+  admin.send(Server.people.invite("ann", "ann@example.com", :writer))
+  (id_of(admin, "ann"), mailed_code("ann", since))
+}
+
+fn has_saved_name(id: Str) -> Bool {
+  stored_rows().any(row => row.table == "names" and row.key.contains(id))
+}
+
+test "withdrawing an invitation ends its link and its role, and frees the address"
+    with scenarios, test_tabs {
+  play(() => {
+    admin = signed_in("admin")
+    (id, code) = invite_ann(admin)
+    expect has_saved_name(id)
+    office = admin.open_tab("/people")
+    expect office.texts(css("td .badge")) == ["admin", "writer", "invited"]
+    office.click("Manage ann@example.com")
+    office.click("Withdraw the invitation")
+    expect office.texts(css("td .badge")) == ["admin"] and not has_saved_name(id)
+
+    expect anonymous().send(Server.reset.set_password(code, "a-password")) fails e
+      and e.code == "bad-link"
+    expect joined("ann").send(Server.account.me())?.is_writer == false
+  })
+}
+
+test "a withdrawn link stays dead when its address is invited again" with scenarios {
+  play(() => {
+    admin = signed_in("admin")
+    (id, old_code) = invite_ann(admin)
+    admin.send(Server.people.withdraw(id))
+    expect admin.send(Server.people.withdraw(id)) fails e and e.kind is :not_found
+
+    (_, new_code) = invite_ann(admin)
+    expect anonymous().send(Server.reset.set_password(old_code, "a-password")) fails e
+      and e.code == "bad-link"
+    anonymous().send(Server.reset.set_password(new_code, "a-password"))
+    expect signed_in("ann").send(Server.account.me())?.is_writer == true
+  })
+}
+
+test "only an admin withdraws an invitation, and only until it's accepted" with scenarios {
+  play(() => {
+    (admin, (wes, _), bo) = (signed_in("admin"), invited("wes", :writer), joined("bo"))
+    (id, code) = invite_ann(admin)
+    for other in [wes, bo] {
+      expect other.send(Server.people.withdraw(id)) fails e and e.kind is :forbidden
+    }
+
+    expect anonymous().send(Server.people.withdraw(id)) fails e and e.kind is :signed_out
+    anonymous().send(Server.reset.set_password(code, "a-password"))
+    for name in ["ann", "bo"] {
+      expect admin.send(Server.people.withdraw(id_of(admin, name))) fails e and e.code == "in_use"
+      expect signed_in(name).send(Server.account.my_name()) == name
+    }
+  })
+}
+
+test "if an invitation is accepted as it's withdrawn, just one of those succeeds" with scenarios {
+  play(() => {
+    admin = signed_in("admin")
+    (id, code) = invite_ann(admin)
+    replies = simulate(only: [], () => tasks.map_index(2, i => match i {
+      0 => anonymous().post_call(Server.reset.set_password(code, "a-password"))
+      else => admin.post_call(Server.people.withdraw(id))
+    }))
+
+    (is_accepted, is_withdrawn) = (replies[0].status() == 200, replies[1].status() == 200)
+    expect is_accepted != is_withdrawn and has_saved_name(id) == is_accepted
+    signing_in = anonymous().post_call(Server.account.sign_in("ann@example.com", "a-password"))
+    expect (signing_in.status() == 200) == is_accepted
   })
 }
