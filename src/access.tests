@@ -1,12 +1,12 @@
 import extra/data_table { Query }
 import server/access_test { Customer }
 import server/request_search
-import server/scenarios { TestClient, Reply, anonymous, move_clock }
+import server/scenarios { Reply, TestClient, anonymous, move_clock }
 import server/two_worlds
 import ./account { joined, signed_in }
-import ./archive { archiving }
+import ./archive { archiving, restoring }
 import ./main { play }
-import ./people { invited }
+import ./people { invite_writer, invited }
 import ./verdicts { complain, praise }
 import ./writing { published, rewritten, writer }
 import ./complaints
@@ -77,6 +77,8 @@ test "nor can they tell from the order of verdicts that came at the same moment"
 
     [first, second] = wes.send(Server.complaints.list(id, Query {})).rows else panic("not listed")
     expect first.given_at == second.given_at
+    wes.send(archiving(id, 1))
+    wes.send(restoring(id, 1))
   })
 }
 
@@ -91,6 +93,12 @@ test "no request breaks a rule or panics" (seed: request_search.Seed) with scena
   request_search.run(play, seed, set_up_users)
 }
 
+// A reader has to be refused by every other route, including any that's added later.
+const open_to_readers = [
+  "/_calls/account/*", "/_calls/library/*", "/_calls/reset/*", "/_calls/verdicts/*",
+  "/_calls/session", "/_calls/sign_out",
+]
+
 // This is called for each of two users, on one server. If the test can't make an export work, it
 // prints a line to add here, and a release waits for that.
 fn set_up_users(name: Str) -> Customer {
@@ -101,14 +109,23 @@ fn set_up_users(name: Str) -> Customer {
   complain(user, id, 1, :unclear, comment: "{name} got lost")
   rewritten(admin, id, [:unclear])
   admin.send(archiving(published(admin, "Fax"), 1))
+  restored = published(admin, "VPN")
+  admin.send(archiving(restored, 1))
+  admin.send(restoring(restored, 1))
+  admin.send(Server.people.set_role(invite_writer(admin, "awaited-{name}").0, :reader))
+  admin.send(Server.people.withdraw(invite_writer(admin, "unwanted-{name}").0))
   Customer {
-    people: [user],
+    people: [copy user],
     staff: [copy admin, copy author],  // They may see every user's data.
     staff_only: [
       "/_calls/archive/*", "/_calls/complaints/*", "/_calls/people/*", "/_calls/ranking/*",
       "/_calls/report/*", "/_calls/writing/*",
     ],
-    refused: [(signed_out, "/_calls/account/my_name"), (author, "/_calls/people/*")],
+    refused: [
+      (signed_out, "/_calls/account/my_name"),
+      (author, "/_calls/people/*"),
+      (user, "/_calls/* except {open_to_readers.join(" ")}"),
+    ],
     leavers: [(leaver, admin.new_call(Server.people.set_disabled(leaver_id, true)))],
   }
 }

@@ -55,3 +55,7 @@ test "archiving takes a writer who has seen the latest version" with scenarios {
 pub fn archiving(id: Str, version: Int) -> calls.ExportCall<()> {
   Server.archive.set_archived(Seen.of(Edition { id, version, is_archived: false }), true)
 }
+
+pub fn restoring(id: Str, version: Int) -> calls.ExportCall<()> {
+  Server.archive.set_archived(Seen.of(Edition { id, version, is_archived: true }), false)
+}

@@ -67,11 +67,11 @@ test "an admin can disable another, even the first, but not themselves" with sce
 
 // ## Withdrawing an invitation
 
-// Invites Ann as a writer, and returns her account's id and the code in her link.
-fn invite_ann(admin: TestClient) -> (Text, Text) {
+// Invites someone who has yet to accept, and returns their account's id and the code in their link.
+pub fn invite_writer(admin: TestClient, name: Str) -> (Text, Text) {
   since = checkpoint()
-  admin.send(Server.people.invite("ann", "ann@example.com", :writer))
-  (id_of(admin, "ann"), mailed_code("ann", since))
+  admin.send(Server.people.invite(name, "{name}@example.com", :writer))
+  (id_of(admin, name), mailed_code(name, since))
 }
 
 fn has_saved_name(id: Str) -> Bool {
@@ -82,7 +82,7 @@ test "withdrawing an invitation ends its link and its role, and frees the addres
     with scenarios, test_tabs {
   play(() => {
     admin = signed_in("admin")
-    (id, code) = invite_ann(admin)
+    (id, code) = invite_writer(admin, "ann")
     expect has_saved_name(id)
     office = admin.open_tab("/people")
     expect office.texts(css("td .badge")) == ["admin", "writer", "invited"]
@@ -99,11 +99,11 @@ test "withdrawing an invitation ends its link and its role, and frees the addres
 test "a withdrawn link stays dead when its address is invited again" with scenarios {
   play(() => {
     admin = signed_in("admin")
-    (id, old_code) = invite_ann(admin)
+    (id, old_code) = invite_writer(admin, "ann")
     admin.send(Server.people.withdraw(id))
     expect admin.send(Server.people.withdraw(id)) fails e and e.kind is :not_found
 
-    (_, new_code) = invite_ann(admin)
+    (_, new_code) = invite_writer(admin, "ann")
     expect anonymous().send(Server.reset.set_password(old_code, "a-password")) fails e
       and e.code == "bad-link"
     anonymous().send(Server.reset.set_password(new_code, "a-password"))
@@ -114,7 +114,7 @@ test "a withdrawn link stays dead when its address is invited again" with scenar
 test "only an admin withdraws an invitation, and only until it's accepted" with scenarios {
   play(() => {
     (admin, (wes, _), bo) = (signed_in("admin"), invited("wes", :writer), joined("bo"))
-    (id, code) = invite_ann(admin)
+    (id, code) = invite_writer(admin, "ann")
     for other in [wes, bo] {
       expect other.send(Server.people.withdraw(id)) fails e and e.kind is :forbidden
     }
@@ -131,7 +131,7 @@ test "only an admin withdraws an invitation, and only until it's accepted" with 
 test "if an invitation is accepted as it's withdrawn, just one of those succeeds" with scenarios {
   play(() => {
     admin = signed_in("admin")
-    (id, code) = invite_ann(admin)
+    (id, code) = invite_writer(admin, "ann")
     replies = simulate(only: [], () => tasks.map_index(2, i => match i {
       0 => anonymous().post_call(Server.reset.set_password(code, "a-password"))
       else => admin.post_call(Server.people.withdraw(id))
