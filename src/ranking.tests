@@ -1,10 +1,14 @@
 import random
 import test_tabs { css }
+import extra/data_table { Query }
 import server/scenarios { TestClient, anonymous, becomes_true }
 import ../share/reasons { Reason }
 import ./account { joined, signed_in }
+import ./archive { archiving, restoring }
+import ./complaints
 import ./help_center
 import ./main { play }
+import ./state { Answer }
 import ./verdicts { complain, praise }
 import ./writing { published, rewritten, writer }
 
@@ -72,7 +76,11 @@ type ReaderIndex = Int where 0 <= it <= 2
 type Lag = Int where 0 <= it <= 2
 
 // A reader's screen may be some versions `behind`. With no reason, they found it helpful.
-type Step = rate(reader: ReaderIndex, behind: Lag, reason: Reason?) | rewrite(ticks: List<Reason>)
+type Step =
+  | rate(reader: ReaderIndex, behind: Lag, reason: Reason?)
+  | rewrite(ticks: List<Reason>)
+  | archive_and_restore
+
 type Steps = List<Step> where it.size <= 40
 
 data Slip { reader: Int, version: Int, reason: Reason, is_failed_cure: Bool }
@@ -121,6 +129,34 @@ fn expect_same(row: RankedArticle, model: Model) {
   }
 }
 
+// The editor, the list of complaints and a reader's own list don't go through the ranking's code.
+fn expect_same_brief(author: TestClient, id: Str, model: Model) {
+  shown = author.send(Server.writing.brief(id)).grievances
+  expect shown.map(it => it.reason) == Reason.all
+  for grievance in shown {
+    slips = model.pile.filter(slip => slip.reason == grievance.reason)
+    expect grievance.standing == slips.size
+    expect grievance.is_flagged == slips.any(slip => slip.is_failed_cure)
+  }
+}
+
+fn expect_same_list(author: TestClient, id: Str, model: Model) {
+  query = Query { sort: "given_at", page_size: 100 }.with_filter("status", "standing", true)
+  listed = author.send(Server.complaints.list(id, query)).rows
+  expect listed.map(it => (it.version, it.reason, it.failed_cure is not none))
+    == model.pile.map(slip => (slip.version, slip.reason, slip.is_failed_cure))
+}
+
+fn expect_same_own_lists(readers: [TestClient], model: Model) {
+  for index, reader in readers {
+    own = reader.send(Server.verdicts.mine()).reversed()
+    standing = own.filter(it => it.answer != :helpful and it.set_aside_by is none)
+    slips = model.pile.filter(slip => slip.reader == index)
+    expect standing.map(it => (it.version, it.answer))
+      == slips.map(slip => (slip.version, Answer.failed(slip.reason)))
+  }
+}
+
 test "the server agrees with a pile of slips after every step" (steps: Steps) with scenarios {
   set_time_limit(5m)
   compare_with_model(steps)
@@ -130,7 +166,11 @@ test "the server agrees with a pile of slips after every step" (steps: Steps) wi
 test "and it still agrees through a long history" with scenarios {
   set_time_limit(5m)
   var dice = random.new(each(1, 2, 3, 4)), steps = List<Step>()
-  for _ in 0..120 { steps.push(random_step(edit dice)) }
+  for number in 1..=120 {
+    steps.push(random_step(edit dice))
+    if number % 30 == 0 { steps.push(:archive_and_restore) }
+  }
+
   compare_with_model(steps)
 }
 
@@ -156,9 +196,18 @@ fn compare_with_model(steps: [Step]) {
           expected = model.rate(reader, version, reason)
           expect is_accepted(readers[reader], id, version, reason) == expected
         }
+        :archive_and_restore => {
+          admin.send(archiving(id, model.latest))
+          expect admin.send(Server.ranking.articles()).is_empty()
+          expect readers.all(reader => not is_accepted(reader, id, model.latest, none))
+          admin.send(restoring(id, model.latest))
+        }
       }
 
       expect_same(admin.send(Server.ranking.articles())[0], model)
+      expect_same_brief(admin, id, model)
+      expect_same_list(admin, id, model)
+      expect_same_own_lists(readers, model)
     }
   })
 }
