@@ -161,3 +161,16 @@ test "a replaced version takes verdicts for a day at most" {
   expect not is_allowed("cy", age: 24h + 1ms, db => rate(edit db, "cy", 1))
   expect is_allowed("cy", age: 9_000h, db => rate(edit db, "cy", 2))
 }
+
+// ## The limits on text
+
+test "each limit counts characters, and is exact" {
+  extra = each(0, 1)
+  fits = extra == 0
+  expect (Title.of("é".repeat(100 + extra)) is not none) == fits
+  expect (Topic.of("é".repeat(40 + extra)) is not none) == fits
+  expect (Body.of("é".repeat(10_000 + extra)) is not none) == fits
+  expect (Comment.of("é".repeat(500 + extra)) is not none) == fits
+  expect (ChangeNote.of("é".repeat(200 + extra)) is not none) == fits
+  expect (UserName.of("é".repeat(100 + extra)) is not none) == fits
+}

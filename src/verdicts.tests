@@ -1,10 +1,15 @@
 import calls { Edit }
 import tasks
 import test_tabs { css }
+import extra/data_table { Query }
 import server/scenarios { TestClient, anonymous, kill, start, wait }
 import ../share/reasons { Reason }
-import ./account { joined }
+import ./account { joined, signed_in }
+import ./archive { archiving }
+import ./complaints
 import ./main { play }
+import ./people { invited }
+import ./ranking
 import ./state { Content }
 import ./writing { published, rewritten, writer }
 import ./library
@@ -94,6 +99,51 @@ test "verdicts that race each other and a rewrite leave each reader with one" wi
     })
 
     for reader in readers { expect answers_of(reader) is [(1, _)] }
+  })
+}
+
+test "a complaint that races a cure is set aside or late, and never raises a flag" with scenarios {
+  play(() => {
+    (admin, ann) = (signed_in("admin"), joined("ann"))
+    id = published(admin, "Wi-Fi")
+    first = admin.send(Server.library.article(id)).content
+    change = Edit.of(first, Content { ..first, body: "Ask." })
+    replies = simulate(only: [], () => tasks.map_index(2, i => match i {
+      0 => admin.post_call(Server.writing.rewrite(id, change, [:unclear], ""))
+      else => ann.post_call(Server.verdicts.give(id, 1, :failed(:unclear), ""))
+    }))
+
+    expect replies.map(reply => reply.status()) == [200, 200]
+    complaint = admin.send(Server.complaints.list(id, Query {})).rows[0]
+    expect complaint.set_aside_by == if complaint.is_late { none } else { 2 }
+    row = admin.send(Server.ranking.articles())[0]
+    expect row.standing == Int(complaint.is_late) and row.flags == 0
+  })
+}
+
+test "a verdict that races the archiving is saved just if its reader is told so" with scenarios {
+  play(() => {
+    (admin, ann) = (signed_in("admin"), joined("ann"))
+    id = published(admin, "Wi-Fi")
+    replies = simulate(only: [], () => tasks.map_index(2, i => match i {
+      0 => admin.post_call(archiving(id, 1))
+      else => ann.post_call(Server.verdicts.give(id, 1, :helpful, ""))
+    }))
+
+    is_saved = answers_of(ann) == [(1, :helpful)]
+    expect replies.map(reply => reply.status()) == [200, if is_saved { 200 } else { 404 }]
+  })
+}
+
+test "disabling a critic stops their verdicts, and leaves those that they gave" with scenarios {
+  play(() => {
+    (admin, (ann, ann_id)) = (signed_in("admin"), invited("ann"))
+    id = published(admin, "Wi-Fi")
+    rewritten(admin, id, [:unclear])
+    complain(ann, id, 2, :unclear)
+    admin.send(Server.people.set_disabled(ann_id, true))
+    expect praise(ann, id, 2) fails e and e.kind is :signed_out
+    expect admin.send(Server.ranking.articles()).map(it => (it.standing, it.flags)) == [(1, 1)]
   })
 }
 
