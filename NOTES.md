@@ -32,6 +32,7 @@
 
 ## Other rules that a user would notice
 - A replaced version takes first verdicts for another 24 hours, from people who still had it open.
+- Verdicts that came at the same moment are listed in an order that depends only on what they say, and not on who gave them.
 - A verdict can have a comment of up to 500 characters.
 - A rewrite has to change something, and can only tick reasons if it changes the title or the text.
 - A writer may tick a reason that nobody has raised yet. A later complaint with that reason is flagged like any other.
@@ -39,3 +40,4 @@
 - An archived article is hidden from readers, takes no verdicts and isn't ranked. Restoring it brings its complaints and flags back. Nothing is ever deleted.
 - A title has up to 100 characters, a topic up to 40 and an article's text up to 10,000. Topics that differ only in case are one topic.
 - A disabled reader's verdicts still count.
+- An admin can withdraw an invitation until it's accepted. Its link then stops working, and its address is free again.

@@ -18,30 +18,58 @@ Open http://127.0.0.1:8081, sign in, and press New article on the Ranking screen
 
 ## What's proved
 
-For every change that the server can make (src/state.stet):
+**Every change that the server can make** keeps these rules (src/state.stet):
 - A reader has at most one verdict per version. Only they can give or alter it, and nobody can remove it.
-- A verdict on a replaced version can't change, and nobody rates a version that they wrote.
+- A verdict on a replaced version can't change, and a first one comes within 24 hours of the rewrite. Nobody rates a version that they wrote.
 - Each verdict records which version was current when it came.
 - Only a writer or an admin changes an article, and a saved version and its ticks never change.
+- A rewrite changes something, and one with ticks changes the title or the text. One character is enough.
+- An archived article isn't rated or rewritten.
 
-For any complaint and any list of rewrites (src/cures.stet):
-- It's set aside if, and only if, a rewrite that came after it ticks its reason.
-- It counts as a failed cure if, and only if, its version was still current and its reason was ticked in that version or an earlier one.
+**A verdict** is accepted whenever those rules allow it, and is saved as it was sent, touching no other (src/verdicts.stet). A rewrite that's accepted becomes the current version, with just the ticks that were sent (src/writing.stet).
+
+**Any complaint** follows these (src/cures.stet):
+- It's set aside if, and only if, a rewrite that came after it ticks its reason. The first such rewrite gets the credit.
+- It counts as a failed cure if, and only if, its version was still current and its reason was ticked in that version or an earlier one. The latest of those gets the blame.
+- It raises a flag if, and only if, it's a failed cure that hasn't been set aside.
 - A rewrite that doesn't tick its reason can neither set it aside nor take down its flag.
 
-The ranking's sort is proved to put the most standing complaints first, and to lose no article (src/ranking.stet).
+**The ranking and the report** are proved from the saved rows to the query's result (src/ranking.stet, src/report.stet). src/meaning.stet defines each figure without using the code that works it out.
+- The ranking has each published article once, and no other. The most standing complaints come first, and then the most flags.
+- An article's counts, flags and score are those of its own saved verdicts and ticks.
+- A complaint's reason shows there until a later version ticks it. A cure isn't flagged over complaints about older or replaced versions.
+- A report has each version once, newest first, with its score. For each tick, it has the true number of complaints set aside, of later verdicts, and of those that raised the reason again.
+
+**No query about articles or verdicts says who gave someone else's verdict,** even by an order, a count or a refusal (src/privacy.stet):
+- The library, an article, the archive and a version's changes are the same whatever verdicts there are.
+- A reader's own list and the rating form are the same whatever anyone else has said.
+- The ranking, the report, the complaints and the editor are the same whichever readers the verdicts came from.
+
+### Where the proofs stop
+- They trust Stet's store and its sign-in, and say nothing of a request that panics, or of how long one takes.
+- The rules are about this build's changes. Rows that were already saved aren't checked against them.
+- They end at a query's result, and don't cover the page that draws it.
+- A new query isn't covered until it's added to src/privacy.stet.
+- Whoever runs the server can find who gave a verdict in its files, and a comment or its time may give someone away.
+
+## What's checked at run time
+
+Each change is refused if it sets someone else's name and isn't an admin's. The limits on text are checked as a request is read.
 
 ## What's only tested
 
-- That a valid verdict or rewrite is accepted, and is saved as it was sent.
-- Fetching an article's verdicts and rewrites, and adding them up into counts and flags. That's compared with a separate model, and with figures that were worked out by hand.
-- That only writers see the complaints, and that no reply says who made one. Whoever runs the server can still find that in its files, and a comment or its time may give someone away.
+- That a valid article or rewrite is accepted, and its words are saved as they were sent.
+- The editor's counts and flags, the list of complaints, and what a reader is told became of theirs. They're compared with a separate model after every step, as the ranking is, and with figures that were worked out by hand.
+- Titles, authors and notes in the writers' screens, and the order by title among ties.
+- That readers and visitors are refused the writers' routes, and that writers are refused the admins'.
+- That mutations' replies, and the queries about accounts, don't say who gave a verdict.
+- Accounts: joining, roles, disabling, and sending or withdrawing an invitation.
 - The page, including that a verdict goes to the version on screen.
-- Archiving, search, the day's grace for a replaced version, races, lost replies and restarts.
+- Archiving and restoring, hiding an archived article from readers, search, races, lost replies and restarts.
 
 ## The code
 
-Start with src/state.stet, src/cures.stet and src/access.stet. The page starts in site/src/app.stet.
+Start with src/state.stet, src/cures.stet and src/access.stet. The page starts in site/src/app.stet. proofs/found/ has the proofs that took a long search, which `stet prove` writes.
 
 No count is stored, so the ranking reads every verdict. With test/large.py's 200 articles and 3,000 verdicts, that took about 25 ms.
 

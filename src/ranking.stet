@@ -7,7 +7,7 @@ import ./feedback { Feedback, Score, Tally }
 import ./meaning
 import ./meaning_proofs
 import ./roles { Role }
-import ./state { Article, Content, State, Verdict, VerdictKey }
+import ./state { Content, State, Verdict, VerdictKey }
 
 pub data RankedArticle {
   key id: Text,
