@@ -37,7 +37,7 @@ Open http://127.0.0.1:8081, sign in, and press New article on the Ranking screen
 **The ranking and the report** are proved from the saved rows to the query's result (src/ranking.stet, src/report.stet). src/meaning.stet defines each figure without using the code that works it out.
 - The ranking has each published article once, and no other. The most standing complaints come first, and then the most flags.
 - An article's counts, flags and score are those of its own saved verdicts and ticks.
-- A complaint's reason shows there until a later version ticks it. A cure isn't flagged over complaints about older or replaced versions.
+- A saved complaint's reason shows in its article's row for as long as no later version ticks it. A cure isn't flagged over complaints about older or replaced versions.
 - A report has each version once, newest first, with its score. For each tick, it has the true number of complaints set aside, of later verdicts, and of those that raised the reason again.
 
 **No query about articles or verdicts says who gave someone else's verdict,** even by an order, a count or a refusal (src/privacy.stet):
