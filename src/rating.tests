@@ -1,8 +1,9 @@
 // The box under an article, through the page.
-import test_tabs { css, open_tab }
+import test_tabs { BrowserTab, css, open_tab }
 import server/scenarios { wait }
 import ./account { join_by_form, joined, sign_in_by_form }
 import ./main { play }
+import ./ranking
 import ./verdicts { answers_of, complain }
 import ./writing { published, rewritten, writer }
 
@@ -65,6 +66,29 @@ test "a verdict goes to the version on screen, even after a rewrite" with scenar
     tab.click("Yes")
     expect answers_of(ann) == [(2, :helpful), (1, :failed(:outdated))]
   })
+}
+
+test "signing in to complain about an old version doesn't flag its cure" with scenarios, test_tabs {
+  play(() => {
+    (wes, ann) = (writer("wes"), joined("ann"))
+    id = published(wes, "Wi-Fi")
+    tab = open_tab("/articles/{id}")
+    rewritten(wes, id, [:outdated])
+    wait(5s)
+    tab.click("Sign in to tell us")
+    sign_in_by_form(tab, "ann", "a-password")
+    call_outdated(tab, 1)
+    expect wes.send(Server.ranking.articles())[0].flags == 0
+    expect answers_of(ann) == [(1, :failed(:outdated))]
+  })
+}
+
+// Acts as someone who has read that version, and who says so if they're asked.
+fn call_outdated(tab: BrowserTab, version: Int) {
+  if tab.is_visible("Which version did you read?") { tab.click("Version {version}") }
+  tab.click("No")
+  tab.click("Outdated")
+  tab.click("Send")
 }
 
 test "a reader is reminded of their complaint, and a writer isn't asked" with scenarios, test_tabs {
