@@ -1,7 +1,7 @@
 // The box under an article, through the page.
 import test_tabs { BrowserTab, css, open_tab }
 import server/scenarios { wait }
-import ./account { join_by_form, joined, sign_in_by_form }
+import ./account { join_by_form, joined, sign_in_by_form, signed_in }
 import ./main { play }
 import ./ranking
 import ./verdicts { answers_of, complain }
@@ -81,6 +81,73 @@ test "signing in to complain about an old version doesn't flag its cure" with sc
     expect wes.send(Server.ranking.articles())[0].flags == 0
     expect answers_of(ann) == [(1, :failed(:outdated))]
   })
+}
+
+// Someone reads the text only when they open it, and at `read` and `ask_for_the_new_version`.
+type Move = rewrite | read | ask_for_the_new_version | reload | go_back | find_it_again | sign_in
+type Moves = List<Move> where it.size <= 5
+
+test "a verdict goes to the version that was read, however its reader gets back to the question" (
+  before: Moves,
+  after: Moves,
+) with scenarios, test_tabs {
+  set_time_limit(2m)
+  expect_verdict_on_what_was_read(before + [Move.rewrite] + after)
+}
+
+test "and so it does if their tab has shown three versions" with scenarios, test_tabs {
+  way_back = each(Move.reload, Move.go_back, Move.find_it_again, Move.sign_in)
+  expect_verdict_on_what_was_read([:rewrite, :reload, :read, :rewrite, way_back])
+}
+
+fn expect_verdict_on_what_was_read(moves: [Move]) {
+  play(() => {
+    (admin, ann) = (signed_in("admin"), joined("ann"))
+    id = published(admin, "Wi-Fi")
+    tab = open_tab("/articles/{id}")
+    var version_read = 1
+    for move in moves {
+      match move {
+        :rewrite => {
+          rewritten(admin, id, [:outdated])
+          wait(5s)
+        }
+        :read => version_read = version_on_screen(tab)
+        :ask_for_the_new_version => if tab.is_visible("Show the new version") {
+          tab.click("Show the new version")
+          version_read = version_on_screen(tab)
+          expect not tab.is_visible("Which version did you read?")
+        }
+        :reload => tab.reload()
+        :go_back => {
+          tab.click("All articles")
+          tab.back()
+        }
+        :find_it_again => {
+          tab.click("All articles")
+          tab.click("Wi-Fi")
+        }
+        :sign_in => sign_in_if_asked(tab)
+      }
+
+      wait(1s)
+    }
+
+    sign_in_if_asked(tab)
+    call_outdated(tab, version_read)
+    expect answers_of(ann) == [(version_read, :failed(:outdated))]
+  })
+}
+
+fn version_on_screen(tab: BrowserTab) -> Int {
+  byline = tab.texts(css(".byline"))[0]
+  byline.cut(',').0.strip_prefix("Version ")?.to_int() else panic("the byline gives the version")
+}
+
+fn sign_in_if_asked(tab: BrowserTab) {
+  if not tab.is_visible("Sign in to tell us") { return }
+  tab.click("Sign in to tell us")
+  sign_in_by_form(tab, "ann", "a-password")
 }
 
 // Acts as someone who has read that version, and who says so if they're asked.
