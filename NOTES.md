@@ -19,7 +19,7 @@
 ### Verdicts
 - Each reader has one verdict per version of an article: it helped, or one reason why it didn't.
 - Nobody can give, alter or remove a verdict for someone else.
-- A verdict is about the version that its reader had on screen.
+- A verdict is about the version that its reader had on screen. If a sign-in, a reload or a link has brought a newer one to their tab before they rated it, they're asked which they read.
 - Once a version is replaced, the verdicts that it has can't change.
 - Nobody rates a version that they wrote.
 

@@ -80,6 +80,11 @@ test "signing in to complain about an old version doesn't flag its cure" with sc
     call_outdated(tab, 1)
     expect wes.send(Server.ranking.articles())[0].flags == 0
     expect answers_of(ann) == [(1, :failed(:outdated))]
+
+    tab.click("Rate version 2 too")
+    expect tab.is_visible("You rated version 1. This is about version 2.")
+    tab.click("Yes")
+    expect answers_of(ann) == [(2, :helpful), (1, :failed(:outdated))]
   })
 }
 

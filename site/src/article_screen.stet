@@ -1,5 +1,7 @@
 // An article, as a reader sees it.
 import icons { Icon }
+import json { Json }
+import storage
 import widgets/relative_time { RelativeTime }
 import ../../src/account
 import ../../src/library { ArticlePage }
@@ -7,6 +9,10 @@ import ../../src/verdicts
 import ./article_text { ArticleText }
 import ./layout { BackLink, Shell }
 import ./rating { Rating }
+
+data SeenVersions { numbers: List<Int> = [] }
+
+SeenVersions is Json
 
 view ArticleScreen(id: Text) at "/articles/{id}" in Shell {
   live newest = await Server.library.article(id)
@@ -16,6 +22,20 @@ view ArticleScreen(id: Text) at "/articles/{id}" in Shell {
   // A rewrite doesn't replace the text while it's being read. If it did, someone could follow one
   // version's steps, and give their verdict to the next.
   var shown = @newest
+
+  // Signing in, a reload and Back all start this screen over, with the newest version. So the tab
+  // remembers which ones it has shown.
+  live seen = storage.slot("seen {id}", SeenVersions {}, area: :tab, shows_notice: false)
+
+  task remember_version {
+    version = @shown.version
+    @seen.change(it => if not it.numbers.has(version) { it.numbers.push(version) })
+  }
+
+  fn show_newest() {
+    @shown = @newest
+    @seen.set(SeenVersions { numbers: [@newest.version] })
+  }
 
   <title>{@shown.content.title}</title>
   <main class="flow narrow">
@@ -30,14 +50,15 @@ view ArticleScreen(id: Text) at "/articles/{id}" in Shell {
       <div class="alert primary row" role="status">
         <Icon name={icons.refresh_cw}/>
         <p>"This article was rewritten while you had it open."</p>
-        <button class="small end" on.click={@shown = @newest}>"Show the new version"</button>
+        <button class="small end" on.click={show_newest()}>"Show the new version"</button>
       </div>
     }
     <Reading page={@shown}/>
     <Rating
       key={@shown.version}
       page={@shown}
-      is_current={@shown.version == @newest.version}
+      seen={@seen.value.numbers}
+      latest={@newest.version}
       ballot={@ballot}
     />
   </main>

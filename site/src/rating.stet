@@ -1,4 +1,4 @@
-// The box under an article, where a reader gives their verdict on the version that's shown.
+// The box under an article, where a reader gives their verdict on the version that they read.
 import icons { Icon }
 import ../../share/reasons { Reason }
 import ../../src/library { ArticlePage }
@@ -7,31 +7,83 @@ import ../../src/verdicts { Ballot, Comment, OwnVerdict }
 import ./reason_badge { AnswerBadge, ReasonIcon }
 import ./sign_in { SignInButton }
 
-pub view Rating(page: ArticlePage, is_current: Bool, ballot: Ballot?) {
+// `seen` has the versions that this tab has shown, and `latest` is the current one.
+pub view Rating(page: ArticlePage, seen: [Int], latest: Int, ballot: Ballot?) {
   <aside class="card stack rating" aria-label="Your verdict" tabindex="-1">
     <h2>"Did this page help?"</h2>
-    if not is_current {
-      <p class="muted">
-        "This is about version {page.version}, which you've been reading. There's a newer one."
-      </p>
-    }
-    match ballot {
-      none => <div><SignInButton label="Sign in to tell us" class="primary"/></div>
-      some(own) if own.versions_written.has(page.version) => {
-        <p class="muted">"You wrote this version, so that's for others to say."</p>
-      }
-      some(own) => <ReaderRating page={page} is_current={is_current} verdicts={own.verdicts}/>
+    if ballot is some(own) {
+      <VersionChoice page={page} seen={seen} latest={latest} ballot={own}/>
+    } else {
+      if page.version < latest { <Replaced version={page.version}/> }
+      <div><SignInButton label="Sign in to tell us" class="primary"/></div>
     }
   </aside>
 }
 
-view ReaderRating(page: ArticlePage, is_current: Bool, verdicts: [OwnVerdict]) {
-  live given = verdicts.first_where(verdict => verdict.version == page.version)
-  live previous = verdicts.last_where(verdict => verdict.version < page.version)
+view Replaced(version: Int) {
+  <p class="muted">
+    "This is about version {version}, which you've been reading. There's a newer one."
+  </p>
+}
+
+// If the tab has shown several versions since their last verdict, only the reader knows which they
+// followed. So none is chosen for them.
+view VersionChoice(page: ArticlePage, seen: [Int], latest: Int, ballot: Ballot) {
+  live done_with = (ballot.verdicts.map(it => it.version) + ballot.versions_written).max() else 0
+  live earlier = seen.filter(version => @done_with < version < page.version)
+  var chosen: Int? = none
+
+  if not @earlier.is_empty() {
+    <fieldset>
+      <legend>"Which version did you read?"</legend>
+      for version in @earlier + [page.version] {
+        detail = if version == page.version {
+          "The rewrite that's shown above."
+        } else {
+          "You had this open before it was rewritten."
+        }
+        <label class="choice">
+          <input
+            type="radio"
+            name="version"
+            value="{version}"
+            checked={@chosen == version}
+            aria-label="Version {version}"
+            on.change={@chosen = version}
+          />
+          <span><b>"Version {version}"</b><small>{detail}</small></span>
+        </label>
+      }
+    </fieldset>
+    if @chosen is none { return }
+  }
+
+  rated = @chosen else page.version
+
+  if rated < latest { <Replaced version={rated}/> }
+  if ballot.versions_written.has(rated) {
+    <p class="muted">"You wrote this version, so that's for others to say."</p>
+  } else {
+    <ReaderRating
+      key={rated}
+      id={page.id}
+      version={rated}
+      is_current={rated == latest}
+      verdicts={ballot.verdicts}
+    />
+  }
+  if @earlier.is_empty() and rated < page.version {
+    <div><button on.click={@chosen = none}>"Rate version {page.version} too"</button></div>
+  }
+}
+
+view ReaderRating(id: Text, version: Int, is_current: Bool, verdicts: [OwnVerdict]) {
+  live given = verdicts.first_where(verdict => verdict.version == version)
+  live previous = verdicts.last_where(verdict => verdict.version < version)
   var is_changing = false
 
   fn give(answer: Answer, comment: Comment) {
-    await Server.verdicts.give(page.id, page.version, answer, comment)
+    await Server.verdicts.give(id, version, answer, comment)
     @is_changing = false
   }
 
@@ -44,7 +96,7 @@ view ReaderRating(page: ArticlePage, is_current: Bool, verdicts: [OwnVerdict]) {
     </div>
     if not given.comment.is_blank() { <q class="comment">{given.comment}</q> }
   } else {
-    if @previous is some(previous) { <Reminder previous={previous} shown={page.version}/> }
+    if @previous is some(previous) { <Reminder previous={previous} shown={version}/> }
     <Question given={@given} on.answer={await give(value.0, value.1)}/>
   }
 }
@@ -55,6 +107,8 @@ view Reminder(previous: OwnVerdict, shown: Int) {
     <p>
       "You marked version {previous.version} “{reason.label}”. Version {cure} was meant to cure that."
     </p>
+  } else {
+    <p>"You rated version {previous.version}. This is about version {shown}."</p>
   }
 }
 
