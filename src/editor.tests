@@ -99,6 +99,20 @@ test "a draft lasts through a reload, until its writer cancels" with scenarios, 
   })
 }
 
+test "a rewrite keeps its ticks while its writer looks at the report" with scenarios, test_tabs {
+  play(() => {
+    center = help_center.set_up()
+    tab = center.wes.open_tab("/ranking/{center.vpn}/rewrite")
+    tab.type("Text", "Use the new menu.")
+    tab.click("Outdated")
+    tab.click("Ranking")
+    tab.click(css(".row-link", text: "VPN"))
+    tab.click("Rewrite")
+    tab.click("Publish the rewrite")
+    expect tab.texts(css(".stats .badge")) == ["Unclear 1", "Didn't work 1"]
+  })
+}
+
 test "a reader isn't offered an editor, and can't open one" with scenarios, test_tabs {
   play(() => {
     id = published(writer("wes"), "Wi-Fi")
