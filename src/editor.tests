@@ -1,6 +1,7 @@
 // Publishing and rewriting, through the page.
-import test_tabs { css }
+import test_tabs { BrowserTab, css }
 import server/scenarios { wait }
+import ../share/reasons { Reason }
 import ./account { joined }
 import ./help_center
 import ./main { play }
@@ -111,6 +112,48 @@ test "a rewrite keeps its ticks while its writer looks at the report" with scena
     tab.click("Publish the rewrite")
     expect tab.texts(css(".stats .badge")) == ["Unclear 1", "Didn't work 1"]
   })
+}
+
+type Absence = reload | back | another_screen | two_days
+
+test "a draft comes back with every field, however its writer left it" with scenarios, test_tabs {
+  (is_rewrite, absence) = (each(false, true), Absence.all[each(0..Absence.all.size)])
+  play(() => {
+    wes = writer("wes")
+    address = if is_rewrite { "/ranking/{published(wes, "Wi-Fi")}/rewrite" } else { "/ranking/new" }
+    var tab = wes.open_tab(address)
+    fill_every_field(tab)
+    wait(5s)
+    filled = tab.screen()
+    match absence {
+      :reload => tab.reload()
+      :back => {
+        tab.click("Ranking")
+        tab.back()
+      }
+      :another_screen => {
+        tab.click("Ranking")
+        tab.visit(address)
+      }
+      :two_days => {
+        tab.close()
+        wait(48h)
+        tab = wes.open_tab(address)
+      }
+    }
+
+    for line in filled.lines() { expect tab.screen().contains(line) }
+  })
+}
+
+// This fails if the form has a field that isn't listed here.
+fn fill_every_field(tab: BrowserTab) {
+  texts: [Str] = ["Title", "Topic", "Text", "What changed? (optional, for writers only)"]
+  fields = texts.filter(label => tab.is_visible(label))
+  boxes = Reason.all.filter(reason => tab.is_visible(reason.label))
+  expect fields.size + boxes.size == tab.count(css("form input, form textarea, form select"))
+  for field in fields { tab.type(field, "Something new") }
+  for box in boxes { tab.click(box.label) }
 }
 
 test "a reader isn't offered an editor, and can't open one" with scenarios, test_tabs {
