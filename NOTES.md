@@ -36,6 +36,7 @@
 - A verdict can have a comment of up to 500 characters.
 - A rewrite has to change something, and can only tick reasons if it changes the title or the text.
 - A writer may tick a reason that nobody has raised yet. A later complaint with that reason is flagged like any other.
+- An unpublished article or rewrite stays on its writer's device, with its ticks and its note, until they cancel or discard it.
 - Among articles with as many standing complaints, the one with more flags ranks first, and then they go by title.
 - An archived article is hidden from readers, takes no verdicts and isn't ranked. Restoring it brings its complaints and flags back. Nothing is ever deleted.
 - A title has up to 100 characters, a topic up to 40 and an article's text up to 10,000. Topics that differ only in case are one topic.

@@ -26,7 +26,7 @@ Open http://127.0.0.1:8081, sign in, and press New article on the Ranking screen
 - A rewrite changes something, and one with ticks changes the title or the text. One character is enough.
 - An archived article isn't rated or rewritten.
 
-**A verdict** is accepted whenever those rules allow it, and is saved as it was sent, touching no other (src/verdicts.stet). A rewrite that's accepted becomes the current version, with just the ticks that were sent (src/writing.stet).
+**A verdict** is accepted whenever those rules allow it, and is saved as it was sent, touching no other (src/verdicts.stet). A rewrite that's accepted becomes the current version, with just the ticks and the note that were sent (src/writing.stet).
 
 **Any complaint** follows these (src/cures.stet):
 - It's set aside if, and only if, a rewrite that came after it ticks its reason. The first such rewrite gets the credit.

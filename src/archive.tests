@@ -1,11 +1,11 @@
-import calls { Edit }
+import calls
 import test_tabs { css }
 import server/scenarios { wait }
 import ./help_center
 import ./main { play }
 import ./state { Content }
 import ./verdicts { praise }
-import ./writing
+import ./writing { rewriting }
 
 test "an archived article leaves the ranking, and comes back with its complaints"
     with scenarios, test_tabs {
@@ -39,8 +39,8 @@ test "an archived article can't be found, read, rated or rewritten" with scenari
     expect ann.send(Server.library.shelves("VPN")).is_empty()
     expect ann.send(Server.library.article(vpn)) fails e and e.message == archived
     expect praise(ann, vpn, 3) fails e and e.message == archived
-    change = Edit.of(content, Content { ..content, body: "Ask." })
-    expect wes.send(Server.writing.rewrite(vpn, change, [], "")) fails e and e.message == archived
+    changed = Content { ..content, body: "Ask." }
+    expect wes.send(rewriting(vpn, content, changed, [])) fails e and e.message == archived
   })
 }
 

@@ -75,14 +75,18 @@ test "a rewrite doesn't undo a colleague's until its writer says so" with scenar
     id = published(wes, "Wi-Fi")
     (first, second) = (wes.open_tab("/ranking/{id}/rewrite"), win.open_tab("/ranking/{id}/rewrite"))
     first.type("Text", "Pick Guest.")
+    first.click("Unclear")
     second.type("Text", "Pick Staff.")
+    second.click("Outdated")
     first.click("Publish the rewrite")
     second.click("Publish the rewrite")
     expect wes.send(Server.report.overview(id)).versions.size == 2
     second.click("Keep mine")
     second.click("Publish the rewrite")
-    expect wes.send(Server.report.overview(id)).versions.map(it => it.author)
-      == ["win", "wes", "wes"]
+    versions = wes.send(Server.report.overview(id)).versions
+    expect versions.map(it => it.author) == ["win", "wes", "wes"]
+    expect versions.flat_map(it => it.cures).map(it => (it.version, it.reason))
+      == [(3, :outdated), (2, :unclear)]
   })
 }
 

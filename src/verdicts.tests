@@ -1,4 +1,3 @@
-import calls { Edit }
 import tasks
 import test_tabs { css }
 import extra/data_table { Query }
@@ -11,7 +10,7 @@ import ./main { play }
 import ./people { invited }
 import ./ranking
 import ./state { Content }
-import ./writing { published, rewritten, writer }
+import ./writing { published, rewriting, rewritten, writer }
 import ./library
 
 pub fn complain(reader: TestClient, id: Str, version: Int, reason: Reason, comment: Str = "") {
@@ -89,10 +88,10 @@ test "verdicts that race each other and a rewrite leave each reader with one" wi
     (wes, readers) = (writer("wes"), [joined("ann"), joined("bo")])
     id = published(wes, "Wi-Fi")
     first = wes.send(Server.library.article(id)).content
-    change = Edit.of(first, Content { ..first, body: "Ask." })
+    changed = Content { ..first, body: "Ask." }
     simulate(only: [], () => {
       _ = tasks.map_index(5, i => match i {
-        0 => wes.post_call(Server.writing.rewrite(id, change, [:unclear], ""))
+        0 => wes.post_call(rewriting(id, first, changed, [:unclear]))
         1 | 2 => readers[i - 1].post_call(Server.verdicts.give(id, 1, :helpful, ""))
         else => readers[i - 3].post_call(Server.verdicts.give(id, 1, :failed(:unclear), ""))
       })
@@ -107,9 +106,9 @@ test "a complaint that races a cure is set aside or late, and never raises a fla
     (admin, ann) = (signed_in("admin"), joined("ann"))
     id = published(admin, "Wi-Fi")
     first = admin.send(Server.library.article(id)).content
-    change = Edit.of(first, Content { ..first, body: "Ask." })
+    changed = Content { ..first, body: "Ask." }
     replies = simulate(only: [], () => tasks.map_index(2, i => match i {
-      0 => admin.post_call(Server.writing.rewrite(id, change, [:unclear], ""))
+      0 => admin.post_call(rewriting(id, first, changed, [:unclear]))
       else => ann.post_call(Server.verdicts.give(id, 1, :failed(:unclear), ""))
     }))
 

@@ -8,9 +8,7 @@ import ./account
 import ./complaints
 import ./feedback { Feedback }
 import ./meaning
-import ./state { Article, Body, Content, State, Title, Topic, Version }
-
-pub type ChangeNote = state.ChangeNote
+import ./state { Article, Body, ChangeNote, Content, State, Title, Topic, Version }
 
 export query byline(staff: Staff, db: State) -> Text { account.name_of(db, staff.id) }
 
@@ -48,43 +46,50 @@ fn grievances_in(heard: Feedback) -> List<Grievance> {
   })
 }
 
-// `cures` has the reasons that the writer ticked.
+// All that a writer enters for a rewrite. It's one record, so that the editor's draft keeps it all.
+// `cures` has the reasons that they ticked.
+pub data Revision { content: Content, cures: List<Reason> = [], note: ChangeNote = "" }
+
+// Returns what the next rewrite starts from, which has no ticks and no note.
 export mutation rewrite(
   _: Staff,
   edit db: State,
   edit tx: Tx,
   id: Text,
-  change: Edit<Content>,
-  cures: List<Reason>,
-  note: ChangeNote,
-) -> Content {
-  // The new version is the current one, and has just the ticks that were sent.
+  change: Edit<Revision>,
+) -> Revision {
+  // The new version is the current one, and has just the ticks and the note that were sent.
   claim if succeeds {
     db.articles.row(id) is some(after)
       and after.latest - 1 == (old db).articles.row(id)?.latest
-      and db.versions.row((id, after.latest))?.content == result
+      and db.versions.row((id, after.latest)) is some(saved)
+      and saved.content == result.content
+      and (old db).versions.row((id, after.latest - 1)) is some(replaced)
+      and change.over(Revision { content: replaced.content }) returns sent
+      and saved.note == sent.note
       and every reason: Reason {
-        meaning.is_ticked(db, id, after.latest, reason) == cures.has(reason)
+        meaning.is_ticked(db, id, after.latest, reason) == sent.cures.has(reason)
       }
   }
 
   var article = access.published_article(db, id)
   current = db.version(id, article.latest).content
-  content = trimmed(change.over(current))
-  check_changed(current, content, cures)
+  revision = change.over(Revision { content: current })
+  content = trimmed(revision.content)
+  check_changed(current, content, revision.cures)
 
   article.latest += 1
   version = Version {
     content,
     author_id: tx.user_id,
     saved_at: tx.now,
-    cures: Reason.all.filter(reason => cures.has(reason)),
-    note,
+    cures: Reason.all.filter(reason => revision.cures.has(reason)),
+    note: revision.note,
   }
 
   db.versions.insert((id, article.latest), version)
   db.articles.put(id, article)
-  content
+  Revision { content }
 }
 
 // Without this, a writer could wave complaints away by ticking them and saving the same words.

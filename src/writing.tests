@@ -20,8 +20,18 @@ pub fn published(
 // Saves a version that has one more sentence.
 pub fn rewritten(author: TestClient, id: Str, cures: List<Reason>) {
   current = author.send(Server.library.article(id)).content
-  change = Edit.of(current, Content { ..current, body: "{current.body} Then wait." })
-  _ = author.send(Server.writing.rewrite(id, change, cures, ""))
+  _ = author.send(
+    rewriting(id, current, Content { ..current, body: "{current.body} Then wait." }, cures)
+  )
+}
+
+pub fn rewriting(
+  id: Str,
+  was: Content,
+  now: Content,
+  cures: List<Reason>,
+) -> calls.ExportCall<Revision> {
+  Server.writing.rewrite(id, Edit.of(Revision { content: was }, Revision { content: now, cures }))
 }
 
 const wifi = Content { title: "Wi-Fi", topic: "Network", body: "Pick Office." }
@@ -40,9 +50,9 @@ test "a rewrite becomes the version that everyone reads" with scenarios {
 test "only a writer can publish or rewrite" with scenarios {
   play(() => {
     (id, ann) = (published(signed_in("admin"), "Wi-Fi"), joined("ann"))
-    change = Edit.of(wifi, Content { ..wifi, body: "Buy my pills." })
+    changed = Content { ..wifi, body: "Buy my pills." }
     expect ann.send(Server.writing.publish(wifi)) fails e and e.kind is :forbidden
-    expect ann.send(Server.writing.rewrite(id, change, [], "")) fails e and e.kind is :forbidden
+    expect ann.send(rewriting(id, wifi, changed, [])) fails e and e.kind is :forbidden
     expect anonymous().send(Server.writing.publish(wifi)) fails e and e.kind is :signed_out
   })
 }
@@ -51,16 +61,16 @@ test "a rewrite has to change something, and a cure has to change the words" wit
   play(() => {
     wes = writer("wes")
     id = published(wes, "Wi-Fi")
-    padded = Edit.of(wifi, Content { ..wifi, body: "Pick Office.\n\u{a0}" })
-    moved = Edit.of(wifi, Content { ..wifi, topic: "Office" })
-    expect wes.send(Server.writing.rewrite(id, padded, [], "")) fails e
+    padded = Content { ..wifi, body: "Pick Office.\n\u{a0}" }
+    moved = Content { ..wifi, topic: "Office" }
+    expect wes.send(rewriting(id, wifi, padded, [])) fails e
       and e.message == "Nothing has changed, so there's nothing to save."
-    for change in [padded, copy moved] {
-      expect wes.send(Server.writing.rewrite(id, change, [:unclear], "")) fails e
+    for changed in [padded, copy moved] {
+      expect wes.send(rewriting(id, wifi, changed, [:unclear])) fails e
         and e.message == "To cure a complaint, change the title or the text."
     }
 
-    expect wes.send(Server.writing.rewrite(id, moved, [], "")).topic == "Office"
+    expect wes.send(rewriting(id, wifi, moved, [])).content.topic == "Office"
   })
 }
 
@@ -70,8 +80,8 @@ test "of three writers who rewrite one version at once, only one succeeds" with 
     id = published(writers[0], "Wi-Fi")
     simulate(only: [], () => {
       replies = tasks.map_index(writers.size, i => {
-        change = Edit.of(wifi, Content { ..wifi, body: "Pick network {i}." })
-        writers[i].post_call(Server.writing.rewrite(id, change, [], ""))
+        changed = Content { ..wifi, body: "Pick network {i}." }
+        writers[i].post_call(rewriting(id, wifi, changed, []))
       })
 
       expect replies.count(reply => reply.status() == 200) == 1
@@ -85,7 +95,7 @@ test "a rewrite is saved once, even if the server crashes or its disk fails" wit
   play(() => {
     id = published(signed_in("admin"), "Wi-Fi")
     sender = signed_in("admin").with_header("idempotency-key", "one-rewrite")
-    call = Server.writing.rewrite(id, Edit.of(wifi, Content { ..wifi, body: "Ask." }), [], "")
+    call = rewriting(id, wifi, Content { ..wifi, body: "Ask." }, [])
     _ = simulate(() => sender.post_call(call))
     _ = sender.send(call)
     expect anonymous().send(Server.library.article(id)).version == 2

@@ -79,13 +79,18 @@ def content(version):
     return {"title": "🛟" * 100, "topic": "é" * 40, "body": "🛟" * 9_999 + str(version)}
 
 
+def rewrite(writer, article, version, cures):
+    was = {"content": content(version - 1), "cures": [], "note": ""}
+    now = {"content": content(version), "cures": cures, "note": ""}
+    writer.call("writing/rewrite", id=article, change={"was": was, "now": now})
+
+
 def add_article(writer, readers):
     """The first reader finds every version unclear, and the rest find it outdated."""
     article = writer.call("writing/publish", content=content(1))
     for version in range(1, VERSIONS + 1):
         if version > 1:
-            change = {"was": content(version - 1), "now": content(version)}
-            writer.call("writing/rewrite", id=article, change=change, cures=["outdated"], note="")
+            rewrite(writer, article, version, ["outdated"])
         for reader in readers:
             answer = {"failed": "unclear" if reader is readers[0] else "outdated"}
             verdict = {"version": version, "answer": answer, "comment": "🛟" * 500}

@@ -3,8 +3,9 @@ import drafts
 import editing { Draft }
 import router
 import widgets/toasts
+import ../../share/reasons { Reason }
 import ../../src/state { Content }
-import ../../src/writing { Grievance }
+import ../../src/writing { Grievance, Revision }
 import ./content_fields { ContentFields }
 import ./layout { Field, Shell }
 
@@ -48,7 +49,7 @@ view NewArticleScreen() at "/ranking/new" in Shell {
 
 view RewriteScreen(id: Text) at "/ranking/{id}/rewrite" in Shell {
   live brief = await Server.writing.brief(id)
-  var draft = Draft.of(@brief.content)
+  var draft = Draft.of(Revision { content: @brief.content })
 
   <title>"Rewrite {@brief.content.title}"</title>
   <main class="flow">
@@ -71,16 +72,22 @@ view RewriteScreen(id: Text) at "/ranking/{id}/rewrite" in Shell {
       }
     >
       <div class="stack">
-        <ContentFields draft={edit @draft}/>
-        <Field label="What changed? (optional, for writers only)" name="note" autocomplete="off"/>
+        <ContentFields draft={edit @draft.content}/>
+        <Field
+          label="What changed? (optional, for writers only)"
+          value={edit @draft.note}
+          autocomplete="off"
+        />
         <drafts.Autosave name="rewrite"/>
       </div>
-      <fieldset name="cures">
+      <fieldset>
         <legend>"What should this rewrite cure?"</legend>
         <p class="muted">
           "The complaints that you tick are set aside, and the rest carry forward. If a reader raises one again, it's flagged."
         </p>
-        for grievance in @brief.grievances { <CureBox grievance={grievance}/> }
+        for grievance in @brief.grievances {
+          <CureBox grievance={grievance} cures={edit @draft.cures}/>
+        }
       </fieldset>
       <footer>
         <button class="primary">"Publish the rewrite"</button>
@@ -98,11 +105,11 @@ view RewriteScreen(id: Text) at "/ranking/{id}/rewrite" in Shell {
   </main>
 }
 
-view CureBox(grievance: Grievance) {
+view CureBox(grievance: Grievance, edit cures: Draft<List<Reason>>) {
   live reason = grievance.reason
 
   <label class="choice cure">
-    <input type="checkbox" name="cures" value={@reason.name} aria-label={@reason.label}/>
+    <input type="checkbox" checked={edit @cures} value={@reason.name} aria-label={@reason.label}/>
     <span>
       <span class="row">
         <b>{@reason.label}</b>
