@@ -22,6 +22,19 @@ test "a line can have bold words, code and links" {
   ]
 }
 
+test "a link's address can have parentheses" {
+  expect parse_spans("(See [Terminal](/wiki/Terminal_(macOS)).)") == [
+    plain("(See "),
+    Span { style: :link("/wiki/Terminal_(macOS)"), text: "Terminal" },
+    plain(".)"),
+  ]
+}
+
+test "a bracket that comes before a link isn't part of it" {
+  expect parse_spans("Press Ctrl+[ or see [keys](/keys)")
+    == [plain("Press Ctrl+[ or see "), Span { style: :link("/keys"), text: "keys" }]
+}
+
 test "marks that aren't closed stay as they were typed" {
   text = each("2 ** 3", "a ` b", "[x] (y)", "[x](y", "****")
   expect parse_spans(text) == [plain(text)]
