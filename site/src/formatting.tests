@@ -35,6 +35,33 @@ test "a bracket that comes before a link isn't part of it" {
     == [plain("Press Ctrl+[ or see "), Span { style: :link("/keys"), text: "keys" }]
 }
 
+// Words in which each bracket that's opened is closed.
+type Phrase = word | bracketed(List<Phrase>) | parenthesized(List<Phrase>)
+
+fn written(phrases: [Phrase]) -> Text {
+  pieces = phrases.map(phrase => match phrase {
+    :word => "é"
+    :bracketed(inside) => "[{written(inside)}]"
+    :parenthesized(inside) => "({written(inside)})"
+  })
+
+  pieces.join("")
+}
+
+test "a link and the text round it come out as they were typed" (
+  words: List<Phrase>,
+  path: List<Phrase>,
+) {
+  (label, address) = ("a{written(words)}", "/{written(path)}")
+  surroundings: [Str] = [" ", "[ ", "] ", "( ", ") ", "[x] ", "(x) "]
+  for before in surroundings {
+    for after in surroundings {
+      expect parse_spans("{before}[{label}]({address}){after}")
+        == [plain(before), Span { style: :link(address), text: label }, plain(after)]
+    }
+  }
+}
+
 test "marks that aren't closed stay as they were typed" {
   text = each("2 ** 3", "a ` b", "[x] (y)", "[x](y", "****")
   expect parse_spans(text) == [plain(text)]
