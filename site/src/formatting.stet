@@ -65,8 +65,8 @@ fn styled_start(text: Str) -> (Span, Str)? {
     return (Span { style: :code, text: words }, rest)
   }
 
-  (label, after_label) = try enclosed(text, "[", "]")
-  (address, rest) = try enclosed(after_label, "(", ")")
+  (label, after_label) = try bracketed(text, '[', ']')
+  (address, rest) = try bracketed(after_label, '(', ')')
   (Span { style: :link(address), text: label }, rest)
 }
 
@@ -75,4 +75,19 @@ fn enclosed(text: Str, opening: Str, closing: Str) -> (Str, Str)? {
 
   (inside, rest) = (try text.strip_prefix(opening)).cut_text(closing)
   if inside.is_empty() { none } else { (inside, try rest) }
+}
+
+// Like `enclosed`, but there may be more pairs of these brackets inside.
+fn bracketed(text: Str, opening: u8, closing: u8) -> (Str, Str)? {
+  if text.bytes.first() != opening { return none }
+  var depth = 0
+  for at, byte in text.bytes {
+    if byte == opening { depth += 1 }
+    if byte == closing { depth -= 1 }
+    if depth > 0 { continue }
+    inside = text[1..at]
+    return if inside.is_empty() { none } else { (inside, text[at + 1..]) }
+  }
+
+  none
 }
