@@ -10,6 +10,27 @@ test "neighboring steps make one list, and so do neighboring bullets" {
   expect blocks("a\nb\n1. c\n\n2. d\n- e\n- f\n- g\n3. h").map(it => it.size) == [1, 1, 2, 3, 1]
 }
 
+test "a number that ends a sentence on a new line is still shown" {
+  expect numbers_shown("1. Set the port to\n8080. Then save.\n2. Restart") == ["1.", "8080.", "2."]
+  expect numbers_shown("Call us on\n5551234567. We can help.") == ["5551234567."]
+}
+
+// The first word of each line that starts with a digit, as a browser shows it. A list counts up
+// from its first step's number, or from 1 if that doesn't fit in 32 bits.
+fn numbers_shown(body: Str) -> List<Text> {
+  var shown = List<Text>()
+  for block in blocks(body) {
+    for index, line in block {
+      shown.push(match block[0].kind {
+        :step(start) => "{Int(i32.of(start) else 1) + index}."
+        else => Text(line.spans[0].text.cut(' ').0)
+      })
+    }
+  }
+
+  shown.filter(word => word[0].is_digit())
+}
+
 test "a line can have bold words, code and links" {
   expect parse_spans("Né **Save** `a**b` [here](/x)é") == [
     plain("Né "),
