@@ -15,6 +15,18 @@ test "a number that ends a sentence on a new line is still shown" {
   expect numbers_shown("Call us on\n5551234567. We can help.") == ["5551234567."]
 }
 
+test "every number is shown as it was typed, unless it's a 1 after a 1" (picks: List<u8>) {
+  markers: [Str] = ["0.", "1.", "2.", "3.", "0800.", "8080.", "2147483647.", "2147483648."]
+  typed = picks.map(pick => Text(markers[Int(pick) % markers.size]))
+  shown = numbers_shown(typed.map(marker => "{marker} Go").join("\n"))
+  expect shown.size == typed.size
+  for i, marker in typed {
+    expect shown[i] == marker or (i > 0 and typed[i - 1] == "1." and marker == "1.")
+  }
+}
+
+expect numbers_shown("1. Open it\n1. Close it\n1. Wait") == ["1.", "2.", "3."]
+
 // The first word of each line that starts with a digit, as a browser shows it. A list counts up
 // from its first step's number, or from 1 if that doesn't fit in 32 bits.
 fn numbers_shown(body: Str) -> List<Text> {
