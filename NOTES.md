@@ -40,5 +40,6 @@
 - Among articles with as many standing complaints, the one with more flags ranks first, and then they go by title.
 - An archived article is hidden from readers, takes no verdicts and isn't ranked. Restoring it brings its complaints and flags back. Nothing is ever deleted.
 - A title has up to 100 characters, a topic up to 40 and an article's text up to 10,000. Topics that differ only in case are one topic.
+- A step is shown with the number that was typed, except that a run of steps numbered 1 is counted up.
 - A disabled reader's verdicts still count.
 - An admin can withdraw an invitation until it's accepted. Its link then stops working, and its address is free again.

@@ -4,7 +4,7 @@ pub type Style = plain | bold | code | link(address: Text)
 pub data Span { style: Style, text: Text }
 
 // A step keeps the number that was typed, so a list can go on after a note.
-pub type Kind = paragraph | heading | step(number: Int) | bullet | note
+pub type Kind = paragraph | heading | step(number: i32) | bullet | note
 pub data Line { kind: Kind, spans: List<Span> }
 
 pub fn parse(body: Str) -> List<Line> {
@@ -15,13 +15,26 @@ pub fn parse(body: Str) -> List<Line> {
 pub fn blocks(body: Str) -> List<List<Line>> {
   var found = List<List<Line>>()
   for line in parse(body) {
-    match (found.last()?.first()?.kind, line.kind) {
-      (some(:step(_)), :step(_)) | (some(:bullet), :bullet) => found[found.size - 1].push(line)
-      else => found.push([line])
+    if found.last() is some(list) and continues(list, line.kind) {
+      found[found.size - 1].push(line)
+    } else {
+      found.push([line])
     }
   }
 
   found
+}
+
+// A browser counts up from a list's first number, so a step with any other starts a new list. As in
+// Markdown, a writer may also number every step 1.
+fn continues(list: [Line], next: Kind) -> Bool {
+  match (list[0].kind, next) {
+    (:bullet, :bullet) => true
+    (:step(first), :step(number)) => {
+      Int(number) == Int(first) + list.size or (number == 1 and list.last()?.kind == next)
+    }
+    else => false
+  }
 }
 
 fn parse_line(line: Str) -> Line {
@@ -37,8 +50,15 @@ fn kind_marked_by(marker: Str) -> Kind? {
     "#" | "##" => :heading
     "-" | "*" => :bullet
     ">" => :note
-    else => :step(try (try marker.strip_suffix(".")).parse_digits(10))
+    else => :step(try step_number(marker))
   }
+}
+
+// A browser's list can't show a leading zero, or a number that doesn't fit in 32 bits.
+fn step_number(marker: Str) -> i32? {
+  digits = try marker.strip_suffix(".")
+  number = try i32.of(try digits.parse_digits(10))
+  if "{number}" == digits { number } else { none }
 }
 
 fn parse_spans(text: Str) -> List<Span> {
