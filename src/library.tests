@@ -29,6 +29,16 @@ test "the library is arranged by topic, and a search needs every word" with scen
   })
 }
 
+test "topics are one if they differ only in case, or in how an accent was typed" with scenarios {
+  play(() => {
+    wes = writer("wes")
+    topics: [Str] = ["Café", "Cafe\u{301}", "Größe", "GRÖSSE"]
+    for topic in topics { _ = published(wes, "Wi-Fi", topic: topic) }
+    expect wes.send(Server.library.shelves("")).map(it => (it.topic, it.articles.size))
+      == [("Café", 2), ("Größe", 2)]
+  })
+}
+
 test "a visitor reads an article, whose links can't run a script" with scenarios, test_tabs {
   play(() => {
     body = "1. Press **Go**\n> Wait\n2. See [this](/x) or [that](javascript:go)"
