@@ -24,7 +24,7 @@ export query shelves(db: State, search: Text) -> List<Shelf> by anyone {
     content = db.version(id, saved.latest).content
     if not matches(content, search) { continue }
     edit shelf =
-      by_topic.get_or_insert(unicode.lower(content.topic), Shelf { topic: content.topic })
+      by_topic.get_or_insert(unicode.name_key(content.topic), Shelf { topic: content.topic })
     shelf.articles.push(Listing { id, title: content.title })
   }
 
