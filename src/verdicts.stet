@@ -34,13 +34,14 @@ export mutation give(
 ) {
   claim succeeds == may_rate(old db, tx.user_id, article_id, version, tx.now)
 
-  // It's saved as it was sent, and no other verdict is touched.
+  // It's saved as it was sent, and no other verdict is touched. This compares the whole record,
+  // since privacy.stet lets writers see any of it, so it mustn't gain anything about its reader.
   spec own_key = (article_id, version, (old tx).user_id)
   claim if succeeds {
-    meaning.verdict_at(db, own_key) is some(saved)
-      and saved.answer == answer
-      and saved.comment == comment
-      and saved.given_at == tx.now
+    db.articles.row(article_id) is some(rated)
+      and version <= rated.latest
+      and meaning.verdict_at(db, own_key)
+        == Verdict { answer, comment, version, given_during: rated.latest, given_at: tx.now }
   }
 
   claim db.verdicts.differs_only_at(old db.verdicts, own_key)
