@@ -26,7 +26,7 @@ Open http://127.0.0.1:8081, sign in, and press New article on the Ranking screen
 - A rewrite changes something, and one with ticks changes the title or the text. One character is enough.
 - An archived article isn't rated or rewritten.
 
-**A verdict** is accepted whenever those rules allow it, and is saved as it was sent, touching no other (src/verdicts.stet). A rewrite that's accepted becomes the current version, with just the ticks and the note that were sent (src/writing.stet).
+**A verdict** is accepted whenever those rules allow it, and is saved as it was sent, touching no other. The part that writers can see gains only the time and the current version (src/verdicts.stet). A rewrite that's accepted becomes the current version, with just the ticks and the note that were sent (src/writing.stet).
 
 **Any complaint** follows these (src/cures.stet):
 - It's set aside if, and only if, a rewrite that came after it ticks its reason. The first such rewrite gets the credit.
@@ -49,8 +49,9 @@ Open http://127.0.0.1:8081, sign in, and press New article on the Ranking screen
 - They trust Stet's store and its sign-in, and say nothing of a request that panics, or of how long one takes.
 - The rules are about this build's changes. Rows that were already saved aren't checked against them.
 - They end at a query's result, and don't cover the page that draws it.
+- They take each account for a different person, and take a reader's word for which version they read.
 - A new query isn't covered until it's added to src/privacy.stet.
-- Whoever runs the server can find who gave a verdict in its files, and a comment or its time may give someone away.
+- Whoever runs the server can find who gave a verdict in its files or its log, and a comment or its time may give someone away.
 
 ## What's checked at run time
 
@@ -64,14 +65,14 @@ Each change is refused if it sets someone else's name and isn't an admin's. The 
 - That readers and visitors are refused the writers' routes, and that writers are refused the admins'.
 - That mutations' replies, and the queries about accounts, don't say who gave a verdict.
 - Accounts: joining, roles, disabling, and sending or withdrawing an invitation.
-- The page, including that a verdict goes to the version on screen.
+- The page, including drafts, formatting, and that a verdict goes to the version that was read. A tab knows only what it has shown itself, so someone who reads in one and rates in another isn't asked which version they mean.
 - Archiving and restoring, hiding an archived article from readers, search, races, lost replies and restarts.
 
 ## The code
 
 Start with src/state.stet, src/cures.stet and src/access.stet. The page starts in site/src/app.stet. proofs/found/ has the proofs that took a long search, which `stet prove` writes.
 
-No count is stored, so the ranking reads every verdict. With test/large.py's 200 articles and 3,000 verdicts, that took about 25 ms.
+No count is stored, so the ranking reads every verdict. With test/large.py's 200 articles and 3,000 verdicts, that took about 25 ms. A report goes over an article's verdicts and versions again for each tick. With five ticks and 100 verdicts to a version, it took 30 ms for 30 versions, 0.7 s for 100 and 14 s for 300.
 
 The page uses Stet's look, data_table, diff_view, combobox, dialog, menus, tabs and toasts. It leaves out panes, since the editor's columns have to stack on a phone, and tooltips and shortcuts, since its few controls are labeled. A reader's own verdicts and an article's versions are lists and not data tables, since they're read in order. Stet has no part for Markdown here, so site/src/formatting.stet reads the little that an article needs.
 
