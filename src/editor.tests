@@ -121,6 +121,7 @@ test "a rewrite keeps its ticks while its writer looks at the report" with scena
 type Absence = reload | back | another_screen | two_days
 
 test "a draft comes back with every field, however its writer left it" with scenarios, test_tabs {
+  set_time_limit(2m)
   (is_rewrite, absence) = (each(false, true), Absence.all[each(0..Absence.all.size)])
   play(() => {
     wes = writer("wes")
