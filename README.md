@@ -6,7 +6,16 @@ A help center where a rewrite names the complaints that it should cure, and late
 - **Writers** get the articles ranked by standing complaints. They rewrite one with its complaints beside it, and tick the reasons that they mean to cure. Those complaints are set aside, and a reason that comes back is flagged.
 - **Admins** give out the roles. Any admin can demote or disable another.
 
-NOTES.md has the rules in full, and the open questions.
+NOTES.md has the rules in full.
+
+## What the rules still allow
+
+- A reader is an account, and anyone may join. So a writer can join again under other addresses, and praise their own cure.
+- The same complaint about two versions counts twice. The server can't tell who had a version open, so after five rewrites in a day, one account that calls it directly can add five late complaints.
+- A late complaint stands but raises no flag, even if its version had the cure. So a report can say "Held" beside it.
+- A flag lasts through rewrites that don't tick its reason, even one that really mends the fault.
+- A verdict can change until its version is replaced, and a flag or a cure's outcome changes with it.
+- Writers see exactly when a complaint came. In a small team, that may tell them who made it.
 
 ## Starting it
 
