@@ -33,6 +33,7 @@ test "a complaint needs a reason, and can be changed" with scenarios, test_tabs 
     (id, ann) = (published(writer("wes"), "Wi-Fi"), joined("ann"))
     tab = ann.open_tab("/articles/{id}")
     tab.click("No")
+    expect tab.is_visible("Writers see what you say and when, but not your name.")
     tab.type("Where did you get stuck? (optional)", "Which password?")
     tab.click("Send")
     expect tab.is_visible(css(".field-error")) and answers_of(ann).is_empty()

@@ -156,7 +156,7 @@ view ComplaintForm(given: OwnVerdict?, on.answer: (Answer, Comment)) {
     </label>
     <div class="row">
       <button class="primary">"Send"</button>
-      <small class="muted">"Writers see what you say, but not your name."</small>
+      <small class="muted">"Writers see what you say and when, but not your name."</small>
     </div>
   </form>
 }
