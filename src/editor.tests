@@ -6,7 +6,7 @@ import ./account { joined }
 import ./help_center
 import ./main { play }
 import ./report
-import ./writing { published, writer }
+import ./writing { only_spacing, published, writer }
 
 test "a writer previews an article, mends a mistake and publishes it" with scenarios, test_tabs {
   play(() => {
@@ -66,6 +66,21 @@ test "the ticked complaints are set aside, and the rest carry forward" with scen
 
     tab.click("Rewrite")
     expect not tab.is_checked("Outdated") and tab.value("Text") == "Use the new menu."
+  })
+}
+
+test "a cure that's refused for only changing the spacing keeps its draft"
+    with scenarios, test_tabs {
+  play(() => {
+    wes = writer("wes")
+    tab = wes.open_tab("/ranking/{published(wes, "Wi-Fi")}/rewrite")
+    tab.type("Text", "Pick  Office.")
+    tab.click("Unclear")
+    tab.click("Publish the rewrite")
+    expect tab.is_visible(only_spacing)
+    wait(5s)
+    tab.reload()
+    expect tab.value("Text") == "Pick  Office." and tab.is_checked("Unclear")
   })
 }
 

@@ -4,6 +4,8 @@ import ./account { joined, signed_in }
 import ./library
 import ./main { play }
 import ./people { invited }
+import ./ranking
+import ./verdicts { complain }
 
 pub fn writer(name: Str) -> TestClient { invited(name, :writer).0 }
 
@@ -71,6 +73,51 @@ test "a rewrite has to change something, and a cure has to change the words" wit
     }
 
     expect wes.send(rewriting(id, wifi, moved, [])).content.topic == "Office"
+  })
+}
+
+pub const only_spacing =
+  "Spacing alone cures nothing. To cure a complaint, change the title or the text."
+
+// For a scene that has one article.
+fn version_and_standing(author: TestClient) -> (Int, Int) {
+  row = author.send(Server.ranking.articles())[0]
+  (row.version, row.standing)
+}
+
+test "an extra space cures nothing, but can be saved without ticks" with scenarios {
+  play(() => {
+    (wes, menu) = (writer("wes"), Content { ..wifi, body: "Open the menu." })
+    id = wes.send(Server.writing.publish(menu))
+    complain(joined("ann"), id, 1, :unclear)
+    doubled = Content { ..menu, body: "Open  the menu." }
+    unbroken = Content { ..menu, body: "Open\u{a0}the menu." }
+    for changed in [copy doubled, unbroken, Content { ..doubled, topic: "Office" }] {
+      expect wes.send(rewriting(id, menu, changed, [:unclear])) fails e
+        and e.message == only_spacing
+    }
+
+    expect version_and_standing(wes) == (1, 1)
+    expect wes.send(rewriting(id, menu, doubled, [])).content == doubled
+    expect version_and_standing(wes) == (2, 1)
+  })
+}
+
+test "a blank line or an indent cures nothing, but splitting a word or a line can" with scenarios {
+  cure = each("Type ipconfig /all.\nWait. Press Enter.", "Type ipconfig/all.\nWait.\nPress Enter.")
+  play(() => {
+    (wes, first) =
+      (writer("wes"), Content { ..wifi, body: "Type ipconfig/all.\nWait. Press Enter." })
+    id = wes.send(Server.writing.publish(first))
+    complain(joined("ann"), id, 1, :unclear)
+    for line_break in ["\n\n", "\n  "] {
+      changed = Content { ..first, body: first.body.replace("\n", line_break) }
+      expect wes.send(rewriting(id, first, changed, [:unclear])) fails e
+        and e.message == only_spacing
+    }
+
+    _ = wes.send(rewriting(id, first, Content { ..first, body: cure }, [:unclear]))
+    expect version_and_standing(wes) == (2, 0)
   })
 }
 
