@@ -1,5 +1,6 @@
 // What the server saves, and the rules that it follows. Rows are held in memory, and each change is
 // synced to a log on disk before the reply is sent.
+import unicode
 import server/members
 import server/private_rows { Private }
 import server/saved_state
@@ -27,6 +28,16 @@ pub type Comment = Text where it.char_count() <= 500, "Keep your comment to 500 
 
 // What a reader sees of an article.
 pub data Content { title: Title, topic: Topic, body: Body }
+
+// True if the titles and the texts differ in nothing but spacing.
+pub fn Content.has_same_words(self, other: Content) -> Bool {
+  words_by_line(@title) == words_by_line(other.title)
+    and words_by_line(@body) == words_by_line(other.body)
+}
+
+fn words_by_line(text: Str) -> List<List<Str>> {
+  text.lines().filter(line => not line.is_blank()).map(line => unicode.words(line))
+}
 
 // `latest` is the number of the version that readers are shown.
 pub data Article { latest: Int, is_archived: Bool = false }
@@ -176,9 +187,7 @@ pub State is saved_state.Stored {
       if not before.articles.has(key.0) { return version.cures.is_empty() }
       previous = versions.get((key.0, key.1 - 1)) else return false
       (was, now) = (previous.content, version.content)
-      now.title != was.title
-        or now.body != was.body
-        or (now.topic != was.topic and version.cures.is_empty())
+      if version.cures.is_empty() { now != was } else { not now.has_same_words(was) }
     })
 
     kept_changes =

@@ -1,5 +1,6 @@
 // These tests break each rule in `State.rules` on purpose. The mutations never do, so nothing else
 // would notice if a rule were weakened or removed.
+import random
 
 const writer = Role.writer.rank()
 
@@ -85,6 +86,58 @@ test "a rewrite changes something, and a cure changes the words" {
   expect may_rewrite(each(reworded, Content { ..original, title: "Get online" }), [:unclear])
   expect may_rewrite(moved, []) and not may_rewrite(original, [])
   expect not may_rewrite(each(original, moved), [:unclear])
+}
+
+test "a rewrite that changes only spacing can't have ticks" {
+  respaced = each(
+    Content { ..original, title: "Join  the Wi-Fi" },
+    Content { ..original, topic: "Office", body: "Pick\tOffice." },
+  )
+
+  expect may_rewrite(respaced, []) and not may_rewrite(respaced, [:unclear])
+}
+
+// With so few words, two texts often differ only in where a word or a line ends.
+type Word = a | b | ab
+type Line = List<Word> where 1 <= it.size <= 3
+type Lines = List<Line> where 1 <= it.size <= 3
+
+test "texts have the same words just if their lines do, however each is spaced" (
+  lines: Lines,
+  others: Lines,
+  seed: u32,
+) {
+  var dice = random.new(seed)
+  first = Content { ..original, title: spaced(lines, edit dice), body: spaced(lines, edit dice) }
+  for next in [copy lines, others] {
+    text = spaced(next, edit dice)
+    expect first.has_same_words(Content { ..first, title: text }) == (next == lines)
+    expect first.has_same_words(Content { ..first, body: text }) == (next == lines)
+  }
+}
+
+fn spaced(lines: Lines, edit dice: random.Rng) -> Text {
+  // The page leaves out a line that has only a zero-width space, like any other blank one.
+  line_ends: [Str] = ["\n", "\r\n", "\n\n", "\n \u{a0}\n", "\n\u{200b}\n"]
+  var text = ""
+  for line in lines {
+    for i, word in line { text += gap(at_least: min(i, 1), edit dice) + word.name }
+    text += gap(at_least: 0, edit dice) + line_ends[dice.below(line_ends.size)]
+  }
+
+  text
+}
+
+fn gap(at_least: Int, edit dice: random.Rng) -> Text {
+  spaces: [Str] = [" ", "\t", "\u{a0}", "\u{2007}", "\u{202f}", "\u{3000}"]
+  var text = ""
+  for _ in 0..at_least + dice.below(3) { text += spaces[dice.below(spaces.size)] }
+  text
+}
+
+test "any change but spacing is enough for a cure" {
+  body = each("Pick office.", "Pick Office", "PickOffice.", "Pick Office .", "Pick\nOffice.")
+  expect may_rewrite(Content { ..original, body }, [:unclear])
 }
 
 test "a first version cures nothing" {
