@@ -22,6 +22,7 @@ None.
 
 ### Rewrites
 - A saved version never changes, and nor do its ticks.
+- No new rewrite sets a complaint aside, or takes a flag down, by changing only spacing or the topic. Ticks that are already saved count, whatever their rewrite changed.
 - A rewrite sets aside only earlier complaints with the ticked reasons. The rest carry forward.
 - A complaint about an old version never counts as a failed cure. A version is old if it's older than the cure, or had been replaced when the complaint came.
 - A late complaint, which is one about a version that had been replaced, stands until a rewrite that's saved after it ticks its reason. It never raises a flag, even if its version had the cure.
@@ -34,7 +35,7 @@ None.
 - Writers see when a complaint came, and the complaint form tells readers so.
 - Verdicts that came at the same moment are listed in an order that depends only on what they say, and not on who gave them.
 - A verdict can have a comment of up to 500 characters.
-- A rewrite has to change something, and can only tick reasons if it changes the title or the text.
+- A rewrite has to change something. One with ticks has to change the title or the text by more than spacing, or it's refused and its draft is kept. They're compared with the current version's after trimming each line, dropping blank lines, and counting each run of white space in a line as one space, no-break spaces included. A line is blank if the page would leave it out, as it does one with only zero-width spaces.
 - A writer may tick a reason that nobody has raised yet. A later complaint with that reason is flagged like any other.
 - An unpublished article or rewrite stays on its writer's device, with its ticks and its note, until they cancel or discard it.
 - Among articles with as many standing complaints, the one with more flags ranks first, and then they go by title.

@@ -10,6 +10,7 @@ NOTES.md has the rules in full.
 
 ## What the rules still allow
 
+- Any change to the title or the text other than spacing is enough for a tick, and no second writer has to approve. So a comma, a line break in place of a space, or an invisible character that isn't white space can set complaints aside.
 - A reader is an account, and anyone may join. So a writer can join again under other addresses, and praise their own cure.
 - The same complaint about two versions counts twice. The server can't tell who had a version open, so after five rewrites in a day, one account that calls it directly can add five late complaints.
 - A late complaint stands but raises no flag, even if its version had the cure. So a report can say "Held" beside it.
@@ -32,7 +33,7 @@ Open http://127.0.0.1:8081, sign in, and press New article on the Ranking screen
 - A verdict on a replaced version can't change, and a first one comes within 24 hours of the rewrite. Nobody rates a version that they wrote.
 - Each verdict records which version was current when it came.
 - Only a writer or an admin changes an article, and a saved version and its ticks never change.
-- A rewrite changes something, and one with ticks changes the title or the text. One character is enough.
+- A rewrite changes something, and one with ticks changes the words of the title or the text. Telling words from spacing is only tested.
 - An archived article isn't rated or rewritten.
 
 **A verdict** is accepted whenever those rules allow it, and is saved as it was sent, touching no other. The part that writers can see gains only the time and the current version (src/verdicts.stet). A rewrite that's accepted becomes the current version, with just the ticks and the note that were sent (src/writing.stet).
@@ -68,6 +69,7 @@ Each change is refused if it sets someone else's name and isn't an admin's. The 
 
 ## What's only tested
 
+- Which changes are only spacing, on texts that are spaced at random.
 - That a valid article or rewrite is accepted, and its words are saved as they were sent.
 - The editor's counts and flags, the list of complaints, and what a reader is told became of theirs. They're compared with a separate model after every step, as the ranking is, and with figures that were worked out by hand.
 - Titles, authors and notes in the writers' screens, and the order by title among ties.

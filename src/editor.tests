@@ -56,7 +56,7 @@ test "the ticked complaints are set aside, and the rest carry forward" with scen
     tab.click("Outdated")
     tab.click("Didn't work")
     tab.click("Publish the rewrite")
-    expect tab.is_visible("To cure a complaint, change the title or the text.")
+    expect tab.is_visible(only_spacing)
     tab.type("Text", "Use the new menu.")
     tab.type("What changed? (optional, for writers only)", "The menu")
     tab.click("Publish the rewrite")

@@ -94,8 +94,10 @@ export mutation rewrite(
 
 // Without this, a writer could wave complaints away by ticking them and saving the same words.
 fn check_changed(current: Content, content: Content, cures: [Reason]) {
-  if not cures.is_empty() and content.title == current.title and content.body == current.body {
-    fail calls.invalid("To cure a complaint, change the title or the text.")
+  if not cures.is_empty() and content.has_same_words(current) {
+    fail calls.invalid(
+      "Spacing alone cures nothing. To cure a complaint, change the title or the text."
+    )
   }
 
   if content == current {

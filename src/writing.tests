@@ -69,7 +69,7 @@ test "a rewrite has to change something, and a cure has to change the words" wit
       and e.message == "Nothing has changed, so there's nothing to save."
     for changed in [padded, copy moved] {
       expect wes.send(rewriting(id, wifi, changed, [:unclear])) fails e
-        and e.message == "To cure a complaint, change the title or the text."
+        and e.message == only_spacing
     }
 
     expect wes.send(rewriting(id, wifi, moved, [])).content.topic == "Office"
