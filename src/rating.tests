@@ -179,6 +179,25 @@ test "a reader is reminded of their complaint, and a writer isn't asked" with sc
   })
 }
 
+const own_article = "You've saved a version of this article, so that's for others to say."
+
+test "the box tells an article's writer why they can't rate it, and asks them nothing"
+    with scenarios, test_tabs {
+  way_on = each(Move.read, Move.reload, Move.ask_for_the_new_version)
+  play(() => {
+    (wes, win) = (writer("wes"), writer("win"))
+    id = published(wes, "Wi-Fi")
+    rewritten(win, id, [])
+    tab = wes.open_tab("/articles/{id}")
+    rewritten(win, id, [])
+    wait(5s)
+    if way_on is :reload { tab.reload() }
+    if way_on is :ask_for_the_new_version { tab.click("Show the new version") }
+    expect tab.texts(css("aside p")) == [own_article]
+    expect tab.count(css("aside button, aside input")) == 0
+  })
+}
+
 test "a verdict is saved once, whatever the network does" with scenarios, test_tabs {
   play(() => {
     (id, ann) = (published(writer("wes"), "Wi-Fi"), joined("ann"))

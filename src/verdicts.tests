@@ -55,6 +55,44 @@ test "a writer's verdict is their own, and never on a version that they wrote" w
   })
 }
 
+const own_article = "You can't rate an article once you've saved a version of it."
+
+test "nobody rates an article after saving a version of it, whatever their role" with scenarios {
+  play(() => {
+    ((wes, wes_id), win, wyn) = (invited("wes", :writer), writer("win"), writer("wyn"))
+    id = published(wes, "Wi-Fi")
+    first = win.send(Server.library.article(id)).content
+    _ = win.send(rewriting(id, first, Content { ..first, topic: "Office" }, []))
+    expect praise(wes, id, 2) fails e and e.message == own_article
+    expect praise(win, id, 1) fails e and e.message == own_article
+    signed_in("admin").send(Server.people.set_role(wes_id, :reader))
+    expect praise(wes, id, 2) fails e and e.message == own_article
+
+    praise(wyn, id, 2)
+    praise(wes, published(wyn, "VPN"), 1)
+    expect answers_of(wyn) == [(2, :helpful)] and answers_of(wes) == [(1, :helpful)]
+  })
+}
+
+test "a writer's earlier complaint stays, but they aren't asked about its cure"
+    with scenarios, test_tabs {
+  play(() => {
+    (wes, win) = (writer("wes"), writer("win"))
+    id = published(wes, "Wi-Fi")
+    complain(win, id, 1, :unclear)
+    rewritten(win, id, [])
+    rewritten(wes, id, [])
+    expect wes.send(Server.ranking.articles())[0].standing == 1
+    expect win.send(Server.verdicts.mine()).map(it => it.awaits_verdict) == [false]
+    tab = win.open_tab("/verdicts")
+    expect tab.texts(css("li .badge")) == ["Unclear"] and tab.is_visible("Still standing")
+
+    rewritten(wes, id, [:unclear])
+    wait(5s)
+    expect tab.is_visible("Version 4 was meant to cure this") and not tab.is_visible("Did it work?")
+  })
+}
+
 test "a verdict needs an account, and a version that exists" with scenarios {
   play(() => {
     (id, ann) = (published(writer("wes"), "Wi-Fi"), joined("ann"))
