@@ -44,6 +44,10 @@ pub spec fn is_ticked(db: State, id: Text, version: Int, reason: Reason) -> Bool
   db.versions.row((id, version)) is some(saved) and saved.cures.has(reason)
 }
 
+pub spec fn has_saved_a_version(db: State, id: Text, user_id: Text) -> Bool {
+  any version: Int { db.versions.row((id, version))?.author_id == user_id }
+}
+
 // ## The ranking
 
 // The verdict gives this reason, and no version that was saved after it ticks that.

@@ -103,6 +103,16 @@ fn State.is_archived(self, article_id: Str) -> Bool {
   @articles.get(article_id)?.is_archived == true
 }
 
+pub fn State.has_version_by(self, article_id: Str, user_id: Str) -> Bool {
+  claim result == meaning.has_saved_a_version(self, article_id, user_id)
+
+  for row in @versions.all().under(article_id) {
+    if row.read(version => version.author_id == user_id) { return true }
+  }
+
+  false
+}
+
 pub fn State.rewrites(self, article_id: Str) -> List<Rewrite> {
   claim meaning.are_rewrites_of(self, article_id, result)
 
@@ -210,10 +220,11 @@ pub State is saved_state.Stored {
     proved require kept_own
 
     by_others = verdicts.all_changes(before.verdicts, (key, _, _) => {
-      versions.get((key.0, key.1)) is some(version) and version.author_id != key.2
+      versions.has((key.0, key.1)) and not after.has_version_by(key.0, key.2)
     })
 
-    kept_others = tx.keeps_rule("a verdict is on a version that someone else wrote", by_others)
+    kept_others =
+      tx.keeps_rule("a verdict is on a version of an article that only others wrote", by_others)
     proved require kept_others
 
     past_is_fixed = verdicts.all_changes(before.verdicts, (key, old_verdict, _) => {

@@ -6,12 +6,14 @@ const writer = Role.writer.rank()
 
 // Returns whether the rules let `user_id` make this edit, starting from a State in which Ann has
 // written two articles. "wifi" has one version and "vpn" has two, both of which Bo has rated.
-// `age` is how long ago that was, and `are_archived` applies to both.
+// `age` is how long ago that was, and `are_archived` applies to both. `coauthor` gives one of
+// the versions of "vpn" to someone else.
 fn is_allowed(
   user_id: Str,
   role: Int = 0,
   age: Duration = 0s,
   are_archived: Bool = false,
+  coauthor: (Int, Str)? = none,
   make_edit: fn(edit State),
 ) -> Bool {
   var before = State {}
@@ -19,7 +21,8 @@ fn is_allowed(
   before.articles.insert("wifi", Article { latest: 1, is_archived: are_archived })
   before.articles.insert("vpn", Article { latest: 2, is_archived: are_archived })
   for number in 1..=2 {
-    before.versions.insert(("vpn", number), version_by("ann"))
+    author = if coauthor is some((version, name)) and version == number { name } else { "ann" }
+    before.versions.insert(("vpn", number), version_by(author))
     rate(edit before, "bo", number, given_during: number, answer: :failed(:unclear))
   }
 
@@ -185,9 +188,16 @@ test "only its reader gives or alters a verdict, and nobody removes one" {
   expect not is_allowed(each("ann", "bo"), role, db => db.verdicts.remove(("vpn", 2, "bo")))
 }
 
-test "a verdict is on a version that someone else wrote" {
+test "a verdict is on a version of an article that only others wrote" {
   expect not is_allowed("ann", writer, db => rate(edit db, "ann", 2))
   expect not is_allowed("cy", db => rate(edit db, "cy", 0))
+}
+
+test "whoever saved either version can't give or alter a verdict, whatever their role" {
+  (saved, role) = (each(1, 2), each(0, writer, Role.admin.rank()))
+  (user, rated) = each(("cy", 1), ("cy", 2), ("bo", 2))
+  expect is_allowed(user, role, coauthor: (saved, "di"), db => rate(edit db, user, rated))
+  expect not is_allowed(user, role, coauthor: (saved, user), db => rate(edit db, user, rated))
 }
 
 test "a verdict on a replaced version can't change" {

@@ -14,8 +14,8 @@ const grace_period = 24h
 
 spec fn may_rate(db: State, reader_id: Text, id: Text, version: Int, now: Moment) -> Bool {
   article = db.articles.row(id) else return false
-  rated = db.versions.row((id, version)) else return false
-  if article.is_archived or rated.author_id == reader_id { return false }
+  if article.is_archived or db.versions.row((id, version)) is none { return false }
+  if meaning.has_saved_a_version(db, id, reader_id) { return false }
   if version >= article.latest { return version == article.latest }
 
   is_their_first = db.verdicts.row((id, version, reader_id)) is none
@@ -102,6 +102,11 @@ export query ballot(user: User?, db: State, article_id: Text) -> Ballot? by anyo
 }
 
 pub fn own_verdicts_on(db: State, user: User, article_id: Str) -> List<OwnVerdict> {
+  // An article's writers aren't invited to rate it.
+  claim if meaning.has_saved_a_version(db, article_id, user.id) {
+    every verdict in result { not verdict.awaits_verdict }
+  }
+
   article = db.articles.get(article_id) else panic("an article is never removed")
   rewrites = db.rewrites(article_id)
   given = access.own_verdicts(db, user, article_id, rewrites.map(it => it.number))
