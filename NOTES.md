@@ -18,7 +18,7 @@ None.
 - Nobody can give, alter or remove a verdict for someone else.
 - A verdict is about the version that its reader had on screen. If a sign-in, a reload or a link has brought a newer one to their tab before they rated it, they're asked which they read.
 - A verdict can change until its version is replaced, and never after.
-- Nobody rates a version that they wrote.
+- Nobody gives or alters a verdict on an article after saving a version of it, late ones included, whatever their role becomes. Verdicts that are already saved stay, and count.
 
 ### Rewrites
 - A saved version never changes, and nor do its ticks.
@@ -34,6 +34,7 @@ None.
 - The same complaint about two versions counts twice.
 - Writers see when a complaint came, and the complaint form tells readers so.
 - Verdicts that came at the same moment are listed in an order that depends only on what they say, and not on who gave them.
+- Someone who has saved a version of an article is told in its rating box why they can't rate it, and nothing invites them to.
 - A verdict can have a comment of up to 500 characters.
 - A rewrite has to change something. One with ticks has to change the title or the text by more than spacing, or it's refused and its draft is kept. They're compared with the current version's after trimming each line, dropping blank lines, and counting each run of white space in a line as one space, no-break spaces included. A line is blank if the page would leave it out, as it does one with only zero-width spaces.
 - A writer may tick a reason that nobody has raised yet. A later complaint with that reason is flagged like any other.

@@ -22,7 +22,7 @@ NOTES.md has the rules in full.
 
     ADMIN_EMAIL=you@example.com ADMIN_PASSWORD=a-long-password stet run --watch
 
-Open http://127.0.0.1:8081, sign in, and press New article on the Ranking screen. Nobody can rate their own version, so join as a reader in another browser. The code to join is printed in place of being mailed. The server starts with no settings too, but then there's nobody who can write.
+Open http://127.0.0.1:8081, sign in, and press New article on the Ranking screen. Nobody can rate their own article, so join as a reader in another browser. The code to join is printed in place of being mailed. The server starts with no settings too, but then there's nobody who can write.
 
 `stet prove` checks the proofs, and `stet test --scripts` runs the tests, which need Node 22.15 or later, Chromium and Python 3.
 
@@ -30,7 +30,8 @@ Open http://127.0.0.1:8081, sign in, and press New article on the Ranking screen
 
 **Every change that the server can make** keeps these rules (src/state.stet):
 - A reader has at most one verdict per version. Only they can give or alter it, and nobody can remove it.
-- A verdict on a replaced version can't change, and a first one comes within 24 hours of the rewrite. Nobody rates a version that they wrote.
+- A verdict on a replaced version can't change, and a first one comes within 24 hours of the rewrite.
+- Nobody gives or alters a verdict on an article after saving any version of it, whatever their role.
 - Each verdict records which version was current when it came.
 - Only a writer or an admin changes an article, and a saved version and its ticks never change.
 - A rewrite changes something, and one with ticks changes the words of the title or the text. Telling words from spacing is only tested.

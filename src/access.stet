@@ -49,13 +49,9 @@ fn any_article(db: State, id: Str) -> Article {
 
 // ## Verdicts
 
-pub fn wrote(db: State, user_id: Str, article_id: Str, version: Int) -> Bool {
-  db.versions.get((article_id, version))?.author_id == user_id
-}
-
-pub fn versions_written_by(db: State, user: User, article_id: Str) -> List<Int> {
-  history = db.versions.all().under(article_id).to_list()
-  history.filter_map(((key, version)) => if version.author_id == user.id { key.1 } else { none })
+// Anyone who has saved a version of an article is one of its writers, whatever their role is now.
+pub fn wrote(db: State, user_id: Str, article_id: Str) -> Bool {
+  db.has_version_by(article_id, user_id)
 }
 
 pub fn article_to_rate(db: State, user_id: Str, id: Str, version: Int) -> Article {
@@ -64,8 +60,8 @@ pub fn article_to_rate(db: State, user_id: Str, id: Str, version: Int) -> Articl
     fail calls.not_found("That article has no such version.")
   }
 
-  if wrote(db, user_id, id, version) {
-    fail calls.forbidden("You can't rate a version that you wrote.")
+  if wrote(db, user_id, id) {
+    fail calls.forbidden("You can't rate an article once you've saved a version of it.")
   }
 
   article

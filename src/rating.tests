@@ -175,7 +175,7 @@ test "a reader is reminded of their complaint, and a writer isn't asked" with sc
     reminder = "You marked version 1 “Outdated”. Version 2 was meant to cure that."
     expect ann.open_tab("/articles/{id}").is_visible(reminder)
     expect not bo.open_tab("/articles/{id}").has_text(css("aside"), "meant to cure")
-    expect wes.open_tab("/articles/{id}").has_text(css("aside"), "You wrote this version")
+    expect wes.open_tab("/articles/{id}").has_text(css("aside"), own_article)
   })
 }
 

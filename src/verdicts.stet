@@ -89,7 +89,7 @@ fn newest_first(take by_article: List<List<OwnVerdict>>) -> List<OwnVerdict> {
 fn articles_in(keys: [VerdictKey]) -> List<Text> { Set.of(keys.map(key => key.0)).keys() }
 
 // What the rating form needs to know about its user. `verdicts` has the oldest version first.
-pub data Ballot { verdicts: List<OwnVerdict>, versions_written: List<Int> }
+pub data Ballot { verdicts: List<OwnVerdict>, is_own_article: Bool }
 
 // Gives none to a visitor.
 export query ballot(user: User?, db: State, article_id: Text) -> Ballot? by anyone {
@@ -97,7 +97,7 @@ export query ballot(user: User?, db: State, article_id: Text) -> Ballot? by anyo
   _ = access.published_article(db, article_id)
   Ballot {
     verdicts: own_verdicts_on(db, reader, article_id),
-    versions_written: access.versions_written_by(db, reader, article_id),
+    is_own_article: access.wrote(db, reader.id, article_id),
   }
 }
 
@@ -112,7 +112,7 @@ pub fn own_verdicts_on(db: State, user: User, article_id: Str) -> List<OwnVerdic
   given = access.own_verdicts(db, user, article_id, rewrites.map(it => it.number))
   awaits_verdict = not article.is_archived
     and not given.any(verdict => verdict.version == article.latest)
-    and not access.wrote(db, user.id, article_id, article.latest)
+    and not access.wrote(db, user.id, article_id)
 
   given.map(verdict => OwnVerdict {
     article_id,

@@ -41,17 +41,17 @@ test "a reader has one verdict per version, and can change it until a rewrite" w
   })
 }
 
-test "a writer's verdict is their own, and never on a version that they wrote" with scenarios {
+test "a writer's verdict is their own, and never on an article that they wrote" with scenarios {
   play(() => {
     (wes, win, ann) = (writer("wes"), writer("win"), joined("ann"))
     id = published(wes, "Wi-Fi")
     complain(ann, id, 1, :outdated)
-    expect praise(wes, id, 1) fails e and e.message == "You can't rate a version that you wrote."
+    expect praise(wes, id, 1) fails e and e.message == own_article
     praise(win, id, 1)
     rewritten(win, id, [])
-    praise(wes, id, 2)
+    expect praise(wes, id, 2) fails e and e.message == own_article
     expect answers_of(ann) == [(1, :failed(:outdated))]
-    expect answers_of(win) == [(1, :helpful)] and answers_of(wes) == [(2, :helpful)]
+    expect answers_of(win) == [(1, :helpful)] and answers_of(wes).is_empty()
   })
 }
 
@@ -155,6 +155,24 @@ test "a complaint that races a cure is set aside or late, and never raises a fla
     expect complaint.set_aside_by == if complaint.is_late { none } else { 2 }
     row = admin.send(Server.ranking.articles())[0]
     expect row.standing == Int(complaint.is_late) and row.flags == 0
+  })
+}
+
+test "a verdict that races its own reader's rewrite is saved only if it comes first"
+    with scenarios {
+  play(() => {
+    (admin, wes) = (signed_in("admin"), writer("wes"))
+    id = published(admin, "Wi-Fi")
+    first = admin.send(Server.library.article(id)).content
+    changed = Content { ..first, body: "Ask." }
+    replies = simulate(only: [], () => tasks.map_index(2, i => match i {
+      0 => wes.post_call(rewriting(id, first, changed, []))
+      else => wes.post_call(Server.verdicts.give(id, 1, :failed(:unclear), ""))
+    }))
+
+    saved = admin.send(Server.complaints.list(id, Query {})).rows
+    expect replies.map(reply => reply.status()) == [200, if saved.is_empty() { 403 } else { 200 }]
+    expect saved.all(complaint => not complaint.is_late)
   })
 }
 

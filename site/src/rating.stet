@@ -11,7 +11,9 @@ import ./sign_in { SignInButton }
 pub view Rating(page: ArticlePage, seen: [Int], latest: Int, ballot: Ballot?) {
   <aside class="card stack rating" aria-label="Your verdict" tabindex="-1">
     <h2>"Did this page help?"</h2>
-    if ballot is some(own) {
+    if ballot?.is_own_article == true {
+      <p class="muted">"You've saved a version of this article, so that's for others to say."</p>
+    } else if ballot is some(own) {
       <VersionChoice page={page} seen={seen} latest={latest} ballot={own}/>
     } else {
       if page.version < latest { <Replaced version={page.version}/> }
@@ -29,7 +31,7 @@ view Replaced(version: Int) {
 // If the tab has shown several versions since their last verdict, only the reader knows which they
 // followed. So none is chosen for them.
 view VersionChoice(page: ArticlePage, seen: [Int], latest: Int, ballot: Ballot) {
-  live done_with = (ballot.verdicts.map(it => it.version) + ballot.versions_written).max() else 0
+  live done_with = ballot.verdicts.map(it => it.version).max() else 0
   live earlier = seen.filter(version => @done_with < version < page.version)
   var chosen: Int? = none
 
@@ -61,17 +63,13 @@ view VersionChoice(page: ArticlePage, seen: [Int], latest: Int, ballot: Ballot) 
   rated = @chosen else page.version
 
   if rated < latest { <Replaced version={rated}/> }
-  if ballot.versions_written.has(rated) {
-    <p class="muted">"You wrote this version, so that's for others to say."</p>
-  } else {
-    <ReaderRating
-      key={rated}
-      id={page.id}
-      version={rated}
-      is_current={rated == latest}
-      verdicts={ballot.verdicts}
-    />
-  }
+  <ReaderRating
+    key={rated}
+    id={page.id}
+    version={rated}
+    is_current={rated == latest}
+    verdicts={ballot.verdicts}
+  />
   if @earlier.is_empty() and rated < page.version {
     <div><button on.click={@chosen = none}>"Rate version {page.version} too"</button></div>
   }
