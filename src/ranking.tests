@@ -60,6 +60,26 @@ test "the ranking screen shows each figure, and follows a rewrite" with scenario
   })
 }
 
+test "an article isn't in the clear until some version of it has been rated"
+    with scenarios, test_tabs {
+  play(() => {
+    (wes, ann) = (writer("wes"), joined("ann"))
+    (fax, mail, vpn) = (published(wes, "Fax"), published(wes, "Mail"), published(wes, "VPN"))
+    complain(ann, mail, 1, :unclear)
+    praise(ann, vpn, 1)
+    rewritten(wes, vpn, [])
+    tab = wes.open_tab("/ranking")
+    expect tab.texts(css(".row-link")) == ["Mail", "Fax", "VPN"]
+    expect tab.texts(css(".tallies")) == ["Unclear 1", "Not rated yet", "All clear"]
+    expect tab.texts(css(".stats dd")) == ["1", "0", "1 of 3"]
+
+    tab.visit("/ranking/{fax}")
+    expect tab.texts(css(".tallies")) == ["Not rated yet"]
+    tab.visit("/ranking/{vpn}")
+    expect tab.texts(css(".tallies")) == ["All clear"]
+  })
+}
+
 test "the ranking starts out empty" with scenarios, test_tabs {
   play(() => {
     tab = signed_in("admin").open_tab("/ranking")

@@ -1,9 +1,10 @@
-import test_tabs { css }
-import server/scenarios { becomes_true }
+import test_tabs { BrowserTab, css }
+import server/scenarios { becomes_true, wait }
+import ./account { joined }
 import ./help_center
 import ./main { play }
-import ./verdicts { complain }
-import ./writing { rewritten }
+import ./verdicts { complain, praise }
+import ./writing { published, rewritten, writer }
 
 test "a report says which cures held, leaving out the late complaint" with scenarios, test_tabs {
   play(() => {
@@ -34,6 +35,51 @@ test "a second cure starts afresh, and can fail in its turn" with scenarios, tes
 
     complain(center.ann, center.vpn, 4, :outdated)
     expect becomes_true(5s, () => tab.is_visible("1 of 1 later verdict raised it again."))
+  })
+}
+
+// The tab has the versions open, in the report on an article whose one cure is for "outdated".
+fn expect_outcome(tab: BrowserTab, outcome: Str) {
+  wait(5s)
+  expect tab.texts(css(".cures .status")) == [outcome]
+  expect tab.texts(css(".history .status")) == [outcome]
+  expect tab.count(css(".status.success")) == if outcome == "Held" { 2 } else { 0 }
+  expect tab.texts(css(".stats .badge.danger")).has("Outdated 1") == (outcome == "Raised again")
+}
+
+test "a cure has held once five verdicts have tested it, until one raises it"
+    with scenarios, test_tabs {
+  play(() => {
+    (wes, ed) = (writer("wes"), joined("ed"))
+    readers = ["ann", "bo", "cy", "di"].map(name => joined(name))
+    id = published(wes, "Wi-Fi")
+    rewritten(wes, id, [:outdated])
+    tab = wes.open_tab("/ranking/{id}?tab=versions")
+    expect_outcome(tab, "Untested")
+    praise(ed, id, 1)
+    expect_outcome(tab, "Untested")
+    for reader in readers {
+      praise(reader, id, 2)
+      expect_outcome(tab, "Too early to tell")
+    }
+
+    complain(readers[0], id, 2, :off_topic)
+    expect_outcome(tab, "Too early to tell")
+    rewritten(wes, id, [])
+    complain(ed, id, 3, :unclear)
+    expect_outcome(tab, "Held")
+    complain(ed, id, 3, :outdated)
+    expect_outcome(tab, "Raised again")
+  })
+}
+
+test "a cure's very first verdict can raise it again" with scenarios, test_tabs {
+  play(() => {
+    wes = writer("wes")
+    id = published(wes, "Wi-Fi")
+    rewritten(wes, id, [:outdated])
+    complain(joined("ann"), id, 2, :outdated)
+    expect_outcome(wes.open_tab("/ranking/{id}?tab=versions"), "Raised again")
   })
 }
 
