@@ -77,6 +77,14 @@ pub fn Feedback.score(self, version: Int) -> Score {
   }
 }
 
+pub type CureOutcome = untested | too_early | held | raised_again
+
+table outcome_of(verdicts: Size, raised_again: Size) -> CureOutcome {
+  0 | 0 => :untested
+  _ | 0 => :held
+  _ | _ => :raised_again
+}
+
 // How one tick has turned out. `verdicts` counts those that could have raised its reason again,
 // which are the ones on its version and later ones, until the reason was next ticked.
 pub data CureResult {
@@ -85,22 +93,19 @@ pub data CureResult {
   set_aside: Int,
   raised_again: Int,
   verdicts: Int,
+  outcome: CureOutcome,
 }
 
 pub fn Feedback.cure_result(self, version: Int, reason: Reason) -> CureResult {
-  CureResult {
-    reason,
-    version,
-    set_aside: @verdicts.count(
-      it => it.answer == :failed(reason)
-        and cures.set_aside_by(it.as_complaint(reason), @rewrites) == version
-    ),
-    raised_again: @verdicts.count(
-      it => it.answer == :failed(reason)
-        and cures.failed_cure(it.as_complaint(reason), @rewrites) == version
-    ),
-    verdicts: @verdicts.count(
-      it => cures.failed_cure(it.as_complaint(reason), @rewrites) == version
-    ),
-  }
+  set_aside = @verdicts.count(
+    it => it.answer == :failed(reason)
+      and cures.set_aside_by(it.as_complaint(reason), @rewrites) == version
+  )
+  raised_again = @verdicts.count(
+    it => it.answer == :failed(reason)
+      and cures.failed_cure(it.as_complaint(reason), @rewrites) == version
+  )
+  verdicts = @verdicts.count(it => cures.failed_cure(it.as_complaint(reason), @rewrites) == version)
+  outcome = outcome_of(verdicts, raised_again)
+  CureResult { reason, version, set_aside, raised_again, verdicts, outcome }
 }

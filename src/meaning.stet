@@ -3,7 +3,7 @@
 import server/private_rows { Private }
 import ../share/reasons { Reason }
 import ./cures { Rewrite, are_oldest_first }
-import ./feedback { CureResult, Feedback, Score, Tally }
+import ./feedback { CureOutcome, CureResult, Feedback, Score, Tally }
 import ./ranking { RankedArticle }
 import ./report { VersionEntry }
 import ./state { State, Verdict, VerdictKey }
@@ -98,6 +98,15 @@ pub spec fn has_true_figures(db: State, row: RankedArticle) -> Bool {
     and row.flags == Reason.all.count(reason => raised_again(db, row.id, reason) > 0)
     and are_tallies_of(db, row.id, row.tallies)
     and is_score_of(db, row.id, row.version, row.score)
+    and has_true_health(db, row)
+}
+
+spec fn has_true_health(db: State, row: RankedArticle) -> Bool {
+  match row.health {
+    :not_rated => verdicts_on(db, row.id).size == 0
+    :clear => verdicts_on(db, row.id).size > 0 and row.standing == 0
+    :has_complaints => row.standing > 0
+  }
 }
 
 // ## The report
@@ -129,7 +138,20 @@ pub spec fn is_true_result(db: State, id: Text, cure: CureResult) -> Bool {
   came_back =
     given.count(it => it.answer == :failed(reason) and tests_cure(db, id, it, reason, version))
   verdicts = given.count(it => tests_cure(db, id, it, reason, version))
-  cure.set_aside == set_aside and cure.raised_again == came_back and cure.verdicts == verdicts
+  cure.set_aside == set_aside
+    and cure.raised_again == came_back
+    and cure.verdicts == verdicts
+    and is_borne_out(cure.outcome, verdicts, came_back)
+}
+
+// What readers must have said for a cure to be given this outcome.
+spec fn is_borne_out(outcome: CureOutcome, verdicts: Int, came_back: Int) -> Bool {
+  match outcome {
+    :raised_again => came_back > 0
+    :untested => came_back == 0 and verdicts == 0
+    :too_early => came_back == 0 and 0 < verdicts < 5
+    :held => came_back == 0 and verdicts >= 5
+  }
 }
 
 // It has the version's score, and a result for each of its ticks.

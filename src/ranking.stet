@@ -9,6 +9,9 @@ import ./meaning_proofs
 import ./roles { Role }
 import ./state { Content, State, Verdict, VerdictKey }
 
+// An article is `not_rated` until some version of it has had a verdict.
+pub type Health = not_rated | clear | has_complaints
+
 pub data RankedArticle {
   key id: Text,
   title: Text,
@@ -18,6 +21,7 @@ pub data RankedArticle {
   flags: Size,  // how many of its reasons are flagged
   tallies: List<Tally>,
   score: Score,  // for the current version
+  health: Health,
 }
 
 export query articles(staff: Staff, db: State) -> List<RankedArticle> {
@@ -67,6 +71,7 @@ fn row_for(id: Str, version: Int, content: Content, heard: Feedback) -> RankedAr
     flags: tallies.count(tally => tally.raised_again > 0),
     tallies,
     score: heard.score(version),
+    health: if tallies.is_empty() { :clear } else { :has_complaints },
   }
 }
 

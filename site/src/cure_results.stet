@@ -29,12 +29,11 @@ pub view LatestCures(results: [CureResult]) {
 }
 
 pub view Outcome(cure: CureResult) {
-  if cure.raised_again > 0 {
-    <span class="status danger">"Raised again"</span>
-  } else if cure.verdicts > 0 {
-    <span class="status success">"Held"</span>
-  } else {
-    <span class="status">"Untested"</span>
+  match cure.outcome {
+    :untested => <span class="status">"Untested"</span>
+    :too_early => <span class="status">"Too early to tell"</span>
+    :held => <span class="status success">"Held"</span>
+    :raised_again => <span class="status danger">"Raised again"</span>
   }
 }
 

@@ -28,7 +28,7 @@ view RankingScreen() at "/ranking" in Shell {
       <div><dt>"Failed cures"</dt><dd class.danger={@flags > 0}>"{@flags}"</dd></div>
       <div>
         <dt>"Articles in the clear"</dt>
-        <dd>"{@articles.count(it => it.standing == 0)} of {@articles.size}"</dd>
+        <dd>"{@articles.count(it => it.health is :clear)} of {@articles.size}"</dd>
       </div>
     </dl>
     if @flags > 0 {
@@ -96,7 +96,7 @@ view RankingTable(articles: [RankedArticle]) {
         "article.title" => <a class="row-link" href="/ranking/{row.article.id}">
           {row.article.title}
         </a>
-        "reasons" => <Tallies tallies={row.article.tallies}/>
+        "reasons" => <Tallies article={row.article}/>
         "score" => <ScoreBar score={row.article.score}/>
         else => "{@table.cell_text(row, field)}"
       }

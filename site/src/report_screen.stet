@@ -119,7 +119,7 @@ view Totals(overview: Report) {
     <div>
       <dt>"Standing complaints"</dt>
       <dd>"{overview.summary.standing}"</dd>
-      <dd><Tallies tallies={overview.summary.tallies}/></dd>
+      <dd><Tallies article={overview.summary}/></dd>
     </div>
     <div><dt>"Set aside by rewrites"</dt><dd>"{@set_aside}"</dd></div>
     <div>
