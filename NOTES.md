@@ -27,6 +27,7 @@ None.
 - A complaint about an old version never counts as a failed cure. A version is old if it's older than the cure, or had been replaced when the complaint came.
 - A late complaint, which is one about a version that had been replaced, stands until a rewrite that's saved after it ticks its reason. It never raises a flag, even if its version had the cure.
 - A reason is flagged while a complaint stands that was raised after a rewrite was meant to cure it. A flag lasts through rewrites that don't tick its reason.
+- A cure is shown as "Held" only if at least five verdicts have tested it, and none raised it again.
 - Articles are ranked by their standing complaints, most first.
 
 ## Other rules that a user would notice
@@ -38,6 +39,8 @@ None.
 - A verdict can have a comment of up to 500 characters.
 - A rewrite has to change something. One with ticks has to change the title or the text by more than spacing, or it's refused and its draft is kept. They're compared with the current version's after trimming each line, dropping blank lines, and counting each run of white space in a line as one space, no-break spaces included. A line is blank if the page would leave it out, as it does one with only zero-width spaces.
 - A writer may tick a reason that nobody has raised yet. A later complaint with that reason is flagged like any other.
+- A cure is tested by each verdict that isn't late, on its version or a later one, until its reason is ticked again. It reads "Raised again" as soon as one of them raises it. Otherwise it's "Untested" with none, "Too early to tell" with one to four, and "Held" with five or more. Only "Held" looks like success.
+- An article that has never had a verdict, on any version, reads "Not rated yet". It's among the ranking's articles, but not among those in the clear.
 - An unpublished article or rewrite stays on its writer's device, with its ticks and its note, until they cancel or discard it.
 - Among articles with as many standing complaints, the one with more flags ranks first, and then they go by title.
 - An archived article is hidden from readers, takes no verdicts and isn't ranked. Restoring it brings its complaints and flags back. Nothing is ever deleted.

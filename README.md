@@ -12,6 +12,7 @@ NOTES.md has the rules in full.
 
 - Any change to the title or the text other than spacing is enough for a tick, and no second writer has to approve. So a comma, a line break in place of a space, or an invisible character that isn't white space can set complaints aside.
 - A reader is an account, and anyone may join. So a writer can join again under other addresses, and praise their own cure.
+- "Held" takes five verdicts, and not five readers. One reader who rates five versions is enough.
 - The same complaint about two versions counts twice. The server can't tell who had a version open, so after five rewrites in a day, one account that calls it directly can add five late complaints.
 - A late complaint stands but raises no flag, even if its version had the cure. So a report can say "Held" beside it.
 - A flag lasts through rewrites that don't tick its reason, even one that really mends the fault.
@@ -47,9 +48,10 @@ Open http://127.0.0.1:8081, sign in, and press New article on the Ranking screen
 
 **The ranking and the report** are proved from the saved rows to the query's result (src/ranking.stet, src/report.stet). src/meaning.stet defines each figure without using the code that works it out.
 - The ranking has each published article once, and no other. The most standing complaints come first, and then the most flags.
-- An article's counts, flags and score are those of its own saved verdicts and ticks.
+- An article's counts, flags and score are those of its own saved verdicts and ticks. It's in the clear just if it has had a verdict and no complaint stands, and not rated just if it has had none.
 - A saved complaint's reason shows in its article's row for as long as no later version ticks it. A cure isn't flagged over complaints about older or replaced versions.
 - A report has each version once, newest first, with its score. For each tick, it has the true number of complaints set aside, of later verdicts, and of those that raised the reason again.
+- A cure is raised again as soon as one verdict raises it. Otherwise it's untested with no verdicts, too early to tell with one to four, and held with five or more.
 
 **No query about articles or verdicts says who gave someone else's verdict,** even by an order, a count or a refusal (src/privacy.stet):
 - The library, an article, the archive and a version's changes are the same whatever verdicts there are.

@@ -16,7 +16,7 @@ test "an archived article leaves the ranking, and comes back with its complaints
     tab.click("Archive it")
     expect not tab.is_visible("Rewrite")
     tab.click("Back to the ranking")
-    expect tab.texts(css(".stats dd")) == ["1", "0", "1 of 2"]
+    expect tab.texts(css(".stats dd")) == ["1", "0", "0 of 2"]
     own = center.ann.open_tab("/verdicts")
     expect own.texts(css("li .title")) == ["VPN (archived)", "VPN (archived)"]
     expect not own.is_visible("Did it work?")
@@ -25,7 +25,7 @@ test "an archived article leaves the ranking, and comes back with its complaints
     tab.click("Restore")
     wait(1s)
     tab.click("Back to the ranking")
-    expect tab.texts(css(".stats dd")) == ["6", "1", "1 of 3"] and not tab.is_visible("Archived")
+    expect tab.texts(css(".stats dd")) == ["6", "1", "0 of 3"] and not tab.is_visible("Archived")
   })
 }
 

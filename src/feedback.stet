@@ -81,6 +81,7 @@ pub type CureOutcome = untested | too_early | held | raised_again
 
 table outcome_of(verdicts: Size, raised_again: Size) -> CureOutcome {
   0 | 0 => :untested
+  1..=4 | 0 => :too_early
   _ | 0 => :held
   _ | _ => :raised_again
 }

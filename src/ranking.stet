@@ -71,8 +71,14 @@ fn row_for(id: Str, version: Int, content: Content, heard: Feedback) -> RankedAr
     flags: tallies.count(tally => tally.raised_again > 0),
     tallies,
     score: heard.score(version),
-    health: if tallies.is_empty() { :clear } else { :has_complaints },
+    health: health_of(heard.verdicts.size, tallies.size),
   }
+}
+
+table health_of(verdicts: Size, reasons_standing: Size) -> Health {
+  0 | _ => :not_rated
+  _ | 0 => :clear
+  _ | _ => :has_complaints
 }
 
 // The most standing complaints come first, and among equals, the most flags.

@@ -41,7 +41,7 @@ test "the ranking screen shows each figure, and follows a rewrite" with scenario
     expect not center.ann.open_tab("/").is_visible("Ranking")
     tab = center.wes.open_tab("/")
     tab.click("Ranking")
-    expect tab.texts(css(".stats dd")) == ["6", "1", "1 of 3"]
+    expect tab.texts(css(".stats dd")) == ["6", "1", "0 of 3"]
     expect tab.texts(css(".flags b")) == ["VPN"]
     expect tab.is_visible("“Outdated” is back, in 2 verdicts")
     expect tab.texts(css("td:nth-child(1)")) == ["1", "2", "3"]
@@ -54,7 +54,7 @@ test "the ranking screen shows each figure, and follows a rewrite" with scenario
     expect tab.attribute(css("tr:has(.danger) .fill"), "style")?.contains("60") == true
 
     rewritten(center.wes, center.vpn, [:outdated, :unclear, :did_not_work])
-    expect becomes_true(5s, () => tab.texts(css(".stats dd")) == ["1", "0", "2 of 3"])
+    expect becomes_true(5s, () => tab.texts(css(".stats dd")) == ["1", "0", "1 of 3"])
     expect tab.texts(css(".row-link")) == ["Refunds", "Mail", "VPN"]
     expect not tab.is_visible("Raised again after a cure")
   })
