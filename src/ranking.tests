@@ -6,11 +6,14 @@ import ../share/reasons { Reason }
 import ./account { joined, signed_in }
 import ./archive { archiving, restoring }
 import ./complaints
+import ./feedback { CureOutcome }
 import ./help_center
 import ./main { play }
+import ./library
+import ./report
 import ./state { Answer }
 import ./verdicts { complain, praise }
-import ./writing { published, rewritten, writer }
+import ./writing { published, rewriting, rewritten, writer }
 
 test "articles rank by standing complaints, then by flags, then by title" with scenarios {
   play(() => {
@@ -92,34 +95,56 @@ test "the ranking starts out empty" with scenarios, test_tabs {
 // The server works each figure out from the whole history. This keeps a pile of slips instead, as
 // a person would, and throws some away at each rewrite. It shares no code with cures.stet.
 
+const colleague = 2
+
 type ReaderIndex = Int where 0 <= it <= 2
 type Lag = Int where 0 <= it <= 2
 
-// A reader's screen may be some versions `behind`. With no reason, they found it helpful.
+// A reader's screen may be some versions `behind`. With no reason, they found it helpful. The last
+// reader is also a writer, who saves a version at `rewrite_by_colleague`.
 type Step =
   | rate(reader: ReaderIndex, behind: Lag, reason: Reason?)
   | rewrite(ticks: List<Reason>)
+  | respace(ticks: List<Reason>)
+  | rewrite_by_colleague
   | archive_and_restore
 
 type Steps = List<Step> where it.size <= 40
 
 data Slip { reader: Int, version: Int, reason: Reason, is_failed_cure: Bool }
 
+// Each tick gets a card. The newest card for a reason collects the answers that aren't late, by
+// reader and version.
+data Card {
+  version: Int,
+  reason: Reason,
+  set_aside: Int,
+  answers: Map<(Int, Int), Reason?> = Map(),
+}
+
 data Model {
   latest: Int = 1,
   pile: List<Slip> = [],
   ever_ticked: List<Reason> = [],
   rated: List<(Int, Int)> = [],
+  cards: List<Card> = [],
+  has_colleague_written: Bool = false,
 }
 
 fn Model.rewrite(edit self, ticks: [Reason]) {
   @latest += 1
+  for reason in Reason.all.filter(it => ticks.has(it)) {
+    set_aside = @pile.count(slip => slip.reason == reason)
+    @cards.push(Card { version: @latest, reason, set_aside })
+  }
+
   @pile.retain(slip => not ticks.has(slip.reason))
   @ever_ticked.extend(ticks)
 }
 
 // Returns whether the verdict is accepted.
 fn Model.rate(edit self, reader: Int, version: Int, complaint: Reason?) -> Bool {
+  if reader == colleague and @has_colleague_written { return false }
   is_current = version == @latest
   if not is_current and @rated.has((reader, version)) { return false }
   @rated.push((reader, version))
@@ -127,6 +152,11 @@ fn Model.rate(edit self, reader: Int, version: Int, complaint: Reason?) -> Bool 
   if complaint is some(reason) {
     is_failed_cure = is_current and @ever_ticked.has(reason)
     @pile.push(Slip { reader, version, reason, is_failed_cure })
+  }
+
+  for reason in Reason.all {
+    newest = @cards.find_last_where(card => card.reason == reason) else continue
+    if is_current { @cards[newest].answers[(reader, version)] = complaint }
   }
 
   true
@@ -141,11 +171,27 @@ fn is_accepted(reader: TestClient, id: Str, version: Int, complaint: Reason?) ->
 
 fn expect_same(row: RankedArticle, model: Model) {
   expect row.standing == model.pile.size
+  expect (row.health is :not_rated) == model.rated.is_empty()
+  expect (row.health is :has_complaints) == (model.pile.size > 0)
   for reason in Reason.all {
     tally = row.tallies.first_where(it => it.reason == reason)
     slips = model.pile.filter(slip => slip.reason == reason)
     expect (tally?.standing else 0) == slips.size
     expect (tally?.raised_again else 0) == slips.count(slip => slip.is_failed_cure)
+  }
+}
+
+fn expect_same_cures(author: TestClient, id: Str, model: Model) {
+  shown = author.send(Server.report.overview(id)).versions.reversed().flat_map(it => it.cures)
+  expect shown.map(it => (it.version, it.reason, it.set_aside, it.verdicts))
+    == model.cards.map(card => (card.version, card.reason, card.set_aside, card.answers.size))
+  for i, card in model.cards {
+    raised_again = card.answers.count((_, answer) => answer == card.reason)
+    var outcome = CureOutcome.untested
+    if card.answers.size >= 1 { outcome = :too_early }
+    if card.answers.size >= 5 { outcome = :held }
+    if raised_again > 0 { outcome = :raised_again }
+    expect (shown[i].raised_again, shown[i].outcome) == (raised_again, outcome)
   }
 }
 
@@ -188,6 +234,8 @@ test "and it still agrees through a long history" with scenarios {
   var dice = random.new(each(1, 2, 3, 4)), steps = List<Step>()
   for number in 1..=120 {
     steps.push(random_step(edit dice))
+    if number == 80 { steps.push(:rewrite_by_colleague) }
+    if number % 25 == 0 { steps.push(:respace(Reason.all[..dice.below(2)])) }
     if number % 30 == 0 { steps.push(:archive_and_restore) }
   }
 
@@ -202,7 +250,7 @@ fn random_step(edit dice: random.Rng) -> Step {
 
 fn compare_with_model(steps: [Step]) {
   play(() => {
-    (admin, readers) = (signed_in("admin"), ["ann", "bo", "cy"].map(name => joined(name)))
+    (admin, readers) = (signed_in("admin"), [joined("ann"), joined("bo"), writer("cy")])
     id = published(admin, "Wi-Fi")
     var model = Model {}
     for step in steps {
@@ -210,6 +258,18 @@ fn compare_with_model(steps: [Step]) {
         :rewrite(ticks) => {
           rewritten(admin, id, ticks)
           model.rewrite(ticks)
+        }
+        :respace(ticks) => {
+          was = admin.send(Server.library.article(id)).content
+          now = Content { ..was, body: was.body.replace("Pick", "Pick ") }
+          is_refused = admin.send(rewriting(id, was, now, ticks)) fails _
+          expect is_refused == (ticks.size > 0)
+          if ticks.is_empty() { model.rewrite([]) }
+        }
+        :rewrite_by_colleague => {
+          rewritten(readers[colleague], id, [])
+          model.rewrite([])
+          model.has_colleague_written = true
         }
         :rate(reader, behind, reason) => {
           version = max(1, model.latest - behind)
@@ -225,6 +285,7 @@ fn compare_with_model(steps: [Step]) {
       }
 
       expect_same(admin.send(Server.ranking.articles())[0], model)
+      expect_same_cures(admin, id, model)
       expect_same_brief(admin, id, model)
       expect_same_list(admin, id, model)
       expect_same_own_lists(readers, model)
