@@ -1,6 +1,7 @@
 #!/usr/bin/env python3
 """Fills the built server with the longest articles and comments, from several readers at once.
-Then it restarts the server, and checks the ranking."""
+Then it restarts the server, and checks the ranking. Last, it times the report on an article with a
+long history."""
 import http.client
 import json
 import os
@@ -14,6 +15,7 @@ from pathlib import Path
 
 ARTICLES, VERSIONS, READERS = 200, 3, 5
 PASSWORD = "a-password"
+REASONS = ["outdated", "unclear", "missing_step", "did_not_work", "off_topic"]
 
 
 class Client:
@@ -35,6 +37,17 @@ class Client:
         start = time.monotonic()
         result = self.call(export, **arguments)
         print(f"{export}: {1000 * (time.monotonic() - start):.0f} ms")
+        return result
+
+    def quick(self, export, **arguments):
+        """Goes by the best of three calls, since other tests share the machine."""
+        times = []
+        for _ in range(3):
+            start = time.monotonic()
+            result = self.call(export, **arguments)
+            times.append(time.monotonic() - start)
+        print(f"{export}: {1000 * min(times):.0f} ms")
+        assert min(times) < 0.5, f"{export} took {min(times):.1f} s"
         return result
 
 
@@ -76,7 +89,7 @@ def joined(log, name):
 
 
 def content(version):
-    return {"title": "🛟" * 100, "topic": "é" * 40, "body": "🛟" * 9_999 + str(version)}
+    return {"title": "🛟" * 100, "topic": "é" * 40, "body": str(version).rjust(10_000, "🛟")}
 
 
 def rewrite(writer, article, version, cures):
@@ -97,6 +110,22 @@ def add_article(writer, readers):
             reader.call("verdicts/give", article_id=article, **verdict)
 
 
+def add_long_history(writer, readers):
+    """Each of 200 versions helps 50 readers, and gets 10 complaints for each reason."""
+    article = writer.call("writing/publish", content=content(1))
+    answers = ["helpful"] * 50 + [{"failed": reason} for reason in REASONS] * 10
+
+    def give(reader, answer):
+        reader.call("verdicts/give", article_id=article, version=version, answer=answer, comment="")
+
+    with ThreadPoolExecutor(8) as pool:
+        for version in range(1, 201):
+            if version > 1:
+                rewrite(writer, article, version, REASONS)
+            list(pool.map(give, readers, answers))
+    return article
+
+
 with tempfile.TemporaryDirectory() as folder:
     admin = Client()
     with server(folder) as log, ThreadPoolExecutor(8) as pool:
@@ -111,3 +140,13 @@ with tempfile.TemporaryDirectory() as folder:
         [shelf] = Client().timed("library/shelves", search=str(VERSIONS))
         assert len(shelf["articles"]) == ARTICLES
         assert len(readers[0].timed("verdicts/mine")) == ARTICLES * VERSIONS
+
+with tempfile.TemporaryDirectory() as folder, server(folder) as log:
+    admin = Client()
+    admin.call("account/sign_in", email="admin@example.com", password=PASSWORD)
+    readers = [joined(log, f"reader{number}") for number in range(100)]
+    report = admin.quick("report/overview", id=add_long_history(admin, readers))
+    assert (report["summary"]["standing"], report["summary"]["flags"]) == (50, 5)
+    cures = [cure for version in report["versions"] for cure in version["cures"]]
+    figures = [(cure["set_aside"], cure["raised_again"], cure["verdicts"]) for cure in cures]
+    assert figures == [(10, 10, 100)] * 199 * 5
