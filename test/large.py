@@ -1,7 +1,7 @@
 #!/usr/bin/env python3
 """Fills the built server with the longest articles and comments, from several readers at once.
-Then it restarts the server, and checks the ranking. Last, it times the report on an article with a
-long history."""
+Then it restarts the server, and checks the ranking. Last, it times each query about articles that
+have long histories."""
 import http.client
 import json
 import os
@@ -110,8 +110,9 @@ def add_article(writer, readers):
             reader.call("verdicts/give", article_id=article, **verdict)
 
 
-def add_long_history(writer, readers):
-    """Each of 200 versions helps 50 readers, and gets 10 complaints for each reason."""
+def add_long_history(writer, readers, ticked):
+    """Each of 200 versions helps 50 readers, and gets 10 complaints for each reason. Those in
+    `ticked` tick every reason."""
     article = writer.call("writing/publish", content=content(1))
     answers = ["helpful"] * 50 + [{"failed": reason} for reason in REASONS] * 10
 
@@ -121,9 +122,25 @@ def add_long_history(writer, readers):
     with ThreadPoolExecutor(8) as pool:
         for version in range(1, 201):
             if version > 1:
-                rewrite(writer, article, version, REASONS)
+                rewrite(writer, article, version, REASONS if version in ticked else [])
             list(pool.map(give, readers, answers))
     return article
+
+
+def check_long_history(writer, readers, ticked):
+    """Every query about the article has to be quick. Returns each tick's figures."""
+    article = add_long_history(writer, readers, ticked)
+    query = {"search": "", "filter": "", "sort": "", "page": 1, "page_size": 25}
+    writer.quick("ranking/articles")
+    writer.quick("complaints/list", id=article, query=query)
+    writer.quick("writing/brief", id=article)
+    readers[0].quick("library/article", id=article)
+    readers[0].quick("verdicts/ballot", article_id=article)
+    readers[0].quick("verdicts/mine")
+    report = writer.quick("report/overview", id=article)
+    assert (report["summary"]["standing"], report["summary"]["flags"]) == (50, 5)
+    cures = [cure for version in report["versions"] for cure in version["cures"]]
+    return [(cure["set_aside"], cure["raised_again"], cure["verdicts"]) for cure in cures]
 
 
 with tempfile.TemporaryDirectory() as folder:
@@ -144,9 +161,10 @@ with tempfile.TemporaryDirectory() as folder:
 with tempfile.TemporaryDirectory() as folder, server(folder) as log:
     admin = Client()
     admin.call("account/sign_in", email="admin@example.com", password=PASSWORD)
-    readers = [joined(log, f"reader{number}") for number in range(100)]
-    report = admin.quick("report/overview", id=add_long_history(admin, readers))
-    assert (report["summary"]["standing"], report["summary"]["flags"]) == (50, 5)
-    cures = [cure for version in report["versions"] for cure in version["cures"]]
-    figures = [(cure["set_aside"], cure["raised_again"], cure["verdicts"]) for cure in cures]
-    assert figures == [(10, 10, 100)] * 199 * 5
+    with ThreadPoolExecutor(4) as pool:
+        readers = list(pool.map(lambda number: joined(log, f"reader{number}"), range(100)))
+    assert check_long_history(admin, readers, range(2, 201)) == [(10, 10, 100)] * 199 * 5
+
+    # With few ticks, it's a long way from a verdict to the cures on either side of it.
+    figures = [(1_980, 10, 100)] * 5 + [(10, 1_980, 19_800)] * 5
+    assert check_long_history(admin, readers, [2, 200]) == figures
