@@ -86,7 +86,7 @@ Each change is refused if it sets someone else's name and isn't an admin's. The 
 
 Start with src/state.stet, src/cures.stet and src/access.stet. The page starts in site/src/app.stet. proofs/found/ has the proofs that took a long search, which `stet prove` writes.
 
-No count is stored, so the ranking reads every verdict. With test/large.py's 200 articles and 3,000 verdicts, that took about 25 ms. A report goes over an article's verdicts and versions again for each tick. With five ticks and 100 verdicts to a version, it took 30 ms for 30 versions, 0.7 s for 100 and 14 s for 300.
+No count is stored, so the ranking reads every verdict. With test/large.py's 200 articles and 3,000 verdicts, that took about 25 ms. A report's time grows with an article's verdicts times its versions. With 200 versions, five ticks on each rewrite and 100 verdicts on each version, the server took about 75 ms. test/large.py gives each query about such an article half a second.
 
 The page uses Stet's look, data_table, diff_view, combobox, dialog, menus, tabs and toasts. It leaves out panes, since the editor's columns have to stack on a phone, and tooltips and shortcuts, since its few controls are labeled. A reader's own verdicts and an article's versions are lists and not data tables, since they're read in order. Stet has no part for Markdown here, so site/src/formatting.stet reads the little that an article needs.
 

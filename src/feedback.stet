@@ -80,10 +80,10 @@ pub fn Feedback.score(self, version: Int) -> Score {
 pub type CureOutcome = untested | too_early | held | raised_again
 
 table outcome_of(verdicts: Size, raised_again: Size) -> CureOutcome {
-  0 | 0 => :untested
+  0     | 0 => :untested
   1..=4 | 0 => :too_early
-  _ | 0 => :held
-  _ | _ => :raised_again
+  _     | 0 => :held
+  _     | _ => :raised_again
 }
 
 // How one tick has turned out. `verdicts` counts those that could have raised its reason again,
@@ -97,16 +97,66 @@ pub data CureResult {
   outcome: CureOutcome,
 }
 
-pub fn Feedback.cure_result(self, version: Int, reason: Reason) -> CureResult {
-  set_aside = @verdicts.count(
+// The figures for all the ticks of one reason, by version. Each verdict is traced to its cures
+// once, and not once for each tick, since an article may have a thousand of those.
+pub data Ledger {
+  reason: Reason,
+  set_aside: Map<Int, Size>,
+  raised_again: Map<Int, Size>,
+  verdicts: Map<Int, Size>,
+}
+
+pub spec fn Ledger.adds_up(self, heard: Feedback, version: Int) -> Bool {
+  (reason, given, rewrites) = (@reason, heard.verdicts, heard.rewrites)
+  set_aside = given.count(
     it => it.answer == :failed(reason)
-      and cures.set_aside_by(it.as_complaint(reason), @rewrites) == version
+      and cures.set_aside_by(it.as_complaint(reason), rewrites) == version
   )
-  raised_again = @verdicts.count(
+  raised_again = given.count(
     it => it.answer == :failed(reason)
-      and cures.failed_cure(it.as_complaint(reason), @rewrites) == version
+      and cures.failed_cure(it.as_complaint(reason), rewrites) == version
   )
-  verdicts = @verdicts.count(it => cures.failed_cure(it.as_complaint(reason), @rewrites) == version)
+  verdicts = given.count(it => cures.failed_cure(it.as_complaint(reason), rewrites) == version)
+  (@set_aside.get(version) else 0) == set_aside
+    and (@raised_again.get(version) else 0) == raised_again
+    and (@verdicts.get(version) else 0) == verdicts
+}
+
+pub fn Feedback.ledger(self, reason: Reason) -> Ledger {
+  claim result.reason == reason
+  claim every version: Int { result.adds_up(self, version) }
+
+  Ledger {
+    reason,
+    set_aside: counts_by(@verdicts, it => {
+      if it.answer != :failed(reason) { return none }
+      cures.set_aside_by(it.as_complaint(reason), @rewrites)
+    }),
+    raised_again: counts_by(@verdicts, it => {
+      if it.answer != :failed(reason) { return none }
+      cures.failed_cure(it.as_complaint(reason), @rewrites)
+    }),
+    verdicts: counts_by(@verdicts, it => cures.failed_cure(it.as_complaint(reason), @rewrites)),
+  }
+}
+
+fn counts_by(verdicts: [Verdict], cure_of: pure fn(Verdict) -> Int?) -> Map<Int, Size> {
+  claim every cure: Int {
+    (result.get(cure) else 0) == verdicts.count(it => cure_of(it) == cure)
+  }
+
+  var counts = Map<Int, Size>()
+  for verdict in verdicts {
+    if cure_of(verdict) is some(cure) { counts.get_or_insert(cure, 0) += 1 }
+  }
+
+  counts
+}
+
+pub fn Ledger.cure_result(self, version: Int) -> CureResult {
+  set_aside = @set_aside.get(version) else 0
+  raised_again = @raised_again.get(version) else 0
+  verdicts = @verdicts.get(version) else 0
   outcome = outcome_of(verdicts, raised_again)
-  CureResult { reason, version, set_aside, raised_again, verdicts, outcome }
+  CureResult { reason: @reason, version, set_aside, raised_again, verdicts, outcome }
 }

@@ -1,7 +1,7 @@
 // Lemmas that tie what feedback.stet counts in its lists to what meaning.stet says of the tables.
 import ../share/reasons { Reason }
 import ./cures { Rewrite }
-import ./feedback { Feedback }
+import ./feedback { Feedback, Ledger }
 import ./meaning
 import ./state { State, Verdict, VerdictKey }
 
@@ -58,10 +58,11 @@ proof fn cures_agree(
     == meaning.tests_cure(db, id, verdict, reason, cure)
 }
 
-pub proof fn result_agrees(db: State, id: Text, heard: Feedback, version: Int, reason: Reason) {
-  require meaning.is_feedback_on(db, id, heard)
+pub proof fn result_agrees(db: State, id: Text, heard: Feedback, ledger: Ledger, version: Int) {
+  require meaning.is_feedback_on(db, id, heard) and ledger.adds_up(heard, version)
 
-  claim meaning.is_true_result(db, id, heard.cure_result(version, reason))
+  spec reason = ledger.reason
+  claim meaning.is_true_result(db, id, ledger.cure_result(version))
 
   prove every it in heard.verdicts {
     (cures.set_aside_by(it.as_complaint(reason), heard.rewrites) == version)
@@ -72,7 +73,7 @@ pub proof fn result_agrees(db: State, id: Text, heard: Feedback, version: Int, r
     cures_agree(db, id, heard.rewrites, it, reason, version)
   }
 
-  spec counted = heard.cure_result(version, reason)
+  spec counted = ledger.cure_result(version)
   prove counted.set_aside == heard.verdicts.count(
     it => it.answer == :failed(reason) and meaning.is_next_cure(db, id, it, reason, version)
   )

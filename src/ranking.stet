@@ -62,20 +62,21 @@ pub fn summary(db: State, staff: Staff, id: Str, version: Int) -> RankedArticle 
 
 fn row_for(id: Str, version: Int, content: Content, heard: Feedback) -> RankedArticle {
   tallies = heard.tallies()
+  standing = tallies.sum(tally => tally.standing)
   RankedArticle {
     id,
     title: content.title,
     topic: content.topic,
     version,
-    standing: tallies.sum(tally => tally.standing),
+    standing,
     flags: tallies.count(tally => tally.raised_again > 0),
     tallies,
     score: heard.score(version),
-    health: health_of(heard.verdicts.size, tallies.size),
+    health: health_of(heard.verdicts.size, standing),
   }
 }
 
-table health_of(verdicts: Size, reasons_standing: Size) -> Health {
+table health_of(verdicts: Size, standing: Size) -> Health {
   0 | _ => :not_rated
   _ | 0 => :clear
   _ | _ => :has_complaints

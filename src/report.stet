@@ -3,13 +3,13 @@ import calls
 import server/backend { Staff }
 import ./access
 import ./account
-import ./feedback { CureResult, Feedback, Score }
+import ./feedback { CureResult, Feedback, Ledger, Score }
 import ./meaning
 import ./meaning_proofs
 import ./ranking { RankedArticle }
 import ./roles { Role }
 import ./state { Content, State, Version }
-import ../share/reasons
+import ../share/reasons { Reason }
 
 pub data VersionEntry {
   key number: Int,
@@ -55,17 +55,20 @@ export query overview(staff: Staff, db: State, id: Text) -> Report {
 }
 
 pub fn history(db: State, id: Str, heard: Feedback) -> List<VersionEntry> {
-  heard.rewrites.map(rewrite => entry_for(db, id, heard, rewrite.number)).reversed()
+  ledgers = Reason.all.map(reason => heard.ledger(reason))
+  heard.rewrites.map(rewrite => entry_for(db, id, heard, ledgers, rewrite.number)).reversed()
 }
 
-fn entry_for(db: State, id: Str, heard: Feedback, number: Int) -> VersionEntry {
+fn entry_for(db: State, id: Str, heard: Feedback, ledgers: [Ledger], number: Int) -> VersionEntry {
+  proved require ledgers.map(ledger => ledger.reason) == Reason.all
+  proved require every ledger in ledgers { ledger.adds_up(heard, number) }
   claim result.number == number
   claim if meaning.is_feedback_on(db, id, heard) { meaning.is_true_entry(db, id, result) } by {
     meaning_proofs.score_agrees(db, id, heard, number)
-    prove every reason: reasons.Reason {
-      meaning.is_true_result(db, id, heard.cure_result(number, reason))
+    prove every ledger in ledgers {
+      meaning.is_true_result(db, id, ledger.cure_result(number))
     } by {
-      meaning_proofs.result_agrees(db, id, heard, number, reason)
+      meaning_proofs.result_agrees(db, id, heard, ledger, number)
     }
   }
 
@@ -76,7 +79,7 @@ fn entry_for(db: State, id: Str, heard: Feedback, number: Int) -> VersionEntry {
     saved_at,
     note,
     score: heard.score(number),
-    cures: cures.map(reason => heard.cure_result(number, reason)),
+    cures: cures.map(reason => ledgers[Int(reason)].cure_result(number)),
   }
 }
 

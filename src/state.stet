@@ -107,7 +107,10 @@ pub fn State.has_version_by(self, article_id: Str, user_id: Str) -> Bool {
   claim result == meaning.has_saved_a_version(self, article_id, user_id)
 
   for row in @versions.all().under(article_id) {
-    if row.read(version => version.author_id == user_id) { return true }
+    if row.read(version => version.author_id == user_id) {
+      prove @versions.row((article_id, row.key().1))?.author_id == user_id
+      return true
+    }
   }
 
   false
