@@ -83,7 +83,8 @@ def joined(log, name):
     reader = Client()
     details = {"name": name, "email": f"{name}@example.com", "password": PASSWORD}
     reader.call("account/join", code=None, **details)
-    code = wait_for(log, rf"{name}@example\.com.*\n.* (\w+-\w+-\w+)\n")[1]
+    # Another request may log a line between the mail's address and its code.
+    code = wait_for(log, rf"(?s){name}@example\.com.*? mail: +(\w+-\w+-\w+)\n")[1]
     reader.call("account/join", code=code, **details)
     return reader
 
