@@ -10,7 +10,8 @@ NOTES.md has the rules in full.
 
 ## What the rules still allow
 
-- Any change to the title or the text other than spacing is enough for a tick, and no second writer has to approve. So a comma, a line break in place of a space, or an invisible character that isn't white space can set complaints aside.
+- Any change to the title or the text other than spacing is enough for a tick, and no second writer has to approve. So a comma, a line break in place of a space, or an invisible character that isn't white space can set complaints aside. So can undoing the last rewrite.
+- Whatever an earlier build saved still counts, even a tick on a change of spacing, or a writer's verdict on their own article.
 - A reader is an account, and anyone may join. So a writer can join again under other addresses, and praise their own cure.
 - "Held" takes five verdicts, and not five readers. One reader who rates five versions is enough.
 - The same complaint about two versions counts twice. The server can't tell who had a version open, so after five rewrites in a day, one account that calls it directly can add five late complaints.
@@ -75,6 +76,7 @@ Each change is refused if it sets someone else's name and isn't an admin's. The 
 - Which changes are only spacing, on texts that are spaced at random.
 - That a valid article or rewrite is accepted, and its words are saved as they were sent.
 - The editor's counts and flags, the list of complaints, and what a reader is told became of theirs. They're compared with a separate model after every step, as the ranking is, and with figures that were worked out by hand.
+- That the page tells an article's writers why they can't rate it, and doesn't invite them to.
 - Titles, authors and notes in the writers' screens, and the order by title among ties.
 - That readers and visitors are refused the writers' routes, and that writers are refused the admins'.
 - That mutations' replies, and the queries about accounts, don't say who gave a verdict.
