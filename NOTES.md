@@ -2,30 +2,45 @@
 
 ## Open questions about the spec
 
-None.
+- Does reading a conversation count as opening it while its article is archived? For now it does, so it isn't counted or listed again once the article is restored.
 
 ## Rules that must always hold
 
 ### Who may see and do what
 - A **visitor** can search and read the published articles, and nothing else.
-- A **reader** is an account, and anyone may join. They can also give verdicts, and see their own and what became of them.
-- A **writer** can also publish, rewrite, archive and restore any article, and see the ranking, the complaints and the earlier versions.
+- A **reader** is an account, and anyone may join. They can also give verdicts, see their own and what became of them, withdraw a complaint, and answer a writer about one.
+- A **writer** can also publish, rewrite, archive and restore any article, see the ranking, the complaints and the earlier versions, and start a conversation on any complaint.
 - An **admin** can also invite people, give roles and disable accounts. A writer can't, so they can't shut out a critic.
-- Nobody is shown who gave someone else's verdict, not even an admin.
+- Nobody is shown who gave someone else's verdict, not even an admin. Beyond what a reader types and when they act, nothing tells writers or admins who they are, or that two complaints share a reader.
 
 ### Verdicts
 - Each reader has one verdict per version of an article: it helped, or one reason why it didn't.
 - Nobody can give, alter or remove a verdict for someone else.
 - A verdict is about the version that its reader had on screen. If a sign-in, a reload or a link has brought a newer one to their tab before they rated it, they're asked which they read.
-- A verdict can change until its version is replaced, and never after.
+- A verdict can change until its version is replaced, and never after, except by being withdrawn.
 - Nobody gives or alters a verdict on an article after saving a version of it, late ones included, whatever their role becomes. Verdicts that are already saved stay, and count.
+
+### Withdrawing
+- Only its own reader can withdraw a complaint, and only while it stands. It may be late, or on a replaced version. They can't once they've saved a version of the article, or while that's archived.
+- A withdrawn complaint doesn't stand, raises no flag and tests no cure, and no rewrite counts it as set aside.
+- It's still a verdict. Its reason, its comment and its time stay, and so does its version's score.
+- Giving the verdict again ends the withdrawal, so a withdrawal is final once its version is replaced.
+
+### Conversations
+- Only a complaint's reader, and writers and admins, can read or add to its conversation. A verdict has one at most, and only a writer or an admin starts it.
+- The first message is refused if the complaint's reason or comment has changed since its writer saw it. After that, the conversation stays open whatever the verdict becomes, and keeps the complaint as it was.
+- No message is ever edited or removed, and a retry doesn't send one twice.
+- No message changes a verdict, a standing count, a flag or a cure's outcome.
+- A writer's message bears their name, and the reader's bears "The reader". Someone who is both acts as the reader in Your verdicts, and as a writer on the writers' screens.
+- Writers aren't told whether the reader has opened a conversation.
+- An archived article's conversations can be read, but take no messages.
 
 ### Rewrites
 - A saved version never changes, and nor do its ticks.
 - No new rewrite sets a complaint aside, or takes a flag down, by changing only spacing or the topic. Ticks that are already saved count, whatever their rewrite changed.
-- A rewrite sets aside only earlier complaints with the ticked reasons. The rest carry forward.
+- A rewrite sets aside only earlier standing complaints with the ticked reasons. The rest carry forward.
 - A complaint about an old version never counts as a failed cure. A version is old if it's older than the cure, or had been replaced when the complaint came.
-- A late complaint, which is one about a version that had been replaced, stands until a rewrite that's saved after it ticks its reason. It never raises a flag, even if its version had the cure.
+- A late complaint, which is one about a version that had been replaced, stands until it's withdrawn, or a rewrite that's saved after it ticks its reason. It never raises a flag, even if its version had the cure.
 - A reason is flagged while a complaint stands that was raised after a rewrite was meant to cure it. A flag lasts through rewrites that don't tick its reason.
 - A cure is shown as "Held" only if at least five verdicts have tested it, and none raised it again.
 - Articles are ranked by their standing complaints, most first.
@@ -37,9 +52,16 @@ None.
 - Verdicts that came at the same moment are listed in an order that depends only on what they say, and not on who gave them.
 - Someone who has saved a version of an article is told in its rating box why they can't rate it, and nothing invites them to.
 - A verdict can have a comment of up to 500 characters.
+- A reader confirms a withdrawal first. Both sides then see the complaint as "Withdrawn", and writers can filter by that.
+- "Did it work?" is offered on a complaint that was set aside, until its reader has rated the curing version or a later one. A verdict that they withdrew counts as rating it.
+- The editor shows each reason's three newest standing comments, and all of them on request, beside the draft.
+- A message is plain text of up to 500 characters, and isn't blank. A conversation holds 50, oldest first, each with its time. Nothing is mailed.
+- If another writer has started the conversation meanwhile, a first message joins it, whatever the verdict has become.
+- A message is opened once its conversation's own screen has shown it, in a tab that's visible. Seeing it quoted in a list doesn't open it.
+- "Your verdicts" in the navigation counts the reader's conversations that have a writer's message that they haven't opened, and those come first in their list. The Ranking screen lists those that have a reader's message that no writer has opened, by the oldest such message. Both leave out archived articles.
 - A rewrite has to change something. One with ticks has to change the title or the text by more than spacing, or it's refused and its draft is kept. They're compared with the current version's after trimming each line, dropping blank lines, and counting each run of white space in a line as one space, no-break spaces included. A line is blank if the page would leave it out, as it does one with only zero-width spaces.
 - A writer may tick a reason that nobody has raised yet. A later complaint with that reason is flagged like any other.
-- A cure is tested by each verdict that isn't late, on its version or a later one, until its reason is ticked again. It reads "Raised again" as soon as one of them raises it. Otherwise it's "Untested" with none, "Too early to tell" with one to four, and "Held" with five or more. Only "Held" looks like success.
+- A cure is tested by each verdict that isn't late or withdrawn, on its version or a later one, until its reason is ticked again. It reads "Raised again" as soon as one of them raises it. Otherwise it's "Untested" with none, "Too early to tell" with one to four, and "Held" with five or more. Only "Held" looks like success.
 - An article that has never had a verdict, on any version, reads "Not rated yet". It's among the ranking's articles, but not among those in the clear.
 - An unpublished article or rewrite stays on its writer's device, with its ticks and its note, until they cancel or discard it.
 - Among articles with as many standing complaints, the one with more flags ranks first, and then they go by title.
