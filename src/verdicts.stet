@@ -70,7 +70,8 @@ pub data OwnVerdict {
   comment: Text,
   given_at: Moment,
   set_aside_by: Int?,
-  awaits_verdict: Bool,  // There's a newer version that they could rate, and haven't.
+  // They could rate its cure, and have rated neither that nor a later version.
+  awaits_verdict: Bool,
   is_archived: Bool,
 }
 
@@ -110,23 +111,25 @@ pub fn own_verdicts_on(db: State, user: User, article_id: Str) -> List<OwnVerdic
   article = db.articles.get(article_id) else panic("an article is never removed")
   rewrites = db.rewrites(article_id)
   given = access.own_verdicts(db, user, article_id, rewrites.map(it => it.number))
-  awaits_verdict = not article.is_archived
-    and not given.any(verdict => verdict.version == article.latest)
-    and not access.wrote(db, user.id, article_id)
+  may_act = not article.is_archived and not access.wrote(db, user.id, article_id)
 
-  given.map(verdict => OwnVerdict {
-    article_id,
-    title: db.version(article_id, verdict.version).content.title,
-    version: verdict.version,
-    answer: verdict.answer,
-    comment: verdict.comment,
-    given_at: verdict.given_at,
-    set_aside_by: if verdict.complaint() is some(it) {
+  given.map(verdict => {
+    set_aside_by = if verdict.complaint() is some(it) {
       cures.set_aside_by(it, rewrites)
     } else {
       none
-    },
-    awaits_verdict,
-    is_archived: article.is_archived,
+    }
+
+    OwnVerdict {
+      article_id,
+      title: db.version(article_id, verdict.version).content.title,
+      version: verdict.version,
+      answer: verdict.answer,
+      comment: verdict.comment,
+      given_at: verdict.given_at,
+      set_aside_by,
+      awaits_verdict: may_act and set_aside_by is some(cure) and given.all(it => it.version < cure),
+      is_archived: article.is_archived,
+    }
   })
 }

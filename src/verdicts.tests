@@ -224,3 +224,21 @@ test "a reader sees what came of their own verdicts, and is asked about a cure"
     expect bo.open_tab("/verdicts").has_text(css("main"), "You haven't rated anything yet.")
   })
 }
+
+test "a reader is asked about a cure until they've rated it or a later version"
+    with scenarios, test_tabs {
+  play(() => {
+    (wes, readers) = (writer("wes"), [joined("ann"), joined("bo"), joined("cy")])
+    id = published(wes, "Wi-Fi")
+    for reader in readers { complain(reader, id, 1, :unclear) }
+    rewritten(wes, id, [])
+    praise(readers[0], id, 2)
+    rewritten(wes, id, [:unclear])
+    praise(readers[1], id, 3)
+    rewritten(wes, id, [])
+    praise(readers[2], id, 4)
+    rewritten(wes, id, [])
+    expect readers.map(reader => reader.open_tab("/verdicts").is_visible("Did it work?"))
+      == [true, false, false]
+  })
+}

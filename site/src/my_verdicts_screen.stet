@@ -47,7 +47,7 @@ view VerdictRow(verdict: OwnVerdict) {
         }
       </div>
     </div>
-    if verdict.set_aside_by is not none and verdict.awaits_verdict {
+    if verdict.awaits_verdict {
       <a class="button" href="/articles/{verdict.article_id}">"Did it work?"</a>
     }
   </li>
