@@ -6,7 +6,8 @@ import ./account { joined }
 import ./help_center
 import ./main { play }
 import ./report
-import ./writing { only_spacing, published, writer }
+import ./verdicts { complain }
+import ./writing { only_spacing, published, rewritten, writer }
 
 test "a writer previews an article, mends a mistake and publishes it" with scenarios, test_tabs {
   play(() => {
@@ -66,6 +67,33 @@ test "the ticked complaints are set aside, and the rest carry forward" with scen
 
     tab.click("Rewrite")
     expect not tab.is_checked("Outdated") and tab.value("Text") == "Use the new menu."
+  })
+}
+
+test "a writer reads all the comments that a tick would set aside, and keeps their draft"
+    with scenarios, test_tabs {
+  play(() => {
+    (wes, readers) = (writer("wes"), ["ann", "bo", "cy", "di", "ed"].map(name => joined(name)))
+    id = published(wes, "Wi-Fi")
+    complain(readers[0], id, 1, :unclear, comment: "Set aside")
+    complain(readers[1], id, 1, :outdated, comment: "Another reason")
+    rewritten(wes, id, [:unclear])
+    for i, comment in ["One", "Two", " ", "Three"] {
+      complain(readers[i], id, 2, :unclear, comment: comment)
+    }
+
+    tab = wes.open_tab("/ranking/{id}/rewrite")
+    tab.type("Text", "Pick Gu")
+    tab.click("Outdated")
+    expect tab.count(css(".more")) == 0
+    complain(readers[4], id, 2, :unclear, comment: "Four")
+    wait(5s)
+    expect tab.texts(css("fieldset q")) == ["Another reason", "Four", "Three", "Two"]
+    tab.click("Read all 4 comments")
+    expect tab.texts(css("fieldset q")) == ["Another reason", "Four", "Three", "Two", "One"]
+    tab.click("Show fewer")
+    expect tab.count(css("fieldset q")) == 4 and tab.value("Text") == "Pick Gu"
+    expect tab.is_checked("Outdated") and not tab.is_checked("Unclear")
   })
 }
 

@@ -4,6 +4,7 @@
 // query.
 import extra/data_table { Query }
 import server/backend { Staff, User }
+import ../share/reasons { Reason }
 import ./access
 import ./archive
 import ./complaints
@@ -178,6 +179,15 @@ pub fn brief_is_anonymous(one: State, other: State, staff: Staff, id: Text) -> P
 
   proof feedback_is_the_same(one, other, staff, id)
   same_reply(one, other, db => writing.brief(staff, db, id))
+}
+
+pub fn comments_are_anonymous(one: State, other: State, staff: Staff, id: Text, reason: Reason) -> ProofOnly<Bool>
+    fails nothing {
+  proved require differ_only_in_readers(one, other)
+  claim result
+
+  proof feedback_is_the_same(one, other, staff, id)
+  same_reply(one, other, db => writing.all_comments(staff, db, id, reason))
 }
 
 pub fn report_is_anonymous(one: State, other: State, staff: Staff, id: Text) -> ProofOnly<Bool>

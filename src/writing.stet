@@ -5,7 +5,7 @@ import server/backend { Staff, Tx }
 import ../share/reasons { Reason }
 import ./access
 import ./account
-import ./complaints
+import ./complaints { ListedComplaint }
 import ./feedback { Feedback }
 import ./meaning
 import ./state { Article, Body, ChangeNote, Content, State, Title, Topic, Version }
@@ -22,7 +22,13 @@ export mutation publish(_: Staff, edit db: State, edit tx: Tx, content: Content)
 }
 
 // One reason's standing complaints, with the newest few of their comments.
-pub data Grievance { key reason: Reason, standing: Int, is_flagged: Bool, comments: List<Text> }
+pub data Grievance {
+  key reason: Reason,
+  standing: Int,
+  is_flagged: Bool,
+  comments: List<Text>,
+  comment_count: Int,  // including those that aren't in `comments`
+}
 
 // What a writer starts a rewrite from.
 pub data Brief { version: Int, content: Content, grievances: List<Grievance> }
@@ -36,14 +42,28 @@ export query brief(staff: Staff, db: State, id: Text) -> Brief {
 }
 
 fn grievances_in(heard: Feedback) -> List<Grievance> {
-  standing = complaints.oldest_first(heard).filter(it => it.status is :standing).reversed()
+  standing = newest_standing(heard)
   Reason.all.map(reason => {
     found = standing.filter(it => it.reason == reason)
-    var comments = found.map(it => it.comment).filter(comment => not comment.is_blank())
+    var comments = comments_in(found)
+    comment_count = comments.size
     comments.truncate(comments_shown)
     is_flagged = found.any(it => it.failed_cure is not none)
-    Grievance { reason, standing: found.size, is_flagged, comments }
+    Grievance { reason, standing: found.size, is_flagged, comments, comment_count }
   })
+}
+
+// The comment of each complaint that ticking this reason would set aside, newest first.
+export query all_comments(staff: Staff, db: State, id: Text, reason: Reason) -> List<Text> {
+  comments_in(newest_standing(access.feedback_on(db, staff, id)).filter(it => it.reason == reason))
+}
+
+fn newest_standing(heard: Feedback) -> List<ListedComplaint> {
+  complaints.oldest_first(heard).filter(it => it.status is :standing).reversed()
+}
+
+fn comments_in(found: [ListedComplaint]) -> List<Text> {
+  found.map(it => it.comment).filter(comment => not comment.is_blank())
 }
 
 // All that a writer enters for a rewrite. It's one record, so that the editor's draft keeps it all.

@@ -86,7 +86,7 @@ view RewriteScreen(id: Text) at "/ranking/{id}/rewrite" in Shell {
           "The complaints that you tick are set aside, and the rest carry forward. If a reader raises one again, it's flagged."
         </p>
         for grievance in @brief.grievances {
-          <CureBox grievance={grievance} cures={edit @draft.cures}/>
+          <CureBox id={id} grievance={grievance} cures={edit @draft.cures}/>
         }
       </fieldset>
       <footer>
@@ -105,8 +105,9 @@ view RewriteScreen(id: Text) at "/ranking/{id}/rewrite" in Shell {
   </main>
 }
 
-view CureBox(grievance: Grievance, edit cures: Draft<List<Reason>>) {
+view CureBox(id: Text, grievance: Grievance, edit cures: Draft<List<Reason>>) {
   live reason = grievance.reason
+  var shows_all = false
 
   <label class="choice cure">
     <input type="checkbox" checked={edit @cures} value={@reason.name} aria-label={@reason.label}/>
@@ -116,7 +117,27 @@ view CureBox(grievance: Grievance, edit cures: Draft<List<Reason>>) {
         if grievance.is_flagged { <span class="badge danger">"Raised again"</span> }
         <small class="end count">"{grievance.standing} standing"</small>
       </span>
-      for i, comment in grievance.comments key i { <q class="comment">{comment}</q> }
+      if not @shows_all { <Comments comments={grievance.comments}/> }
     </span>
   </label>
+
+  // These are outside the label, so that reading them can't tick the box.
+  if @shows_all { <AllComments id={id} reason={@reason}/> }
+  if @shows_all or grievance.comment_count > grievance.comments.size {
+    <button type="button" class="link more" aria-expanded={@shows_all} on.click={@shows_all = not @shows_all}>
+      if @shows_all { "Show fewer" } else { "Read all {grievance.comment_count} comments" }
+    </button>
+  }
+}
+
+view AllComments(id: Text, reason: Reason) {
+  live comments = Server.writing.all_comments(id, reason)
+
+  <div class="all-comments" role="group" aria-label="Comments for “{reason.label}”" tabindex="0">
+    if @comments is some(comments) { <Comments comments={comments}/> }
+  </div>
+}
+
+view Comments(comments: [Text]) {
+  for i, comment in comments key i { <q class="comment">{comment}</q> }
 }
