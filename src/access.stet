@@ -67,6 +67,24 @@ pub fn article_to_rate(db: State, user_id: Str, id: Str, version: Int) -> Articl
   article
 }
 
+// The user's verdict on a version, if they're still one of the article's readers.
+pub fn verdict_to_withdraw(db: State, user_id: Str, id: Str, version: Int) -> Verdict {
+  _ = published_article(db, id)
+  verdict = own_verdict(db, user_id, id, version)
+  if wrote(db, user_id, id) {
+    fail calls.forbidden("You can't withdraw a complaint once you've saved a version of the article.")
+  }
+
+  verdict
+}
+
+pub fn own_verdict(db: State, user_id: Str, id: Str, version: Int) -> Verdict {
+  stored = db.verdicts.get((id, version, user_id))
+  read_own(user_id, stored else fail no_verdict()) else fail no_verdict()
+}
+
+fn no_verdict() -> calls.CallError { calls.not_found("You haven't rated that version.") }
+
 pub fn own_keys(db: State, user: User) -> List<VerdictKey> {
   claim result.strictly_sorted((a, b) => a < b)
   claim every key: VerdictKey {
@@ -79,13 +97,13 @@ pub fn own_keys(db: State, user: User) -> List<VerdictKey> {
 // The user's verdicts on these versions of an article.
 pub fn own_verdicts(db: State, user: User, article_id: Str, versions: [Int]) -> List<Verdict> {
   rows = versions.map(version => db.verdicts.get((article_id, version, user.id)))
-  rows.filter_map(stored => read_own(user, try stored))
+  rows.filter_map(stored => read_own(user.id, try stored))
 }
 
-pub fn read_own(user: User, stored: Private<Verdict>) -> Verdict? {
-  claim (result is not none) == (stored.owner == user.id)
+pub fn read_own(user_id: Str, stored: Private<Verdict>) -> Verdict? {
+  claim (result is not none) == (stored.owner == user_id)
 
-  stored.read(private_rows.read_as(user.id))
+  stored.read(private_rows.read_as(user_id))
 }
 
 // A writer may read all of an article's verdicts, without their readers' ids.

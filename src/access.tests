@@ -7,7 +7,7 @@ import ./account { joined, signed_in }
 import ./archive { archiving, restoring }
 import ./main { play }
 import ./people { invite_writer, invited }
-import ./verdicts { complain, praise }
+import ./verdicts { complain, praise, withdrawing }
 import ./writing { published, rewritten, writer }
 import ./complaints
 
@@ -108,6 +108,8 @@ fn set_up_users(name: Str) -> Customer {
   id = published(admin, "Wi-Fi")
   complain(user, id, 1, :unclear, comment: "{name} got lost")
   rewritten(admin, id, [:unclear])
+  complain(user, id, 2, :outdated)
+  user.send(withdrawing(id, 2, :outdated))
   admin.send(archiving(published(admin, "Fax"), 1))
   restored = published(admin, "VPN")
   admin.send(archiving(restored, 1))

@@ -10,7 +10,7 @@ import ./cures { Rewrite }
 import ./feedback { Feedback }
 import ./state { State, Verdict }
 
-pub type Status = standing | set_aside
+pub type Status = standing | set_aside | withdrawn
 
 pub data ListedComplaint {
   position: Int,  // among the article's verdicts, oldest first
@@ -63,8 +63,14 @@ fn listed(position: Int, verdict: Verdict, rewrites: [Rewrite]) -> ListedComplai
     version: verdict.version,
     given_at: verdict.given_at,
     is_late: verdict.version < verdict.given_during,
-    status: if set_aside_by is none { :standing } else { :set_aside },
+    status: status_of(complaint.is_withdrawn, set_aside_by),
     set_aside_by,
     failed_cure: cures.failed_cure(complaint, rewrites),
   }
+}
+
+table status_of(is_withdrawn: Bool, set_aside_by: Int?) -> Status {
+  true | _ => :withdrawn
+  _ | none => :standing
+  _ | _ => :set_aside
 }

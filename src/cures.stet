@@ -14,14 +14,16 @@ pub spec fn are_oldest_first(rewrites: [Rewrite]) -> Bool {
 
 // `version` is the one that the reader judged, and `given_during` is the one that was current by
 // then. They differ if the article was rewritten while they had it open.
-pub data Complaint { reason: Reason, version: Int, given_during: Int } where version <= given_during
+pub data Complaint { reason: Reason, version: Int, given_during: Int, is_withdrawn: Bool = false }
+  where version <= given_during
 
-// Returns the number of the rewrite that set the complaint aside, or none if it still stands.
+// Returns the number of the rewrite that set the complaint aside, or none if none has.
 pub fn set_aside_by(complaint: Complaint, rewrites: [Rewrite]) -> Int? {
-  // It stands unless its reason was ticked after it was made.
-  claim (result is none) == every rewrite in rewrites {
-    rewrite.number <= complaint.given_during or not rewrite.cures.has(complaint.reason)
-  }
+  // It's set aside just if it isn't withdrawn, and its reason was ticked after it was made.
+  claim (result is none)
+    == (complaint.is_withdrawn or every rewrite in rewrites {
+      rewrite.number <= complaint.given_during or not rewrite.cures.has(complaint.reason)
+    })
 
   claim if result is some(number) {
     number > complaint.given_during and any rewrite in rewrites {
@@ -38,6 +40,7 @@ pub fn set_aside_by(complaint: Complaint, rewrites: [Rewrite]) -> Int? {
     }
   }
 
+  if complaint.is_withdrawn { return none }
   rewrite = try rewrites.first_where(it => {
     it.number > complaint.given_during and it.cures.has(complaint.reason)
   })
@@ -47,10 +50,11 @@ pub fn set_aside_by(complaint: Complaint, rewrites: [Rewrite]) -> Int? {
 
 // Returns the number of the latest rewrite that should have prevented the complaint, if any.
 pub fn failed_cure(complaint: Complaint, rewrites: [Rewrite]) -> Int? {
-  // A complaint about a version that had been replaced, or that's older than the cure, never
-  // counts.
+  // A complaint never counts if it's withdrawn, or is about a version that had been replaced or
+  // that's older than the cure.
   claim if result is some(number) {
-    complaint.version == complaint.given_during
+    not complaint.is_withdrawn
+      and complaint.version == complaint.given_during
       and number <= complaint.version
       and any rewrite in rewrites {
         rewrite.number == number and rewrite.cures.has(complaint.reason)
@@ -58,7 +62,9 @@ pub fn failed_cure(complaint: Complaint, rewrites: [Rewrite]) -> Int? {
   }
 
   // Any other does, if its reason was ticked.
-  claim if result is none and complaint.version == complaint.given_during {
+  claim if result is none
+      and not complaint.is_withdrawn
+      and complaint.version == complaint.given_during {
     every rewrite in rewrites {
       rewrite.number > complaint.version or not rewrite.cures.has(complaint.reason)
     }
@@ -71,7 +77,7 @@ pub fn failed_cure(complaint: Complaint, rewrites: [Rewrite]) -> Int? {
     }
   }
 
-  if complaint.version < complaint.given_during { return none }
+  if complaint.is_withdrawn or complaint.version < complaint.given_during { return none }
   rewrite = try rewrites.last_where(it => {
     it.number <= complaint.version and it.cures.has(complaint.reason)
   })
@@ -80,13 +86,15 @@ pub fn failed_cure(complaint: Complaint, rewrites: [Rewrite]) -> Int? {
 }
 
 pub fn is_standing(complaint: Complaint, rewrites: [Rewrite]) -> Bool {
-  set_aside_by(complaint, rewrites) is none
+  not complaint.is_withdrawn and set_aside_by(complaint, rewrites) is none
 }
 
 pub fn raises_flag(complaint: Complaint, rewrites: [Rewrite]) -> Bool {
-  // Its version was current, and its reason had been ticked by then and hasn't been since.
+  // It isn't withdrawn, its version was current, and its reason had been ticked by then and hasn't
+  // been since.
   claim result
-    == (complaint.version == complaint.given_during
+    == (not complaint.is_withdrawn
+      and complaint.version == complaint.given_during
       and any rewrite in rewrites { rewrite.cures.has(complaint.reason) }
       and every rewrite in rewrites {
         if rewrite.cures.has(complaint.reason) { rewrite.number <= complaint.version }

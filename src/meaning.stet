@@ -50,9 +50,10 @@ pub spec fn has_saved_a_version(db: State, id: Text, user_id: Text) -> Bool {
 
 // ## The ranking
 
-// The verdict gives this reason, and no version that was saved after it ticks that.
+// The verdict gives this reason and isn't withdrawn, and no version that was saved after it ticks
+// that.
 pub spec fn stands(db: State, id: Text, verdict: Verdict, reason: Reason) -> Bool {
-  verdict.answer == :failed(reason) and every version: Int {
+  verdict.answer == :failed(reason) and not verdict.is_withdrawn and every version: Int {
     version <= verdict.given_during or not is_ticked(db, id, version, reason)
   }
 }
@@ -111,19 +112,19 @@ spec fn has_true_health(db: State, row: RankedArticle) -> Bool {
 
 // ## The report
 
-// `cure` is the first version to tick the reason after the verdict came.
+// `cure` is the first version to tick the reason after the verdict came, and that isn't withdrawn.
 pub spec fn is_next_cure(db: State, id: Text, verdict: Verdict, reason: Reason, cure: Int) -> Bool {
   opaque
-  verdict.given_during < cure and is_ticked(db, id, cure, reason) and every other: Int {
+  not verdict.is_withdrawn and verdict.given_during < cure and is_ticked(db, id, cure, reason) and every other: Int {
     if verdict.given_during < other < cure { not is_ticked(db, id, other, reason) }
   }
 }
 
-// The verdict's reader had the current version, and `cure` was by then the latest to tick the
-// reason.
+// The verdict isn't withdrawn, its reader had the current version, and `cure` was by then the
+// latest to tick the reason.
 pub spec fn tests_cure(db: State, id: Text, verdict: Verdict, reason: Reason, cure: Int) -> Bool {
   opaque
-  verdict.version == verdict.given_during
+  not verdict.is_withdrawn and verdict.version == verdict.given_during
     and cure <= verdict.version
     and is_ticked(db, id, cure, reason)
     and every other: Int {

@@ -31,7 +31,7 @@ proof fn tally_agrees(db: State, id: Text, heard: Feedback, reason: Reason) {
 
   prove every it in heard.verdicts {
     (cures.failed_cure(it.as_complaint(reason), heard.rewrites) is not none)
-      == meaning.follows_a_cure(db, id, it, reason)
+      == (not it.is_withdrawn and meaning.follows_a_cure(db, id, it, reason))
   }
 }
 

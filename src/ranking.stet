@@ -99,7 +99,8 @@ fn worst_first(rows: [RankedArticle]) -> List<RankedArticle> {
 
 // ## The harm that true figures rule out
 
-// A reader's complaint shows in the ranking for as long as no later version ticks its reason.
+// A reader's complaint shows in the ranking until they withdraw it or a later version ticks its
+// reason.
 pub proof fn no_complaint_goes_unheard(
   db: State,
   row: RankedArticle,
@@ -109,7 +110,7 @@ pub proof fn no_complaint_goes_unheard(
 ) {
   require meaning.has_true_figures(db, row)
   require key.0 == row.id and meaning.verdict_at(db, key) == verdict
-  require verdict.answer == :failed(reason)
+  require verdict.answer == :failed(reason) and not verdict.is_withdrawn
   require every version: Int {
     if meaning.is_ticked(db, row.id, version, reason) { version <= verdict.given_during }
   }
@@ -123,7 +124,7 @@ pub proof fn no_complaint_goes_unheard(
   prove Reason.all.has(reason)
 }
 
-// A writer's cure isn't flagged over what was said of older versions, or sent too late.
+// A writer's cure isn't flagged over what was said of older versions, sent too late or withdrawn.
 pub proof fn no_cure_is_blamed_for_the_past(
   db: State,
   row: RankedArticle,
@@ -135,7 +136,7 @@ pub proof fn no_cure_is_blamed_for_the_past(
     if key.0 == row.id
         and meaning.verdict_at(db, key) is some(it)
         and it.answer == :failed(reason) {
-      it.version < cure or it.version < it.given_during
+      it.version < cure or it.version < it.given_during or it.is_withdrawn
     }
   }
 

@@ -12,7 +12,7 @@ import ./main { play }
 import ./library
 import ./report
 import ./state { Answer }
-import ./verdicts { complain, praise }
+import ./verdicts { complain, praise, withdrawing }
 import ./writing { published, rewriting, rewritten, writer }
 
 test "articles rank by standing complaints, then by flags, then by title" with scenarios {
@@ -104,6 +104,7 @@ type Lag = Int where 0 <= it <= 2
 // reader is also a writer, who saves a version at `rewrite_by_colleague`.
 type Step =
   | rate(reader: ReaderIndex, behind: Lag, reason: Reason?)
+  | withdraw(reader: ReaderIndex, behind: Lag)
   | rewrite(ticks: List<Reason>)
   | respace(ticks: List<Reason>)
   | rewrite_by_colleague
@@ -126,7 +127,8 @@ data Model {
   latest: Int = 1,
   pile: List<Slip> = [],
   ever_ticked: List<Reason> = [],
-  rated: List<(Int, Int)> = [],
+  withdrawn: List<Slip> = [],
+  rated: Map<(Int, Int), Reason?> = Map(),
   cards: List<Card> = [],
   has_colleague_written: Bool = false,
 }
@@ -147,7 +149,8 @@ fn Model.rate(edit self, reader: Int, version: Int, complaint: Reason?) -> Bool 
   if reader == colleague and @has_colleague_written { return false }
   is_current = version == @latest
   if not is_current and @rated.has((reader, version)) { return false }
-  @rated.push((reader, version))
+  @rated[(reader, version)] = complaint
+  @withdrawn.retain(slip => slip.reader != reader or slip.version != version)
   @pile.retain(slip => slip.reader != reader or slip.version != version)
   if complaint is some(reason) {
     is_failed_cure = is_current and @ever_ticked.has(reason)
@@ -162,6 +165,15 @@ fn Model.rate(edit self, reader: Int, version: Int, complaint: Reason?) -> Bool 
   true
 }
 
+// Returns whether the withdrawal is accepted.
+fn Model.withdraw(edit self, reader: Int, version: Int) -> Bool {
+  if reader == colleague and @has_colleague_written { return false }
+  at = @pile.find_where(slip => slip.reader == reader and slip.version == version) else return false
+  @withdrawn.push(@pile.remove(at))
+  for edit card in @cards { _ = card.answers.swap_remove((reader, version)) }
+  true
+}
+
 fn is_accepted(reader: TestClient, id: Str, version: Int, complaint: Reason?) -> Bool {
   match complaint {
     some(reason) => not (complain(reader, id, version, reason) fails _)
@@ -173,6 +185,9 @@ fn expect_same(row: RankedArticle, model: Model) {
   expect row.standing == model.pile.size
   expect (row.health is :not_rated) == model.rated.is_empty()
   expect (row.health is :has_complaints) == (model.pile.size > 0)
+  expect row.score.verdicts == model.rated.count((key, _) => key.1 == model.latest)
+  expect row.score.helpful
+    == model.rated.count((key, answer) => key.1 == model.latest and answer is none)
   for reason in Reason.all {
     tally = row.tallies.first_where(it => it.reason == reason)
     slips = model.pile.filter(slip => slip.reason == reason)
@@ -211,15 +226,22 @@ fn expect_same_list(author: TestClient, id: Str, model: Model) {
   listed = author.send(Server.complaints.list(id, query)).rows
   expect listed.map(it => (it.version, it.reason, it.failed_cure is not none))
     == model.pile.map(slip => (slip.version, slip.reason, slip.is_failed_cure))
+  withdrawn = Query {}.with_filter("status", "withdrawn", true)
+  expect author.send(Server.complaints.list(id, withdrawn)).total == model.withdrawn.size
 }
 
 fn expect_same_own_lists(readers: [TestClient], model: Model) {
   for index, reader in readers {
     own = reader.send(Server.verdicts.mine()).reversed()
-    standing = own.filter(it => it.answer != :helpful and it.set_aside_by is none)
+    standing =
+      own.filter(it => it.answer != :helpful and it.set_aside_by is none and not it.is_withdrawn)
     slips = model.pile.filter(slip => slip.reader == index)
     expect standing.map(it => (it.version, it.answer))
       == slips.map(slip => (slip.version, Answer.failed(slip.reason)))
+    is_writer = index == colleague and model.has_colleague_written
+    expect own.filter(it => it.can_withdraw) == standing.filter(_ => not is_writer)
+    expect own.filter(it => it.is_withdrawn).map(it => it.version).sorted()
+      == model.withdrawn.filter(slip => slip.reader == index).map(slip => slip.version).sorted()
   }
 }
 
@@ -234,6 +256,7 @@ test "and it still agrees through a long history" with scenarios {
   var dice = random.new(each(1, 2, 3, 4)), steps = List<Step>()
   for number in 1..=120 {
     steps.push(random_step(edit dice))
+    if number % 4 == 0 { steps.push(:withdraw(dice.below(3), dice.below(3))) }
     if number == 80 { steps.push(:rewrite_by_colleague) }
     if number % 25 == 0 { steps.push(:respace(Reason.all[..dice.below(2)])) }
     if number % 30 == 0 { steps.push(:archive_and_restore) }
@@ -276,10 +299,21 @@ fn compare_with_model(steps: [Step]) {
           expected = model.rate(reader, version, reason)
           expect is_accepted(readers[reader], id, version, reason) == expected
         }
+        :withdraw(reader, behind) => {
+          version = max(1, model.latest - behind)
+          reason = (model.rated.get((reader, version)) else none) else Reason.unclear
+          is_refused = readers[reader].send(withdrawing(id, version, reason)) fails _
+          expect is_refused != model.withdraw(reader, version)
+        }
         :archive_and_restore => {
           admin.send(archiving(id, model.latest))
           expect admin.send(Server.ranking.articles()).is_empty()
           expect readers.all(reader => not is_accepted(reader, id, model.latest, none))
+          for slip in model.pile {
+            expect readers[slip.reader].send(withdrawing(id, slip.version, slip.reason)) fails e
+              and e.kind is :not_found
+          }
+
           admin.send(restoring(id, model.latest))
         }
       }

@@ -59,6 +59,7 @@ pub data Verdict {
   version: Int,
   given_during: Int,
   given_at: Moment,
+  is_withdrawn: Bool = false,
 } where version <= given_during
 
 pub fn Verdict.complaint(self) -> Complaint? {
@@ -68,7 +69,7 @@ pub fn Verdict.complaint(self) -> Complaint? {
 
 // The complaint that this would be, had its reader given that reason.
 pub fn Verdict.as_complaint(self, reason: Reason) -> Complaint {
-  Complaint { reason, version: @version, given_during: @given_during }
+  Complaint { reason, version: @version, given_during: @given_during, is_withdrawn: @is_withdrawn }
 }
 
 // The article's id, the version's number and the reader's id. A table has one row for a key, so a
@@ -141,6 +142,16 @@ pub fn State.verdict_rows(self, article_id: Str) -> List<(VerdictKey, Private<Ve
 
   proof same_members_sorted(rows, wanted, (a, b) => a.0 < b.0)
   rows
+}
+
+fn verdict_in(stored: Private<Verdict>?) -> Verdict? {
+  row = try stored
+  row.read(private_rows.read_as(row.owner))
+}
+
+// True if an edit withdraws a verdict, and leaves the rest of it as it was.
+fn is_withdrawal(was: Private<Verdict>?, now: Private<Verdict>?) -> Bool {
+  verdict_in(was) is some(given) and verdict_in(now) == Verdict { ..given, is_withdrawn: true }
 }
 
 pub const database = saved_state.Database<State>.new()
@@ -230,15 +241,27 @@ pub State is saved_state.Stored {
       tx.keeps_rule("a verdict is on a version of an article that only others wrote", by_others)
     proved require kept_others
 
-    past_is_fixed = verdicts.all_changes(before.verdicts, (key, old_verdict, _) => {
-      old_verdict is none or articles.get(key.0)?.latest == key.1
+    past_is_fixed = verdicts.all_changes(before.verdicts, (key, was, now) => {
+      was is none or articles.get(key.0)?.latest == key.1 or is_withdrawal(was, now)
     })
 
-    kept_past = tx.keeps_rule("a verdict on a replaced version can't change", past_is_fixed)
+    kept_past =
+      tx.keeps_rule("a verdict on a replaced version can only be withdrawn", past_is_fixed)
     proved require kept_past
 
+    only_standing = verdicts.all_changes(before.verdicts, (key, was, now) => {
+      if verdict_in(now)?.is_withdrawn != true { return true }
+      complaint = verdict_in(was)?.complaint() else return false
+      is_withdrawal(was, now) and cures.is_standing(complaint, after.rewrites(key.0))
+    })
+
+    kept_standing =
+      tx.keeps_rule("only a standing complaint is withdrawn, and as it was", only_standing)
+    proved require kept_standing
+
     // Which complaints are set aside, and which are failed cures, depends on these two numbers.
-    is_dated = verdicts.all_changes(before.verdicts, (key, _, stored) => {
+    is_dated = verdicts.all_changes(before.verdicts, (key, was, stored) => {
+      if is_withdrawal(was, stored) { return true }
       verdict = (stored else return true).read(private_rows.read_as(key.2)) else return false
       verdict.version == key.1 and articles.get(key.0)?.latest == verdict.given_during
     })
@@ -246,8 +269,8 @@ pub State is saved_state.Stored {
     kept_dates = tx.keeps_rule("a verdict records its version, and the current one", is_dated)
     proved require kept_dates
 
-    in_time = verdicts.all_changes(before.verdicts, (key, _, _) => {
-      if key.1 >= (articles.get(key.0)?.latest else 0) { return true }
+    in_time = verdicts.all_changes(before.verdicts, (key, was, now) => {
+      if key.1 >= (articles.get(key.0)?.latest else 0) or is_withdrawal(was, now) { return true }
       versions.get((key.0, key.1 + 1)) is some(next) and tx.now <= next.saved_at + 24h
     })
 

@@ -16,6 +16,22 @@ fn is_allowed(
   coauthor: (Int, Str)? = none,
   make_edit: fn(edit State),
 ) -> Bool {
+  passes(sample(are_archived, coauthor), user_id, role, age, make_edit)
+}
+
+// The same, with the State as `set_up` leaves it.
+fn is_allowed_after(
+  user_id: Str,
+  role: Int = 0,
+  set_up: fn(edit State),
+  make_edit: fn(edit State),
+) -> Bool {
+  var before = sample(false, none)
+  set_up(edit before)
+  passes(before, user_id, role, 0s, make_edit)
+}
+
+fn sample(are_archived: Bool, coauthor: (Int, Str)?) -> State {
   var before = State {}
   before.versions.insert(("wifi", 1), version_by("ann"))
   before.articles.insert("wifi", Article { latest: 1, is_archived: are_archived })
@@ -26,6 +42,16 @@ fn is_allowed(
     rate(edit before, "bo", number, given_during: number, answer: :failed(:unclear))
   }
 
+  before
+}
+
+fn passes(
+  before: State,
+  user_id: Str,
+  role: Int,
+  age: Duration,
+  make_edit: fn(edit State),
+) -> Bool {
   var after = copy before, tx = saved_state.fake_tx(user_id, Moment.epoch() + age, role)
   make_edit(edit after)
   saved_state.run_rules(before, after, edit tx)
@@ -200,9 +226,53 @@ test "whoever saved either version can't give or alter a verdict, whatever their
   expect not is_allowed(user, role, coauthor: (saved, user), db => rate(edit db, user, rated))
 }
 
-test "a verdict on a replaced version can't change" {
+test "a verdict on a replaced version can only be withdrawn" {
   expect is_allowed("cy", db => rate(edit db, "cy", 1))
   expect not is_allowed("bo", db => rate(edit db, "bo", 1))
+  expect is_allowed("bo", age: 9_000h, db => withdraw(edit db, 1))
+}
+
+// Edits Bo's verdict on a version of "vpn".
+fn alter(edit db: State, version: Int, make_edit: fn(edit Verdict)) {
+  var verdict = verdict_in(db.verdicts.get(("vpn", version, "bo"))) else panic("Bo rated both")
+  make_edit(edit verdict)
+  db.verdicts.put(("vpn", version, "bo"), Private("bo", verdict))
+}
+
+fn withdraw(edit db: State, version: Int) { alter(edit db, version, it => it.is_withdrawn = true) }
+
+test "only its reader withdraws a complaint, and not as its writer or from the archive" {
+  version = each(1, 2)
+  expect is_allowed("bo", db => withdraw(edit db, version))
+  expect not is_allowed("cy", each(0, writer, Role.admin.rank()), db => withdraw(edit db, version))
+  expect not is_allowed("bo", coauthor: (2, "bo"), db => withdraw(edit db, version))
+  expect not is_allowed("bo", are_archived: true, db => withdraw(edit db, version))
+}
+
+test "only a standing complaint is withdrawn, and as it was" {
+  cure = Version { ..version_by("ann"), cures: [:unclear] }
+  expect not is_allowed_after(
+    "bo",
+    db => db.versions.put(("vpn", 2), cure),
+    db => withdraw(edit db, 1),
+  )
+  expect is_allowed_after("bo", db => db.versions.put(("vpn", 2), cure), db => withdraw(edit db, 2))
+  expect not is_allowed_after("bo", db => rate(edit db, "bo", 2), db => withdraw(edit db, 2))
+  expect not is_allowed("bo", db => {
+    withdraw(edit db, 2)
+    alter(edit db, 2, it => it.comment = "Never mind.")
+  })
+}
+
+test "a withdrawal is final once its version is replaced" {
+  version = each(1, 2)
+  is_undone = is_allowed_after(
+    "bo",
+    db => withdraw(edit db, version),
+    db => { alter(edit db, version, it => it.is_withdrawn = false) },
+  )
+
+  expect is_undone == (version == 2)
 }
 
 test "a verdict records its version, and the current one" {

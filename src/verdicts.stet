@@ -1,9 +1,9 @@
-// A reader's own verdicts: giving one, and seeing what became of it.
-import calls
+// A reader's own verdicts: giving one, withdrawing one, and seeing what became of it.
+import calls { Seen }
 import server/backend { Tx, User }
 import server/private_rows { Private }
 import ./access
-import ./cures
+import ./cures { Rewrite }
 import ./meaning
 import ./state { Answer, State, Verdict, VerdictKey }
 
@@ -22,7 +22,8 @@ spec fn may_rate(db: State, reader_id: Text, id: Text, version: Int, now: Moment
   is_their_first and db.versions.row((id, version + 1)) is some(next) and now <= next.saved_at + 24h
 }
 
-// `version` is the one that the reader has on screen. A second verdict on it replaces their first.
+// `version` is the one that the reader has on screen. A second verdict on it replaces their first,
+// even if that was withdrawn.
 export mutation give(
   _: User,
   edit db: State,
@@ -62,6 +63,54 @@ export mutation give(
   db.verdicts.put(key, Private(tx.user_id, verdict))
 }
 
+spec fn may_withdraw(db: State, reader_id: Text, seen: Said) -> Bool {
+  key = (seen.article_id, seen.version, reader_id)
+  verdict = meaning.verdict_at(db, key) else return false
+  db.verdicts.row(key)?.owner == reader_id
+    and meaning.is_published(db, seen.article_id)
+    and not meaning.has_saved_a_version(db, seen.article_id, reader_id)
+    and (verdict.answer, verdict.comment) == (seen.answer, seen.comment)
+    and verdict.answer is :failed(reason)
+    and meaning.stands(db, seen.article_id, verdict, reason)
+}
+
+// A verdict as its reader saw it, so that they can't withdraw one that they've since given
+// elsewhere.
+pub data Said { key article_id: Text, key version: Int, answer: Answer, comment: Text }
+
+export mutation withdraw(_: User, edit db: State, edit tx: Tx, seen: Seen<Said>) {
+  claim succeeds == may_withdraw(old db, tx.user_id, seen.value)
+
+  // The rest of the verdict stays, and no other is touched.
+  spec own_key = (seen.value.article_id, seen.value.version, (old tx).user_id)
+  claim if succeeds {
+    meaning.verdict_at(old db, own_key) is some(was)
+      and meaning.verdict_at(db, own_key) == Verdict { ..was, is_withdrawn: true }
+  }
+
+  claim db.verdicts.differs_only_at(old db.verdicts, own_key)
+
+  Said { article_id, version, .. } = seen.value
+  verdict = access.verdict_to_withdraw(db, tx.user_id, article_id, version)
+  seen.check_unchanged(Said {
+    article_id,
+    version,
+    answer: verdict.answer,
+    comment: verdict.comment,
+  })
+
+  if not is_standing(verdict, db.rewrites(article_id)) {
+    fail calls.forbidden("Only a complaint that's still standing can be withdrawn.")
+  }
+
+  withdrawn = Verdict { ..verdict, is_withdrawn: true }
+  db.verdicts.put((article_id, version, tx.user_id), Private(tx.user_id, withdrawn))
+}
+
+fn is_standing(verdict: Verdict, rewrites: [Rewrite]) -> Bool {
+  verdict.complaint() is some(it) and cures.is_standing(it, rewrites)
+}
+
 pub data OwnVerdict {
   article_id: Text,
   title: Text,  // as it was in the version that they read
@@ -70,6 +119,8 @@ pub data OwnVerdict {
   comment: Text,
   given_at: Moment,
   set_aside_by: Int?,
+  is_withdrawn: Bool,
+  can_withdraw: Bool,
   // They could rate its cure, and have rated neither that nor a later version.
   awaits_verdict: Bool,
   is_archived: Bool,
@@ -128,6 +179,8 @@ pub fn own_verdicts_on(db: State, user: User, article_id: Str) -> List<OwnVerdic
       comment: verdict.comment,
       given_at: verdict.given_at,
       set_aside_by,
+      is_withdrawn: verdict.is_withdrawn,
+      can_withdraw: may_act and is_standing(verdict, rewrites),
       awaits_verdict: may_act and set_aside_by is some(cure) and given.all(it => it.version < cure),
       is_archived: article.is_archived,
     }

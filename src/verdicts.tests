@@ -21,6 +21,20 @@ pub fn praise(reader: TestClient, id: Str, version: Int) {
   reader.send(Server.verdicts.give(id, version, :helpful, ""))
 }
 
+pub fn withdrawing(
+  id: Str,
+  version: Int,
+  reason: Reason,
+  comment: Str = "",
+) -> calls.ExportCall<()> {
+  Server.verdicts.withdraw(Seen.of(Said {
+    article_id: id,
+    version,
+    answer: :failed(reason),
+    comment,
+  }))
+}
+
 pub fn answers_of(reader: TestClient) -> List<(Int, Answer)> {
   reader.send(Server.verdicts.mine()).map(verdict => (verdict.version, verdict.answer))
 }
