@@ -11,6 +11,7 @@ fn columns() -> List<data_table.Column> {
   statuses: List<FilterOption> = [
     FilterOption { value: "standing", label: "Standing" },
     FilterOption { value: "set_aside", label: "Set aside" },
+    FilterOption { value: "withdrawn", label: "Withdrawn" },
   ]
 
   [
@@ -50,7 +51,9 @@ pub view ComplaintsTable(found: ServerPage<ListedComplaint>, query: Query, on.qu
 }
 
 view Fate(complaint: ListedComplaint) {
-  if complaint.set_aside_by is some(cure) {
+  if complaint.status is :withdrawn {
+    <span class="status muted">"Withdrawn"</span>
+  } else if complaint.set_aside_by is some(cure) {
     <span class="status muted">"Set aside by version {cure}"</span>
   } else if complaint.failed_cure is some(cure) {
     <span class="status danger">"Raised again, despite version {cure}"</span>

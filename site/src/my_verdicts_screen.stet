@@ -1,6 +1,8 @@
 // A reader's verdicts, and what the writers have done about them.
+import calls
+import widgets/dialog
 import widgets/relative_time { RelativeTime }
-import ../../src/verdicts { OwnVerdict }
+import ../../src/verdicts { OwnVerdict, Said }
 import ./layout { Shell }
 import ./reason_badge { AnswerBadge }
 
@@ -40,7 +42,9 @@ view VerdictRow(verdict: OwnVerdict) {
       if not verdict.comment.is_blank() { <q class="comment">{verdict.comment}</q> }
       <div class="row">
         <AnswerBadge answer={verdict.answer}/>
-        if verdict.set_aside_by is some(cure) {
+        if verdict.is_withdrawn {
+          <span class="status muted">"Withdrawn"</span>
+        } else if verdict.set_aside_by is some(cure) {
           <span class="status primary">"Version {cure} was meant to cure this"</span>
         } else if verdict.answer != :helpful {
           <span class="status warning">"Still standing"</span>
@@ -50,5 +54,30 @@ view VerdictRow(verdict: OwnVerdict) {
     if verdict.awaits_verdict {
       <a class="button" href="/articles/{verdict.article_id}">"Did it work?"</a>
     }
+    if verdict.can_withdraw { <WithdrawButton verdict={verdict}/> }
   </li>
+}
+
+view WithdrawButton(verdict: OwnVerdict) {
+  live decision = calls.deciding_on(Said {
+    article_id: verdict.article_id,
+    version: verdict.version,
+    answer: verdict.answer,
+    comment: verdict.comment,
+  })
+
+  fn ask_to_withdraw() {
+    detail = "It will no longer stand, though writers can still read it. If version {verdict.version} has been replaced, you can't give it again."
+    if await dialog.confirm("Withdraw this complaint?", detail: detail, accept: "Withdraw it") {
+      await Server.verdicts.withdraw(@decision.seen)
+    }
+  }
+
+  <button
+    class="ghost"
+    aria-label="Withdraw your complaint about {verdict.title}, version {verdict.version}"
+    on.click={await ask_to_withdraw()}
+  >
+    "Withdraw"
+  </button>
 }

@@ -88,6 +88,7 @@ view ReaderRating(id: Text, version: Int, is_current: Bool, verdicts: [OwnVerdic
   if @given is some(given) and not (@is_changing and is_current) {
     <div class="row">
       <p role="status">"Thank you. You said: "<AnswerBadge answer={given.answer}/></p>
+      if given.is_withdrawn { <span class="status muted">"Withdrawn"</span> }
       if is_current {
         <button class="small end" on.click={@is_changing = true}>"Change my answer"</button>
       }
