@@ -1,7 +1,7 @@
 // Who may see and do what. Queries and mutations get their rows from these functions, and don't
 // test the user themselves.
 import calls
-import server/backend { Staff, User }
+import server/backend { Staff, Tx, User }
 import server/private_rows { Private }
 import ./feedback { Feedback }
 import ./meaning
@@ -67,23 +67,23 @@ pub fn article_to_rate(db: State, user_id: Str, id: Str, version: Int) -> Articl
   article
 }
 
-// The user's verdict on a version, if they're still one of the article's readers.
-pub fn verdict_to_withdraw(db: State, user_id: Str, id: Str, version: Int) -> Verdict {
+// The verdict on a version of whoever is making this change.
+pub fn callers_verdict(db: State, tx: Tx, id: Str, version: Int) -> Verdict? {
+  claim result == meaning.verdict_at(db, (id, version, tx.user_id))
+
+  stored = try db.verdicts.get((id, version, tx.user_id))
+  stored.read(private_rows.read_as(tx.user_id)) else panic("a verdict is filed under its reader")
+}
+
+pub fn verdict_to_withdraw(db: State, tx: Tx, id: Str, version: Int) -> Verdict {
   _ = published_article(db, id)
-  verdict = own_verdict(db, user_id, id, version)
-  if wrote(db, user_id, id) {
+  verdict = callers_verdict(db, tx, id, version) else fail calls.not_found("You haven't rated that version.")
+  if wrote(db, tx.user_id, id) {
     fail calls.forbidden("You can't withdraw a complaint once you've saved a version of the article.")
   }
 
   verdict
 }
-
-pub fn own_verdict(db: State, user_id: Str, id: Str, version: Int) -> Verdict {
-  stored = db.verdicts.get((id, version, user_id))
-  read_own(user_id, stored else fail no_verdict()) else fail no_verdict()
-}
-
-fn no_verdict() -> calls.CallError { calls.not_found("You haven't rated that version.") }
 
 pub fn own_keys(db: State, user: User) -> List<VerdictKey> {
   claim result.strictly_sorted((a, b) => a < b)
@@ -97,13 +97,13 @@ pub fn own_keys(db: State, user: User) -> List<VerdictKey> {
 // The user's verdicts on these versions of an article.
 pub fn own_verdicts(db: State, user: User, article_id: Str, versions: [Int]) -> List<Verdict> {
   rows = versions.map(version => db.verdicts.get((article_id, version, user.id)))
-  rows.filter_map(stored => read_own(user.id, try stored))
+  rows.filter_map(stored => read_own(user, try stored))
 }
 
-pub fn read_own(user_id: Str, stored: Private<Verdict>) -> Verdict? {
-  claim (result is not none) == (stored.owner == user_id)
+pub fn read_own(user: User, stored: Private<Verdict>) -> Verdict? {
+  claim (result is not none) == (stored.owner == user.id)
 
-  stored.read(private_rows.read_as(user_id))
+  stored.read(private_rows.read_as(user.id))
 }
 
 // A writer may read all of an article's verdicts, without their readers' ids.

@@ -13,7 +13,7 @@ import ./state { State, Verdict }
 pub type Status = standing | set_aside | withdrawn
 
 pub data ListedComplaint {
-  position: Int,  // among the article's verdicts, oldest first
+  number: Int,  // among its version's verdicts
   reason: Reason,
   comment: Text,
   version: Int,
@@ -45,19 +45,14 @@ fn page_of(heard: Feedback, query: Query) -> ServerPage<ListedComplaint> {
 }
 
 pub fn oldest_first(heard: Feedback) -> List<ListedComplaint> {
-  var found = List<ListedComplaint>()
-  for position, verdict in heard.verdicts {
-    if listed(position, verdict, heard.rewrites) is some(complaint) { found.push(complaint) }
-  }
-
-  found
+  heard.verdicts.filter_map(verdict => listed(verdict, heard.rewrites))
 }
 
-fn listed(position: Int, verdict: Verdict, rewrites: [Rewrite]) -> ListedComplaint? {
+fn listed(verdict: Verdict, rewrites: [Rewrite]) -> ListedComplaint? {
   complaint = try verdict.complaint()
   set_aside_by = cures.set_aside_by(complaint, rewrites)
   ListedComplaint {
-    position,
+    number: verdict.number,
     reason: complaint.reason,
     comment: verdict.comment,
     version: verdict.version,
@@ -70,7 +65,7 @@ fn listed(position: Int, verdict: Verdict, rewrites: [Rewrite]) -> ListedComplai
 }
 
 table status_of(is_withdrawn: Bool, set_aside_by: Int?) -> Status {
-  true | _ => :withdrawn
-  _ | none => :standing
-  _ | _ => :set_aside
+  true | _    => :withdrawn
+  _    | none => :standing
+  _    | _    => :set_aside
 }

@@ -13,6 +13,7 @@ import server/http
 import server/private_rows
 import server/saved_state
 import ./access
+import ./numbering
 import ./people
 import ./privacy  // so that its claims are proved
 import ./routes
@@ -21,7 +22,9 @@ import ./state { database }
 // Only these can look inside a saved verdict. This doesn't cover a copy of one.
 claim never uses private_rows.read_as except [
   access.read_own,
+  access.callers_verdict,
   access.feedback_on,
+  numbering.number_old_verdicts,
   state.State.rules,
 ]
 
@@ -35,6 +38,7 @@ fn main() {
     // After a deploy, a returning visitor then downloads only what has changed in the scripts.
     earlier_pages.remember(edit page, database.upload_folder().path)
     people.add_first_admin()
+    numbering.number_old_verdicts()
 
     // Up to four cores serve requests. They share what's provided above, and each has its own
     // copy of anything that's created inside this call (stet doc SERVICE.cores).

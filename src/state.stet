@@ -52,7 +52,9 @@ pub data Version {
 
 pub type Answer = helpful | failed(Reason)
 
-// `given_during` is the version that was current when the verdict came.
+// `given_during` is the version that was current when the verdict came. `number` tells it from the
+// others on its version, so that a writer can name it without knowing its reader. It lasts through
+// any change of answer, and is 0 only until numbering.stet has run.
 pub data Verdict {
   answer: Answer,
   comment: Comment,
@@ -60,6 +62,7 @@ pub data Verdict {
   given_during: Int,
   given_at: Moment,
   is_withdrawn: Bool = false,
+  number: Int = 0,
 } where version <= given_during
 
 pub fn Verdict.complaint(self) -> Complaint? {
@@ -76,10 +79,18 @@ pub fn Verdict.as_complaint(self, reason: Reason) -> Complaint {
 // reader can't have two verdicts on a version.
 pub type VerdictKey = (Text, Int, Text)
 
-pub data VerdictIndexes { reader: store.Index<Text> }
+// A verdict as writers know it: the article's id, the version's number and the verdict's own.
+pub type NumberedKey = (Text, Int, Int)
+
+// Nothing is looked up by `number`, which is there so that no two verdicts can share one.
+pub data VerdictIndexes { reader: store.Index<Text>, number: store.Index<NumberedKey> }
 
 pub VerdictIndexes is store.Indexes<VerdictKey, Private<Verdict>> {
-  fn add_keys(edit self, key: VerdictKey, _verdict: Private<Verdict>) { @reader.add(key.2) }
+  fn add_keys(edit self, key: VerdictKey, verdict: Private<Verdict>) {
+    @reader.add(key.2)
+    number = verdict.read_for_index(@number).number
+    if number != 0 { @number.add_unique((key.0, key.1, number)) }
+  }
 }
 
 pub type State {
@@ -154,6 +165,20 @@ fn is_withdrawal(was: Private<Verdict>?, now: Private<Verdict>?) -> Bool {
   verdict_in(was) is some(given) and verdict_in(now) == Verdict { ..given, is_withdrawn: true }
 }
 
+// Tests each verdict that has changed, unless all that it did was to get its first number.
+fn all_altered(
+  before: State,
+  after: State,
+  rule: pure fn(VerdictKey, Private<Verdict>?, Private<Verdict>?) -> Bool,
+) -> Bool {
+  after.verdicts.all_changes(before.verdicts, (key, was, now) => {
+    is_numbered = verdict_in(now) is some(numbered)
+      and verdict_in(was) == Verdict { ..numbered, number: 0 }
+      and was?.owner == now?.owner
+    is_numbered or rule(key, was, now)
+  })
+}
+
 pub const database = saved_state.Database<State>.new()
 
 // Users sign in with an email address that they've shown is theirs. Their session is in a cookie.
@@ -218,14 +243,14 @@ pub State is saved_state.Stored {
       tx.keeps_rule("a rewrite changes something, and a cure changes the words", changes_enough)
     proved require kept_changes
 
-    archive_is_closed = verdicts.all_changes(before.verdicts, (key, _, _) => {
+    archive_is_closed = all_altered(before, after, (key, _, _) => {
       not before.is_archived(key.0) and not after.is_archived(key.0)
     }) and versions.all_changes(before.versions, (key, _, _) => not before.is_archived(key.0))
 
     kept_archive = tx.keeps_rule("an archived article isn't rated or rewritten", archive_is_closed)
     proved require kept_archive
 
-    only_own = verdicts.all_changes(before.verdicts, (key, _, stored) => {
+    only_own = all_altered(before, after, (key, _, stored) => {
       key.2 == tx.user_id and stored?.owner == tx.user_id
     })
 
@@ -233,7 +258,7 @@ pub State is saved_state.Stored {
       tx.keeps_rule("only its reader gives or alters a verdict, and nobody removes one", only_own)
     proved require kept_own
 
-    by_others = verdicts.all_changes(before.verdicts, (key, _, _) => {
+    by_others = all_altered(before, after, (key, _, _) => {
       versions.has((key.0, key.1)) and not after.has_version_by(key.0, key.2)
     })
 
@@ -241,7 +266,7 @@ pub State is saved_state.Stored {
       tx.keeps_rule("a verdict is on a version of an article that only others wrote", by_others)
     proved require kept_others
 
-    past_is_fixed = verdicts.all_changes(before.verdicts, (key, was, now) => {
+    past_is_fixed = all_altered(before, after, (key, was, now) => {
       was is none or articles.get(key.0)?.latest == key.1 or is_withdrawal(was, now)
     })
 
@@ -249,7 +274,7 @@ pub State is saved_state.Stored {
       tx.keeps_rule("a verdict on a replaced version can only be withdrawn", past_is_fixed)
     proved require kept_past
 
-    only_standing = verdicts.all_changes(before.verdicts, (key, was, now) => {
+    only_standing = all_altered(before, after, (key, was, now) => {
       if verdict_in(now)?.is_withdrawn != true { return true }
       complaint = verdict_in(was)?.complaint() else return false
       is_withdrawal(was, now) and cures.is_standing(complaint, after.rewrites(key.0))
@@ -260,7 +285,7 @@ pub State is saved_state.Stored {
     proved require kept_standing
 
     // Which complaints are set aside, and which are failed cures, depends on these two numbers.
-    is_dated = verdicts.all_changes(before.verdicts, (key, was, stored) => {
+    is_dated = all_altered(before, after, (key, was, stored) => {
       if is_withdrawal(was, stored) { return true }
       verdict = (stored else return true).read(private_rows.read_as(key.2)) else return false
       verdict.version == key.1 and articles.get(key.0)?.latest == verdict.given_during
@@ -269,12 +294,20 @@ pub State is saved_state.Stored {
     kept_dates = tx.keeps_rule("a verdict records its version, and the current one", is_dated)
     proved require kept_dates
 
-    in_time = verdicts.all_changes(before.verdicts, (key, was, now) => {
+    in_time = all_altered(before, after, (key, was, now) => {
       if key.1 >= (articles.get(key.0)?.latest else 0) or is_withdrawal(was, now) { return true }
       versions.get((key.0, key.1 + 1)) is some(next) and tx.now <= next.saved_at + 24h
     })
 
     kept_time = tx.keeps_rule("a replaced version takes verdicts for a day at most", in_time)
     proved require kept_time
+
+    keeps_number = verdicts.all_changes(before.verdicts, (_, was, now) => {
+      number = verdict_in(was)?.number else 0
+      number == 0 or verdict_in(now)?.number == number
+    })
+
+    kept_numbers = tx.keeps_rule("a verdict keeps its number", keeps_number)
+    proved require kept_numbers
   }
 }

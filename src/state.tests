@@ -295,6 +295,26 @@ test "a replaced version takes verdicts for a day at most" {
   expect is_allowed("cy", age: 9_000h, db => rate(edit db, "cy", 2))
 }
 
+test "a verdict keeps its number" {
+  number = each(0, 1, 2)
+  is_saved = is_allowed_after(
+    "bo",
+    db => alter(edit db, 2, it => it.number = 1),
+    db => { alter(edit db, 2, it => it.number = number) },
+  )
+
+  expect is_saved == (number == 1)
+}
+
+test "a verdict from before there were numbers can be given one, and nothing else" {
+  is_altered = each(false, true)
+  is_saved = is_allowed("", age: 9_000h, are_archived: each(false, true), db => {
+    alter(edit db, each(1, 2), it => (it.number, it.is_withdrawn) = (1, is_altered))
+  })
+
+  expect is_saved != is_altered
+}
+
 // ## The limits on text
 
 test "each limit counts characters, and is exact" {

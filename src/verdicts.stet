@@ -38,11 +38,13 @@ export mutation give(
   // It's saved as it was sent, and no other verdict is touched. This compares the whole record,
   // since privacy.stet lets writers see any of it, so it mustn't gain anything about its reader.
   spec own_key = (article_id, version, (old tx).user_id)
+  spec own_number = meaning.verdict_at(old db, own_key)?.number
+    else ((old db).verdicts.count_in(:under((article_id, version))) + 1)
   claim if succeeds {
     db.articles.row(article_id) is some(rated)
       and version <= rated.latest
       and meaning.verdict_at(db, own_key)
-        == Verdict { answer, comment, version, given_during: rated.latest, given_at: tx.now }
+        == Verdict { answer, comment, version, given_during: rated.latest, given_at: tx.now, number: own_number }
   }
 
   claim db.verdicts.differs_only_at(old db.verdicts, own_key)
@@ -59,15 +61,14 @@ export mutation give(
     }
   }
 
-  verdict = Verdict { answer, comment, version, given_during: article.latest, given_at: tx.now }
+  number = access.callers_verdict(db, tx, article_id, version)?.number else (db.verdicts.count_under((article_id, version)) + 1)
+  verdict = Verdict { answer, comment, version, given_during: article.latest, given_at: tx.now, number }
   db.verdicts.put(key, Private(tx.user_id, verdict))
 }
 
 spec fn may_withdraw(db: State, reader_id: Text, seen: Said) -> Bool {
-  key = (seen.article_id, seen.version, reader_id)
-  verdict = meaning.verdict_at(db, key) else return false
-  db.verdicts.row(key)?.owner == reader_id
-    and meaning.is_published(db, seen.article_id)
+  verdict = meaning.verdict_at(db, (seen.article_id, seen.version, reader_id)) else return false
+  meaning.is_published(db, seen.article_id)
     and not meaning.has_saved_a_version(db, seen.article_id, reader_id)
     and (verdict.answer, verdict.comment) == (seen.answer, seen.comment)
     and verdict.answer is :failed(reason)
@@ -91,7 +92,7 @@ export mutation withdraw(_: User, edit db: State, edit tx: Tx, seen: Seen<Said>)
   claim db.verdicts.differs_only_at(old db.verdicts, own_key)
 
   Said { article_id, version, .. } = seen.value
-  verdict = access.verdict_to_withdraw(db, tx.user_id, article_id, version)
+  verdict = access.verdict_to_withdraw(db, tx, article_id, version)
   seen.check_unchanged(Said {
     article_id,
     version,

@@ -26,7 +26,7 @@ fn columns() -> List<data_table.Column> {
 pub view ComplaintsTable(found: ServerPage<ListedComplaint>, query: Query, on.query: Query) {
   live table = data_table.table(
     found.rows,
-    complaint => "{complaint.position}",
+    complaint => "{complaint.version}/{complaint.number}",
     columns(),
     query,
     default_sort: "-given_at",

@@ -1,0 +1,2 @@
+
+1753188331 27287 16 3 21951
