@@ -26,6 +26,9 @@ pub type Body = Text
 pub type ChangeNote = Text where it.char_count() <= 200, "Keep the note to 200 characters."
 pub type Comment = Text where it.char_count() <= 500, "Keep your comment to 500 characters."
 
+pub type MessageText = Text
+  where not it.is_blank() and it.char_count() <= 500, "Enter a message of up to 500 characters."
+
 // What a reader sees of an article.
 pub data Content { title: Title, topic: Topic, body: Body }
 
@@ -93,6 +96,21 @@ pub VerdictIndexes is store.Indexes<VerdictKey, Private<Verdict>> {
   }
 }
 
+// A writer is known by their id, and the reader isn't.
+pub type Sender = reader | writer(Text)
+
+pub data Message { sender: Sender, text: MessageText, sent_at: Moment }
+
+pub const max_messages = 50
+
+// What a complaint says.
+pub data Grounds { reason: Reason, comment: Comment }
+
+// `grounds` are as they were when it began. Nothing in here says who its reader is, who is whoever
+// gave the verdict that has its key.
+pub data Conversation { grounds: Grounds, messages: List<Message> }
+  where messages.size <= max_messages
+
 pub type State {
   // By user id. Show these to others, and not email addresses.
   pub names: store.Table<Text, UserName> = store.Table(),
@@ -103,6 +121,8 @@ pub type State {
   pub versions: store.Table<(Text, Int), Version> = store.Table(),
   pub verdicts: store.Table<VerdictKey, Private<Verdict>, store.InMemory, VerdictIndexes> =
     store.Table(),
+
+  pub conversations: store.Table<NumberedKey, Conversation> = store.Table(),
 }
 
 pub State is store.Tables
@@ -199,7 +219,7 @@ pub State is saved_state.Stored {
   // This runs after every change, whichever mutation, job or sign-up made it. If a rule is broken,
   // nothing is saved. Each has a test in state.tests.
   fn rules(before: State, after: State, edit tx: saved_state.Tx) {
-    State { names, articles, versions, verdicts } = after
+    State { names, articles, versions, verdicts, conversations } = after
 
     only_own_name = names.all_changes(before.names, (member_id, _, _) => member_id == tx.user_id)
     tx.guard_rule(
@@ -309,5 +329,46 @@ pub State is saved_state.Stored {
 
     kept_numbers = tx.keeps_rule("a verdict keeps its number", keeps_number)
     proved require kept_numbers
+
+    only_grows = conversations.all_changes(before.conversations, (_, was, now) => {
+      later = now else return false
+      earlier = was else return later.messages.size == 1
+      later.grounds == earlier.grounds
+        and later.messages.size == earlier.messages.size + 1
+        and later.messages[..earlier.messages.size] == earlier.messages
+    })
+
+    kept_messages =
+      tx.keeps_rule("a conversation only ever gains a message, at its end", only_grows)
+    proved require kept_messages
+
+    by_a_party = conversations.all_changes(before.conversations, (key, was, now) => {
+      message = (now else return true).messages.last() else return true
+      own_number = verdict_in(verdicts.get((key.0, key.1, tx.user_id)))?.number
+      message.sent_at == tx.now and match message.sender {
+        :writer(id) => is_writer and id == tx.user_id
+        :reader => was is not none and own_number == key.2
+      }
+    })
+
+    kept_parties =
+      tx.keeps_rule("a message is a writer's in their own name, or its reader's answer", by_a_party)
+    proved require kept_parties
+
+    is_published = conversations.all_changes(before.conversations, (key, _, _) => {
+      articles.get(key.0)?.is_archived == false
+    })
+
+    kept_published = tx.keeps_rule("only a published article takes messages", is_published)
+    proved require kept_published
+
+    // Every count, flag and outcome is worked out from these three tables.
+    is_only_talk = conversations.all_changes(before.conversations, (_, _, _) => false)
+      or (verdicts.all_changes(before.verdicts, (_, _, _) => false)
+        and versions.all_changes(before.versions, (_, _, _) => false)
+        and articles.all_changes(before.articles, (_, _, _) => false))
+
+    kept_figures = tx.keeps_rule("no message changes a verdict or an article", is_only_talk)
+    proved require kept_figures
   }
 }

@@ -315,6 +315,84 @@ test "a verdict from before there were numbers can be given one, and nothing els
   expect is_saved != is_altered
 }
 
+// ## Conversations
+
+const topic: NumberedKey = ("vpn", 2, 1)
+
+// Adds to the conversation about Bo's verdict on version 2 of "vpn".
+fn say(edit db: State, sender: Sender, sent_at: Moment = Moment.epoch()) {
+  grounds = Grounds { reason: :unclear, comment: "" }
+  earlier = db.conversations.get(topic)?.messages else []
+  messages = earlier + [Message { sender, text: "Hello", sent_at }]
+  db.conversations.put(topic, Conversation { grounds, messages })
+}
+
+// Bo's verdict is number 1 and Cy's is number 2.
+fn number_verdicts(edit db: State) {
+  alter(edit db, 2, it => it.number = 1)
+  other = verdict_in(db.verdicts.get(("vpn", 2, "bo"))) else panic("Bo rated it")
+  db.verdicts.put(("vpn", 2, "cy"), Private("cy", Verdict { ..other, number: 2 }))
+}
+
+fn begin(edit db: State) {
+  number_verdicts(edit db)
+  say(edit db, :writer("ann"))
+}
+
+test "a conversation only ever gains a message, at its end" {
+  slip = each(0..=4)
+  is_saved = is_allowed_after(
+    "ann",
+    role: writer,
+    db => begin(edit db),
+    db => {
+      say(edit db, :writer("ann"))
+      if slip == 1 { db.conversations.remove(topic) }
+      if slip == 2 {
+        _ = db.conversations.update(topic, it => it.messages[0].text = "Goodbye")
+      }
+
+      if slip == 3 {
+        _ = db.conversations.update(topic, it => it.grounds.reason = :outdated)
+      }
+
+      if slip == 4 { say(edit db, :writer("ann")) }
+    },
+  )
+
+  expect is_saved == (slip == 0)
+}
+
+test "a message is a writer's in their own name, or its reader's answer" {
+  (user, role, sender) =
+    (each("bo", "cy", "di"), each(0, writer), each(Sender.reader, :writer("bo")))
+  is_saved = is_allowed_after(user, role: role, db => begin(edit db), db => say(edit db, sender))
+  expect is_saved == (user == "bo" and (sender is :reader or role == writer))
+  expect not is_allowed_after(
+    "bo",
+    role: role,
+    db => number_verdicts(edit db),
+    db => say(edit db, :reader),
+  )
+  expect not is_allowed("ann", writer, db => say(edit db, :writer("ann"), Moment.epoch() + 1s))
+}
+
+test "only a published article takes messages" {
+  are_archived = each(false, true)
+  expect is_allowed("ann", writer, are_archived: are_archived, db => say(edit db, :writer("ann")))
+    != are_archived
+}
+
+test "no message changes a verdict or an article" {
+  (has_message, is_rewrite) = (each(false, true), each(false, true))
+  is_saved = is_allowed("bo", writer, db => {
+    if has_message { say(edit db, :writer("bo")) }
+    if is_rewrite { add_version(edit db, 2, "bo") } else { withdraw(edit db, 2) }
+  })
+
+  expect is_saved != has_message
+}
+
 // ## The limits on text
 
 test "each limit counts characters, and is exact" {
@@ -324,6 +402,7 @@ test "each limit counts characters, and is exact" {
   expect (Topic.of("é".repeat(40 + extra)) is not none) == fits
   expect (Body.of("é".repeat(10_000 + extra)) is not none) == fits
   expect (Comment.of("é".repeat(500 + extra)) is not none) == fits
+  expect (MessageText.of("é".repeat(500 + extra)) is not none) == fits
   expect (ChangeNote.of("é".repeat(200 + extra)) is not none) == fits
   expect (UserName.of("é".repeat(100 + extra)) is not none) == fits
 }
