@@ -6,7 +6,7 @@ import server/private_rows { Private }
 import ./feedback { Feedback }
 import ./meaning
 import ./roles { Role }
-import ./state { Article, State, Verdict, VerdictKey }
+import ./state { Article, Conversation, NumberedKey, State, Verdict, VerdictKey }
 
 pub fn is_writer(user: User) -> Bool { user.role >= Role.writer.rank() }
 pub fn is_admin(user: User) -> Bool { user.role >= Role.admin.rank() }
@@ -77,9 +77,12 @@ pub fn callers_verdict(db: State, tx: Tx, id: Str, version: Int) -> Verdict? {
 
 pub fn verdict_to_withdraw(db: State, tx: Tx, id: Str, version: Int) -> Verdict {
   _ = published_article(db, id)
-  verdict = callers_verdict(db, tx, id, version) else fail calls.not_found("You haven't rated that version.")
+  verdict = callers_verdict(db, tx, id, version)
+    else fail calls.not_found("You haven't rated that version.")
   if wrote(db, tx.user_id, id) {
-    fail calls.forbidden("You can't withdraw a complaint once you've saved a version of the article.")
+    fail calls.forbidden(
+      "You can't withdraw a complaint once you've saved a version of the article."
+    )
   }
 
   verdict
@@ -118,3 +121,30 @@ pub fn feedback_on(db: State, staff: Staff, article_id: Str) -> Feedback {
   // The rows are in the order of their readers' ids, which would hint at who said what.
   Feedback { rewrites: db.rewrites(article_id), verdicts: feedback.oldest_first(verdicts) }
 }
+
+// ## Conversations
+
+// A writer may read any of them, since none says who its reader is.
+pub fn conversation_for_writer(db: State, _staff: Staff, key: NumberedKey) -> Conversation? {
+  db.conversations.get(key)
+}
+
+// The conversation about the user's verdict on this version.
+pub fn own_conversation(db: State, user: User, id: Str, version: Int) -> Conversation {
+  [verdict] = own_verdicts(db, user, id, [version]) else fail no_conversation()
+  db.conversations.get((id, verdict.version, verdict.number)) else fail no_conversation()
+}
+
+// The same for whoever is making this change, with its key.
+pub fn callers_conversation(
+  db: State,
+  tx: Tx,
+  id: Text,
+  version: Int,
+) -> (NumberedKey, Conversation) {
+  verdict = callers_verdict(db, tx, id, version) else fail no_conversation()
+  key = (id, version, verdict.number)
+  (key, db.conversations.get(key) else fail no_conversation())
+}
+
+pub fn no_conversation() -> calls.CallError { calls.not_found("There's no such conversation.") }

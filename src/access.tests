@@ -5,6 +5,7 @@ import server/scenarios { Reply, TestClient, anonymous, move_clock }
 import server/two_worlds
 import ./account { joined, signed_in }
 import ./archive { archiving, restoring }
+import ./conversations { answer, ask }
 import ./main { play }
 import ./people { invite_writer, invited }
 import ./verdicts { complain, praise, withdrawing }
@@ -20,6 +21,7 @@ test "each route keeps users apart" with scenarios {
     :shared("/_calls/reset/*"),
     :shared("/_calls/library/*"),
     :shared_input("/_calls/verdicts/*", "article_id"),  // Everyone rates the same articles.
+    :shared_input("/_calls/own_conversations/*", "article_id"),
   ])
 }
 
@@ -96,7 +98,7 @@ test "no request breaks a rule or panics" (seed: request_search.Seed) with scena
 // A reader has to be refused by every other route, including any that's added later.
 const open_to_readers = [
   "/_calls/account/*", "/_calls/library/*", "/_calls/reset/*", "/_calls/verdicts/*",
-  "/_calls/session", "/_calls/sign_out",
+  "/_calls/own_conversations/*", "/_calls/session", "/_calls/sign_out",
 ]
 
 // This is called for each of two users, on one server. If the test can't make an export work, it
@@ -107,6 +109,9 @@ fn set_up_users(name: Str) -> Customer {
   (author, (leaver, leaver_id)) = (writer("writer-{name}"), invited("left-{name}", :writer))
   id = published(admin, "Wi-Fi")
   complain(user, id, 1, :unclear, comment: "{name} got lost")
+  ask(admin, id, 0, "Where did {name} get lost?")
+  answer(user, id, 1, "{name} was at step 2")
+  admin.send(Server.conversations.reply(id, 1, 1, "Thank you, {name}"))
   rewritten(admin, id, [:unclear])
   complain(user, id, 2, :outdated)
   user.send(withdrawing(id, 2, :outdated))
@@ -120,8 +125,8 @@ fn set_up_users(name: Str) -> Customer {
     people: [copy user],
     staff: [copy admin, copy author],  // They may see every user's data.
     staff_only: [
-      "/_calls/archive/*", "/_calls/complaints/*", "/_calls/people/*", "/_calls/ranking/*",
-      "/_calls/report/*", "/_calls/writing/*",
+      "/_calls/archive/*", "/_calls/complaints/*", "/_calls/conversations/*", "/_calls/people/*",
+      "/_calls/ranking/*", "/_calls/report/*", "/_calls/writing/*",
     ],
     refused: [
       (signed_out, "/_calls/account/my_name"),

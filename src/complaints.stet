@@ -48,7 +48,7 @@ pub fn oldest_first(heard: Feedback) -> List<ListedComplaint> {
   heard.verdicts.filter_map(verdict => listed(verdict, heard.rewrites))
 }
 
-fn listed(verdict: Verdict, rewrites: [Rewrite]) -> ListedComplaint? {
+pub fn listed(verdict: Verdict, rewrites: [Rewrite]) -> ListedComplaint? {
   complaint = try verdict.complaint()
   set_aside_by = cures.set_aside_by(complaint, rewrites)
   ListedComplaint {

@@ -5,7 +5,9 @@ import ./account
 import ./account_mail
 import ./archive
 import ./complaints
+import ./conversations
 import ./library
+import ./own_conversations
 import ./people
 import ./ranking
 import ./report
@@ -26,7 +28,9 @@ pub fn add(edit router: backend.Router) {
   account.add_routes(edit router)
   archive.add_routes(edit router)
   complaints.add_routes(edit router)
+  conversations.add_routes(edit router)
   library.add_routes(edit router)
+  own_conversations.add_routes(edit router)
   people.add_routes(edit router)
   ranking.add_routes(edit router)
   report.add_routes(edit router)

@@ -1,0 +1,86 @@
+// The writers' side of conversations about complaints. Nothing here says who a reader is.
+import calls { Seen }
+import server/backend { Staff, Tx }
+import ./access
+import ./complaints { ListedComplaint }
+import ./feedback { Feedback }
+import ./messages { Transcript }
+import ./state { Conversation, Grounds, State, Verdict }
+
+pub type MessageText = state.MessageText
+
+// A verdict and its conversation. `complaint` is the verdict as it is now, or none if it says that
+// the article helped. `transcript` is none until a writer has written.
+pub data Thread {
+  title: Text,
+  is_archived: Bool,
+  complaint: ListedComplaint?,
+  transcript: Transcript?,
+}
+
+export query thread(staff: Staff, db: State, id: Text, version: Int, number: Int) -> Thread {
+  article = access.article_for_writer(db, staff, id)
+  heard = access.feedback_on(db, staff, id)
+  complaint = complaints.listed(numbered(heard, version, number), heard.rewrites)
+  conversation = access.conversation_for_writer(db, staff, (id, version, number))
+  Thread {
+    title: db.version(id, article.latest).content.title,
+    is_archived: article.is_archived,
+    complaint,
+    transcript: conversation.map(it => messages.transcript(db, it)),
+  }
+}
+
+fn numbered(heard: Feedback, version: Int, number: Int) -> Verdict {
+  heard.verdicts.first_where(it => it.version == version and it.number == number)
+    else fail calls.not_found("There's no such complaint.")
+}
+
+// A verdict as a writer saw it. `grounds` is none if it isn't a complaint.
+pub data Subject { key id: Text, key version: Int, key number: Int, grounds: Grounds? }
+
+// If a colleague has got there first, this adds to their conversation.
+export mutation start(
+  staff: Staff,
+  edit db: State,
+  edit tx: Tx,
+  seen: Seen<Subject>,
+  text: MessageText,
+) {
+  Subject { id, version, number, .. } = seen.value
+  key = (id, version, number)
+  so_far = access.conversation_for_writer(db, staff, key) else Conversation {
+    grounds: unchanged_grounds(access.feedback_on(db, staff, id), seen),
+    messages: [],
+  }
+
+  messages.add(edit db, tx, key, so_far, :writer(tx.user_id), text)
+}
+
+fn unchanged_grounds(heard: Feedback, seen: Seen<Subject>) -> Grounds {
+  verdict = numbered(heard, seen.value.version, seen.value.number)
+  :failed(reason) = verdict.answer else fail calls.forbidden(
+    "Its reader now says that the page helped, so there's no complaint to answer."
+  )
+  grounds = Grounds { reason, comment: verdict.comment }
+  seen.check_unchanged(
+    Subject { ..seen.value, grounds },
+    message: "Its reader has changed this complaint. Read it again before you send your message.",
+  )
+
+  grounds
+}
+
+export mutation reply(
+  staff: Staff,
+  edit db: State,
+  edit tx: Tx,
+  id: Text,
+  version: Int,
+  number: Int,
+  text: MessageText,
+) {
+  key = (id, version, number)
+  so_far = access.conversation_for_writer(db, staff, key) else fail access.no_conversation()
+  messages.add(edit db, tx, key, so_far, :writer(tx.user_id), text)
+}
