@@ -11,7 +11,15 @@ pub data Feedback { rewrites: List<Rewrite>, verdicts: List<Verdict> }
 // in, which is that of their readers' ids.
 pub fn oldest_first(verdicts: [Verdict]) -> List<Verdict> {
   verdicts.sorted_by(
-    it => (it.given_at, it.given_during, it.version, sort_key(it.answer), it.comment[..], it.is_withdrawn, it.number)
+    it => (
+      it.given_at,
+      it.given_during,
+      it.version,
+      sort_key(it.answer),
+      it.comment[..],
+      it.is_withdrawn,
+      it.number,
+    )
   )
 }
 

@@ -115,16 +115,20 @@ spec fn has_true_health(db: State, row: RankedArticle) -> Bool {
 // `cure` is the first version to tick the reason after the verdict came, and that isn't withdrawn.
 pub spec fn is_next_cure(db: State, id: Text, verdict: Verdict, reason: Reason, cure: Int) -> Bool {
   opaque
-  not verdict.is_withdrawn and verdict.given_during < cure and is_ticked(db, id, cure, reason) and every other: Int {
-    if verdict.given_during < other < cure { not is_ticked(db, id, other, reason) }
-  }
+  not verdict.is_withdrawn
+    and verdict.given_during < cure
+    and is_ticked(db, id, cure, reason)
+    and every other: Int {
+      if verdict.given_during < other < cure { not is_ticked(db, id, other, reason) }
+    }
 }
 
 // The verdict isn't withdrawn, its reader had the current version, and `cure` was by then the
 // latest to tick the reason.
 pub spec fn tests_cure(db: State, id: Text, verdict: Verdict, reason: Reason, cure: Int) -> Bool {
   opaque
-  not verdict.is_withdrawn and verdict.version == verdict.given_during
+  not verdict.is_withdrawn
+    and verdict.version == verdict.given_during
     and cure <= verdict.version
     and is_ticked(db, id, cure, reason)
     and every other: Int {

@@ -3,7 +3,9 @@ import calls
 import server/backend { Tx }
 import ./access
 import ./account
-import ./state { Conversation, Grounds, Message, MessageText, NumberedKey, Sender, State, max_messages }
+import ./state {
+  Conversation, Grounds, Message, MessageText, NumberedKey, Sender, State, max_messages,
+}
 
 // `writer` is their name, or none for the reader.
 pub data ShownMessage { writer: Text?, text: Text, sent_at: Moment }
@@ -22,7 +24,14 @@ pub fn transcript(db: State, conversation: Conversation) -> Transcript {
 }
 
 // Saves `so_far` with one more message.
-pub fn add(edit db: State, tx: Tx, key: NumberedKey, so_far: Conversation, sender: Sender, text: MessageText) {
+pub fn add(
+  edit db: State,
+  tx: Tx,
+  key: NumberedKey,
+  so_far: Conversation,
+  sender: Sender,
+  text: MessageText,
+) {
   _ = access.published_article(db, key.0)
   if so_far.messages.size == max_messages {
     fail calls.forbidden("This conversation is full, since it has {max_messages} messages.")

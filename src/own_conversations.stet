@@ -18,7 +18,14 @@ export query thread(user: User, db: State, article_id: Text, version: Int) -> Ow
   OwnThread { verdict, transcript: messages.transcript(db, conversation) }
 }
 
-export mutation reply(_: User, edit db: State, edit tx: Tx, article_id: Text, version: Int, text: MessageText) {
+export mutation reply(
+  _: User,
+  edit db: State,
+  edit tx: Tx,
+  article_id: Text,
+  version: Int,
+  text: MessageText,
+) {
   (key, so_far) = access.callers_conversation(db, tx, article_id, version)
   messages.add(edit db, tx, key, so_far, :reader, text)
 }

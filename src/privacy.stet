@@ -181,8 +181,13 @@ pub fn brief_is_anonymous(one: State, other: State, staff: Staff, id: Text) -> P
   same_reply(one, other, db => writing.brief(staff, db, id))
 }
 
-pub fn comments_are_anonymous(one: State, other: State, staff: Staff, id: Text, reason: Reason) -> ProofOnly<Bool>
-    fails nothing {
+pub fn comments_are_anonymous(
+  one: State,
+  other: State,
+  staff: Staff,
+  id: Text,
+  reason: Reason,
+) -> ProofOnly<Bool> fails nothing {
   proved require differ_only_in_readers(one, other)
   claim result
 

@@ -43,8 +43,14 @@ export mutation give(
   claim if succeeds {
     db.articles.row(article_id) is some(rated)
       and version <= rated.latest
-      and meaning.verdict_at(db, own_key)
-        == Verdict { answer, comment, version, given_during: rated.latest, given_at: tx.now, number: own_number }
+      and meaning.verdict_at(db, own_key) == Verdict {
+        answer,
+        comment,
+        version,
+        given_during: rated.latest,
+        given_at: tx.now,
+        number: own_number,
+      }
   }
 
   claim db.verdicts.differs_only_at(old db.verdicts, own_key)
@@ -61,8 +67,17 @@ export mutation give(
     }
   }
 
-  number = access.callers_verdict(db, tx, article_id, version)?.number else (db.verdicts.count_under((article_id, version)) + 1)
-  verdict = Verdict { answer, comment, version, given_during: article.latest, given_at: tx.now, number }
+  number = access.callers_verdict(db, tx, article_id, version)?.number
+    else (db.verdicts.count_under((article_id, version)) + 1)
+  verdict = Verdict {
+    answer,
+    comment,
+    version,
+    given_during: article.latest,
+    given_at: tx.now,
+    number,
+  }
+
   db.verdicts.put(key, Private(tx.user_id, verdict))
 }
 
@@ -122,6 +137,7 @@ pub data OwnVerdict {
   set_aside_by: Int?,
   is_withdrawn: Bool,
   can_withdraw: Bool,
+  has_conversation: Bool,
   // They could rate its cure, and have rated neither that nor a later version.
   awaits_verdict: Bool,
   is_archived: Bool,
@@ -183,6 +199,7 @@ pub fn own_verdicts_on(db: State, user: User, article_id: Str) -> List<OwnVerdic
       is_withdrawn: verdict.is_withdrawn,
       can_withdraw: may_act and is_standing(verdict, rewrites),
       awaits_verdict: may_act and set_aside_by is some(cure) and given.all(it => it.version < cure),
+      has_conversation: db.conversations.has((article_id, verdict.version, verdict.number)),
       is_archived: article.is_archived,
     }
   })

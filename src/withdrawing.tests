@@ -8,7 +8,6 @@ import ./account { joined, signed_in }
 import ./complaints
 import ./library
 import ./main { play }
-import ./ranking
 import ./report
 import ./state { Content }
 import ./verdicts { complain, praise, withdrawing }

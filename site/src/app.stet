@@ -5,6 +5,7 @@ import site
 import ./layout { Layout }
 import ./account_screen
 import ./article_screen
+import ./conversation_screen
 import ./editor_screens
 import ./library_screen
 import ./my_verdicts_screen

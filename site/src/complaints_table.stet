@@ -20,10 +20,16 @@ fn columns() -> List<data_table.Column> {
     data_table.column("version", "Version"),
     data_table.column("given_at", "When"),
     data_table.column("status", "Status", sortable: false, options: statuses),
+    data_table.actions_column("Conversation", width: 110),
   ]
 }
 
-pub view ComplaintsTable(found: ServerPage<ListedComplaint>, query: Query, on.query: Query) {
+pub view ComplaintsTable(
+  id: Text,
+  found: ServerPage<ListedComplaint>,
+  query: Query,
+  on.query: Query,
+) {
   live table = data_table.table(
     found.rows,
     complaint => "{complaint.version}/{complaint.number}",
@@ -44,13 +50,19 @@ pub view ComplaintsTable(found: ServerPage<ListedComplaint>, query: Query, on.qu
         }
         "given_at" => <RelativeTime at={complaint.given_at} is_past={true}/>
         "status" => <Fate complaint={complaint}/>
+        "actions" => <a
+          class="button small"
+          href="/ranking/{id}/complaints/{complaint.version}/{complaint.number}"
+        >
+          "Discuss"
+        </a>
         else => "{@table.cell_text(complaint, field)}"
       }
     }
   </DataTable>
 }
 
-view Fate(complaint: ListedComplaint) {
+pub view Fate(complaint: ListedComplaint) {
   if complaint.status is :withdrawn {
     <span class="status muted">"Withdrawn"</span>
   } else if complaint.set_aside_by is some(cure) {

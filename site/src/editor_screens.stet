@@ -124,7 +124,12 @@ view CureBox(id: Text, grievance: Grievance, edit cures: Draft<List<Reason>>) {
   // These are outside the label, so that reading them can't tick the box.
   if @shows_all { <AllComments id={id} reason={@reason}/> }
   if @shows_all or grievance.comment_count > grievance.comments.size {
-    <button type="button" class="link more" aria-expanded={@shows_all} on.click={@shows_all = not @shows_all}>
+    <button
+      type="button"
+      class="link more"
+      aria-expanded={@shows_all}
+      on.click={@shows_all = not @shows_all}
+    >
       if @shows_all { "Show fewer" } else { "Read all {grievance.comment_count} comments" }
     </button>
   }

@@ -2,9 +2,11 @@
 import calls
 import widgets/dialog
 import widgets/relative_time { RelativeTime }
+import ../../src/own_conversations
 import ../../src/verdicts { OwnVerdict, Said }
-import ./layout { Shell }
+import ./layout { BackLink, Shell }
 import ./reason_badge { AnswerBadge }
+import ./transcript { MessageForm, Messages }
 
 view MyVerdictsScreen() at "/verdicts" in Shell {
   live given = await Server.verdicts.mine()
@@ -22,13 +24,40 @@ view MyVerdictsScreen() at "/verdicts" in Shell {
     }
     <ul class="list">
       for verdict in @given key (verdict.article_id, verdict.version) {
-        <VerdictRow verdict={verdict}/>
+        <VerdictRow verdict={verdict}>
+          if verdict.has_conversation {
+            <a class="button" href="/verdicts/{verdict.article_id}/{verdict.version}">
+              "Conversation"
+            </a>
+          }
+        </VerdictRow>
       }
     </ul>
   </main>
 }
 
-view VerdictRow(verdict: OwnVerdict) {
+view OwnConversationScreen(id: Text, version: Int) at "/verdicts/{id}/{version}" in Shell {
+  live thread = await Server.own_conversations.thread(id, version)
+
+  <title>"Your conversation about {@thread.verdict.title}"</title>
+  <main class="flow narrow">
+    <BackLink href="/verdicts">"Back to your verdicts"</BackLink>
+    <header><h1>"Your conversation with the writers"</h1></header>
+    <section class="now">
+      <h2>"Your verdict now"</h2>
+      <ul class="list"><VerdictRow verdict={@thread.verdict}/></ul>
+    </section>
+    <Messages transcript={@thread.transcript}/>
+    <MessageForm
+      is_archived={@thread.verdict.is_archived}
+      is_full={@thread.transcript.is_full}
+      hint="It will bear “The reader”. Writers see what you say and when, but not your name."
+      on.send={await Server.own_conversations.reply(id, version, value)}
+    />
+  </main>
+}
+
+view VerdictRow(verdict: OwnVerdict, children: view() = view() {}) {
   <li>
     <div class="details">
       if verdict.is_archived {
@@ -51,10 +80,13 @@ view VerdictRow(verdict: OwnVerdict) {
         }
       </div>
     </div>
-    if verdict.awaits_verdict {
-      <a class="button" href="/articles/{verdict.article_id}">"Did it work?"</a>
-    }
-    if verdict.can_withdraw { <WithdrawButton verdict={verdict}/> }
+    <div class="row actions">
+      children()
+      if verdict.awaits_verdict {
+        <a class="button" href="/articles/{verdict.article_id}">"Did it work?"</a>
+      }
+      if verdict.can_withdraw { <WithdrawButton verdict={verdict}/> }
+    </div>
   </li>
 }
 

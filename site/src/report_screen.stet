@@ -71,6 +71,7 @@ view ReportScreen(
         <History article_id={id} versions={@overview.versions}/>
       } else {
         <ComplaintsTable
+          id={id}
           found={@found}
           query={Query {
             search: @search,

@@ -1,0 +1,1 @@
+.now { --gap: 0.5rem }
