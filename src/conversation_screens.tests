@@ -76,6 +76,32 @@ test "a message reaches the complaint that its writer chose, however the others 
   })
 }
 
+test "the report lists all of its article's conversations, whatever their verdicts become"
+    with scenarios, test_tabs {
+  play(() => {
+    (wes, ann, bo, cy) = (writer("wes"), joined("ann"), joined("bo"), joined("cy"))
+    (id, other) = (published(wes, "Wi-Fi"), published(wes, "VPN"))
+    complain(ann, other, 1, :off_topic)
+    ask(wes, other, 0, "Elsewhere")
+    for reader in [copy ann, copy bo, cy] { complain(reader, id, 1, :unclear, comment: "Which?") }
+    tab = wes.open_tab("/ranking/{id}")
+    tab.click("Conversations")
+    expect tab.is_visible("No writer has answered a complaint yet.")
+
+    ask(wes, id, 0, "To Ann")
+    ask(wes, id, 1, "To Bo")
+    answer(ann, id, 1, "From Ann")
+    complain(ann, id, 1, :outdated, comment: "The menu")
+    praise(bo, id, 1)
+    wait(5s)
+    expect tab.texts(css("td .badge")) == ["Unclear", "Outdated", "Unclear", "Helpful"]
+    expect tab.texts(css("td q")) == ["Which?", "Which?"]
+    expect tab.texts(css("td:nth-child(5)")) == ["2", "1"]
+    tab.click(css("tbody tr:nth-child(2) a"))
+    expect shown_messages(tab) == ["wes: To Bo"]
+  })
+}
+
 test "a comment that changes under a writer's typing stops their first message once"
     with scenarios, test_tabs {
   is_offline = each(false, true)

@@ -1,5 +1,6 @@
 // The writers' side of conversations about complaints. Nothing here says who a reader is.
 import calls { Seen }
+import fields
 import server/backend { Staff, Tx }
 import ./access
 import ./complaints { ListedComplaint }
@@ -8,6 +9,35 @@ import ./messages { Transcript }
 import ./state { Conversation, Grounds, State, Verdict }
 
 pub type MessageText = state.MessageText
+
+// `grounds` are as they were when it began, and `complaint` is as in a Thread.
+pub data ListedConversation {
+  version: Int,
+  number: Int,
+  grounds: Grounds,
+  complaint: ListedComplaint?,
+  messages: Int,
+  last_sent_at: Moment?,
+}
+
+pub ListedConversation is fields.Fields
+
+// All of an article's conversations, whatever their verdicts have become.
+export query list(staff: Staff, db: State, id: Text) -> List<ListedConversation> {
+  heard = access.feedback_on(db, staff, id)
+  heard.verdicts.filter_map(verdict => {
+    conversation =
+      try access.conversation_for_writer(db, staff, (id, verdict.version, verdict.number))
+    ListedConversation {
+      version: verdict.version,
+      number: verdict.number,
+      grounds: conversation.grounds,
+      complaint: complaints.listed(verdict, heard.rewrites),
+      messages: conversation.messages.size,
+      last_sent_at: conversation.messages.last()?.sent_at,
+    }
+  })
+}
 
 // A verdict and its conversation. `complaint` is the verdict as it is now, or none if it says that
 // the article helped. `transcript` is none until a writer has written.

@@ -8,14 +8,16 @@ import ../../src/archive { Edition }
 import ../../src/complaints
 import ../../src/report { Report }
 import ./complaints_table { ComplaintsTable }
+import ./conversations_table { ConversationsTable }
 import ./cure_results { LatestCures }
 import ./figures { Tallies }
 import ./history { History }
 import ./layout { BackLink, Shell }
 
-table Tab    | label: Str {
-  complaints | "Complaints"
-  versions   | "Versions"
+table Tab       | label: Str {
+  complaints    | "Complaints"
+  conversations | "Conversations"
+  versions      | "Versions"
 }
 
 view ReportScreen(
@@ -69,6 +71,8 @@ view ReportScreen(
     <tabs.Panel id="record">
       if @tab is :versions {
         <History article_id={id} versions={@overview.versions}/>
+      } else if @tab is :conversations {
+        <ConversationsTable id={id}/>
       } else {
         <ComplaintsTable
           id={id}
