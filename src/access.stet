@@ -148,3 +148,11 @@ pub fn callers_conversation(
 }
 
 pub fn no_conversation() -> calls.CallError { calls.not_found("There's no such conversation.") }
+
+// Whether a reader's own verdict has a writer's message that they haven't opened.
+pub fn has_unopened(db: State, id: Str, own: Verdict) -> Bool {
+  key = (id, own.version, own.number)
+  db.conversations.read(key, it => {
+    it.first_unopened(db.opened_by_readers.get(key) else 0) is not none
+  }) == true
+}

@@ -7,6 +7,7 @@ import ./account { joined, signed_in }
 import ./archive { archiving, restoring }
 import ./conversations { answer, ask }
 import ./main { play }
+import ./own_conversations
 import ./people { invite_writer, invited }
 import ./verdicts { complain, praise, withdrawing }
 import ./writing { published, rewritten, writer }
@@ -110,6 +111,7 @@ fn set_up_users(name: Str) -> Customer {
   id = published(admin, "Wi-Fi")
   complain(user, id, 1, :unclear, comment: "{name} got lost")
   ask(admin, id, 0, "Where did {name} get lost?")
+  user.send(Server.own_conversations.mark_opened(id, 1, 1))
   answer(user, id, 1, "{name} was at step 2")
   admin.send(Server.conversations.reply(id, 1, 1, "Thank you, {name}"))
   rewritten(admin, id, [:unclear])

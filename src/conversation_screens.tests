@@ -18,9 +18,9 @@ pub fn discussing(staff: TestClient, id: Str, row: Int) -> BrowserTab {
   tab
 }
 
-fn own_conversation(reader: TestClient) -> BrowserTab {
+pub fn own_conversation(reader: TestClient) -> BrowserTab {
   tab = reader.open_tab("/verdicts")
-  tab.click(css("li a.button"))
+  tab.click(css("li a.button[href^='/verdicts']"))
   tab
 }
 

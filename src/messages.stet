@@ -40,3 +40,10 @@ pub fn add(
   messages = so_far.messages + [Message { sender, text, sent_at: tx.now }]
   db.conversations.put(key, Conversation { ..so_far, messages })
 }
+
+// How many messages count as opened once a screen has shown the first `shown`. Any that came after
+// those stay unopened, and a screen that's out of date takes nothing back.
+pub fn opened_after(conversation: Conversation, opened: Int?, shown: Int) -> Int {
+  if not 0 <= shown <= conversation.messages.size { fail calls.invalid("There's no such message.") }
+  max(opened else 0, shown)
+}

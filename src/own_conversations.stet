@@ -29,3 +29,29 @@ export mutation reply(
   (key, so_far) = access.callers_conversation(db, tx, article_id, version)
   messages.add(edit db, tx, key, so_far, :reader, text)
 }
+
+// `shown` is how many of its messages are on their screen.
+export mutation mark_opened(
+  _: User,
+  edit db: State,
+  edit tx: Tx,
+  article_id: Text,
+  version: Int,
+  shown: Int,
+) {
+  (key, conversation) = access.callers_conversation(db, tx, article_id, version)
+  db.opened_by_readers.put(
+    key,
+    messages.opened_after(conversation, db.opened_by_readers.get(key), shown),
+  )
+}
+
+// How many have a writer's message that they haven't opened, leaving out archived articles'.
+export query unopened(user: User?, db: State) -> Int by anyone {
+  reader = user else return 0
+  access.own_keys(db, reader).count(((id, version, _)) => {
+    not db.is_archived(id)
+      and access.own_verdicts(db, reader, id, [version])
+        .any(own => access.has_unopened(db, id, own))
+  })
+}

@@ -111,6 +111,15 @@ pub data Grounds { reason: Reason, comment: Comment }
 pub data Conversation { grounds: Grounds, messages: List<Message> }
   where messages.size <= max_messages
 
+// The oldest of the reader's messages after the first `opened`, or else of the writers'.
+pub fn Conversation.first_unopened(self, opened: Int, from_reader: Bool = false) -> Message? {
+  for i, message in @messages {
+    if i >= opened and (message.sender is :reader) == from_reader { return message }
+  }
+
+  none
+}
+
 pub type State {
   // By user id. Show these to others, and not email addresses.
   pub names: store.Table<Text, UserName> = store.Table(),
@@ -123,6 +132,9 @@ pub type State {
     store.Table(),
 
   pub conversations: store.Table<NumberedKey, Conversation> = store.Table(),
+
+  // How many of a conversation's messages its reader has been shown. Writers aren't told.
+  pub opened_by_readers: store.Table<NumberedKey, Int> = store.Table(),
 }
 
 pub State is store.Tables
@@ -131,7 +143,7 @@ pub fn State.version(self, article_id: Str, number: Int) -> Version {
   @versions.get((article_id, number)) else panic("an article has each version up to its latest")
 }
 
-fn State.is_archived(self, article_id: Str) -> Bool {
+pub fn State.is_archived(self, article_id: Str) -> Bool {
   @articles.get(article_id)?.is_archived == true
 }
 
@@ -180,6 +192,10 @@ fn verdict_in(stored: Private<Verdict>?) -> Verdict? {
   row.read(private_rows.read_as(row.owner))
 }
 
+fn State.was_given_by(self, key: NumberedKey, user_id: Str) -> Bool {
+  verdict_in(@verdicts.get((key.0, key.1, user_id)))?.number == key.2
+}
+
 // True if an edit withdraws a verdict, and leaves the rest of it as it was.
 fn is_withdrawal(was: Private<Verdict>?, now: Private<Verdict>?) -> Bool {
   verdict_in(was) is some(given) and verdict_in(now) == Verdict { ..given, is_withdrawn: true }
@@ -219,7 +235,7 @@ pub State is saved_state.Stored {
   // This runs after every change, whichever mutation, job or sign-up made it. If a rule is broken,
   // nothing is saved. Each has a test in state.tests.
   fn rules(before: State, after: State, edit tx: saved_state.Tx) {
-    State { names, articles, versions, verdicts, conversations } = after
+    State { names, articles, versions, verdicts, conversations, opened_by_readers } = after
 
     only_own_name = names.all_changes(before.names, (member_id, _, _) => member_id == tx.user_id)
     tx.guard_rule(
@@ -344,10 +360,9 @@ pub State is saved_state.Stored {
 
     by_a_party = conversations.all_changes(before.conversations, (key, was, now) => {
       message = (now else return true).messages.last() else return true
-      own_number = verdict_in(verdicts.get((key.0, key.1, tx.user_id)))?.number
       message.sent_at == tx.now and match message.sender {
         :writer(id) => is_writer and id == tx.user_id
-        :reader => was is not none and own_number == key.2
+        :reader => was is not none and after.was_given_by(key, tx.user_id)
       }
     })
 
@@ -370,5 +385,13 @@ pub State is saved_state.Stored {
 
     kept_figures = tx.keeps_rule("no message changes a verdict or an article", is_only_talk)
     proved require kept_figures
+
+    by_its_reader = opened_by_readers.all_changes(before.opened_by_readers, (key, _, _) => {
+      after.was_given_by(key, tx.user_id)
+    })
+
+    kept_unopened =
+      tx.keeps_rule("only its reader opens a conversation for its reader", by_its_reader)
+    proved require kept_unopened
   }
 }

@@ -393,6 +393,17 @@ test "no message changes a verdict or an article" {
   expect is_saved != has_message
 }
 
+test "only its reader opens a conversation for its reader" {
+  (user, role) = (each("bo", "cy", "ann"), each(0, writer))
+  is_saved = is_allowed_after(
+    user,
+    role: role,
+    db => begin(edit db),
+    db => db.opened_by_readers.put(topic, 1),
+  )
+  expect is_saved == (user == "bo")
+}
+
 // ## The limits on text
 
 test "each limit counts characters, and is exact" {

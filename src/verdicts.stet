@@ -138,15 +138,17 @@ pub data OwnVerdict {
   is_withdrawn: Bool,
   can_withdraw: Bool,
   has_conversation: Bool,
+  has_unopened: Bool,  // It has a writer's message that they haven't opened.
   // They could rate its cure, and have rated neither that nor a later version.
   awaits_verdict: Bool,
   is_archived: Bool,
 }
 
-// Gives the newest first.
+// Gives those that the navigation counts first, and otherwise the newest first.
 export query mine(user: User, db: State) -> List<OwnVerdict> {
   articles = articles_in(access.own_keys(db, user))
   newest_first(articles.map(id => own_verdicts_on(db, user, id)))
+    .sorted_by(it => it.is_archived or not it.has_unopened)
 }
 
 fn newest_first(take by_article: List<List<OwnVerdict>>) -> List<OwnVerdict> {
@@ -200,6 +202,7 @@ pub fn own_verdicts_on(db: State, user: User, article_id: Str) -> List<OwnVerdic
       can_withdraw: may_act and is_standing(verdict, rewrites),
       awaits_verdict: may_act and set_aside_by is some(cure) and given.all(it => it.version < cure),
       has_conversation: db.conversations.has((article_id, verdict.version, verdict.number)),
+      has_unopened: access.has_unopened(db, article_id, verdict),
       is_archived: article.is_archived,
     }
   })

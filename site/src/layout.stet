@@ -7,6 +7,7 @@ import widgets/dialog
 import widgets/menus
 import widgets/toasts
 import ../../src/account { Profile }
+import ../../src/own_conversations
 import ./sign_in { SignInAgain, SignInButton }
 
 const app_name = "Did This Page Help"
@@ -26,6 +27,7 @@ pub view Layout(children: view()) {
 // Adds the navigation. Each screen draws its own <main>, since they differ in width.
 pub view Shell(children: view()) in Layout {
   live me = await Server.account.me()
+  live unopened = await Server.own_conversations.unopened()
 
   task live { await Server.follow_changes() }
 
@@ -33,7 +35,7 @@ pub view Shell(children: view()) in Layout {
     <header>
       <a class="brand" href="/"><Icon name={icons.life_buoy}/>{app_name}</a>
       if @me is some(me) {
-        <Navigation me={me}/>
+        <Navigation me={me} unopened={@unopened}/>
         <AccountMenu me={me}/>
       } else {
         <SignInButton label="Sign in or join" class="end"/>
@@ -49,11 +51,15 @@ pub view Shell(children: view()) in Layout {
 // For a screen that's just one short form.
 pub view Narrow(children: view()) in Shell { <main class="flow narrow">children()</main> }
 
-view Navigation(me: Profile) {
+view Navigation(me: Profile, unopened: Int) {
   <nav>
     <SectionLink section="articles" href="/"><Icon name={icons.book_open}/>"Articles"</SectionLink>
     <SectionLink section="verdicts" href="/verdicts">
       <Icon name={icons.message_square}/>"Your verdicts"
+      if unopened > 0 {
+        <span class="badge primary unopened">"{unopened}"</span>
+        <span class="sr-only">"with new messages"</span>
+      }
     </SectionLink>
     if me.is_writer {
       <SectionLink section="ranking" href="/ranking">

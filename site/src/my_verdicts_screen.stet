@@ -1,5 +1,6 @@
 // A reader's verdicts, and what the writers have done about them.
 import calls
+import tab
 import widgets/dialog
 import widgets/relative_time { RelativeTime }
 import ../../src/own_conversations
@@ -26,8 +27,12 @@ view MyVerdictsScreen() at "/verdicts" in Shell {
       for verdict in @given key (verdict.article_id, verdict.version) {
         <VerdictRow verdict={verdict}>
           if verdict.has_conversation {
-            <a class="button" href="/verdicts/{verdict.article_id}/{verdict.version}">
-              "Conversation"
+            <a
+              class="button"
+              class.primary={verdict.has_unopened}
+              href="/verdicts/{verdict.article_id}/{verdict.version}"
+            >
+              if verdict.has_unopened { "New message" } else { "Conversation" }
             </a>
           }
         </VerdictRow>
@@ -38,6 +43,13 @@ view MyVerdictsScreen() at "/verdicts" in Shell {
 
 view OwnConversationScreen(id: Text, version: Int) at "/verdicts/{id}/{version}" in Shell {
   live thread = await Server.own_conversations.thread(id, version)
+
+  task mark_opened {
+    run while tab.visible and @thread.verdict.has_unopened
+    restart on @thread.transcript.messages.size
+
+    await Server.own_conversations.mark_opened(id, version, @thread.transcript.messages.size)
+  }
 
   <title>"Your conversation about {@thread.verdict.title}"</title>
   <main class="flow narrow">
