@@ -6,7 +6,7 @@ import server/private_rows { Private }
 import ./feedback { Feedback }
 import ./meaning
 import ./roles { Role }
-import ./state { Article, Conversation, NumberedKey, State, Verdict, VerdictKey }
+import ./state { Article, Conversation, Message, NumberedKey, State, Verdict, VerdictKey }
 
 pub fn is_writer(user: User) -> Bool { user.role >= Role.writer.rank() }
 pub fn is_admin(user: User) -> Bool { user.role >= Role.admin.rank() }
@@ -127,6 +127,12 @@ pub fn feedback_on(db: State, staff: Staff, article_id: Str) -> Feedback {
 // A writer may read any of them, since none says who its reader is.
 pub fn conversation_for_writer(db: State, _staff: Staff, key: NumberedKey) -> Conversation? {
   db.conversations.get(key)
+}
+
+// The oldest of its reader's messages that no writer has opened.
+pub fn waiting_message(db: State, _staff: Staff, key: NumberedKey) -> Message? {
+  opened = db.opened_by_writers.get(key) else 0
+  try db.conversations.read(key, it => it.first_unopened(opened, from_reader: true))
 }
 
 // The conversation about the user's verdict on this version.

@@ -113,6 +113,7 @@ fn set_up_users(name: Str) -> Customer {
   ask(admin, id, 0, "Where did {name} get lost?")
   user.send(Server.own_conversations.mark_opened(id, 1, 1))
   answer(user, id, 1, "{name} was at step 2")
+  admin.send(Server.conversations.mark_opened(id, 1, 1, 2))
   admin.send(Server.conversations.reply(id, 1, 1, "Thank you, {name}"))
   rewritten(admin, id, [:unclear])
   complain(user, id, 2, :outdated)

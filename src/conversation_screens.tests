@@ -8,7 +8,7 @@ import ./main { play }
 import ./numbering { play_on_old_store }
 import ./ranking
 import ./verdicts { complain, praise }
-import ./withdrawing { standing_and_flags, withdraw_by_form }
+import ./withdrawals { standing_and_flags, withdraw_by_form }
 import ./writing { published, writer }
 
 // Goes from the report to one of its complaints. The first row has the newest.

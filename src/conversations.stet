@@ -6,7 +6,7 @@ import ./access
 import ./complaints { ListedComplaint }
 import ./feedback { Feedback }
 import ./messages { Transcript }
-import ./state { Conversation, Grounds, State, Verdict }
+import ./state { Conversation, Grounds, NumberedKey, State, Verdict }
 
 pub type MessageText = state.MessageText
 
@@ -46,6 +46,7 @@ pub data Thread {
   is_archived: Bool,
   complaint: ListedComplaint?,
   transcript: Transcript?,
+  is_waiting: Bool,  // It has a reader's message that no writer has opened.
 }
 
 export query thread(staff: Staff, db: State, id: Text, version: Int, number: Int) -> Thread {
@@ -58,6 +59,7 @@ export query thread(staff: Staff, db: State, id: Text, version: Int, number: Int
     is_archived: article.is_archived,
     complaint,
     transcript: conversation.map(it => messages.transcript(db, it)),
+    is_waiting: access.waiting_message(db, staff, (id, version, number)) is not none,
   }
 }
 
@@ -113,4 +115,46 @@ export mutation reply(
   key = (id, version, number)
   so_far = access.conversation_for_writer(db, staff, key) else fail access.no_conversation()
   messages.add(edit db, tx, key, so_far, :writer(tx.user_id), text)
+}
+
+// `shown` is how many of its messages are on the writer's screen.
+export mutation mark_opened(
+  staff: Staff,
+  edit db: State,
+  id: Text,
+  version: Int,
+  number: Int,
+  shown: Int,
+) {
+  key = (id, version, number)
+  conversation = access.conversation_for_writer(db, staff, key) else fail access.no_conversation()
+  db.opened_by_writers.put(
+    key,
+    messages.opened_after(conversation, db.opened_by_writers.get(key), shown),
+  )
+}
+
+// A conversation, with the oldest of its reader's messages that no writer has opened.
+pub data Waiting {
+  key id: Text,
+  key version: Int,
+  key number: Int,
+  title: Text,
+  text: Text,
+  sent_at: Moment,
+}
+
+// Gives the longest waiting first, and leaves out archived articles'.
+export query waiting(staff: Staff, db: State) -> List<Waiting> {
+  found = db.conversations.all().keys().filter_map(key => waiting_at(db, staff, key))
+  found.sorted_by(it => it.sent_at)
+}
+
+pub fn waiting_at(db: State, staff: Staff, key: NumberedKey) -> Waiting? {
+  (id, version, number) = key
+  article = db.articles.get(id) else panic("an article is never removed")
+  if article.is_archived { return none }
+  message = try access.waiting_message(db, staff, key)
+  title = db.version(id, article.latest).content.title
+  Waiting { id, version, number, title, text: message.text, sent_at: message.sent_at }
 }

@@ -1,14 +1,15 @@
 // How each side learns that the other has written.
 import test_tabs { BrowserTab, css }
-import server/scenarios { TestClient, wait }
+import server/scenarios { TestClient, kill, start, wait }
 import ./account { joined }
 import ./archive { archiving, restoring }
-import ./conversation_screens { own_conversation, shown_messages }
+import ./conversation_screens { discussing, own_conversation, send_by_form, shown_messages }
 import ./conversations { answer, ask }
 import ./main { play }
 import ./own_conversations
-import ./verdicts { complain, praise }
-import ./writing { published, writer }
+import ./verdicts { complain, praise, withdrawing }
+import ./withdrawals { standing_and_flags, withdraw_by_form }
+import ./writing { published, rewritten, writer }
 
 fn navigation_count(tab: BrowserTab) -> List<Text> {
   wait(5s)
@@ -70,5 +71,106 @@ test "a message is opened only once it has been shown" with scenarios, test_tabs
     expect unopened(ann) == 1
     tab.show()
     expect navigation_count(tab).is_empty() and shown_messages(tab).size == 5
+  })
+}
+
+// The tab has the Ranking screen.
+fn waiting_in(tab: BrowserTab) -> List<Text> {
+  wait(5s)
+  expect tab.texts(css(".waiting small")).all(byline => byline.starts_with("The reader, "))
+  tab.texts(css(".waiting q"))
+}
+
+test "a reader is asked, answers and withdraws, and each side notices" with scenarios, test_tabs {
+  play(() => {
+    (wes, win, ann) = (writer("wes"), writer("win"), joined("ann"))
+    id = published(wes, "Wi-Fi")
+    complain(ann, id, 1, :unclear, comment: "Which profile?")
+    (own, asking) = (ann.open_tab("/verdicts"), discussing(wes, id, 1))
+    expect own.count(css("li a.button")) == 0
+    send_by_form(asking, "The first.")
+    send_by_form(asking, "It's called Office.")
+    expect navigation_count(own) == ["1"]
+
+    (ranking, other) = (wes.open_tab("/ranking"), win.open_tab("/ranking"))
+    screens = [asking.screen(), ranking.screen()]
+    own.click("New message")
+    expect navigation_count(own).is_empty() and [asking.screen(), ranking.screen()] == screens
+    asking.close()
+    send_by_form(own, "Found it, thanks.")
+    expect waiting_in(ranking) == ["Found it, thanks."]
+      and waiting_in(other) == ["Found it, thanks."]
+    other.click(css(".waiting a"))
+    expect waiting_in(ranking).is_empty()
+    other.click("Ranking")
+    expect waiting_in(other).is_empty() and standing_and_flags(wes, id) == (1, 0)
+
+    withdraw_by_form(own, 1)
+    for _ in 0..2 {
+      expect ranking.texts(css(".tallies")) == ["All clear"]
+        and ranking.texts(css(".score")) == ["0 of 1"]
+      expect standing_and_flags(wes, id) == (0, 0) and own.is_visible("Withdrawn")
+      expect shown_messages(own)
+        == ["wes: The first.", "wes: It's called Office.", "The reader: Found it, thanks."]
+      expect navigation_count(own).is_empty() and waiting_in(ranking).is_empty()
+      kill()
+      start([])
+      own.reload()
+      ranking.reload()
+    }
+  })
+}
+
+test "the longest waiting is listed first, unless its article is archived"
+    with scenarios, test_tabs {
+  play(() => {
+    (wes, ann, bo) = (writer("wes"), joined("ann"), joined("bo"))
+    (wifi, vpn) = (published(wes, "Wi-Fi"), published(wes, "VPN"))
+    complain(ann, wifi, 1, :unclear)
+    complain(bo, wifi, 1, :unclear)
+    complain(bo, vpn, 1, :unclear)
+    for (id, position) in [(copy wifi, 0), (copy wifi, 1), (copy vpn, 0)] {
+      ask(wes, id, position, "Hello")
+    }
+
+    answer(bo, vpn, 1, "One")
+    answer(bo, wifi, 1, "Two")
+    answer(bo, vpn, 1, "Three")
+    tab = wes.open_tab("/ranking")
+    expect waiting_in(tab) == ["One", "Two"] and tab.texts(css(".waiting a")) == ["VPN", "Wi-Fi"]
+    wes.send(Server.conversations.mark_opened(vpn, 1, 1, 2))
+    expect waiting_in(tab) == ["Two", "Three"]
+
+    wes.send(archiving(wifi, 1))
+    expect waiting_in(tab) == ["Three"] and unopened(ann) == 0
+    wes.send(restoring(wifi, 1))
+    expect waiting_in(tab) == ["Two", "Three"] and unopened(ann) == 1
+  })
+}
+
+test "someone who is both is the reader in Your verdicts, and a writer in the report"
+    with scenarios, test_tabs {
+  play(() => {
+    (wes, win) = (writer("wes"), writer("win"))
+    id = published(wes, "Wi-Fi")
+    complain(win, id, 1, :unclear)
+    complain(joined("ann"), id, 1, :unclear)
+    ask(wes, id, 0, "Which part?")
+    (own, ranking) = (own_conversation(win), win.open_tab("/ranking"))
+    send_by_form(own, "Step 2")
+    own.click("Back to your verdicts")
+    expect waiting_in(ranking) == ["Step 2"]
+    report = discussing(win, id, 2)
+    send_by_form(report, "I'll mend it.")
+    expect waiting_in(ranking).is_empty() and navigation_count(own) == ["1"]
+
+    rewritten(win, id, [])
+    wait(5s)
+    own.click("New message")
+    send_by_form(own, "Thanks")
+    expect shown_messages(report)
+      == ["wes: Which part?", "The reader: Step 2", "win: I'll mend it.", "The reader: Thanks"]
+    expect win.send(withdrawing(id, 1, :unclear)) fails e and e.message.contains("saved a version")
+    expect not own.is_visible("Withdraw") and standing_and_flags(wes, id) == (2, 0)
   })
 }

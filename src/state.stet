@@ -133,8 +133,9 @@ pub type State {
 
   pub conversations: store.Table<NumberedKey, Conversation> = store.Table(),
 
-  // How many of a conversation's messages its reader has been shown. Writers aren't told.
+  // How many of a conversation's messages each side has been shown. Neither is told the other's.
   pub opened_by_readers: store.Table<NumberedKey, Int> = store.Table(),
+  pub opened_by_writers: store.Table<NumberedKey, Int> = store.Table(),
 }
 
 pub State is store.Tables
@@ -235,7 +236,15 @@ pub State is saved_state.Stored {
   // This runs after every change, whichever mutation, job or sign-up made it. If a rule is broken,
   // nothing is saved. Each has a test in state.tests.
   fn rules(before: State, after: State, edit tx: saved_state.Tx) {
-    State { names, articles, versions, verdicts, conversations, opened_by_readers } = after
+    State {
+      names,
+      articles,
+      versions,
+      verdicts,
+      conversations,
+      opened_by_readers,
+      opened_by_writers,
+    } = after
 
     only_own_name = names.all_changes(before.names, (member_id, _, _) => member_id == tx.user_id)
     tx.guard_rule(
@@ -386,12 +395,12 @@ pub State is saved_state.Stored {
     kept_figures = tx.keeps_rule("no message changes a verdict or an article", is_only_talk)
     proved require kept_figures
 
-    by_its_reader = opened_by_readers.all_changes(before.opened_by_readers, (key, _, _) => {
-      after.was_given_by(key, tx.user_id)
-    })
+    by_own_side = opened_by_writers.all_changes(before.opened_by_writers, (_, _, _) => is_writer)
+      and opened_by_readers.all_changes(before.opened_by_readers, (key, _, _) => {
+        after.was_given_by(key, tx.user_id)
+      })
 
-    kept_unopened =
-      tx.keeps_rule("only its reader opens a conversation for its reader", by_its_reader)
+    kept_unopened = tx.keeps_rule("nobody opens a conversation for the other side", by_own_side)
     proved require kept_unopened
   }
 }

@@ -393,7 +393,7 @@ test "no message changes a verdict or an article" {
   expect is_saved != has_message
 }
 
-test "only its reader opens a conversation for its reader" {
+test "nobody opens a conversation for the other side" {
   (user, role) = (each("bo", "cy", "ann"), each(0, writer))
   is_saved = is_allowed_after(
     user,
@@ -402,6 +402,7 @@ test "only its reader opens a conversation for its reader" {
     db => db.opened_by_readers.put(topic, 1),
   )
   expect is_saved == (user == "bo")
+  expect is_allowed(user, role, db => db.opened_by_writers.put(topic, 1)) == (role == writer)
 }
 
 // ## The limits on text

@@ -1,5 +1,6 @@
 // A complaint and its conversation, for the writers.
 import calls
+import tab
 import ../../src/conversations { MessageText, Subject }
 import ../../src/state { Grounds }
 import ./complaints_table { Fate }
@@ -15,6 +16,14 @@ view ConversationScreen(
   live thread = await Server.conversations.thread(id, version, number)
   live grounds = @thread.complaint.map(it => Grounds { reason: it.reason, comment: it.comment })
   live decision = calls.deciding_on(Subject { id, version, number, grounds: @grounds })
+  live shown = @thread.transcript?.messages.size else 0
+
+  task mark_opened {
+    run while tab.visible and @thread.is_waiting
+    restart on @shown
+
+    await Server.conversations.mark_opened(id, version, number, @shown)
+  }
 
   fn send(text: MessageText) {
     if @thread.transcript is none {

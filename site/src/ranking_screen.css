@@ -16,3 +16,4 @@
 }
 .flags a:hover { border-color: var(--destructive) }
 .flags :global(svg) { grid-row: span 2; margin-top: 0.2em; color: var(--destructive) }
+.waiting a { font-weight: 600; overflow-wrap: anywhere }

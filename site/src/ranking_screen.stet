@@ -2,7 +2,9 @@
 import fields
 import icons { Icon }
 import extra/data_table { DataTable }
+import widgets/relative_time { RelativeTime }
 import ../../src/archive
+import ../../src/conversations { Waiting }
 import ../../src/feedback { Tally }
 import ../../src/library { Listing }
 import ../../src/ranking { RankedArticle }
@@ -12,6 +14,7 @@ import ./layout { Shell }
 view RankingScreen() at "/ranking" in Shell {
   live articles = await Server.ranking.articles()
   live archived = await Server.archive.list()
+  live waiting = await Server.conversations.waiting()
   live flags = @articles.sum(article => article.flags)
 
   <title>"Ranking"</title>
@@ -43,6 +46,7 @@ view RankingScreen() at "/ranking" in Shell {
         </ul>
       </section>
     }
+    if not @waiting.is_empty() { <WaitingList conversations={@waiting}/> }
     <section>
       <h2>"Articles by standing complaints"</h2><RankingTable articles={@articles}/>
     </section>
@@ -60,6 +64,23 @@ view Flag(article: RankedArticle, tally: Tally) {
       </span>
     </a>
   </li>
+}
+
+view WaitingList(conversations: [Waiting]) {
+  <section>
+    <h2>"Readers who have answered"</h2>
+    <ul class="list waiting">
+      for it in conversations key (it.id, it.version, it.number) {
+        <li>
+          <div>
+            <a href="/ranking/{it.id}/complaints/{it.version}/{it.number}">{it.title}</a>
+            <small>"The reader, "<RelativeTime at={it.sent_at} is_past={true}/></small>
+            <q class="comment">{it.text}</q>
+          </div>
+        </li>
+      }
+    </ul>
+  </section>
 }
 
 view Archived(articles: [Listing]) {
