@@ -18,7 +18,7 @@ const old_store = embed "old_store/"
 pub fn play_on_old_store(scene: fn()) {
   paths = old_store.map(file => "data/{file.0}")
   play_on(List.filled_by(paths.size, i => (paths[i][..], old_store[i].1[..])), () => {
-    move_clock(1h)
+    move_clock(48h)  // Each scene sends the same idempotency keys, so the old ones have to expire.
     scene()
   })
 }
