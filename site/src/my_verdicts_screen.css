@@ -4,4 +4,5 @@
 a.title:hover { text-decoration: underline }
 .list > li { flex-wrap: wrap }
 .details { flex: 1 1 16rem }
+.actions { flex: 0 1 auto }
 .actions:empty { display: none }
