@@ -91,6 +91,61 @@ fn give_three_verdicts(id: Str, first: TestClient, second: TestClient, third: Te
   third.post_call(Server.verdicts.give(id, 1, :failed(:unclear), "Where is it?"))
 }
 
+test "nor can they tell that two conversations share a reader" with scenarios {
+  set_time_limit(5m)
+  two_worlds.run(play, worlds => {
+    (ann, bo, wes) = (joined("ann"), joined("bo"), writer("wes"))
+    (wifi, vpn) = (published(wes, "Wi-Fi"), published(wes, "VPN"))
+    _ = talk_and_withdraw(wes, ann, wifi)
+    _ = worlds.secretly_either(
+      owner: ann,
+      outsiders: [copy wes, signed_in("admin")],
+      () => talk_and_withdraw(wes, ann, vpn),
+      () => talk_and_withdraw(wes, bo, vpn),
+    )
+
+    wes.send(Server.conversations.mark_opened(vpn, 1, 1, 2))
+    wes.send(archiving(vpn, 1))
+    wes.send(restoring(vpn, 1))
+  })
+}
+
+fn talk_and_withdraw(staff: TestClient, reader: TestClient, id: Str) -> Reply {
+  complain(reader, id, 1, :unclear)
+  ask(staff, id, 0, "Which part?")
+  answer(reader, id, 1, "Found it, thanks.")
+  reader.post_call(withdrawing(id, 1, :unclear))
+}
+
+test "nobody else can tell that a reader has opened a conversation" with scenarios {
+  set_time_limit(5m)
+  two_worlds.run(play, worlds => {
+    (ann, admin) = (joined("ann"), signed_in("admin"))
+    id = published(admin, "Wi-Fi")
+    complain(ann, id, 1, :unclear)
+    ask(admin, id, 0, "Which part?")
+    _ = worlds.secretly(owner: ann, outsiders: [admin], () => {
+      ann.post_call(Server.own_conversations.mark_opened(id, 1, 1))
+    })
+
+    admin.send(archiving(id, 1))
+    admin.send(restoring(id, 1))
+  })
+}
+
+test "no other reader or visitor can tell that there's a conversation" with scenarios {
+  set_time_limit(5m)
+  two_worlds.run(play, worlds => {
+    (ann, bo, admin) = (joined("ann"), joined("bo"), signed_in("admin"))
+    id = published(admin, "Wi-Fi")
+    for reader in [copy ann, copy bo] { complain(reader, id, 1, :unclear) }
+    _ = worlds.secretly(owner: ann, outsiders: [bo, anonymous()], () => {
+      ask(admin, id, 0, "Which part?")
+      ann.post_call(Server.own_conversations.reply(id, 1, "Step 2"))
+    })
+  })
+}
+
 test "no request breaks a rule or panics" (seed: request_search.Seed) with scenarios {
   set_time_limit(10m)
   request_search.run(play, seed, set_up_users)

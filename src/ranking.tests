@@ -1,3 +1,4 @@
+import calls
 import random
 import test_tabs { css }
 import extra/data_table { Query }
@@ -6,12 +7,14 @@ import ../share/reasons { Reason }
 import ./account { joined, signed_in }
 import ./archive { archiving, restoring }
 import ./complaints
+import ./conversations { heard_by }
 import ./feedback { CureOutcome }
 import ./help_center
 import ./main { play }
 import ./library
+import ./own_conversations
 import ./report
-import ./state { Answer }
+import ./state { Answer, Grounds }
 import ./verdicts { complain, praise, withdrawing }
 import ./writing { published, rewriting, rewritten, writer }
 
@@ -99,12 +102,14 @@ const colleague = 2
 
 type ReaderIndex = Int where 0 <= it <= 2
 type Lag = Int where 0 <= it <= 2
+type Move = writer_sends | reader_sends | writer_opens | reader_opens
 
 // A reader's screen may be some versions `behind`. With no reason, they found it helpful. The last
 // reader is also a writer, who saves a version at `rewrite_by_colleague`.
 type Step =
   | rate(reader: ReaderIndex, behind: Lag, reason: Reason?)
   | withdraw(reader: ReaderIndex, behind: Lag)
+  | talk(reader: ReaderIndex, behind: Lag, move: Move)
   | rewrite(ticks: List<Reason>)
   | respace(ticks: List<Reason>)
   | rewrite_by_colleague
@@ -123,6 +128,9 @@ data Card {
   answers: Map<(Int, Int), Reason?> = Map(),
 }
 
+// A conversation. A note on it, or its place in the writers' tray, goes when that side opens it.
+data Folder { lines: List<Text> = [], has_note_for_reader: Bool = false }
+
 data Model {
   latest: Int = 1,
   pile: List<Slip> = [],
@@ -131,6 +139,8 @@ data Model {
   rated: Map<(Int, Int), Reason?> = Map(),
   cards: List<Card> = [],
   has_colleague_written: Bool = false,
+  folders: Map<(Int, Int), Folder> = Map(),
+  tray: List<(Int, Int)> = [],
 }
 
 fn Model.rewrite(edit self, ticks: [Reason]) {
@@ -172,6 +182,70 @@ fn Model.withdraw(edit self, reader: Int, version: Int) -> Bool {
   @withdrawn.push(@pile.remove(at))
   for edit card in @cards { _ = card.answers.swap_remove((reader, version)) }
   true
+}
+
+// Returns whether the move is accepted. `key` has the reader and the version.
+fn Model.talk(edit self, key: (Int, Int), move: Move) -> Bool {
+  is_complaint = @rated.get(key) is some(some(_))
+  if not @folders.has(key) and not (move is :writer_sends and is_complaint) { return false }
+  edit folder = @folders.get_or_insert(key, Folder {})
+  if move is :writer_sends | :reader_sends and folder.lines.size == 50 { return false }
+  match move {
+    :writer_sends => {
+      folder.lines.push("Admin: {key.0}")
+      folder.has_note_for_reader = true
+    }
+    :reader_sends => {
+      folder.lines.push("The reader: {key.0}")
+      if not @tray.has(key) { @tray.push(key) }
+    }
+    :writer_opens => @tray.retain(other => other != key)
+    :reader_opens => folder.has_note_for_reader = false
+  }
+
+  true
+}
+
+// A version's verdicts are numbered as they first come. Gives 0 if there's no such verdict.
+fn Model.number(self, key: (Int, Int)) -> Int {
+  (@rated.keys().filter(other => other.1 == key.1).find(key) else -1) + 1
+}
+
+fn make_move(
+  staff: TestClient,
+  reader: TestClient,
+  id: Str,
+  model: Model,
+  key: (Int, Int),
+  move: Move,
+) {
+  (text, version, number) = ("{key.0}", key.1, model.number(key))
+  shown = model.folders.get(key)?.lines.size else 0
+  match move {
+    :writer_sends => {
+      grounds = (model.rated.get(key) else none).map(reason => Grounds { reason, comment: "" })
+      subject = conversations.Subject { id, version, number, grounds }
+      staff.send(Server.conversations.start(calls.Seen.of(subject), text))
+    }
+    :reader_sends => reader.send(Server.own_conversations.reply(id, version, text))
+    :writer_opens => staff.send(Server.conversations.mark_opened(id, version, number, shown))
+    :reader_opens => reader.send(Server.own_conversations.mark_opened(id, version, shown))
+  }
+}
+
+fn expect_same_news(staff: TestClient, readers: [TestClient], id: Str, model: Model) {
+  expect staff.send(Server.conversations.list(id))
+      .map(it => (it.version, it.number, it.messages))
+      .sorted()
+    == model.folders
+      .map((key, folder) => (key.1, model.number(key), Int(folder.lines.size)))
+      .sorted()
+  expect staff.send(Server.conversations.waiting()).map(it => (it.version, it.number))
+    == model.tray.map(key => (key.1, model.number(key)))
+  for index, reader in readers {
+    expect reader.send(Server.own_conversations.unopened())
+      == model.folders.count((key, folder) => key.0 == index and folder.has_note_for_reader)
+  }
 }
 
 fn is_accepted(reader: TestClient, id: Str, version: Int, complaint: Reason?) -> Bool {
@@ -235,7 +309,12 @@ fn expect_same_own_lists(readers: [TestClient], model: Model) {
     own = reader.send(Server.verdicts.mine()).reversed()
     standing =
       own.filter(it => it.answer != :helpful and it.set_aside_by is none and not it.is_withdrawn)
-    slips = model.pile.filter(slip => slip.reader == index)
+
+    // Those with a writer's note come first in their list, and so last here.
+    slips = model.pile.filter(slip => slip.reader == index).sorted_by(slip => {
+      model.folders.get((index, slip.version))?.has_note_for_reader == true
+    })
+
     expect standing.map(it => (it.version, it.answer))
       == slips.map(slip => (slip.version, Answer.failed(slip.reason)))
     is_writer = index == colleague and model.has_colleague_written
@@ -257,6 +336,11 @@ test "and it still agrees through a long history" with scenarios {
   for number in 1..=120 {
     steps.push(random_step(edit dice))
     if number % 4 == 0 { steps.push(:withdraw(dice.below(3), dice.below(3))) }
+    if number % 3 == 0 {
+      (reader, behind) = (dice.below(3), dice.below(2))
+      for _ in 0..3 { steps.push(:talk(reader, behind, Move.all[dice.below(4)])) }
+    }
+
     if number == 80 { steps.push(:rewrite_by_colleague) }
     if number % 25 == 0 { steps.push(:respace(Reason.all[..dice.below(2)])) }
     if number % 30 == 0 { steps.push(:archive_and_restore) }
@@ -305,10 +389,18 @@ fn compare_with_model(steps: [Step]) {
           is_refused = readers[reader].send(withdrawing(id, version, reason)) fails _
           expect is_refused != model.withdraw(reader, version)
         }
+        :talk(reader, behind, move) => {
+          key = (Int(reader), max(1, model.latest - behind))
+          is_refused = make_move(admin, readers[reader], id, model, key, move) fails _
+          expect is_refused != model.talk(key, move)
+          expect heard_by(readers[reader], id, key.1) == (model.folders.get(key)?.lines else [])
+        }
         :archive_and_restore => {
           admin.send(archiving(id, model.latest))
           expect admin.send(Server.ranking.articles()).is_empty()
           expect readers.all(reader => not is_accepted(reader, id, model.latest, none))
+          expect admin.send(Server.conversations.waiting()).is_empty()
+          expect readers.all(reader => reader.send(Server.own_conversations.unopened()) == 0)
           for slip in model.pile {
             expect readers[slip.reader].send(withdrawing(id, slip.version, slip.reason)) fails e
               and e.kind is :not_found
@@ -323,6 +415,7 @@ fn compare_with_model(steps: [Step]) {
       expect_same_brief(admin, id, model)
       expect_same_list(admin, id, model)
       expect_same_own_lists(readers, model)
+      expect_same_news(admin, readers, id, model)
     }
   })
 }
