@@ -1,7 +1,7 @@
 #!/usr/bin/env python3
 """Fills the built server with the longest articles and comments, from several readers at once.
-Then it restarts the server, and checks the ranking. Last, it times each query about articles that
-have long histories."""
+Then it restarts the server, checks the ranking, and fills some conversations. Last, it times each
+query about articles that have long histories."""
 import http.client
 import json
 import os
@@ -111,6 +111,36 @@ def add_article(writer, readers):
             reader.call("verdicts/give", article_id=article, **verdict)
 
 
+def start_conversations(writer, article, count):
+    """Writes on the article's newest complaints, and returns them."""
+    query = {"search": "", "filter": "", "sort": "", "page": 1, "page_size": count}
+    complaints = writer.call("complaints/list", id=article, query=query)["rows"]
+    for complaint in complaints:
+        grounds = {"reason": complaint["reason"], "comment": complaint["comment"]}
+        seen = {"id": article, "version": complaint["version"], "number": complaint["number"]}
+        writer.call("conversations/start", seen=seen | {"grounds": grounds}, text="🛟" * 500)
+    return complaints
+
+
+def check_full_conversations(writer, readers, article):
+    """Each complaint about the article gets 50 of the longest messages."""
+    count = len(start_conversations(writer, article, VERSIONS * READERS))
+
+    def fill(reader):
+        for version in range(1, VERSIONS + 1):
+            own = {"article_id": article, "version": version}
+            for _ in range(49):
+                reader.call("own_conversations/reply", text="🛟" * 500, **own)
+
+    with ThreadPoolExecutor(READERS) as pool:
+        list(pool.map(fill, readers))
+    assert len(writer.quick("conversations/waiting")) == count == VERSIONS * READERS
+    assert [row["messages"] for row in writer.quick("conversations/list", id=article)] == [50] * count
+    assert readers[0].quick("own_conversations/unopened") == VERSIONS
+    own = readers[0].quick("own_conversations/thread", article_id=article, version=1)
+    assert own["transcript"]["is_full"]
+
+
 def add_long_history(writer, readers, ticked):
     """Each of 200 versions helps 50 readers, and gets 10 complaints for each reason. Those in
     `ticked` tick every reason."""
@@ -132,6 +162,11 @@ def check_long_history(writer, readers, ticked):
     """Every query about the article has to be quick. Returns each tick's figures."""
     article = add_long_history(writer, readers, ticked)
     query = {"search": "", "filter": "", "sort": "", "page": 1, "page_size": 25}
+    newest = start_conversations(writer, article, 25)[0]
+    assert len(writer.quick("conversations/list", id=article)) == 25
+    writer.quick("conversations/thread", id=article, version=200, number=newest["number"])
+    writer.quick("writing/all_comments", id=article, reason="unclear")
+    readers[0].quick("own_conversations/unopened")
     writer.quick("ranking/articles")
     writer.quick("complaints/list", id=article, query=query)
     writer.quick("writing/brief", id=article)
@@ -140,6 +175,9 @@ def check_long_history(writer, readers, ticked):
     readers[0].quick("verdicts/mine")
     report = writer.quick("report/overview", id=article)
     assert (report["summary"]["standing"], report["summary"]["flags"]) == (50, 5)
+    said = {"article_id": article, "version": 200, "answer": {"failed": REASONS[-1]}, "comment": ""}
+    readers[-1].timed("verdicts/withdraw", seen=said)
+    assert writer.call("report/overview", id=article)["summary"]["standing"] == 49
     cures = [cure for version in report["versions"] for cure in version["cures"]]
     return [(cure["set_aside"], cure["raised_again"], cure["verdicts"]) for cure in cures]
 
@@ -158,6 +196,7 @@ with tempfile.TemporaryDirectory() as folder:
         [shelf] = Client().timed("library/shelves", search=str(VERSIONS))
         assert len(shelf["articles"]) == ARTICLES
         assert len(readers[0].timed("verdicts/mine")) == ARTICLES * VERSIONS
+        check_full_conversations(admin, readers, ranked[0]["id"])
 
 with tempfile.TemporaryDirectory() as folder, server(folder) as log:
     admin = Client()
