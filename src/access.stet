@@ -79,6 +79,7 @@ pub fn verdict_to_withdraw(db: State, tx: Tx, id: Str, version: Int) -> Verdict 
   _ = published_article(db, id)
   verdict = callers_verdict(db, tx, id, version)
     else fail calls.not_found("You haven't rated that version.")
+  if not db.versions.has((id, version)) { panic("a verdict is on a version") }
   if wrote(db, tx.user_id, id) {
     fail calls.forbidden(
       "You can't withdraw a complaint once you've saved a version of the article."
@@ -99,6 +100,12 @@ pub fn own_keys(db: State, user: User) -> List<VerdictKey> {
 
 // The user's verdicts on these versions of an article.
 pub fn own_verdicts(db: State, user: User, article_id: Str, versions: [Int]) -> List<Verdict> {
+  claim every own in result {
+    any version: Int {
+      meaning.verdict_at(db, (article_id, version, user.id)) == own
+    }
+  }
+
   rows = versions.map(version => db.verdicts.get((article_id, version, user.id)))
   rows.filter_map(stored => read_own(user, try stored))
 }

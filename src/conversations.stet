@@ -5,8 +5,9 @@ import server/backend { Staff, Tx }
 import ./access
 import ./complaints { ListedComplaint }
 import ./feedback { Feedback }
+import ./meaning
 import ./messages { Transcript }
-import ./state { Conversation, Grounds, NumberedKey, State, Verdict }
+import ./state { Conversation, Grounds, Message, NumberedKey, State, Verdict }
 
 pub type MessageText = state.MessageText
 
@@ -24,7 +25,10 @@ pub ListedConversation is fields.Fields
 
 // All of an article's conversations, whatever their verdicts have become.
 export query list(staff: Staff, db: State, id: Text) -> List<ListedConversation> {
-  heard = access.feedback_on(db, staff, id)
+  listed(db, staff, id, access.feedback_on(db, staff, id))
+}
+
+pub fn listed(db: State, staff: Staff, id: Text, heard: Feedback) -> List<ListedConversation> {
   heard.verdicts.filter_map(verdict => {
     conversation =
       try access.conversation_for_writer(db, staff, (id, verdict.version, verdict.number))
@@ -79,6 +83,22 @@ export mutation start(
   seen: Seen<Subject>,
   text: MessageText,
 ) {
+  spec chosen = (seen.value.id, seen.value.version, seen.value.number)
+  claim if succeeds {
+    meaning.has_room(old db, chosen) and meaning.was_sent(old db, db, chosen, Message {
+      sender: :writer(tx.user_id),
+      text,
+      sent_at: tx.now,
+    })
+  }
+
+  // A new conversation keeps the complaint as its writer saw it, which is as it is.
+  claim if succeeds and (old db).conversations.row(chosen) is none {
+    seen.value.grounds is some(grounds)
+      and meaning.is_complaint(old db, chosen, grounds)
+      and db.conversations.row(chosen)?.grounds == grounds
+  }
+
   Subject { id, version, number, .. } = seen.value
   key = (id, version, number)
   so_far = access.conversation_for_writer(db, staff, key) else Conversation {
@@ -112,6 +132,17 @@ export mutation reply(
   number: Int,
   text: MessageText,
 ) {
+  spec chosen = (id, version, number)
+  claim succeeds
+    == ((old db).conversations.row(chosen) is not none and meaning.has_room(old db, chosen))
+  claim if succeeds {
+    meaning.was_sent(old db, db, chosen, Message {
+      sender: :writer(tx.user_id),
+      text,
+      sent_at: tx.now,
+    })
+  }
+
   key = (id, version, number)
   so_far = access.conversation_for_writer(db, staff, key) else fail access.no_conversation()
   messages.add(edit db, tx, key, so_far, :writer(tx.user_id), text)
@@ -150,7 +181,7 @@ export query waiting(staff: Staff, db: State) -> List<Waiting> {
   found.sorted_by(it => it.sent_at)
 }
 
-pub fn waiting_at(db: State, staff: Staff, key: NumberedKey) -> Waiting? {
+fn waiting_at(db: State, staff: Staff, key: NumberedKey) -> Waiting? {
   (id, version, number) = key
   article = db.articles.get(id) else panic("an article is never removed")
   if article.is_archived { return none }

@@ -6,7 +6,7 @@ import ./cures { Rewrite, are_oldest_first }
 import ./feedback { CureOutcome, CureResult, Feedback, Score, Tally }
 import ./ranking { RankedArticle }
 import ./report { VersionEntry }
-import ./state { State, Verdict, VerdictKey }
+import ./state { Grounds, Message, NumberedKey, State, Verdict, VerdictKey }
 
 // ## An article's rows
 
@@ -167,4 +167,31 @@ pub spec fn is_true_entry(db: State, id: Text, entry: VersionEntry) -> Bool {
     and every cure in entry.cures {
       cure.version == entry.number and is_true_result(db, id, cure)
     }
+}
+
+// ## Conversations
+
+pub spec fn message_count(db: State, key: NumberedKey) -> Int {
+  db.conversations.row(key)?.messages.size else 0
+}
+
+pub spec fn has_room(db: State, key: NumberedKey) -> Bool {
+  is_published(db, key.0) and message_count(db, key) < 50
+}
+
+// This message is now at the end of that conversation, and no other conversation has changed.
+pub spec fn was_sent(before: State, after: State, key: NumberedKey, message: Message) -> Bool {
+  after.conversations.differs_only_at(before.conversations, key)
+    and message_count(after, key) == message_count(before, key) + 1
+    and after.conversations.row(key)?.messages.last() == message
+}
+
+// The verdict that has this key is a complaint on these grounds.
+pub spec fn is_complaint(db: State, key: NumberedKey, grounds: Grounds) -> Bool {
+  any it in verdicts_on(db, key.0) {
+    it.version == key.1
+      and it.number == key.2
+      and it.answer == :failed(grounds.reason)
+      and it.comment == grounds.comment
+  }
 }

@@ -11,9 +11,7 @@ const batch_size = 1_000
 pub fn number_old_verdicts() {
   var dice = random.new(Random.bytes(8).load_le64(0))
   for batch in numbers_to_give(database.state(), edit dice).chunks(batch_size) {
-    database.change(rules.no_caller(), (db, _) => {
-      for (key, number) in batch { give_number(edit db, key, number) }
-    })
+    database.change(rules.no_caller(), (db, _) => give_numbers(edit db, batch))
   }
 }
 
@@ -38,11 +36,20 @@ fn numbers_to_give(db: State, edit dice: random.Rng) -> List<(VerdictKey, Int)> 
   numbers
 }
 
-fn give_number(edit db: State, key: VerdictKey, number: Int) {
-  stored = db.verdicts.get(key) else panic("a verdict is never removed")
-  verdict = opened(stored)
-  if verdict.number == 0 {
-    db.verdicts.put(key, Private(stored.owner, Verdict { ..verdict, number }))
+fn give_numbers(edit db: State, numbers: [(VerdictKey, Int)]) {
+  spec before = db
+  for (key, number) in numbers {
+    invariant identical(db, State { ..before, verdicts: db.verdicts })
+    invariant every other: VerdictKey {
+      (was, now) = (before.verdicts.row(other), db.verdicts.row(other))
+      identical(was, now) or state.is_numbering(was, now)
+    }
+
+    stored = db.verdicts.get(key) else panic("a verdict is never removed")
+    verdict = opened(stored)
+    if verdict.number == 0 {
+      db.verdicts.put(key, Private(stored.owner, Verdict { ..verdict, number }))
+    }
   }
 }
 

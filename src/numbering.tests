@@ -66,11 +66,10 @@ test "numbering that was cut short goes on from where it stopped" (seed: u32) {
     }
   }
 
-  for (key, number) in numbers_to_give(db, edit dice)[..dice.below(7)] {
-    give_number(edit db, key, number)
-  }
-
-  for (key, number) in numbers_to_give(db, edit dice) { give_number(edit db, key, number) }
+  planned = numbers_to_give(db, edit dice)
+  give_numbers(edit db, planned[..dice.below(7)])
+  rest = numbers_to_give(db, edit dice)
+  give_numbers(edit db, rest)
   expect db.verdicts.all().values().map(it => (opened(it).version, opened(it).number)).sorted()
     == [(1, 1), (1, 2), (1, 3), (2, 1), (2, 2), (2, 3)]
 }

@@ -2,8 +2,9 @@
 // for anyone else's.
 import server/backend { Tx, User }
 import ./access
+import ./meaning
 import ./messages { Transcript }
-import ./state { State }
+import ./state { Message, State, VerdictKey }
 import ./verdicts { OwnVerdict }
 
 pub type MessageText = state.MessageText
@@ -26,6 +27,19 @@ export mutation reply(
   version: Int,
   text: MessageText,
 ) {
+  spec number = meaning.verdict_at(old db, (article_id, version, (old tx).user_id))?.number
+  claim succeeds
+    == (number is some(own)
+      and (old db).conversations.row((article_id, version, own)) is not none
+      and meaning.has_room(old db, (article_id, version, own)))
+  claim if succeeds and number is some(own) {
+    meaning.was_sent(old db, db, (article_id, version, own), Message {
+      sender: :reader,
+      text,
+      sent_at: tx.now,
+    })
+  }
+
   (key, so_far) = access.callers_conversation(db, tx, article_id, version)
   messages.add(edit db, tx, key, so_far, :reader, text)
 }
@@ -49,9 +63,11 @@ export mutation mark_opened(
 // How many have a writer's message that they haven't opened, leaving out archived articles'.
 export query unopened(user: User?, db: State) -> Int by anyone {
   reader = user else return 0
-  access.own_keys(db, reader).count(((id, version, _)) => {
-    not db.is_archived(id)
-      and access.own_verdicts(db, reader, id, [version])
-        .any(own => access.has_unopened(db, id, own))
-  })
+  access.own_keys(db, reader).count(key => is_counted(db, reader, key))
+}
+
+pub fn is_counted(db: State, user: User, key: VerdictKey) -> Bool {
+  (id, version, _) = key
+  not db.is_archived(id)
+    and access.own_verdicts(db, user, id, [version]).any(own => access.has_unopened(db, id, own))
 }

@@ -1,20 +1,22 @@
-// Proves that no query about articles or verdicts says who gave someone else's verdict. Each
-// function asks one query of two States that differ only in what its caller mustn't learn, and
-// claims that the replies are the same. Nothing calls this code, so add a function for each new
-// query.
+// Proves that no query about articles, verdicts or conversations says who gave someone else's
+// verdict, or shows a conversation to an outsider. Each function asks one query of two States that
+// differ only in what its caller mustn't learn, and claims that the replies are the same. Nothing
+// calls this code, so add a function for each new query.
 import extra/data_table { Query }
 import server/backend { Staff, User }
 import ../share/reasons { Reason }
 import ./access
 import ./archive
 import ./complaints
+import ./conversations
 import ./feedback { Feedback }
 import ./library
 import ./meaning
+import ./own_conversations
 import ./ranking
 import ./report
 import ./roles { Role }
-import ./state { State, VerdictKey }
+import ./state { NumberedKey, State, VerdictKey }
 import ./verdicts
 import ./writing
 
@@ -30,14 +32,20 @@ fn same_reply<T, E>(one: State, other: State, query: fn(State) -> T fails E) -> 
   proof_only(identical(first, second))
 }
 
-// ## Queries that say nothing of any verdict
+// ## Queries that say nothing of any verdict or conversation
 
-spec fn differ_only_in_verdicts(one: State, other: State) -> Bool {
-  identical(other, State { ..one, verdicts: other.verdicts })
+spec fn differ_only_in_feedback(one: State, other: State) -> Bool {
+  identical(other, State {
+    ..one,
+    verdicts: other.verdicts,
+    conversations: other.conversations,
+    opened_by_readers: other.opened_by_readers,
+    opened_by_writers: other.opened_by_writers,
+  })
 }
 
 pub fn article_hides_verdicts(one: State, other: State, id: Text) -> ProofOnly<Bool> fails nothing {
-  proved require differ_only_in_verdicts(one, other)
+  proved require differ_only_in_feedback(one, other)
   claim result
 
   same_reply(one, other, db => library.article(db, id))
@@ -45,7 +53,7 @@ pub fn article_hides_verdicts(one: State, other: State, id: Text) -> ProofOnly<B
 
 pub fn library_hides_verdicts(one: State, other: State, search: Text) -> ProofOnly<Bool>
     fails nothing {
-  proved require differ_only_in_verdicts(one, other)
+  proved require differ_only_in_feedback(one, other)
   claim result
 
   same_reply(one, other, db => library.shelves(db, search))
@@ -53,7 +61,7 @@ pub fn library_hides_verdicts(one: State, other: State, search: Text) -> ProofOn
 
 pub fn archive_hides_verdicts(one: State, other: State, staff: Staff) -> ProofOnly<Bool>
     fails nothing {
-  proved require differ_only_in_verdicts(one, other)
+  proved require differ_only_in_feedback(one, other)
   claim result
 
   same_reply(one, other, db => archive.list(staff, db))
@@ -66,7 +74,7 @@ pub fn change_hides_verdicts(
   id: Text,
   version: Int,
 ) -> ProofOnly<Bool> fails nothing {
-  proved require differ_only_in_verdicts(one, other)
+  proved require differ_only_in_feedback(one, other)
   claim result
 
   same_reply(one, other, db => report.change(staff, db, id, version))
@@ -74,17 +82,50 @@ pub fn change_hides_verdicts(
 
 pub fn visitors_ballot_hides_verdicts(one: State, other: State, id: Text) -> ProofOnly<Bool>
     fails nothing {
-  proved require differ_only_in_verdicts(one, other)
+  proved require differ_only_in_feedback(one, other)
   claim result
 
   same_reply(one, other, db => verdicts.ballot(none, db, id))
 }
 
-// ## Queries that say nothing of other readers' verdicts
+pub fn visitors_count_hides_verdicts(one: State, other: State) -> ProofOnly<Bool> fails nothing {
+  claim result
+
+  same_reply(one, other, db => own_conversations.unopened(none, db))
+}
+
+// ## Queries that say nothing of other readers' verdicts or conversations
 
 spec fn differ_only_in_others_verdicts(one: State, other: State, user: User) -> Bool {
-  differ_only_in_verdicts(one, other) and every key: VerdictKey {
-    if key.2 == user.id { identical(one.verdicts.row(key), other.verdicts.row(key)) }
+  differ_only_in_feedback(one, other) and every key: VerdictKey {
+    if key.2 == user.id {
+      identical(one.verdicts.row(key), other.verdicts.row(key))
+        and if meaning.verdict_at(one, key) is some(own) {
+          have_same_conversation(one, other, (key.0, own.version, own.number))
+        }
+    }
+  }
+}
+
+spec fn have_same_conversation(one: State, other: State, key: NumberedKey) -> Bool {
+  identical(one.conversations.row(key), other.conversations.row(key))
+    and one.opened_by_readers.row(key) == other.opened_by_readers.row(key)
+}
+
+proof fn own_conversations_are_the_same(
+  one: State,
+  other: State,
+  user: User,
+  id: Text,
+  versions: [Int],
+) {
+  require differ_only_in_others_verdicts(one, other, user)
+
+  claim if access.own_verdicts(one, user, id, versions) returns given {
+    identical(given, access.own_verdicts(other, user, id, versions)) and every own in given {
+      have_same_conversation(one, other, (id, own.version, own.number))
+        and access.has_unopened(one, id, own) == access.has_unopened(other, id, own)
+    }
   }
 }
 
@@ -93,6 +134,10 @@ proof fn own_verdicts_are_the_same(one: State, other: State, user: User, id: Tex
 
   claim if verdicts.own_verdicts_on(one, user, id) returns first {
     if verdicts.own_verdicts_on(other, user, id) returns second { identical(first, second) }
+  }
+
+  if one.rewrites(id) returns rewrites {
+    own_conversations_are_the_same(one, other, user, id, rewrites.map(it => it.number))
   }
 }
 
@@ -123,13 +168,49 @@ pub fn ballot_hides_others(one: State, other: State, user: User, id: Text) -> Pr
   same_reply(one, other, db => verdicts.ballot(user, db, id))
 }
 
+pub fn own_thread_hides_others(
+  one: State,
+  other: State,
+  user: User,
+  id: Text,
+  version: Int,
+) -> ProofOnly<Bool> fails nothing {
+  proved require differ_only_in_others_verdicts(one, other, user)
+  claim result
+
+  proof own_verdicts_are_the_same(one, other, user, id)
+  same_reply(one, other, db => own_conversations.thread(user, db, id, version))
+}
+
+pub fn own_count_hides_others(one: State, other: State, user: User) -> ProofOnly<Bool>
+    fails nothing {
+  proved require differ_only_in_others_verdicts(one, other, user)
+  claim result
+
+  (keys, other_keys) = (access.own_keys(one, user), access.own_keys(other, user))
+  proof same_members_sorted(keys, other_keys, (a, b) => a < b)
+  prove every key in keys {
+    own_conversations.is_counted(one, user, key) == own_conversations.is_counted(other, user, key)
+  } by {
+    own_conversations_are_the_same(one, other, user, key.0, [key.1])
+  }
+
+  same_reply(one, other, db => own_conversations.unopened(user, db))
+}
+
 // ## The writers' queries, which say nothing of who gave each verdict
 
-// Each article has had the same verdicts in both, but any of them may be from another reader.
+// Each article has had the same verdicts in both, but any of them may be from another reader, and
+// readers may have opened other conversations.
 spec fn differ_only_in_readers(one: State, other: State) -> Bool {
-  differ_only_in_verdicts(one, other) and every id: Text {
-    is_permutation(meaning.verdicts_on(one, id), meaning.verdicts_on(other, id))
-  }
+  identical(other, State {
+    ..one,
+    verdicts: other.verdicts,
+    opened_by_readers: other.opened_by_readers,
+  })
+    and every id: Text {
+      is_permutation(meaning.verdicts_on(one, id), meaning.verdicts_on(other, id))
+    }
 }
 
 proof fn feedback_is_the_same(one: State, other: State, staff: Staff, id: Text) {
@@ -151,7 +232,7 @@ proof fn summary_is_the_same(one: State, other: State, staff: Staff, id: Text, v
 }
 
 proof fn history_is_the_same(one: State, other: State, id: Text, heard: Feedback) {
-  require differ_only_in_verdicts(one, other)
+  require differ_only_in_feedback(one, other)
 
   claim if report.history(one, id, heard) returns first {
     if report.history(other, id, heard) returns second { identical(first, second) }
@@ -229,4 +310,45 @@ pub fn ranking_is_anonymous(one: State, other: State, staff: Staff) -> ProofOnly
   }
 
   same_reply(one, other, db => ranking.articles(staff, db))
+}
+
+pub fn conversations_are_anonymous(
+  one: State,
+  other: State,
+  staff: Staff,
+  id: Text,
+) -> ProofOnly<Bool> fails nothing {
+  proved require differ_only_in_readers(one, other)
+  claim result
+
+  proof feedback_is_the_same(one, other, staff, id)
+  if outcome(() => access.feedback_on(one, staff, id)) is :replied(heard) {
+    prove identical(
+      conversations.listed(one, staff, id, heard),
+      conversations.listed(other, staff, id, heard),
+    )
+  }
+
+  same_reply(one, other, db => conversations.list(staff, db, id))
+}
+
+pub fn thread_is_anonymous(
+  one: State,
+  other: State,
+  staff: Staff,
+  key: NumberedKey,
+) -> ProofOnly<Bool> fails nothing {
+  proved require differ_only_in_readers(one, other)
+  claim result
+
+  proof feedback_is_the_same(one, other, staff, key.0)
+  same_reply(one, other, db => conversations.thread(staff, db, key.0, key.1, key.2))
+}
+
+pub fn waiting_is_anonymous(one: State, other: State, staff: Staff) -> ProofOnly<Bool>
+    fails nothing {
+  proved require differ_only_in_readers(one, other)
+  claim result
+
+  same_reply(one, other, db => conversations.waiting(staff, db))
 }

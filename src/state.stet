@@ -202,17 +202,21 @@ fn is_withdrawal(was: Private<Verdict>?, now: Private<Verdict>?) -> Bool {
   verdict_in(was) is some(given) and verdict_in(now) == Verdict { ..given, is_withdrawn: true }
 }
 
-// Tests each verdict that has changed, unless all that it did was to get its first number.
+// True if an edit gives a verdict its first number, and leaves the rest of it as it was.
+pub fn is_numbering(was: Private<Verdict>?, now: Private<Verdict>?) -> Bool {
+  verdict_in(now) is some(numbered)
+    and verdict_in(was) == Verdict { ..numbered, number: 0 }
+    and was?.owner == now?.owner
+}
+
+// Tests each verdict that has changed, unless it has only been numbered.
 fn all_altered(
   before: State,
   after: State,
   rule: pure fn(VerdictKey, Private<Verdict>?, Private<Verdict>?) -> Bool,
 ) -> Bool {
   after.verdicts.all_changes(before.verdicts, (key, was, now) => {
-    is_numbered = verdict_in(now) is some(numbered)
-      and verdict_in(was) == Verdict { ..numbered, number: 0 }
-      and was?.owner == now?.owner
-    is_numbered or rule(key, was, now)
+    is_numbering(was, now) or rule(key, was, now)
   })
 }
 

@@ -178,6 +178,13 @@ pub fn own_verdicts_on(db: State, user: User, article_id: Str) -> List<OwnVerdic
     every verdict in result { not verdict.awaits_verdict }
   }
 
+  // Nobody is asked about a cure once they've rated it or a later version.
+  claim every asked in result {
+    if asked.awaits_verdict {
+      asked.set_aside_by is some(cure) and every other in result { other.version < cure }
+    }
+  }
+
   article = db.articles.get(article_id) else panic("an article is never removed")
   rewrites = db.rewrites(article_id)
   given = access.own_verdicts(db, user, article_id, rewrites.map(it => it.number))

@@ -22,7 +22,9 @@ view RankingScreen() at "/ranking" in Shell {
     <header>
       <hgroup>
         <h1>"What needs a rewrite"</h1>
-        <p>"A complaint stands until a later rewrite ticks its reason, or its reader withdraws it."</p>
+        <p>
+          "A complaint stands until a later rewrite ticks its reason, or its reader withdraws it."
+        </p>
       </hgroup>
       <a class="button primary" href="/ranking/new"><Icon name={icons.plus}/>"New article"</a>
     </header>
