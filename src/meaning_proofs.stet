@@ -88,11 +88,6 @@ pub proof fn saved_verdict_is_listed(db: State, key: VerdictKey, verdict: Verdic
   require meaning.verdict_at(db, key) == verdict
 
   claim meaning.verdicts_on(db, key.0).has(verdict)
-
-  prove any row in db.verdicts.entries() { row.0 == key and meaning.verdict_in(row.1) == verdict }
-  prove any row in db.verdicts.entries().filter(it => it.0.0 == key.0) {
-    meaning.verdict_in(row.1) == verdict
-  }
 }
 
 pub proof fn listed_verdict_is_saved(db: State, id: Text, verdict: Verdict) {
@@ -102,9 +97,5 @@ pub proof fn listed_verdict_is_saved(db: State, id: Text, verdict: Verdict) {
 
   prove any row in db.verdicts.entries().filter(it => it.0.0 == id) {
     meaning.verdict_in(row.1) == verdict
-  }
-
-  prove any row in db.verdicts.entries() {
-    row.0.0 == id and meaning.verdict_at(db, row.0) == verdict
   }
 }

@@ -118,7 +118,6 @@ pub proof fn no_complaint_goes_unheard(
   claim row.standing > 0 and any tally in row.tallies { tally.reason == reason }
 
   meaning_proofs.saved_verdict_is_listed(db, key, verdict)
-  prove meaning.stands(db, row.id, verdict, reason)
   prove meaning.standing(db, row.id, reason) > 0
   prove every other: Reason { meaning.standing(db, row.id, other) >= 0 }
   prove Reason.all.has(reason)
@@ -149,6 +148,4 @@ pub proof fn no_cure_is_blamed_for_the_past(
   } by {
     meaning_proofs.listed_verdict_is_saved(db, row.id, it)
   }
-
-  prove meaning.raised_again(db, row.id, reason) == 0
 }

@@ -173,15 +173,9 @@ pub fn State.verdict_rows(self, article_id: Str) -> List<(VerdictKey, Private<Ve
   claim identical(result, wanted)
 
   rows = @verdicts.all().under(article_id).to_list()
-  prove rows.strictly_sorted((a, b) => a.0 < b.0)
-  prove @verdicts.entries().strictly_sorted((a, b) => a.0 < b.0)
   prove wanted.strictly_sorted((a, b) => a.0 < b.0)
   prove every row in rows {
     any other in wanted { identical(row, other) }
-  }
-
-  prove every row in wanted {
-    any other in rows { identical(row, other) }
   }
 
   proof same_members_sorted(rows, wanted, (a, b) => a.0 < b.0)
