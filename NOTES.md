@@ -49,7 +49,7 @@
 - A replaced version takes first verdicts for another 24 hours. The page offers that only to people who had it open.
 - The same complaint about two versions counts twice.
 - Writers see when a complaint came, and the complaint form tells readers so.
-- Verdicts that came at the same moment are listed in an order that depends only on what they say, and not on who gave them.
+- Verdicts that came at the same moment are listed in an order that depends only on what they say, and not on who gave them. Those that say the same go by which came first, or at random if an earlier build saved them.
 - Someone who has saved a version of an article is told in its rating box why they can't rate it, and nothing invites them to.
 - A verdict can have a comment of up to 500 characters.
 - A reader confirms a withdrawal first. Both sides then see the complaint as "Withdrawn", and writers can filter by that.
