@@ -2,14 +2,15 @@
 
 ## Open questions about the spec
 
-- Does reading a conversation count as opening it while its article is archived? For now it does, so it isn't counted or listed again once the article is restored.
+- Should going back tick reasons when the chosen version differs from the current one only in spacing or the topic? The ticket would, but such a change must never set a complaint aside. For now the version is saved with no ticks, and the confirmation says why.
+- What if a late complaint about the chosen version, or an earlier one, comes while the confirmation is open, with a reason that it named? Saving that tick would set aside a complaint that the undone versions didn't bring. For now going back is refused, and a new confirmation leaves that reason out.
 
 ## Rules that must always hold
 
 ### Who may see and do what
 - A **visitor** can search and read the published articles, and nothing else.
 - A **reader** is an account, and anyone may join. They can also give verdicts, see their own and what became of them, withdraw a complaint, and answer a writer about one.
-- A **writer** can also publish, rewrite, archive and restore any article, see the ranking, the complaints and the earlier versions, and start a conversation on any complaint.
+- A **writer** can also publish, rewrite, archive and restore any article, go back to an earlier version of it, see the ranking, the complaints and the earlier versions, and start a conversation on any complaint.
 - An **admin** can also invite people, give roles and disable accounts. A writer can't, so they can't shut out a critic.
 - Nobody is shown who gave someone else's verdict, not even an admin. Beyond what a reader types and when they act, nothing tells writers or admins who they are, or that two complaints share a reader.
 
@@ -45,6 +46,12 @@
 - A cure is shown as "Held" only if at least five verdicts have tested it, and none raised it again.
 - Articles are ranked by their standing complaints, most first.
 
+### Going back
+- Going back only adds a version, in its writer's name, with exactly the chosen version's title, topic and text. Every earlier version, verdict and conversation is kept. It's a rewrite, so the rules above hold for it too.
+- Only a writer or an admin can go back, and a retry saves one version, not two.
+- The ticks that are saved are the ones that the confirmation named.
+- It never sets aside a complaint about the chosen version or an earlier one, and never brings back one that was set aside.
+
 ## Other rules that a user would notice
 - A replaced version takes first verdicts for another 24 hours. The page offers that only to people who had it open.
 - The same complaint about two versions counts twice.
@@ -57,9 +64,15 @@
 - The editor shows each reason's three newest standing comments, and all of them on request, beside the draft.
 - A message is plain text of up to 500 characters, and isn't blank. A conversation holds 50, oldest first, each with its time. Nothing is mailed.
 - If another writer has started the conversation meanwhile, a first message joins it, whatever the verdict has become.
-- A message is opened once its conversation's own screen has shown it, in a tab that's visible. Seeing it quoted in a list doesn't open it.
+- A message is opened once its conversation's own screen has shown it, in a tab that's visible. Seeing it quoted in a list doesn't open it. That holds while its article is archived too, so it isn't counted or listed again after a restore.
+- A conversation shows "The complaint when this began" only if the verdict's answer or comment is now different.
+- In the report, a complaint offers "Conversation" if it has one, and otherwise "Discuss".
 - "Your verdicts" in the navigation counts the reader's conversations that have a writer's message that they haven't opened, and those come first in their list. The Ranking screen lists those that have a reader's message that no writer has opened, by the oldest such message. Both leave out archived articles.
 - A rewrite has to change something. One with ticks has to change the title or the text by more than spacing, or it's refused and its draft is kept. They're compared with the current version's after trimming each line, dropping blank lines, and counting each run of white space in a line as one space, no-break spaces included. A line is blank if the page would leave it out, as it does one with only zero-width spaces.
+- Under Versions in the report, each version but the current one has "Go back to this version", unless the article is archived. The version that it saves has the note "Back to version N".
+- Going back ticks each reason that has standing complaints, if all of those are about versions later than the chosen one. A late complaint is about the version that its reader had. The chosen version's own ticks aren't copied.
+- The confirmation names those reasons with their standing counts as it opens, or says that there are none. A named reason is still ticked if its complaints are withdrawn meanwhile, and no other is added.
+- Going back is refused, with the reason, if the current version is identical to the chosen one, if the article is archived, or if another version has been saved since the confirmation opened.
 - A writer may tick a reason that nobody has raised yet. A later complaint with that reason is flagged like any other.
 - A cure is tested by each verdict that isn't late or withdrawn, on its version or a later one, until its reason is ticked again. It reads "Raised again" as soon as one of them raises it. Otherwise it's "Untested" with none, "Too early to tell" with one to four, and "Held" with five or more. Only "Held" looks like success.
 - An article that has never had a verdict, on any version, reads "Not rated yet". It's among the ranking's articles, but not among those in the clear.
