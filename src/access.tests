@@ -6,6 +6,7 @@ import server/two_worlds
 import ./account { joined, signed_in }
 import ./archive { archiving, restoring }
 import ./conversations { answer, ask }
+import ./going_back { gone_back }
 import ./main { play }
 import ./own_conversations
 import ./people { invite_writer, invited }
@@ -55,13 +56,19 @@ test "neither a writer nor an admin can tell which reader complained" with scena
   set_time_limit(5m)
   two_worlds.run(play, worlds => {
     (ann, bo, wes) = (joined("ann"), joined("bo"), writer("wes"))
-    complaint = Server.verdicts.give(published(wes, "Wi-Fi"), 1, :failed(:unclear), "Which one?")
+    id = published(wes, "Wi-Fi")
+    rewritten(wes, id, [])
+    complaint = Server.verdicts.give(id, 2, :failed(:unclear), "Which one?")
     _ = worlds.secretly_either(
       owner: ann,
       outsiders: [wes, signed_in("admin")],
       () => ann.post_call(complaint),
       () => bo.post_call(complaint),
     )
+
+    _ = gone_back(wes, id, 1)
+    wes.send(archiving(id, 3))
+    wes.send(restoring(id, 3))
   })
 }
 
@@ -107,6 +114,8 @@ test "nor can they tell that two conversations share a reader" with scenarios {
     wes.send(Server.conversations.mark_opened(vpn, 1, 1, 2))
     wes.send(archiving(vpn, 1))
     wes.send(restoring(vpn, 1))
+    rewritten(wes, vpn, [])
+    _ = gone_back(wes, vpn, 1)
   })
 }
 
@@ -130,6 +139,8 @@ test "nobody else can tell that a reader has opened a conversation" with scenari
 
     admin.send(archiving(id, 1))
     admin.send(restoring(id, 1))
+    rewritten(admin, id, [])
+    _ = gone_back(admin, id, 1)
   })
 }
 
@@ -173,6 +184,10 @@ fn set_up_users(name: Str) -> Customer {
   rewritten(admin, id, [:unclear])
   complain(user, id, 2, :outdated)
   user.send(withdrawing(id, 2, :outdated))
+  undone = published(admin, "Mail")
+  rewritten(admin, undone, [])
+  complain(user, undone, 2, :unclear)
+  _ = gone_back(admin, undone, 1)
   admin.send(archiving(published(admin, "Fax"), 1))
   restored = published(admin, "VPN")
   admin.send(archiving(restored, 1))
@@ -183,7 +198,8 @@ fn set_up_users(name: Str) -> Customer {
     people: [copy user],
     staff: [copy admin, copy author],  // They may see every user's data.
     staff_only: [
-      "/_calls/archive/*", "/_calls/complaints/*", "/_calls/conversations/*", "/_calls/people/*",
+      "/_calls/archive/*", "/_calls/complaints/*", "/_calls/conversations/*",
+      "/_calls/going_back/*", "/_calls/people/*",
       "/_calls/ranking/*", "/_calls/report/*", "/_calls/writing/*",
     ],
     refused: [

@@ -6,6 +6,7 @@ import ./account_mail
 import ./archive
 import ./complaints
 import ./conversations
+import ./going_back
 import ./library
 import ./own_conversations
 import ./people
@@ -29,6 +30,7 @@ pub fn add(edit router: backend.Router) {
   archive.add_routes(edit router)
   complaints.add_routes(edit router)
   conversations.add_routes(edit router)
+  going_back.add_routes(edit router)
   library.add_routes(edit router)
   own_conversations.add_routes(edit router)
   people.add_routes(edit router)

@@ -1,0 +1,173 @@
+import tasks
+import server/scenarios { TestClient, anonymous }
+import ./account { joined, signed_in }
+import ./archive { archiving }
+import ./complaints
+import ./conversations { answer, ask, heard_by }
+import ./library
+import ./main { play }
+import ./report
+import ./verdicts { answers_of, complain, withdrawing }
+import ./withdrawals { standing_and_flags }
+import ./writing { published, rewriting, rewritten, writer }
+
+pub fn confirming(id: Str, version: Int, shown: Plan) -> calls.ExportCall<()> {
+  Server.going_back.confirm(id, version, shown.latest, shown.ticks.map(it => it.reason))
+}
+
+// Returns the reasons that the plan named, with their standing counts.
+pub fn gone_back(staff: TestClient, id: Str, version: Int) -> List<(Reason, Int)> {
+  shown = staff.send(Server.going_back.plan(id, version))
+  staff.send(confirming(id, version, shown))
+  shown.ticks.map(it => (it.reason, it.standing))
+}
+
+// Each version's ticks, oldest first.
+pub fn ticks_by_version(staff: TestClient, id: Str) -> List<List<Reason>> {
+  newest_first = staff.send(Server.report.overview(id)).versions
+  newest_first.reversed().map(version => version.cures.map(it => it.reason))
+}
+
+test "going back keeps every earlier version, verdict and conversation" with scenarios {
+  play(() => {
+    (wes, ann) = (writer("wes"), joined("ann"))
+    id = published(wes, "Wi-Fi")
+    complain(ann, id, 1, :outdated)
+    rewritten(wes, id, [])
+    complain(ann, id, 2, :unclear)
+    ask(wes, id, 1, "Which part?")
+    answer(ann, id, 2, "The end.")
+    versions = wes.send(Server.report.overview(id)).versions
+    second = wes.send(Server.report.change(id, 2))
+
+    expect gone_back(wes, id, 1) == [(Reason.unclear, 1)]
+    expect wes.send(Server.report.overview(id)).versions[1..] == versions
+    expect wes.send(Server.report.change(id, 2)) == second
+    expect second.before == wes.send(Server.report.change(id, 3)).after
+    expect answers_of(ann).sorted_by(it => it.0)
+      == [(1, :failed(:outdated)), (2, :failed(:unclear))]
+    expect heard_by(ann, id, 2) == ["wes: Which part?", "The reader: The end."]
+  })
+}
+
+test "a late complaint is about the version that its reader had" with scenarios {
+  play(() => {
+    (wes, ann, bo) = (writer("wes"), joined("ann"), joined("bo"))
+    id = published(wes, "Wi-Fi")
+    for _ in 2..=3 { rewritten(wes, id, []) }
+    complain(ann, id, 1, :unclear)
+    complain(ann, id, 2, :outdated)
+    complain(bo, id, 3, :unclear)
+    expect gone_back(wes, id, 1) == [(Reason.outdated, 1)]
+    expect standing_and_flags(wes, id) == (2, 0)
+  })
+}
+
+test "an earlier complaint that no longer stands doesn't hold its reason back" with scenarios {
+  play(() => {
+    (wes, ann, bo) = (writer("wes"), joined("ann"), joined("bo"))
+    id = published(wes, "Wi-Fi")
+    complain(ann, id, 1, :outdated)
+    complain(bo, id, 1, :unclear)
+    bo.send(withdrawing(id, 1, :unclear))
+    rewritten(wes, id, [:outdated])
+    complain(ann, id, 2, :outdated)
+    complain(bo, id, 2, :unclear)
+    expect gone_back(wes, id, 1) == [(Reason.outdated, 1), (Reason.unclear, 1)]
+    expect standing_and_flags(wes, id) == (0, 0)
+  })
+}
+
+test "going back over a change of spacing or topic ticks nothing" with scenarios {
+  first = Content { title: "Wi-Fi", topic: "Network", body: "Pick Office." }
+  second = each(Content { ..first, topic: "Office" }, Content { ..first, body: "Pick  Office." })
+  play(() => {
+    wes = writer("wes")
+    id = wes.send(Server.writing.publish(first))
+    _ = wes.send(rewriting(id, first, second, []))
+    complain(joined("ann"), id, 2, :off_topic)
+    expect wes.send(Server.going_back.confirm(id, 1, 2, [:off_topic])) fails e
+      and e.message.contains("cures nothing")
+
+    expect gone_back(wes, id, 1).is_empty() and standing_and_flags(wes, id) == (1, 0)
+    expect wes.send(Server.library.article(id)).content == first
+  })
+}
+
+test "a named reason is ticked even if its complaints have been withdrawn since" with scenarios {
+  play(() => {
+    (wes, ann) = (writer("wes"), joined("ann"))
+    id = published(wes, "Wi-Fi")
+    rewritten(wes, id, [])
+    complain(ann, id, 2, :unclear)
+    shown = wes.send(Server.going_back.plan(id, 1))
+    ann.send(withdrawing(id, 2, :unclear))
+    wes.send(confirming(id, 1, shown))
+    expect ticks_by_version(wes, id) == [[], [], [:unclear]]
+  })
+}
+
+test "a complaint about the chosen version isn't set aside, however late it comes" with scenarios {
+  play(() => {
+    wes = writer("wes")
+    id = published(wes, "Wi-Fi")
+    rewritten(wes, id, [])
+    complain(joined("ann"), id, 2, :unclear)
+    shown = wes.send(Server.going_back.plan(id, 1))
+    complain(joined("bo"), id, 1, :unclear)
+    expect wes.send(confirming(id, 1, shown)) fails e and e.message.contains("start again")
+    expect gone_back(wes, id, 1).is_empty() and standing_and_flags(wes, id) == (2, 0)
+  })
+}
+
+test "only a writer can go back, and only to an earlier version of a published article"
+    with scenarios {
+  play(() => {
+    (wes, ann) = (writer("wes"), joined("ann"))
+    id = published(wes, "Wi-Fi")
+    rewritten(wes, id, [])
+    expect_refusal(ann, id, 1, :forbidden)
+    expect_refusal(anonymous(), id, 1, :signed_out)
+    expect_refusal(wes, id, 2, :invalid)
+    expect_refusal(wes, "unknown", 1, :not_found)
+    for version in [-1, 0, 3] { expect_refusal(wes, id, version, :not_found) }
+    wes.send(archiving(id, 2))
+    expect_refusal(wes, id, 1, :not_found)
+    expect ticks_by_version(wes, id).size == 2
+  })
+}
+
+// The article has two versions.
+fn expect_refusal(caller: TestClient, id: Str, version: Int, kind: calls.CallErrorKind) {
+  expect caller.send(Server.going_back.plan(id, version)) fails e and e.kind == kind
+  expect caller.send(Server.going_back.confirm(id, version, 2, [])) fails e and e.kind == kind
+}
+
+test "of three writers who go back or rewrite at once, only one succeeds" with scenarios {
+  play(() => {
+    writers = ["wes", "win", "wyn"].map(name => writer(name))
+    id = published(writers[0], "Wi-Fi")
+    for _ in 2..=3 { rewritten(writers[0], id, []) }
+    third = anonymous().send(Server.library.article(id)).content
+    replies = simulate(only: [], () => tasks.map_index(3, i => match i {
+      0 => writers[i].post_call(rewriting(id, third, Content { ..third, body: "Ask." }, []))
+      else => writers[i].post_call(Server.going_back.confirm(id, i, 3, []))
+    }))
+
+    expect replies.count(reply => reply.status() == 200) == 1
+    expect anonymous().send(Server.library.article(id)).version == 4
+  })
+}
+
+test "going back is saved once, even if the server crashes or its disk fails" with scenarios {
+  play(() => {
+    admin = signed_in("admin")
+    id = published(admin, "Wi-Fi")
+    rewritten(admin, id, [])
+    sender = admin.with_header("idempotency-key", "one-return")
+    call = Server.going_back.confirm(id, 1, 2, [])
+    _ = simulate(() => sender.post_call(call))
+    sender.send(call)
+    expect anonymous().send(Server.library.article(id)).version == 3
+  })
+}
