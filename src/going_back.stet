@@ -7,9 +7,9 @@ import ./cures
 import ./feedback { Feedback, Tally }
 import ./state { Content, State, Version }
 
-// What a writer is asked to confirm. `latest` is the version that going back would replace, and
-// `ticks` has each reason that it would tick, commonest first.
-pub data Plan { latest: Int, ticks: List<Tally>, has_same_words: Bool }
+// What a writer is asked to confirm. `version` is the chosen one, and `latest` is the one that it
+// would replace. `ticks` has each reason that it would tick, commonest first.
+pub data Plan { version: Int, latest: Int, ticks: List<Tally>, has_same_words: Bool }
 
 export query plan(staff: Staff, db: State, id: Text, version: Int) -> Plan {
   latest = access.published_article(db, id).latest
@@ -19,7 +19,7 @@ export query plan(staff: Staff, db: State, id: Text, version: Int) -> Plan {
 
   // A change of spacing or topic cures nothing, whichever way it goes.
   ticks = if has_same_words { [] } else { brought_after(heard, version) }
-  Plan { latest, ticks, has_same_words }
+  Plan { version, latest, ticks, has_same_words }
 }
 
 // `latest` and `ticks` are those of the plan that the writer confirmed. The ticks aren't worked out

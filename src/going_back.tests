@@ -2,7 +2,6 @@ import tasks
 import server/scenarios { TestClient, anonymous }
 import ./account { joined, signed_in }
 import ./archive { archiving }
-import ./complaints
 import ./conversations { answer, ask, heard_by }
 import ./library
 import ./main { play }
@@ -11,14 +10,14 @@ import ./verdicts { answers_of, complain, withdrawing }
 import ./withdrawals { standing_and_flags }
 import ./writing { published, rewriting, rewritten, writer }
 
-pub fn confirming(id: Str, version: Int, shown: Plan) -> calls.ExportCall<()> {
-  Server.going_back.confirm(id, version, shown.latest, shown.ticks.map(it => it.reason))
+pub fn confirming(id: Str, shown: Plan) -> calls.ExportCall<()> {
+  Server.going_back.confirm(id, shown.version, shown.latest, shown.ticks.map(it => it.reason))
 }
 
 // Returns the reasons that the plan named, with their standing counts.
 pub fn gone_back(staff: TestClient, id: Str, version: Int) -> List<(Reason, Int)> {
   shown = staff.send(Server.going_back.plan(id, version))
-  staff.send(confirming(id, version, shown))
+  staff.send(confirming(id, shown))
   shown.ticks.map(it => (it.reason, it.standing))
 }
 
@@ -102,7 +101,7 @@ test "a named reason is ticked even if its complaints have been withdrawn since"
     complain(ann, id, 2, :unclear)
     shown = wes.send(Server.going_back.plan(id, 1))
     ann.send(withdrawing(id, 2, :unclear))
-    wes.send(confirming(id, 1, shown))
+    wes.send(confirming(id, shown))
     expect ticks_by_version(wes, id) == [[], [], [:unclear]]
   })
 }
@@ -115,7 +114,7 @@ test "a complaint about the chosen version isn't set aside, however late it come
     complain(joined("ann"), id, 2, :unclear)
     shown = wes.send(Server.going_back.plan(id, 1))
     complain(joined("bo"), id, 1, :unclear)
-    expect wes.send(confirming(id, 1, shown)) fails e and e.message.contains("start again")
+    expect wes.send(confirming(id, shown)) fails e and e.message.contains("start again")
     expect gone_back(wes, id, 1).is_empty() and standing_and_flags(wes, id) == (2, 0)
   })
 }

@@ -1,7 +1,6 @@
 .history { max-width: 52rem; padding: 0; list-style: none }
 .history > li { position: relative; display: grid; gap: 0.5rem; margin: 0; padding-block: 0 1.75rem; padding-inline-start: 1.75rem }
 .history h3, .history p { margin: 0 }
-.history .link { justify-self: start }
 
 /* A dot for each version, and a line down to the one before it. */
 .history > li::before, .history > li:not(:last-child)::after { content: ""; position: absolute }

@@ -1,26 +1,47 @@
-// An article's versions, newest first, with what each one changed.
+// An article's versions, newest first, with what each one changed and a way back to it.
 import extra/diff_view
 import extra/prose_diff
 import widgets/relative_time { RelativeTime }
+import ../../src/going_back { Plan }
 import ../../src/report { VersionEntry }
 import ../../src/state { Content }
 import ./cure_results { Outcome, evidence }
 import ./figures { ScoreBar }
 import ./formatting
+import ./go_back_dialog { GoBackDialog }
 import ./reason_badge { ReasonBadge }
 
-pub view History(article_id: Text, versions: [VersionEntry]) {
+pub view History(article_id: Text, versions: [VersionEntry], is_archived: Bool) {
+  var plan: Plan? = none
+
+  // A second press doesn't replace a confirmation that's being read.
+  action ask_to_go_back(number: Int) {
+    skip if running
+
+    @plan = await Server.going_back.plan(article_id, number)
+  }
+
   <ol class="history">
-    for version in versions { <Entry article_id={article_id} version={version}/> }
+    for i, version in versions {
+      <Entry
+        article_id={article_id}
+        version={version}
+        can_go_back={i > 0 and not is_archived}
+        on.go_back={ask_to_go_back(version.number)}
+      />
+    }
   </ol>
+  if @plan is some(plan) {
+    <GoBackDialog article_id={article_id} plan={plan} on.close={@plan = none}/>
+  }
 }
 
-view Entry(article_id: Text, version: VersionEntry) {
+view Entry(article_id: Text, version: VersionEntry, can_go_back: Bool, on.go_back) {
   var is_open = false
 
   <li>
     <div class="row">
-      <h3>"Version {version.number}"</h3>
+      <h3 id="version-{version.number}">"Version {version.number}"</h3>
       <small class="muted">
         "{version.author}, "<RelativeTime at={version.saved_at} is_past={true}/>
       </small>
@@ -36,9 +57,20 @@ view Entry(article_id: Text, version: VersionEntry) {
         <small class="muted evidence">"Set {cure.set_aside} aside. {evidence(cure)}"</small>
       </div>
     }
-    <button class="link" aria-expanded={@is_open} on.click={@is_open = not @is_open}>
-      if version.number == 1 { "The first text" } else { "What version {version.number} changed" }
-    </button>
+    <div class="row">
+      <button class="link" aria-expanded={@is_open} on.click={@is_open = not @is_open}>
+        if version.number == 1 { "The first text" } else { "What version {version.number} changed" }
+      </button>
+      if can_go_back {
+        <button
+          class="small end go-back"
+          aria-describedby="version-{version.number}"
+          on.click={on.go_back()}
+        >
+          "Go back to this version"
+        </button>
+      }
+    </div>
     if @is_open {
       <Changes article_id={article_id} number={version.number}/>
     }

@@ -70,7 +70,7 @@ view ReportScreen(
     </tabs.Tabs>
     <tabs.Panel id="record">
       if @tab is :versions {
-        <History article_id={id} versions={@overview.versions}/>
+        <History article_id={id} versions={@overview.versions} is_archived={@overview.is_archived}/>
       } else if @tab is :conversations {
         <ConversationsTable id={id}/>
       } else {
