@@ -9,6 +9,7 @@ import ./archive { archiving, restoring }
 import ./complaints
 import ./conversations { heard_by }
 import ./feedback { CureOutcome }
+import ./going_back { gone_back }
 import ./help_center
 import ./main { play }
 import ./library
@@ -113,6 +114,7 @@ type Step =
   | rewrite(ticks: List<Reason>)
   | respace(ticks: List<Reason>)
   | rewrite_by_colleague
+  | go_back(behind: Lag)
   | archive_and_restore
 
 type Steps = List<Step> where it.size <= 40
@@ -131,8 +133,12 @@ data Card {
 // A conversation. A note on it, or its place in the writers' tray, goes when that side opens it.
 data Folder { lines: List<Text> = [], has_note_for_reader: Bool = false }
 
+// How many sentences and spaces a version has gained since the first.
+data Wording { sentences: Int = 0, spaces: Int = 0 }
+
 data Model {
   latest: Int = 1,
+  wordings: List<Wording> = [Wording {}],  // for each version
   pile: List<Slip> = [],
   ever_ticked: List<Reason> = [],
   withdrawn: List<Slip> = [],
@@ -143,7 +149,9 @@ data Model {
   tray: List<(Int, Int)> = [],
 }
 
-fn Model.rewrite(edit self, ticks: [Reason]) {
+fn Model.rewrite(edit self, ticks: [Reason], sentences: Int = 1, spaces: Int = 0) {
+  was = @wordings[@latest - 1]
+  @wordings.push(Wording { sentences: was.sentences + sentences, spaces: was.spaces + spaces })
   @latest += 1
   for reason in Reason.all.filter(it => ticks.has(it)) {
     set_aside = @pile.count(slip => slip.reason == reason)
@@ -152,6 +160,21 @@ fn Model.rewrite(edit self, ticks: [Reason]) {
 
   @pile.retain(slip => not ticks.has(slip.reason))
   @ever_ticked.extend(ticks)
+}
+
+// Returns the reasons that are ticked, with their counts, or none if it's refused.
+fn Model.go_back(edit self, version: Int) -> List<(Reason, Int)>? {
+  (chosen, current) = (@wordings[version - 1], @wordings[@latest - 1])
+  if chosen == current { return none }
+  sentences = chosen.sentences - current.sentences
+  named = Reason.all.filter_map(reason => {
+    slips = @pile.filter(slip => slip.reason == reason)
+    came_since = slips.size > 0 and slips.all(slip => slip.version > version)
+    if came_since and sentences != 0 { some((reason, Int(slips.size))) } else { none }
+  })
+
+  @rewrite(named.map(it => it.0), sentences: sentences, spaces: chosen.spaces - current.spaces)
+  named
 }
 
 // Returns whether the verdict is accepted.
@@ -343,6 +366,7 @@ test "and it still agrees through a long history" with scenarios {
 
     if number == 80 { steps.push(:rewrite_by_colleague) }
     if number % 25 == 0 { steps.push(:respace(Reason.all[..dice.below(2)])) }
+    if number % 13 == 0 { steps.push(:go_back(1 + number % 2)) }
     if number % 30 == 0 { steps.push(:archive_and_restore) }
   }
 
@@ -371,7 +395,17 @@ fn compare_with_model(steps: [Step]) {
           now = Content { ..was, body: was.body.replace("Pick", "Pick ") }
           is_refused = admin.send(rewriting(id, was, now, ticks)) fails _
           expect is_refused == (ticks.size > 0)
-          if ticks.is_empty() { model.rewrite([]) }
+          if ticks.is_empty() { model.rewrite([], sentences: 0, spaces: 1) }
+        }
+        :go_back(behind) => {
+          version = max(1, model.latest - behind)
+          if model.go_back(version) is some(named) {
+            expect gone_back(admin, id, version).sorted_by(it => Int(it.0)) == named
+            expect admin.send(Server.library.article(id)).content
+              == admin.send(Server.report.change(id, version)).after
+          } else {
+            expect gone_back(admin, id, version) fails e and e.message.contains("is identical")
+          }
         }
         :rewrite_by_colleague => {
           rewritten(readers[colleague], id, [])
@@ -398,6 +432,7 @@ fn compare_with_model(steps: [Step]) {
         :archive_and_restore => {
           admin.send(archiving(id, model.latest))
           expect admin.send(Server.ranking.articles()).is_empty()
+          expect gone_back(admin, id, 1) fails e and e.kind is :not_found
           expect readers.all(reader => not is_accepted(reader, id, model.latest, none))
           expect admin.send(Server.conversations.waiting()).is_empty()
           expect readers.all(reader => reader.send(Server.own_conversations.unopened()) == 0)
