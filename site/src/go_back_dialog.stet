@@ -13,11 +13,17 @@ pub view GoBackDialog(article_id: Text, plan: Plan, on.close) {
     on.close()
   }
 
-  <dialog.AlertDialog aria-labelledby="go-back-title" aria-describedby="go-back-detail" on.close={on.close()}>
+  <dialog.AlertDialog
+    aria-labelledby="go-back-title"
+    aria-describedby="go-back-detail"
+    on.close={on.close()}
+  >
     <form on.submit={await go_back()}>
       <h2 id="go-back-title">"Go back to version {plan.version}?"</h2>
       <div id="go-back-detail" class="stack">
-        <p>"Its title, topic and text will be published as version {plan.latest + 1}, in your name."</p>
+        <p>
+          "Its title, topic and text will be published as version {plan.latest + 1}, in your name."
+        </p>
         if plan.has_same_words {
           <p>"That changes only spacing or the topic, so there are no reasons to tick."</p>
         } else if plan.ticks.is_empty() {
