@@ -7,9 +7,9 @@ import ./conversations { answer, ask, heard_by }
 import ./main { play }
 import ./numbering { play_on_old_store }
 import ./ranking
-import ./verdicts { complain, praise }
+import ./verdicts { complain, praise, withdrawing }
 import ./withdrawals { standing_and_flags, withdraw_by_form }
-import ./writing { published, writer }
+import ./writing { published, rewritten, writer }
 
 // Goes from the report to one of its complaints. The first row has the newest.
 pub fn discussing(staff: TestClient, id: Str, row: Int) -> BrowserTab {
@@ -74,6 +74,37 @@ test "a message reaches the complaint that its writer chose, however the others 
         == ["wes: Which part?", "The reader: Step <b>2</b>", "wes: Thank you."]
     }
   })
+}
+
+test "a conversation shows how its complaint began only if the answer or the comment differs"
+    with scenarios, test_tabs {
+  play(() => {
+    (wes, ann) = (writer("wes"), joined("ann"))
+    id = published(wes, "Wi-Fi")
+    complain(ann, id, 1, :unclear, comment: "Which?")
+    ask(wes, id, 0, "Hello")
+    tabs = [discussing(wes, id, 1), own_conversation(ann)]
+    expect_shown(tabs, now: ["Unclear", "Which?"], at_start: [])
+    ann.send(withdrawing(id, 1, :unclear, comment: "Which?"))
+    expect_shown(tabs, now: ["Unclear", "Which?"], at_start: [])
+    complain(ann, id, 1, :outdated, comment: "Which?")
+    expect_shown(tabs, now: ["Outdated", "Which?"], at_start: ["Unclear", "Which?"])
+    complain(ann, id, 1, :unclear)
+    expect_shown(tabs, now: ["Unclear"], at_start: ["Unclear", "Which?"])
+    complain(ann, id, 1, :unclear, comment: "Which?")
+    rewritten(wes, id, [:unclear])
+    expect_shown(tabs, now: ["Unclear", "Which?"], at_start: [])
+  })
+}
+
+// Each list has a reason, and then any comment.
+fn expect_shown(tabs: [BrowserTab], now: List<Text>, at_start: List<Text>) {
+  wait(5s)
+  for tab in tabs {
+    expect tab.texts(css(".now .badge")) + tab.texts(css(".now q")) == now
+    expect tab.texts(css(".at-start .badge")) + tab.texts(css(".at-start q")) == at_start
+    expect tab.is_visible("The complaint when this began") != at_start.is_empty()
+  }
 }
 
 test "the report lists all of its article's conversations, whatever their verdicts become"

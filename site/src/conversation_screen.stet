@@ -48,7 +48,9 @@ view ConversationScreen(
         <div><AnswerBadge answer={:helpful}/></div>
       }
     </section>
-    if @thread.transcript is some(transcript) { <Messages transcript={transcript}/> }
+    if @thread.transcript is some(transcript) {
+      <Messages transcript={transcript} grounds_now={@grounds}/>
+    }
     <MessageForm
       is_archived={@thread.is_archived}
       is_full={@thread.transcript?.is_full == true}

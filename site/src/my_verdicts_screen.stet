@@ -4,6 +4,7 @@ import tab
 import widgets/dialog
 import widgets/relative_time { RelativeTime }
 import ../../src/own_conversations
+import ../../src/state { Grounds }
 import ../../src/verdicts { OwnVerdict, Said }
 import ./layout { BackLink, Shell }
 import ./reason_badge { AnswerBadge }
@@ -59,7 +60,7 @@ view OwnConversationScreen(id: Text, version: Int) at "/verdicts/{id}/{version}"
       <h2>"Your verdict now"</h2>
       <ul class="list"><VerdictRow verdict={@thread.verdict}/></ul>
     </section>
-    <Messages transcript={@thread.transcript}/>
+    <Messages transcript={@thread.transcript} grounds_now={grounds_of(@thread.verdict)}/>
     <MessageForm
       is_archived={@thread.verdict.is_archived}
       is_full={@thread.transcript.is_full}
@@ -67,6 +68,11 @@ view OwnConversationScreen(id: Text, version: Int) at "/verdicts/{id}/{version}"
       on.send={await Server.own_conversations.reply(id, version, value)}
     />
   </main>
+}
+
+fn grounds_of(verdict: OwnVerdict) -> Grounds? {
+  :failed(reason) = verdict.answer else return none
+  Grounds { reason, comment: verdict.comment }
 }
 
 view VerdictRow(verdict: OwnVerdict, children: view() = view() {}) {

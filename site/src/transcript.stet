@@ -10,11 +10,14 @@ pub view Complaint(grounds: Grounds) {
   if not grounds.comment.is_blank() { <q class="comment">{grounds.comment}</q> }
 }
 
-pub view Messages(transcript: Transcript) {
-  <section class="stack at-start">
-    <h2>"The complaint when this began"</h2>
-    <Complaint grounds={transcript.grounds}/>
-  </section>
+// `grounds_now` is what the verdict says now, or none if that's that the article helped.
+pub view Messages(transcript: Transcript, grounds_now: Grounds?) {
+  if grounds_now != transcript.grounds {
+    <section class="stack at-start">
+      <h2>"The complaint when this began"</h2>
+      <Complaint grounds={transcript.grounds}/>
+    </section>
+  }
   <ol class="messages" aria-label="Messages">
     for i, message in transcript.messages key i {
       <li class.from-reader={message.writer is none}>
