@@ -22,12 +22,19 @@ pub data ListedComplaint {
   status: Status,
   set_aside_by: Int?,
   failed_cure: Int?,
+  has_conversation: Bool,
 }
 
 pub ListedComplaint is fields.Fields
 
 export query list(staff: Staff, db: State, id: Text, query: Query) -> ServerPage<ListedComplaint> {
-  page_of(access.feedback_on(db, staff, id), query)
+  page = page_of(access.feedback_on(db, staff, id), query)
+  rows = page.rows.map(it => ListedComplaint {
+    ..it,
+    has_conversation: db.conversations.has((id, it.version, it.number)),
+  })
+
+  ServerPage { ..page, rows }
 }
 
 fn page_of(heard: Feedback, query: Query) -> ServerPage<ListedComplaint> {
@@ -44,11 +51,12 @@ fn page_of(heard: Feedback, query: Query) -> ServerPage<ListedComplaint> {
   query.page_of(found)
 }
 
+// This leaves `has_conversation` false, so that `list` can look it up for just one page.
 pub fn oldest_first(heard: Feedback) -> List<ListedComplaint> {
-  heard.verdicts.filter_map(verdict => listed(verdict, heard.rewrites))
+  heard.verdicts.filter_map(verdict => listed(verdict, heard.rewrites, false))
 }
 
-pub fn listed(verdict: Verdict, rewrites: [Rewrite]) -> ListedComplaint? {
+pub fn listed(verdict: Verdict, rewrites: [Rewrite], has_conversation: Bool) -> ListedComplaint? {
   complaint = try verdict.complaint()
   set_aside_by = cures.set_aside_by(complaint, rewrites)
   ListedComplaint {
@@ -61,6 +69,7 @@ pub fn listed(verdict: Verdict, rewrites: [Rewrite]) -> ListedComplaint? {
     status: status_of(complaint.is_withdrawn, set_aside_by),
     set_aside_by,
     failed_cure: cures.failed_cure(complaint, rewrites),
+    has_conversation,
   }
 }
 

@@ -107,6 +107,27 @@ fn expect_shown(tabs: [BrowserTab], now: List<Text>, at_start: List<Text>) {
   }
 }
 
+test "a complaint in the report offers its conversation once it has one" with scenarios, test_tabs {
+  play(() => {
+    (wes, ann, bo) = (writer("wes"), joined("ann"), joined("bo"))
+    (id, other) = (published(wes, "Wi-Fi"), published(wes, "VPN"))
+    for reader in [copy ann, bo] { complain(reader, id, 1, :unclear) }
+    complain(ann, other, 1, :unclear)
+    tab = wes.open_tab("/ranking/{id}")
+    expect tab.texts(css("td a")) == ["Discuss", "Discuss"]
+
+    ask(wes, id, 0, "To Ann")
+    rewritten(wes, id, [])
+    complain(ann, id, 2, :unclear)
+    wait(5s)
+    expect tab.texts(css("td a")) == ["Discuss", "Discuss", "Conversation"]
+    tab.click(css("td a", text: "Conversation"))
+    expect shown_messages(tab) == ["wes: To Ann"]
+    tab.visit("/ranking/{other}")
+    expect tab.texts(css("td a")) == ["Discuss"]
+  })
+}
+
 test "the report lists all of its article's conversations, whatever their verdicts become"
     with scenarios, test_tabs {
   play(() => {

@@ -36,7 +36,7 @@ pub fn listed(db: State, staff: Staff, id: Text, heard: Feedback) -> List<Listed
       version: verdict.version,
       number: verdict.number,
       grounds: conversation.grounds,
-      complaint: complaints.listed(verdict, heard.rewrites),
+      complaint: complaints.listed(verdict, heard.rewrites, true),
       messages: conversation.messages.size,
       last_sent_at: conversation.messages.last()?.sent_at,
     }
@@ -56,12 +56,12 @@ pub data Thread {
 export query thread(staff: Staff, db: State, id: Text, version: Int, number: Int) -> Thread {
   article = access.article_for_writer(db, staff, id)
   heard = access.feedback_on(db, staff, id)
-  complaint = complaints.listed(numbered(heard, version, number), heard.rewrites)
+  verdict = numbered(heard, version, number)
   conversation = access.conversation_for_writer(db, staff, (id, version, number))
   Thread {
     title: db.version(id, article.latest).content.title,
     is_archived: article.is_archived,
-    complaint,
+    complaint: complaints.listed(verdict, heard.rewrites, conversation is not none),
     transcript: conversation.map(it => messages.transcript(db, it)),
     is_waiting: access.waiting_message(db, staff, (id, version, number)) is not none,
   }

@@ -323,6 +323,8 @@ fn expect_same_list(author: TestClient, id: Str, model: Model) {
   listed = author.send(Server.complaints.list(id, query)).rows
   expect listed.map(it => (it.version, it.reason, it.failed_cure is not none))
     == model.pile.map(slip => (slip.version, slip.reason, slip.is_failed_cure))
+  expect listed.map(it => it.has_conversation)
+    == model.pile.map(slip => model.folders.has((slip.reader, slip.version)))
   withdrawn = Query {}.with_filter("status", "withdrawn", true)
   expect author.send(Server.complaints.list(id, withdrawn)).total == model.withdrawn.size
 }

@@ -20,7 +20,7 @@ fn columns() -> List<data_table.Column> {
     data_table.column("version", "Version"),
     data_table.column("given_at", "When"),
     data_table.column("status", "Status", sortable: false, options: statuses),
-    data_table.actions_column("Conversation", width: 110),
+    data_table.actions_column("Conversation", width: 140),
   ]
 }
 
@@ -54,7 +54,7 @@ pub view ComplaintsTable(
           class="button small"
           href="/ranking/{id}/complaints/{complaint.version}/{complaint.number}"
         >
-          "Discuss"
+          if complaint.has_conversation { "Conversation" } else { "Discuss" }
         </a>
         else => "{@table.cell_text(complaint, field)}"
       }
