@@ -47,7 +47,8 @@ export mutation confirm(
   }
 
   heard = access.feedback_on(db, staff, id)
-  if ticks.any(reason => stands_up_to(heard, version, reason)) {
+  ticked = Reason.all.filter(reason => ticks.has(reason))
+  if ticked.any(reason => stands_up_to(heard, version, reason)) {
     fail calls.invalid(
       "That would now set aside a complaint about version {version} or an earlier one. Please start again."
     )
@@ -58,7 +59,7 @@ export mutation confirm(
     content,
     author_id: tx.user_id,
     saved_at: tx.now,
-    cures: Reason.all.filter(reason => ticks.has(reason)),
+    cures: ticked,
     note: "Back to version {version}",
   }
 

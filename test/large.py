@@ -1,7 +1,7 @@
 #!/usr/bin/env python3
 """Fills the built server with the longest articles and comments, from several readers at once.
 Then it restarts the server, checks the ranking, and fills some conversations. Last, it times each
-query about articles that have long histories."""
+query about articles that have long histories, and takes them back to their first versions."""
 import http.client
 import json
 import os
@@ -158,6 +158,16 @@ def add_long_history(writer, readers, ticked):
     return article
 
 
+def check_going_back(writer, article):
+    """All of its 49 standing complaints are about version 200."""
+    plan = writer.quick("going_back/plan", id=article, version=1)
+    assert [tick["standing"] for tick in plan["ticks"]] == [10, 10, 10, 10, 9]
+    repeated = REASONS * 2_000  # A caller may name a reason more than once.
+    writer.timed("going_back/confirm", id=article, version=1, latest=200, ticks=repeated)
+    assert writer.call("library/article", id=article)["content"] == content(1)
+    assert writer.call("report/overview", id=article)["summary"]["standing"] == 0
+
+
 def check_long_history(writer, readers, ticked):
     """Every query about the article has to be quick. Returns each tick's figures."""
     article = add_long_history(writer, readers, ticked)
@@ -168,7 +178,8 @@ def check_long_history(writer, readers, ticked):
     writer.quick("writing/all_comments", id=article, reason="unclear")
     readers[0].quick("own_conversations/unopened")
     writer.quick("ranking/articles")
-    writer.quick("complaints/list", id=article, query=query)
+    listed = writer.quick("complaints/list", id=article, query=query)
+    assert [row["has_conversation"] for row in listed["rows"]] == [True] * 25
     writer.quick("writing/brief", id=article)
     readers[0].quick("library/article", id=article)
     readers[0].quick("verdicts/ballot", article_id=article)
@@ -178,6 +189,7 @@ def check_long_history(writer, readers, ticked):
     said = {"article_id": article, "version": 200, "answer": {"failed": REASONS[-1]}, "comment": ""}
     readers[-1].timed("verdicts/withdraw", seen=said)
     assert writer.call("report/overview", id=article)["summary"]["standing"] == 49
+    check_going_back(writer, article)
     cures = [cure for version in report["versions"] for cure in version["cures"]]
     return [(cure["set_aside"], cure["raised_again"], cure["verdicts"]) for cure in cures]
 
