@@ -5,6 +5,9 @@ import ../share/reasons { Reason }
 import ./access
 import ./cures
 import ./feedback { Feedback, Tally }
+import ./meaning
+import ./meaning_proofs
+import ./roles { Role }
 import ./state { Content, State, Version }
 
 // What a writer is asked to confirm. `version` is the chosen one, and `latest` is the one that it
@@ -12,10 +15,32 @@ import ./state { Content, State, Version }
 pub data Plan { version: Int, latest: Int, ticks: List<Tally>, has_same_words: Bool }
 
 export query plan(staff: Staff, db: State, id: Text, version: Int) -> Plan {
+  claim succeeds == (staff.role >= Role.writer.rank() and meaning.can_go_back(db, id, version))
+  claim if succeeds {
+    result.version == version and db.articles.row(id)?.latest == result.latest
+  }
+
+  // It names just the reasons that came with the undone versions, each once and with its count.
+  claim if succeeds {
+    every reason: Reason {
+      (any it in result.ticks { it.reason == reason })
+        == (meaning.standing(db, id, reason) > 0
+          and meaning.came_after(db, id, version, reason)
+          and not meaning.has_current_words(db, id, version))
+    }
+  }
+
+  claim if succeeds { result.ticks.all_distinct(it => it.reason) }
+  claim if succeeds {
+    every it in result.ticks { it.standing == meaning.standing(db, id, it.reason) }
+  }
+
   latest = access.published_article(db, id).latest
   current = db.version(id, latest).content
   has_same_words = content_to_restore(db, id, version, current).has_same_words(current)
   heard = access.feedback_on(db, staff, id)
+  proof meaning_proofs.tallies_agree(db, id, heard)
+  proof stands_up_to_agrees(db, id, heard, version)
 
   // A change of spacing or topic cures nothing, whichever way it goes.
   ticks = if has_same_words { [] } else { brought_after(heard, version) }
@@ -33,6 +58,49 @@ export mutation confirm(
   latest: Int,
   ticks: List<Reason>,
 ) {
+  claim succeeds
+    == (staff.role >= Role.writer.rank()
+      and meaning.can_go_back(old db, id, version)
+      and (old db).articles.row(id)?.latest == latest
+      and every reason in ticks {
+        meaning.came_after(old db, id, version, reason)
+          and not meaning.has_current_words(old db, id, version)
+      })
+
+  // The new version is the current one, with the chosen content and just the ticks that were sent.
+  claim if succeeds {
+    db.articles.row(id) is some(after)
+      and after.latest - 1 == latest
+      and not after.is_archived
+      and db.versions.row((id, after.latest)) is some(saved)
+      and (old db).versions.row((id, version))?.content == saved.content
+      and saved.author_id == tx.user_id
+      and saved.note == "Back to version {version}"
+      and every reason: Reason { saved.cures.has(reason) == ticks.has(reason) }
+  }
+
+  // Nothing else is touched.
+  claim identical(db, State { ..old db, articles: db.articles, versions: db.versions })
+  claim db.articles.differs_only_at(old db.articles, id)
+  claim if succeeds and db.articles.row(id) is some(after) {
+    (old db).versions.row((id, after.latest)) is none
+      and db.versions.differs_only_at(old db.versions, (id, after.latest))
+  }
+
+  // No reader loses a complaint about the text that has come back, or about an older one. And no
+  // complaint stands that didn't before.
+  claim if succeeds {
+    every it in meaning.verdicts_on(old db, id) {
+      every reason: Reason {
+        if meaning.stands(old db, id, it, reason) {
+          it.version > version or meaning.stands(db, id, it, reason)
+        } else {
+          not meaning.stands(db, id, it, reason)
+        }
+      }
+    }
+  }
+
   var article = access.published_article(db, id)
   if article.latest != latest {
     fail calls.invalid(
@@ -47,6 +115,7 @@ export mutation confirm(
   }
 
   heard = access.feedback_on(db, staff, id)
+  proof stands_up_to_agrees(db, id, heard, version)
   ticked = Reason.all.filter(reason => ticks.has(reason))
   if ticked.any(reason => stands_up_to(heard, version, reason)) {
     fail calls.invalid(
@@ -90,4 +159,12 @@ fn stands_up_to(heard: Feedback, version: Int, reason: Reason) -> Bool {
       and it.answer == :failed(reason)
       and cures.is_standing(it.as_complaint(reason), heard.rewrites)
   })
+}
+
+proof fn stands_up_to_agrees(db: State, id: Text, heard: Feedback, version: Int) {
+  require meaning.is_feedback_on(db, id, heard)
+
+  claim every reason: Reason {
+    stands_up_to(heard, version, reason) != meaning.came_after(db, id, version, reason)
+  }
 }

@@ -6,7 +6,7 @@ import ./cures { Rewrite, are_oldest_first }
 import ./feedback { CureOutcome, CureResult, Feedback, Score, Tally }
 import ./ranking { RankedArticle }
 import ./report { VersionEntry }
-import ./state { Grounds, Message, NumberedKey, State, Verdict, VerdictKey }
+import ./state { Content, Grounds, Message, NumberedKey, State, Verdict, VerdictKey }
 
 // ## An article's rows
 
@@ -167,6 +167,30 @@ pub spec fn is_true_entry(db: State, id: Text, entry: VersionEntry) -> Bool {
     and every cure in entry.cures {
       cure.version == entry.number and is_true_result(db, id, cure)
     }
+}
+
+// ## Going back
+
+// The article is published and has this version, whose content isn't the current one's.
+pub spec fn can_go_back(db: State, id: Text, version: Int) -> Bool {
+  is_published(db, id)
+    and db.versions.row((id, version)) is some(chosen)
+    and current_content(db, id) != chosen.content
+}
+
+spec fn current_content(db: State, id: Text) -> Content? {
+  db.versions.row((id, (try db.articles.row(id)).latest))?.content
+}
+
+pub spec fn has_current_words(db: State, id: Text, version: Int) -> Bool {
+  db.versions.row((id, version)) is some(chosen)
+    and current_content(db, id) is some(current)
+    and chosen.content.has_same_words(current)
+}
+
+// Each standing complaint with this reason is about a later version.
+pub spec fn came_after(db: State, id: Text, version: Int, reason: Reason) -> Bool {
+  every it in verdicts_on(db, id) { it.version > version or not stands(db, id, it, reason) }
 }
 
 // ## Conversations

@@ -10,6 +10,7 @@ import ./archive
 import ./complaints
 import ./conversations
 import ./feedback { Feedback }
+import ./going_back
 import ./library
 import ./meaning
 import ./own_conversations
@@ -274,6 +275,20 @@ pub fn comments_are_anonymous(
 
   proof feedback_is_the_same(one, other, staff, id)
   same_reply(one, other, db => writing.all_comments(staff, db, id, reason))
+}
+
+pub fn plan_is_anonymous(
+  one: State,
+  other: State,
+  staff: Staff,
+  id: Text,
+  version: Int,
+) -> ProofOnly<Bool> fails nothing {
+  proved require differ_only_in_readers(one, other)
+  claim result
+
+  proof feedback_is_the_same(one, other, staff, id)
+  same_reply(one, other, db => going_back.plan(staff, db, id, version))
 }
 
 pub fn report_is_anonymous(one: State, other: State, staff: Staff, id: Text) -> ProofOnly<Bool>
