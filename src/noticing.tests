@@ -148,6 +148,26 @@ test "the longest waiting is listed first, unless its article is archived"
   })
 }
 
+test "reading an archived article's conversation opens it, on both sides"
+    with scenarios, test_tabs {
+  play(() => {
+    (wes, ann) = (writer("wes"), joined("ann"))
+    id = published(wes, "Wi-Fi")
+    complain(ann, id, 1, :unclear)
+    ask(wes, id, 0, "Which part?")
+    answer(ann, id, 1, "Step 2")
+    expect unopened(ann) == 1 and wes.send(Server.conversations.waiting()).size == 1
+    wes.send(archiving(id, 1))
+    for tab in [discussing(wes, id, 1), own_conversation(ann)] {
+      wait(5s)
+      tab.close()
+    }
+
+    wes.send(restoring(id, 1))
+    expect unopened(ann) == 0 and wes.send(Server.conversations.waiting()).is_empty()
+  })
+}
+
 test "someone who is both is the reader in Your verdicts, and a writer in the report"
     with scenarios, test_tabs {
   play(() => {
