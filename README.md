@@ -3,7 +3,7 @@
 A help center where a rewrite names the complaints that it should cure, and later readers show whether it did.
 
 - **Readers** mark an article as helpful, or say why it failed. They can see what came of each complaint, and are asked whether the cure worked. They can withdraw a complaint, and answer a writer's message about one without giving their name.
-- **Writers** get the articles ranked by standing complaints. They rewrite one with its complaints beside it, and tick the reasons that they mean to cure. Those complaints are set aside, and a reason that comes back is flagged. They can also start a conversation with the reader of any complaint.
+- **Writers** get the articles ranked by standing complaints. They rewrite one with its complaints beside it, and tick the reasons that they mean to cure. Those complaints are set aside, and a reason that comes back is flagged. If a rewrite made things worse, they can go back to an earlier version, which sets aside the complaints that came since. They can also start a conversation with the reader of any complaint.
 - **Admins** give out the roles. Any admin can demote or disable another.
 
 NOTES.md has the rules in full.
@@ -11,6 +11,7 @@ NOTES.md has the rules in full.
 ## What the rules still allow
 
 - Any change to the title or the text other than spacing is enough for a tick, and no second writer has to approve. So a comma, a line break in place of a space, or an invisible character that isn't white space can set complaints aside. So can undoing the last rewrite.
+- Going back judges a complaint by its version's number, and not by that version's text. So it can set aside one about a later version that had the very text that's coming back. It also leaves a whole reason standing if one of its complaints is about the chosen version or an earlier one.
 - Whatever an earlier build saved still counts, even a tick on a change of spacing, or a writer's verdict on their own article.
 - A reader is an account, and anyone may join. So a writer can join again under other addresses, and praise their own cure.
 - "Held" takes five verdicts, and not five readers. One reader who rates five versions is enough.
@@ -47,6 +48,12 @@ Open http://127.0.0.1:8081, sign in, and press New article on the Ranking screen
 
 **A verdict** is accepted whenever those rules allow it, and is saved as it was sent, touching no other. The part that writers can see gains only the time, the current version and a number, which counts its version's verdicts as they first come (src/verdicts.stet). A withdrawal too is accepted whenever the rules allow it, if the complaint is as its reader saw it. Nobody is asked "Did it work?" once their list has a verdict on the cure or a later version. A rewrite that's accepted becomes the current version, with just the ticks and the note that were sent (src/writing.stet).
 
+**Going back** (src/going_back.stet):
+- The confirmation is sent just the reasons whose standing complaints are all about later versions, each with its true count. It's sent none if only spacing or the topic would change.
+- It adds one version, in its writer's name, with exactly the chosen version's content, its note, and just the ticks that the page sent. No other version, and no verdict or conversation, is touched.
+- A complaint about the chosen version or an earlier one still stands if it did, and no complaint stands that didn't.
+- It's accepted from a writer or an admin whenever the article is published, no version has been saved since the one that they name, the content would change, and the ticks break none of these rules. Otherwise it's refused, so the same request can't save a second version.
+
 **A message** that's accepted is saved as it was sent, in the conversation that it was meant for and no other, and is at most its 50th. A first message is only accepted if the complaint's reason and comment are as its writer saw them. A reply is accepted whenever there's a conversation with room, on a published article (src/conversations.stet, src/own_conversations.stet).
 
 **A withdrawn complaint** doesn't stand, isn't set aside, raises no flag and tests no cure. **Any other complaint** follows these (src/cures.stet):
@@ -65,7 +72,7 @@ Open http://127.0.0.1:8081, sign in, and press New article on the Ranking screen
 **No query about articles, verdicts or conversations says who gave someone else's verdict,** even by an order, a count or a refusal (src/privacy.stet):
 - The library, an article, the archive and a version's changes are the same whatever verdicts and conversations there are.
 - A reader's own list, their conversations, their count and the rating form are the same whatever other readers have said, or have been told.
-- The ranking, the report, the complaints, the editor and the writers' conversations are the same whichever readers the verdicts came from, and whatever those readers have opened.
+- The ranking, the report, the complaints, the editor, the confirmation for going back and the writers' conversations are the same whichever readers the verdicts came from, and whatever those readers have opened.
 
 ### Where the proofs stop
 - They trust Stet's store and its sign-in, and say nothing of a request that panics, or of how long one takes.
@@ -84,6 +91,8 @@ Each change is refused if it sets someone else's name and isn't an admin's. So i
 - Which changes are only spacing, on texts that are spaced at random.
 - That a valid article or rewrite is accepted, and its words are saved as they were sent.
 - The editor's counts and flags, the list of complaints, and what a reader is told became of theirs. They're compared with a separate model after every step, as the ranking is, and with figures that were worked out by hand.
+- That the page offers going back on the right versions, shows the reasons that it was sent, and sends those back as the ticks. The server doesn't remember a confirmation, so a writer who calls it directly can tick other reasons, within the rules above.
+- Which complaints offer "Conversation", and when a conversation shows how its complaint began.
 - That a valid first message is accepted, and that a conversation shows the saved messages under the right names.
 - Which conversations are listed or counted as unopened, and their order. The model checks those too.
 - That an earlier build's verdicts all get numbers, in a random order. src/old_store/ has a small store that such a build saved.
@@ -100,7 +109,7 @@ Each change is refused if it sets someone else's name and isn't an admin's. So i
 
 Start with src/state.stet, src/cures.stet and src/access.stet. The page starts in site/src/app.stet. proofs/found/ has the proofs that took a long search, which `stet prove` writes.
 
-No count is stored, so the ranking reads every verdict. With test/large.py's 200 articles and 3,000 verdicts, that took about 25 ms. A report's time grows with an article's verdicts times its versions. With 200 versions, five ticks on each rewrite and 100 verdicts on each version, the server took about 75 ms. test/large.py gives each query about such an article half a second. The Ranking screen's list of answers reads every conversation.
+No count is stored, so the ranking reads every verdict. With test/large.py's 200 articles and 3,000 verdicts, that took about 25 ms. A report's time grows with an article's verdicts times its versions. With 200 versions, five ticks on each rewrite and 100 verdicts on each version, the server took about 75 ms. test/large.py gives each query about such an article half a second. Going back on it took about 20 ms. The Ranking screen's list of answers reads every conversation.
 
 The page uses Stet's look, data_table, diff_view, combobox, dialog, menus, tabs and toasts. It leaves out panes, since the editor's columns have to stack on a phone, and tooltips and shortcuts, since its few controls are labeled. A reader's own verdicts, an article's versions, a conversation's messages and the answers that wait for a writer are lists and not data tables, since they're read in order. Stet has no part for Markdown here, so site/src/formatting.stet reads the little that an article needs.
 
