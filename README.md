@@ -34,40 +34,47 @@ Open http://127.0.0.1:8081, sign in, and press New article on the Ranking screen
 
 **Every change that the server can make** keeps these rules (src/state.stet):
 - A reader has at most one verdict per version. Only they can give, alter or withdraw it, and nobody can remove it. The one exception is that a verdict from an earlier build is given its number, which then never changes.
-- A verdict on a replaced version can't change except by being withdrawn, and a first one comes within 24 hours of the rewrite.
+- A verdict on a replaced version can't change except by being withdrawn. A new one on such a version is *late*, and is only taken within 24 hours of the rewrite.
 - Only a standing complaint is withdrawn, and its reason, its comment and its time stay.
 - Nobody gives, alters or withdraws a verdict on an article after saving any version of it, whatever their role.
 - Each verdict records which version was current when it came.
 - Only a writer or an admin changes an article, and a saved version and its ticks never change.
-- A rewrite changes something, and one with ticks changes the words of the title or the text. Telling words from spacing is only tested.
+- A rewrite changes something, and one with ticks changes the words of the title or the text.
 - An archived article isn't rated or rewritten, and takes no withdrawals or messages.
 - A conversation only ever gains a message at its end, and keeps the complaint that it began with.
-- A message is from a writer or an admin in their own name, or from the reader whose verdict has the conversation's number. A reader's is never the first.
+- A message is from a writer or an admin in their own name, or from the reader whose verdict the conversation is about. The reader never writes first.
 - No message changes a verdict, a version or an article, which are all that the figures depend on.
-- Only that reader can mark a conversation as opened by its reader, and only a writer or an admin as opened by the writers.
+- Only a conversation's reader can mark it as opened on their side, and only a writer or an admin on the writers' side.
 
-**A verdict** is accepted whenever those rules allow it, and is saved as it was sent, touching no other. The part that writers can see gains only the time, the current version and a number, which counts its version's verdicts as they first come (src/verdicts.stet). A withdrawal too is accepted whenever the rules allow it, if the complaint is as its reader saw it. Nobody is asked "Did it work?" once their list has a verdict on the cure or a later version. A rewrite that's accepted becomes the current version, with just the ticks and the note that were sent (src/writing.stet).
+**Verdicts and rewrites** (src/verdicts.stet, src/writing.stet):
+- A verdict is accepted whenever those rules allow it. It's saved as it was sent, and no other is touched.
+- The server adds only three things to what writers can see of it: the time, which version was current, and a number, given to a version's verdicts in the order that they first come.
+- A withdrawal is accepted whenever those rules allow it, if the complaint is as its reader saw it.
+- Nobody is asked "Did it work?" once their list has a verdict on the cure or a later version.
+- A rewrite that's accepted becomes the current version, with just the ticks and the note that were sent. That it has the words that were sent is only tested.
 
 **Going back** (src/going_back.stet):
-- The confirmation is sent just the reasons whose standing complaints are all about later versions, each with its true count. It's sent none if only spacing or the topic would change.
-- It adds one version, in its writer's name, with exactly the chosen version's content, its note, and just the ticks that the page sent. No other version, and no verdict or conversation, is touched.
-- A complaint about the chosen version or an earlier one still stands if it did, and no complaint stands that didn't.
-- It's accepted from a writer or an admin whenever the article is published, no version has been saved since the one that they name, the content would change, and the ticks break none of these rules. Otherwise it's refused, so the same request can't save a second version.
+- The server proposes just the reasons that have standing complaints, all of them about versions later than the chosen one. Each has its true count as the confirmation opens. It proposes none if only spacing or the topic would change.
+- It adds one version, in its writer's name, with exactly the chosen version's title, topic and text, the note "Back to version N", and just the ticks that the page sent. That those are the ones that the confirmation named is only tested. No other version, and no verdict or conversation, is touched.
+- It never sets aside a complaint about the chosen version or an earlier one, and never brings a complaint back.
+- It's refused if the caller isn't a writer or an admin, the article is archived, or the chosen version doesn't exist or is identical to the current one. It's also refused if another version has been saved meanwhile, so a retry can't save a second.
+- A tick is refused if it would set aside a complaint about the chosen version or an earlier one, or if only spacing or the topic would change. Any other request is accepted.
 
 **A message** that's accepted is saved as it was sent, in the conversation that it was meant for and no other, and is at most its 50th. A first message is only accepted if the complaint's reason and comment are as its writer saw them. A reply is accepted whenever there's a conversation with room, on a published article (src/conversations.stet, src/own_conversations.stet).
 
-**A withdrawn complaint** doesn't stand, isn't set aside, raises no flag and tests no cure. **Any other complaint** follows these (src/cures.stet):
+**A withdrawn complaint** doesn't stand, isn't set aside, raises no flag and tests no cure. **For any other complaint** (src/cures.stet):
 - It's set aside if, and only if, a rewrite that came after it ticks its reason. The first such rewrite gets the credit.
-- It counts as a failed cure if, and only if, its version was still current and its reason was ticked in that version or an earlier one. The latest of those gets the blame.
+- It counts as a failed cure if, and only if, its version was still current when it came, and its reason was ticked in that version or an earlier one. The latest of those gets the blame.
 - It raises a flag if, and only if, it's a failed cure that hasn't been set aside.
 - A rewrite that doesn't tick its reason can neither set it aside nor take down its flag.
 
 **The ranking and the report** are proved from the saved rows to the query's result (src/ranking.stet, src/report.stet). src/meaning.stet defines each figure without using the code that works it out.
 - The ranking has each published article once, and no other. The most standing complaints come first, and then the most flags.
 - An article's counts, flags and score are those of its own saved verdicts and ticks. It's in the clear just if it has had a verdict and no complaint stands, and not rated just if it has had none.
-- A saved complaint's reason shows in its article's row until it's withdrawn or a later version ticks it. A cure isn't flagged over complaints that are withdrawn, or are about older or replaced versions.
-- A report has each version once, newest first, with its score. For each tick, it has the true number of complaints set aside, of later verdicts, and of those that raised the reason again.
-- A cure is raised again as soon as one verdict raises it. Otherwise it's untested with no verdicts, too early to tell with one to four, and held with five or more.
+- A saved complaint's reason shows in its article's row until it's withdrawn or a version that's saved after it ticks that reason. A cure isn't flagged over complaints that are withdrawn, late, or about versions older than the cure.
+- A report has each version once, newest first, with its score. For each tick, it has the true number of complaints set aside, of verdicts that tested the cure, and of those that raised the reason again.
+- A verdict tests a cure if it's on that version or a later one, until the reason is ticked again, and isn't late or withdrawn. That's so even if a later version has undone the cure, as going back can.
+- A cure is "Raised again" as soon as one of those verdicts raises it. Otherwise it's "Untested" with none, "Too early to tell" with one to four, and "Held" with five or more.
 
 **No query about articles, verdicts or conversations says who gave someone else's verdict,** even by an order, a count or a refusal (src/privacy.stet):
 - The library, an article, the archive and a version's changes are the same whatever verdicts and conversations there are.
@@ -77,7 +84,8 @@ Open http://127.0.0.1:8081, sign in, and press New article on the Ranking screen
 ### Where the proofs stop
 - They trust Stet's store and its sign-in, and say nothing of a request that panics, or of how long one takes.
 - The rules are about this build's changes. Rows that were already saved aren't checked against them.
-- They end at a query's result, and don't cover the page that draws it.
+- They end at a query's result, and don't cover the page that draws, filters or sorts it.
+- Wherever a rule above speaks of words or spacing, the proof trusts the code that tells them apart, which is only tested.
 - They take each account for a different person, and take a reader's word for which version they read.
 - A new query isn't covered until it's added to src/privacy.stet.
 - Whoever runs the server can find who gave a verdict in its files or its log, and a comment, a message or its time may give someone away.
