@@ -38,3 +38,51 @@ Gaps that README.md already names:
 - Nothing stops a writer from joining under a second address and praising their own cure.
 - A reader who read version 1 in one tab and complained in a new one wasn't asked which they meant, and flagged version 2's cure.
 - A reader sent 49 messages in a row, and no writer could answer after that.
+
+## 2027-01-08, a second review, at 4f80046
+
+I found three more bugs, all in how an article's text is drawn. I found no wrong count or flag and no lost saved data. The code is the same as at the first review, so its two bugs are still open.
+
+### What I tried
+- **The built server:** 2,000 of the longest articles with 100,000 verdicts, and then a restart. No query that I timed took over 0.35 s. Also a store cut short, 60 races of two admins demoting each other, joining with an address that differs only in case, and searches in several scripts.
+- **Scenes:** drafts in two tabs and through a sign-out, publishing from Preview, two clashes in a row, and typing during a slow save. A session that ends, or a day that passes, under a half-typed complaint. A change behind the dialogs for withdrawing and archiving. Conversations in a hidden tab, odd addresses for the report, and "What version N changed" for 15 small edits.
+- **Chromium, on the built server:** HTML and control characters in a title, a slow reload after a rewrite, and ordinary text that looks like formatting, on a phone and a desktop.
+
+### Bugs
+
+**1. On a phone, a long number at the start of a line loses its first digits.**
+- Input: publish these lines, as text that's pasted from an email might have them. Read the article in a window 390 pixels wide.
+
+      If that fails, call the help desk on
+      5551234. They answer all day.
+      Your code is
+      48213. Type it in.
+
+- Right answer: `5551234.` and `48213.`. NOTES.md says "A step is shown with the number that was typed", and formatting.tests has "a number that ends a sentence on a new line is still shown".
+- What it did: it showed `1234.` and `8213.`, which look like whole numbers. The rest is off the left edge, and the page can't be scrolled to it. At 1,280 pixels both are whole, so a writer at a desk wouldn't notice.
+
+**2. A link whose address the page won't open still looks like a link, and its address is hidden.**
+- Input: publish `Open [the team drive](smb://files.example/team).` The addresses `\\files\team`, `ms-settings:network-wifi`, `printer.local:631` and `192.168.1.1:8080` are drawn the same way.
+- Right answer: refusing to open it is fair, but then the reader should see the address as text, or the writer should be told. As it is, nobody can follow the step.
+- What it did: it published with no warning, and drew "the team drive" blue and underlined, like a link that works. Pressing it did nothing, and the address was nowhere on the screen. Preview gave no warning either.
+
+**3. The report numbers steps differently from the article.**
+- Input: publish `1. Open`, `1. Pick` and `1. Save`, a line each. Under Versions, press "The first text".
+- Right answer: 1, 2, 3, as readers see. NOTES.md says that "a run of steps numbered 1 is counted up". The report is the only place to read a replaced version, and so to find what a complaint about its "step 3" meant.
+- What it did: it showed 1, 1, 1. "What version N changed" does the same.
+
+### For the owner to decide
+I saw each of these, and each could hurt someone, but the rules allow it or don't say.
+
+Not yet in README.md's "What the rules still allow":
+- **An admin can tell who joined in order to complain, however large the site is.** The People screen's query sends each account's id, whose first 14 hex digits are the moment that it joined, in microseconds. I read 14:29:27 from the newest reader's id, and the report's query gave 14:29:29 for their complaint. "Sign in to tell us" leads a visitor to do just that. README.md only warns of times "in a small team".
+- **A cure can read "Held" when it has helped nobody.** Version 2 ticked Outdated, and all five of its readers said "Didn't work".
+- **Asterisks in ordinary text are dropped.** `**** **** **** 1234` is shown as `** ** 1234`, `2 ** 3 ** 4` as `2 3 4`, and `**/*.log and **/*.tmp` as `/*.log and /*.tmp`. Preview does show this.
+- **A link to `www.example.com/help` stays on this site,** and leads to "There's nothing at this address."
+- **Punctuation spoils a search.** `password?` and `"reset your password"` found nothing, though an article says "Reset your password". The page then says that no article has those words.
+
+Gaps that README.md already names, and the first review didn't list:
+- Changing a bullet's `-` to `*` was enough for a tick, and put the article in the clear. Readers see the same page, and the report says "No changes".
+- One Unclear on version 1 kept five on version 2 standing, after going back to version 1.
+- Withdrawing one complaint about a replaced version turned "Raised again" into "Held".
+- The server's log has the caller's id and the time for each verdict, and the People screen's query turns an id into a name. So an admin who can read the log can name any reader.
