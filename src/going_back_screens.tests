@@ -141,6 +141,73 @@ test "the ticks that are saved are the ones that the confirmation named" with sc
   })
 }
 
+test "going back doesn't clear a fault that both texts have had" with scenarios, test_tabs {
+  play(() => {
+    (wes, ann, bo) = (writer("wes"), joined("ann"), joined("bo"))
+    id = published(wes, "Wi-Fi")
+    complain(ann, id, 1, :outdated)
+    rewritten(wes, id, [:outdated])
+    complain(bo, id, 2, :outdated)
+    complain(joined("cy"), id, 2, :unclear)
+    expect wes.send(Server.going_back.confirm(id, 1, 2, [:outdated])) fails e and e.kind is :invalid
+
+    tab = versions_tab(wes, id)
+    go_back(tab, 1, ["Unclear: 1 standing"])
+    expect standing_and_flags(wes, id) == (1, 1)
+    expect tab.texts(css(".stats .badge.danger")) == ["Outdated 1"]
+    expect bo.send(Server.verdicts.mine())[0].set_aside_by is none
+    expect ann.send(Server.verdicts.mine())[0].set_aside_by == 2
+  })
+}
+
+const wifi = Content { title: "Wi-Fi", topic: "Network", body: "Pick Office." }
+
+test "a complaint about a later version with the same words holds its reason back, unless withdrawn"
+    with scenarios, test_tabs {
+  second = each(Content { ..wifi, topic: "Office" }, Content { ..wifi, body: "Pick  Office." })
+  is_withdrawn = each(false, true)
+  play(() => {
+    (wes, ann) = (writer("wes"), joined("ann"))
+    id = wes.send(Server.writing.publish(wifi))
+    _ = wes.send(rewriting(id, wifi, second, []))
+    complain(ann, id, 2, :unclear)
+    rewritten(wes, id, [])
+    complain(joined("bo"), id, 3, :missing_step)
+    complain(joined("cy"), id, 3, :unclear)
+
+    if is_withdrawn {
+      ann.send(withdrawing(id, 2, :unclear))
+      go_back(versions_tab(wes, id), 1, ["Unclear: 1 standing", "Missing a step: 1 standing"])
+      expect standing_and_flags(wes, id) == (0, 0)
+    } else {
+      go_back(versions_tab(wes, id), 1, ["Missing a step: 1 standing"])
+      expect standing_and_flags(wes, id) == (2, 0)
+    }
+  })
+}
+
+test "going back is refused if its words gain a named complaint while the confirmation is open"
+    with scenarios, test_tabs {
+  play(() => {
+    wes = writer("wes")
+    id = wes.send(Server.writing.publish(wifi))
+    _ = wes.send(rewriting(id, wifi, Content { ..wifi, topic: "Office" }, []))
+    rewritten(wes, id, [])
+    complain(joined("bo"), id, 3, :unclear)
+    tab = versions_tab(wes, id)
+    open_confirmation(tab, 1)
+    expect_named(tab, ["Unclear: 1 standing"])
+    complain(joined("ann"), id, 2, :unclear)
+    confirm(tab)
+    expect ticks_by_version(wes, id).size == 3
+    expect tab.has_text(css("dialog"), "Please start again.")
+
+    tab.click("Cancel")
+    go_back(tab, 1, [])
+    expect ticks_by_version(wes, id).size == 4 and standing_and_flags(wes, id) == (2, 0)
+  })
+}
+
 test "the confirmation names several reasons, or says why a new topic has none"
     with scenarios, test_tabs {
   play(() => {
