@@ -24,9 +24,7 @@ export query plan(staff: Staff, db: State, id: Text, version: Int) -> Plan {
   claim if succeeds {
     every reason: Reason {
       (any it in result.ticks { it.reason == reason })
-        == (meaning.standing(db, id, reason) > 0
-          and meaning.came_after(db, id, version, reason)
-          and not meaning.has_current_words(db, id, version))
+        == (meaning.standing(db, id, reason) > 0 and meaning.may_tick(db, id, version, reason))
     }
   }
 
@@ -62,10 +60,7 @@ export mutation confirm(
     == (staff.role >= Role.writer.rank()
       and meaning.can_go_back(old db, id, version)
       and (old db).articles.row(id)?.latest == latest
-      and every reason in ticks {
-        meaning.came_after(old db, id, version, reason)
-          and not meaning.has_current_words(old db, id, version)
-      })
+      and every reason in ticks { meaning.may_tick(old db, id, version, reason) })
 
   // The new version is the current one, with the chosen content and just the ticks that were sent.
   claim if succeeds {
@@ -98,6 +93,13 @@ export mutation confirm(
           not meaning.stands(db, id, it, reason)
         }
       }
+    }
+  }
+
+  // What's published never claims to cure a complaint that its own words have had.
+  claim if succeeds and db.articles.row(id) is some(after) {
+    db.versions.row((id, after.latest)) is some(saved) and every reason in saved.cures {
+      not meaning.was_raised_against(old db, id, saved.content, reason)
     }
   }
 

@@ -193,6 +193,24 @@ pub spec fn came_after(db: State, id: Text, version: Int, reason: Reason) -> Boo
   every it in verdicts_on(db, id) { it.version > version or not stands(db, id, it, reason) }
 }
 
+// A reader has raised this reason against a version with these words, and hasn't withdrawn that.
+pub spec fn was_raised_against(db: State, id: Text, words: Content, reason: Reason) -> Bool {
+  any it in verdicts_on(db, id) {
+    it.answer == :failed(reason)
+      and not it.is_withdrawn
+      and db.versions.row((id, it.version)) is some(judged)
+      and judged.content.has_same_words(words)
+  }
+}
+
+// Going back to this version may tick the reason.
+pub spec fn may_tick(db: State, id: Text, version: Int, reason: Reason) -> Bool {
+  came_after(db, id, version, reason)
+    and not has_current_words(db, id, version)
+    and db.versions.row((id, version)) is some(chosen)
+    and not was_raised_against(db, id, chosen.content, reason)
+}
+
 // ## Conversations
 
 pub spec fn message_count(db: State, key: NumberedKey) -> Int {

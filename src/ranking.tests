@@ -170,11 +170,22 @@ fn Model.go_back(edit self, version: Int) -> List<(Reason, Int)>? {
   named = Reason.all.filter_map(reason => {
     slips = @pile.filter(slip => slip.reason == reason)
     came_since = slips.size > 0 and slips.all(slip => slip.version > version)
-    if came_since and sentences != 0 { some((reason, Int(slips.size))) } else { none }
+    may_tick = came_since and sentences != 0 and not @has_had(chosen, reason)
+    if may_tick { some((reason, Int(slips.size))) } else { none }
   })
 
   @rewrite(named.map(it => it.0), sentences: sentences, spaces: chosen.spaces - current.spaces)
   named
+}
+
+// Whether these words, however they were spaced, have had this complaint. A withdrawn one doesn't
+// count.
+fn Model.has_had(self, words: Wording, reason: Reason) -> Bool {
+  @rated.any((key, answer) => {
+    answer == reason
+      and @wordings[key.1 - 1].sentences == words.sentences
+      and not @withdrawn.any(slip => (slip.reader, slip.version) == key)
+  })
 }
 
 // Returns whether the verdict is accepted.
@@ -370,6 +381,26 @@ test "and it still agrees through a long history" with scenarios {
     if number % 25 == 0 { steps.push(:respace(Reason.all[..dice.below(2)])) }
     if number % 13 == 0 { steps.push(:go_back(1 + number % 2)) }
     if number % 30 == 0 { steps.push(:archive_and_restore) }
+  }
+
+  compare_with_model(steps)
+}
+
+// The same words come round again and again here, and get the same few complaints.
+test "and when writers keep going back" with scenarios {
+  set_time_limit(5m)
+  var dice = random.new(each(1, 2, 3, 4)), steps = List<Step>()
+  for _ in 0..8 {
+    for change in [Step.respace([]), :rewrite(Reason.all[..dice.below(4)])] {
+      steps.push(change)
+      for reader in 0..3 {
+        steps.push(:rate(reader, dice.below(2), Reason.all[dice.below(3)]))
+      }
+
+      steps.push(:withdraw(dice.below(3), dice.below(2)))
+    }
+
+    steps.push(:go_back(1 + dice.below(2)))
   }
 
   compare_with_model(steps)
