@@ -2,8 +2,7 @@
 
 ## Open questions about the spec
 
-- Should going back tick reasons when the chosen version differs from the current one only in spacing or the topic? The ticket would, but such a change must never set a complaint aside. For now the version is saved with no ticks, and the confirmation says why.
-- What if a late complaint about the chosen version, or an earlier one, comes while the confirmation is open, with a reason that it named? Saving that tick would set aside a complaint that the undone versions didn't bring. For now going back is refused, and a new confirmation leaves that reason out.
+None.
 
 ## Rules that must always hold
 
@@ -51,6 +50,7 @@
 - Only a writer or an admin can go back, and a retry saves one version, not two.
 - The ticks that are saved are the ones that the confirmation named.
 - It never sets aside a complaint about the chosen version or an earlier one, and never brings back one that was set aside.
+- It never claims to cure a complaint that its own title and text have had. So it doesn't tick a reason that a reader has raised against any version with that title and text, spacing apart. That complaint may be standing, late or set aside, but a withdrawn one doesn't count.
 
 ## Other rules that a user would notice
 - A replaced version takes first verdicts for another 24 hours. The page offers that only to people who had it open.
@@ -70,9 +70,10 @@
 - "Your verdicts" in the navigation counts the reader's conversations that have a writer's message that they haven't opened, and those come first in their list. The Ranking screen lists those that have a reader's message that no writer has opened, by the oldest such message. Both leave out archived articles.
 - A rewrite has to change something. One with ticks has to change the title or the text by more than spacing, or it's refused and its draft is kept. They're compared with the current version's after trimming each line, dropping blank lines, and counting each run of white space in a line as one space, no-break spaces included. A line is blank if the page would leave it out, as it does one with only zero-width spaces.
 - Under Versions in the report, each version but the current one has "Go back to this version", unless the article is archived. The version that it saves has the note "Back to version N".
-- Going back ticks each reason that has standing complaints, if all of those are about versions later than the chosen one. A late complaint is about the version that its reader had. The chosen version's own ticks aren't copied.
+- Going back ticks each reason that has standing complaints, if all of those are about versions later than the chosen one, and the chosen title and text have never had it. A late complaint is about the version that its reader had. The chosen version's own ticks aren't copied.
+- Going back over spacing or the topic alone saves with no ticks, and the confirmation says why.
 - The confirmation names those reasons with their standing counts as it opens, or says that there are none. A named reason is still ticked if its complaints are withdrawn meanwhile, and no other is added.
-- Going back is refused, with the reason, if the current version is identical to the chosen one, if the article is archived, or if another version has been saved since the confirmation opened.
+- Going back is refused, with the reason, if the current version is identical to the chosen one, if the article is archived, or if another version has been saved since the confirmation opened. It's also refused if a named reason has meanwhile gained a complaint about the chosen version, an earlier one, or any with its title and text. A new confirmation leaves that reason out.
 - A writer may tick a reason that nobody has raised yet. A later complaint with that reason is flagged like any other.
 - A cure is tested by each verdict that isn't late or withdrawn, on its version or a later one, until its reason is ticked again. It reads "Raised again" as soon as one of them raises it. Otherwise it's "Untested" with none, "Too early to tell" with one to four, and "Held" with five or more. Only "Held" looks like success.
 - An article that has never had a verdict, on any version, reads "Not rated yet". It's among the ranking's articles, but not among those in the clear.

@@ -3,7 +3,7 @@
 A help center where a rewrite names the complaints that it should cure, and later readers show whether it did.
 
 - **Readers** mark an article as helpful, or say why it failed. They can see what came of each complaint, and are asked whether the cure worked. They can withdraw a complaint, and answer a writer's message about one without giving their name.
-- **Writers** get the articles ranked by standing complaints. They rewrite one with its complaints beside it, and tick the reasons that they mean to cure. Those complaints are set aside, and a reason that comes back is flagged. If a rewrite made things worse, they can go back to an earlier version, which sets aside the complaints that came since. They can also start a conversation with the reader of any complaint.
+- **Writers** get the articles ranked by standing complaints. They rewrite one with its complaints beside it, and tick the reasons that they mean to cure. Those complaints are set aside, and a reason that comes back is flagged. If a rewrite made things worse, they can go back to an earlier version, which sets aside the complaints that came since, unless its words have had them too. They can also start a conversation with the reader of any complaint.
 - **Admins** give out the roles. Any admin can demote or disable another.
 
 NOTES.md has the rules in full.
@@ -11,7 +11,7 @@ NOTES.md has the rules in full.
 ## What the rules still allow
 
 - Any change to the title or the text other than spacing is enough for a tick, and no second writer has to approve. So a comma, a line break in place of a space, or an invisible character that isn't white space can set complaints aside. So can undoing the last rewrite.
-- Going back judges a complaint by its version's number, and not by that version's text. So it can set aside one about a later version that had the very text that's coming back. It also leaves a whole reason standing if one of its complaints is about the chosen version or an earlier one.
+- Going back leaves a whole reason standing if one of its standing complaints is about the chosen version or an earlier one, or if the chosen title and text have ever had it. A writer who pastes those words into the editor instead can tick any reason.
 - Whatever an earlier build saved still counts, even a tick on a change of spacing, or a writer's verdict on their own article.
 - A reader is an account, and anyone may join. So a writer can join again under other addresses, and praise their own cure.
 - "Held" takes five verdicts, and not five readers. One reader who rates five versions is enough.
@@ -54,11 +54,12 @@ Open http://127.0.0.1:8081, sign in, and press New article on the Ranking screen
 - A rewrite that's accepted becomes the current version, with just the ticks and the note that were sent. That it has the words that were sent is only tested.
 
 **Going back** (src/going_back.stet):
-- The server proposes just the reasons that have standing complaints, all of them about versions later than the chosen one. Each has its true count as the confirmation opens. It proposes none if only spacing or the topic would change.
+- The server proposes just the reasons that have standing complaints, all of them about versions later than the chosen one, and that the chosen title and text have never had. Each has its true count as the confirmation opens. It proposes none if only spacing or the topic would change.
 - It adds one version, in its writer's name, with exactly the chosen version's title, topic and text, the note "Back to version N", and just the ticks that the page sent. That those are the ones that the confirmation named is only tested. No other version, and no verdict or conversation, is touched.
 - It never sets aside a complaint about the chosen version or an earlier one, and never brings a complaint back.
+- It never ticks a reason that a reader has raised against any version with the same title and text, spacing apart, unless they withdrew it.
 - It's refused if the caller isn't a writer or an admin, the article is archived, or the chosen version doesn't exist or is identical to the current one. It's also refused if another version has been saved meanwhile, so a retry can't save a second.
-- A tick is refused if it would set aside a complaint about the chosen version or an earlier one, or if only spacing or the topic would change. Any other request is accepted.
+- A tick is refused if it would set aside a complaint about the chosen version or an earlier one, if the chosen title and text have had that complaint, or if only spacing or the topic would change. Any other request is accepted.
 
 **A message** that's accepted is saved as it was sent, in the conversation that it was meant for and no other, and is at most its 50th. A first message is only accepted if the complaint's reason and comment are as its writer saw them. A reply is accepted whenever there's a conversation with room, on a published article (src/conversations.stet, src/own_conversations.stet).
 
@@ -117,7 +118,7 @@ Each change is refused if it sets someone else's name and isn't an admin's. So i
 
 Start with src/state.stet, src/cures.stet and src/access.stet. The page starts in site/src/app.stet. proofs/found/ has the proofs that took a long search, which `stet prove` writes.
 
-No count is stored, so the ranking reads every verdict. With test/large.py's 200 articles and 3,000 verdicts, that took about 25 ms. A report's time grows with an article's verdicts times its versions. With 200 versions, five ticks on each rewrite and 100 verdicts on each version, the server took about 75 ms. test/large.py gives each query about such an article half a second. Going back on it took about 20 ms. The Ranking screen's list of answers reads every conversation.
+No count is stored, so the ranking reads every verdict. With test/large.py's 200 articles and 3,000 verdicts, that took about 25 ms. A report's time grows with an article's verdicts times its versions. With 200 versions, five ticks on each rewrite and 100 verdicts on each version, the server took about 75 ms. test/large.py gives each query about such an article half a second. Going back on it, which compares each version's words with the chosen one's, took about 25 ms. The Ranking screen's list of answers reads every conversation.
 
 The page uses Stet's look, data_table, diff_view, combobox, dialog, menus, tabs and toasts. It leaves out panes, since the editor's columns have to stack on a phone, and tooltips and shortcuts, since its few controls are labeled. A reader's own verdicts, an article's versions, a conversation's messages and the answers that wait for a writer are lists and not data tables, since they're read in order. Stet has no part for Markdown here, so site/src/formatting.stet reads the little that an article needs.
 

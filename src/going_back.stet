@@ -35,13 +35,15 @@ export query plan(staff: Staff, db: State, id: Text, version: Int) -> Plan {
 
   latest = access.published_article(db, id).latest
   current = db.version(id, latest).content
-  has_same_words = content_to_restore(db, id, version, current).has_same_words(current)
+  content = content_to_restore(db, id, version, current)
+  has_same_words = content.has_same_words(current)
   heard = access.feedback_on(db, staff, id)
+  known_faults = raised_against(db, id, heard, content)
   proof meaning_proofs.tallies_agree(db, id, heard)
   proof stands_up_to_agrees(db, id, heard, version)
 
   // A change of spacing or topic cures nothing, whichever way it goes.
-  ticks = if has_same_words { [] } else { brought_after(heard, version) }
+  ticks = if has_same_words { [] } else { brought_after(heard, version, known_faults) }
   Plan { version, latest, ticks, has_same_words }
 }
 
@@ -125,6 +127,15 @@ export mutation confirm(
     )
   }
 
+  known_faults = raised_against(db, id, heard, content)
+  if ticked.any(reason => known_faults.has(reason)) {
+    fail calls.invalid(
+      "Version {version}'s title and text have had one of those complaints too. Please start again."
+    )
+  }
+
+  prove every reason in ticks { ticked.has(reason) and not known_faults.has(reason) }
+  prove every reason in ticks { not meaning.was_raised_against(db, id, content, reason) }
   article.latest += 1
   restored = Version {
     content,
@@ -149,9 +160,62 @@ fn content_to_restore(db: State, id: Str, version: Int, current: Content) -> Con
   chosen.content
 }
 
-// The reasons whose standing complaints are all about later versions.
-fn brought_after(heard: Feedback, version: Int) -> List<Tally> {
-  heard.tallies().filter(tally => not stands_up_to(heard, version, tally.reason))
+// The reasons whose standing complaints are all about later versions, apart from `known_faults`.
+fn brought_after(heard: Feedback, version: Int, known_faults: [Reason]) -> List<Tally> {
+  claim result.all_distinct(it => it.reason)
+  claim every it in result { it == heard.tally(it.reason) }
+  claim every reason: Reason {
+    (any it in result { it.reason == reason })
+      == (heard.tally(reason).standing > 0
+        and not stands_up_to(heard, version, reason)
+        and not known_faults.has(reason))
+  }
+
+  heard.tallies().filter(tally => {
+    not stands_up_to(heard, version, tally.reason) and not known_faults.has(tally.reason)
+  })
+}
+
+// The reasons that readers have raised against any version with these words. A complaint counts
+// even if it's late or set aside, but not if it's withdrawn.
+fn raised_against(db: State, id: Str, heard: Feedback, words: Content) -> List<Reason> {
+  claim if meaning.is_feedback_on(db, id, heard) {
+    every reason: Reason {
+      result.has(reason) == meaning.was_raised_against(db, id, words, reason)
+    }
+  }
+
+  alike = versions_with(db, id, words)
+  Reason.all.filter(reason => heard.verdicts.any(it => {
+    it.answer == :failed(reason) and not it.is_withdrawn and alike.has(it.version)
+  }))
+}
+
+fn versions_with(db: State, id: Str, words: Content) -> List<Int> {
+  claim every number: Int {
+    result.has(number)
+      == (db.versions.row((id, number)) is some(saved) and saved.content.has_same_words(words))
+  }
+
+  history = db.versions.all().under(id).to_list()
+  alike = history.filter(row => row.1.content.has_same_words(words))
+  prove every row in alike {
+    identical(db.versions.row((id, row.0.1)), some(row.1)) and row.1.content.has_same_words(words)
+  }
+
+  prove every number: Int {
+    if db.versions.row((id, number)) is some(saved) {
+      any row in history { row.0.1 == number and identical(row.1, saved) }
+    }
+  }
+
+  prove every row in history {
+    if row.1.content.has_same_words(words) {
+      any it in alike { it.0.1 == row.0.1 }
+    }
+  }
+
+  alike.map(row => row.0.1)
 }
 
 // True if a complaint with this reason stands against this version or an earlier one.

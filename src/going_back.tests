@@ -62,7 +62,8 @@ test "a late complaint is about the version that its reader had" with scenarios 
   })
 }
 
-test "an earlier complaint that no longer stands doesn't hold its reason back" with scenarios {
+test "a complaint about other words that no longer stands doesn't hold its reason back"
+    with scenarios {
   play(() => {
     (wes, ann, bo) = (writer("wes"), joined("ann"), joined("bo"))
     id = published(wes, "Wi-Fi")
@@ -70,10 +71,28 @@ test "an earlier complaint that no longer stands doesn't hold its reason back" w
     complain(bo, id, 1, :unclear)
     bo.send(withdrawing(id, 1, :unclear))
     rewritten(wes, id, [:outdated])
-    complain(ann, id, 2, :outdated)
-    complain(bo, id, 2, :unclear)
-    expect gone_back(wes, id, 1) == [(Reason.outdated, 1), (Reason.unclear, 1)]
+    rewritten(wes, id, [])
+    complain(ann, id, 3, :outdated)
+    complain(bo, id, 3, :unclear)
+    expect gone_back(wes, id, 2) == [(Reason.outdated, 1), (Reason.unclear, 1)]
     expect standing_and_flags(wes, id) == (0, 0)
+  })
+}
+
+test "an earlier version's complaint holds its reason back if its title and text are the same"
+    with scenarios {
+  first = Content { title: "Wi-Fi", topic: "Network", body: "Pick Office." }
+  title = each("Wi-Fi", "WLAN")
+  play(() => {
+    (wes, ann) = (writer("wes"), joined("ann"))
+    id = wes.send(Server.writing.publish(first))
+    complain(ann, id, 1, :outdated)
+    rewritten(wes, id, [:outdated])
+    second = wes.send(Server.library.article(id)).content
+    _ = wes.send(rewriting(id, second, Content { ..first, title }, []))
+    rewritten(wes, id, [])
+    complain(ann, id, 4, :outdated)
+    expect gone_back(wes, id, 3) == if title == "WLAN" { [(Reason.outdated, 1)] } else { [] }
   })
 }
 

@@ -195,6 +195,7 @@ pub spec fn came_after(db: State, id: Text, version: Int, reason: Reason) -> Boo
 
 // A reader has raised this reason against a version with these words, and hasn't withdrawn that.
 pub spec fn was_raised_against(db: State, id: Text, words: Content, reason: Reason) -> Bool {
+  opaque
   any it in verdicts_on(db, id) {
     it.answer == :failed(reason)
       and not it.is_withdrawn

@@ -1,7 +1,7 @@
 #!/usr/bin/env python3
 """Fills the built server with the longest articles and comments, from several readers at once.
 Then it restarts the server, checks the ranking, and fills some conversations. Last, it times each
-query about articles that have long histories, and takes them back to their first versions."""
+query about articles that have long histories, and takes them back to earlier versions."""
 import http.client
 import json
 import os
@@ -141,30 +141,38 @@ def check_full_conversations(writer, readers, article):
     assert own["transcript"]["is_full"]
 
 
-def add_long_history(writer, readers, ticked):
-    """Each of 200 versions helps 50 readers, and gets 10 complaints for each reason. Those in
-    `ticked` tick every reason."""
-    article = writer.call("writing/publish", content=content(1))
+def rate(readers, article, version):
+    """The version helps 50 readers, and gets 10 complaints for each reason."""
     answers = ["helpful"] * 50 + [{"failed": reason} for reason in REASONS] * 10
 
     def give(reader, answer):
         reader.call("verdicts/give", article_id=article, version=version, answer=answer, comment="")
 
     with ThreadPoolExecutor(8) as pool:
-        for version in range(1, 201):
-            if version > 1:
-                rewrite(writer, article, version, REASONS if version in ticked else [])
-            list(pool.map(give, readers, answers))
+        list(pool.map(give, readers, answers))
+
+
+def add_long_history(writer, readers, ticked):
+    """Each of 200 versions is rated. Those in `ticked` tick every reason."""
+    article = writer.call("writing/publish", content=content(1))
+    for version in range(1, 201):
+        if version > 1:
+            rewrite(writer, article, version, REASONS if version in ticked else [])
+        rate(readers, article, version)
     return article
 
 
-def check_going_back(writer, article):
-    """All of its 49 standing complaints are about version 200."""
-    plan = writer.quick("going_back/plan", id=article, version=1)
-    assert [tick["standing"] for tick in plan["ticks"]] == [10, 10, 10, 10, 9]
+def check_going_back(writer, readers, article):
+    """Version 1 has had every complaint, so going back to it cures none. Version 201 has had none."""
+    assert writer.quick("going_back/plan", id=article, version=1)["ticks"] == []
+    rewrite(writer, article, 201, REASONS)
+    rewrite(writer, article, 202, [])
+    rate(readers, article, 202)
+    plan = writer.quick("going_back/plan", id=article, version=201)
+    assert [tick["standing"] for tick in plan["ticks"]] == [10] * 5
     repeated = REASONS * 2_000  # A caller may name a reason more than once.
-    writer.timed("going_back/confirm", id=article, version=1, latest=200, ticks=repeated)
-    assert writer.call("library/article", id=article)["content"] == content(1)
+    writer.timed("going_back/confirm", id=article, version=201, latest=202, ticks=repeated)
+    assert writer.call("library/article", id=article)["content"] == content(201)
     assert writer.call("report/overview", id=article)["summary"]["standing"] == 0
 
 
@@ -189,7 +197,7 @@ def check_long_history(writer, readers, ticked):
     said = {"article_id": article, "version": 200, "answer": {"failed": REASONS[-1]}, "comment": ""}
     readers[-1].timed("verdicts/withdraw", seen=said)
     assert writer.call("report/overview", id=article)["summary"]["standing"] == 49
-    check_going_back(writer, article)
+    check_going_back(writer, readers, article)
     cures = [cure for version in report["versions"] for cure in version["cures"]]
     return [(cure["set_aside"], cure["raised_again"], cure["verdicts"]) for cure in cures]
 
