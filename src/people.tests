@@ -1,6 +1,6 @@
 import tasks
 import test_tabs { css }
-import server/scenarios { TestClient, anonymous, checkpoint, stored_rows }
+import server/scenarios { TestClient, anonymous, checkpoint, move_clock, stored_rows }
 import ./account { joined, mailed_code, signed_in }
 import ./main { play }
 import ./people
@@ -63,6 +63,24 @@ test "an admin can disable another, even the first, but not themselves" with sce
     expect first.send(Server.people.list()) fails e and e.kind is :signed_out
     expect ann.send(Server.people.set_disabled(ann_id, true)) fails e and e.kind is :forbidden
   })
+}
+
+// What the admin is sent on a new server, once these two have joined this far apart.
+fn list_after_joining(first: Str, gap: Duration, second: Str) -> Text {
+  var body = ""
+  play(() => {
+    _ = joined(first)
+    move_clock(gap)
+    _ = joined(second)
+    body = signed_in("admin").post_call(Server.people.list()).body
+  })
+
+  body
+}
+
+test "the list of people doesn't say when anyone joined, or who was first" with scenarios {
+  sent = list_after_joining("ann", 24h, "bo")
+  expect sent.contains("ann@example.com") and sent == list_after_joining("bo", 168h, "ann")
 }
 
 // ## Withdrawing an invitation
