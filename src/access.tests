@@ -1,7 +1,7 @@
 import extra/data_table { Query }
 import server/access_test { Customer }
 import server/request_search
-import server/scenarios { Reply, TestClient, anonymous, move_clock }
+import server/scenarios { Reply, TestClient, anonymous, move_clock, wait }
 import server/two_worlds
 import ./account { joined, signed_in }
 import ./archive { archiving, restoring }
@@ -96,6 +96,33 @@ fn give_three_verdicts(id: Str, first: TestClient, second: TestClient, third: Te
   praise(first, id, 1)
   complain(second, id, 1, :unclear, comment: "Which one?")
   third.post_call(Server.verdicts.give(id, 1, :failed(:unclear), "Where is it?"))
+}
+
+test "nor when an account joined, or which joined first" with scenarios {
+  set_time_limit(5m)
+  two_worlds.run(play, worlds => {
+    (admin, wes) = (signed_in("admin"), writer("wes"))
+    id = published(wes, "Wi-Fi")
+    _ = worlds.secretly_either(
+      owner: anonymous(),
+      outsiders: [copy wes, copy admin],
+      () => join_in_turn("ann", 1h, "bo"),
+      () => join_in_turn("bo", 1m, "ann"),
+    )
+
+    _ = talk_and_withdraw(wes, signed_in("ann"), id)
+    rewritten(wes, id, [])
+    _ = gone_back(wes, id, 1)
+    wes.send(archiving(id, 3))
+    wes.send(restoring(id, 3))
+  })
+}
+
+fn join_in_turn(first: Str, gap: Duration, second: Str) -> Reply {
+  _ = joined(first)
+  wait(gap)
+  _ = joined(second)
+  anonymous().post_call(Server.account.sign_in("ann@example.com", "a-password"))
 }
 
 test "nor can they tell that two conversations share a reader" with scenarios {
