@@ -2,7 +2,7 @@
 
 ## Open questions about the spec
 
-None.
+- Does "nothing that an admin is sent tells when an account joined" cover their own account? Stet's sign-in gives each browser its own account's id, in a cookie and in headers, and that id holds the moment that it joined. The app can't change that. For now the rule covers everyone else's.
 
 ## Rules that must always hold
 
@@ -12,6 +12,7 @@ None.
 - A **writer** can also publish, rewrite, archive and restore any article, go back to an earlier version of it, see the ranking, the complaints and the earlier versions, and start a conversation on any complaint.
 - An **admin** can also invite people, give roles and disable accounts. A writer can't, so they can't shut out a critic.
 - Nobody is shown who gave someone else's verdict, not even an admin. Beyond what a reader types and when they act, nothing tells writers or admins who they are, or that two complaints share a reader.
+- Nothing that an admin is sent tells when anyone else's account joined, or which joined first, even by its order.
 
 ### Verdicts
 - Each reader has one verdict per version of an article: it helped, or one reason why it didn't.
@@ -83,4 +84,5 @@ None.
 - A title has up to 100 characters, a topic up to 40 and an article's text up to 10,000. Topics that differ only in case, or in how an accent was typed, are one topic.
 - A step is shown with the number that was typed, except that a run of steps numbered 1 is counted up.
 - A disabled reader's verdicts still count.
+- An admin's change goes to the account that has that address when it arrives, even if an invitation to it was withdrawn and sent again meanwhile.
 - An admin can withdraw an invitation until it's accepted. Its link then stops working, and its address is free again.

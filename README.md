@@ -20,6 +20,7 @@ NOTES.md has the rules in full.
 - A flag lasts through rewrites that don't tick its reason, even one that really mends the fault.
 - A verdict can change until its version is replaced, and a complaint can be withdrawn for as long as it stands. A flag or a cure's outcome changes with it. So a writer can talk a reader out of a fair complaint.
 - Writers see exactly when a complaint or a message came. In a small team, that may tell them who made it.
+- An admin who watches the list of people can still see a newcomer appear, and match them with a complaint that comes just after.
 - Either side can fill a conversation, and nobody can take back a message that's rude or gives its reader away.
 
 ## Starting it
@@ -110,6 +111,7 @@ Each change is refused if it sets someone else's name and isn't an admin's. So i
 - Titles, authors and notes in the writers' screens, and the order by title among ties.
 - That readers and visitors are refused the writers' routes, and that writers are refused the admins'.
 - That mutations' replies, and the queries about accounts, don't say who gave a verdict.
+- That no reply tells an admin or a writer when someone else joined, or who joined first. Two servers that differ only in that have to send them the same bytes.
 - Accounts: joining, roles, disabling, and sending or withdrawing an invitation.
 - The page, including drafts, formatting, and that a verdict goes to the version that was read. A tab knows only what it has shown itself, so someone who reads in one and rates in another isn't asked which version they mean.
 - Archiving and restoring, hiding an archived article from readers, search, races, lost replies and restarts.

@@ -1,9 +1,9 @@
 import extra/data_table { Query }
 import server/access_test { Customer }
 import server/request_search
-import server/scenarios { Reply, TestClient, anonymous, move_clock, wait }
+import server/scenarios { Reply, TestClient, anonymous, checkpoint, move_clock, wait }
 import server/two_worlds
-import ./account { joined, signed_in }
+import ./account { joined, mailed_code, post_join, signed_in }
 import ./archive { archiving, restoring }
 import ./conversations { answer, ask }
 import ./going_back { gone_back }
@@ -100,14 +100,19 @@ fn give_three_verdicts(id: Str, first: TestClient, second: TestClient, third: Te
 
 test "nor when an account joined, or which joined first" with scenarios {
   set_time_limit(5m)
-  two_worlds.run(play, worlds => {
+
+  // An outsider would sign in with the newcomer's password, and Stet tells a browser its own id.
+  two_worlds.run(play, except: ["POST /_calls/account/sign_in"], worlds => {
     (admin, wes) = (signed_in("admin"), writer("wes"))
     id = published(wes, "Wi-Fi")
+
+    // The outsiders try each code that the scene has used, so those are the same in both worlds.
+    (ann, bo) = (ready_to_join("ann"), ready_to_join("bo"))
     _ = worlds.secretly_either(
       owner: anonymous(),
       outsiders: [copy wes, copy admin],
-      () => join_in_turn("ann", 1h, "bo"),
-      () => join_in_turn("bo", 1m, "ann"),
+      () => join_in_turn(ann, 30m, bo),
+      () => join_in_turn(bo, 1m, ann),
     )
 
     _ = talk_and_withdraw(wes, signed_in("ann"), id)
@@ -118,11 +123,17 @@ test "nor when an account joined, or which joined first" with scenarios {
   })
 }
 
-fn join_in_turn(first: Str, gap: Duration, second: Str) -> Reply {
-  _ = joined(first)
+// Returns their name, and the code that they were mailed.
+fn ready_to_join(name: Str) -> (Text, Text) {
+  since = checkpoint()
+  _ = post_join(name, none)
+  (name, mailed_code(name, since))
+}
+
+fn join_in_turn(first: (Text, Text), gap: Duration, second: (Text, Text)) -> Reply {
+  expect post_join(first.0, first.1).status() == 200
   wait(gap)
-  _ = joined(second)
-  anonymous().post_call(Server.account.sign_in("ann@example.com", "a-password"))
+  post_join(second.0, second.1)
 }
 
 test "nor can they tell that two conversations share a reader" with scenarios {
@@ -200,7 +211,7 @@ const open_to_readers = [
 fn set_up_users(name: Str) -> Customer {
   (user, signed_out, admin) = (joined(name), joined("old-{name}"), signed_in("admin"))
   expect signed_out.post("/_calls/sign_out", "").status() == 204
-  (author, (leaver, leaver_id)) = (writer("writer-{name}"), invited("left-{name}", :writer))
+  (author, (leaver, leaver_email)) = (writer("writer-{name}"), invited("left-{name}", :writer))
   id = published(admin, "Wi-Fi")
   complain(user, id, 1, :unclear, comment: "{name} got lost")
   ask(admin, id, 0, "Where did {name} get lost?")
@@ -234,6 +245,6 @@ fn set_up_users(name: Str) -> Customer {
       (author, "/_calls/people/*"),
       (user, "/_calls/* except {open_to_readers.join(" ")}"),
     ],
-    leavers: [(leaver, admin.new_call(Server.people.set_disabled(leaver_id, true)))],
+    leavers: [(leaver, admin.new_call(Server.people.set_disabled(leaver_email, true)))],
   }
 }

@@ -115,10 +115,10 @@ test "a writer can write on a complaint that's withdrawn, set aside or late" wit
 
 test "a disabled reader's complaint takes a message like any other" with scenarios {
   play(() => {
-    (wes, (ann, ann_id)) = (writer("wes"), invited("ann"))
+    (wes, (ann, ann_email)) = (writer("wes"), invited("ann"))
     id = published(wes, "Wi-Fi")
     complain(ann, id, 1, :unclear)
-    signed_in("admin").send(Server.people.set_disabled(ann_id, true))
+    signed_in("admin").send(Server.people.set_disabled(ann_email, true))
     ask(wes, id, 0, "Hello")
     expect wes.send(Server.conversations.thread(id, 1, 1)).transcript?.messages.size == 1
   })

@@ -3,6 +3,10 @@
 //
 // Nothing here sets a password or an address, since whoever can do that can sign in as anyone, and
 // read what's private to them. People choose their own passwords, by a link that's mailed to them.
+//
+// Admins know an account by its address. Its id holds the moment that it joined, which would match
+// a newcomer with the complaint that they joined to make.
+import calls
 import fields
 import server/backend { After, Staff, Tx }
 import server/members
@@ -28,9 +32,8 @@ pub fn add_first_admin() {
 }
 
 pub data Person {
-  key id: Text,
+  key email: Text,
   name: Text,
-  email: Text,
   role: Role,
   is_invited: Bool,
   is_disabled: Bool,
@@ -41,15 +44,19 @@ pub Person is fields.Fields
 
 export query list(staff: Staff) -> List<Person> {
   access.check_admin(staff)
-  database.members().list().items.map(member => Person {
-    id: member.id,
-    name: account.name_of(database.state(), member.id),
+  in_order_of_joining = database.members().list().items
+  in_order_of_joining.sorted_by(member => member.name[..]).map(member => Person {
     email: member.name,
+    name: account.name_of(database.state(), member.id),
     role: roles.with_rank(member.role),
     is_invited: member.invited,
     is_disabled: member.disabled,
     may_change: member.id != staff.id,
   })
+}
+
+fn id_of(tx: Tx, email: Str) -> Text {
+  tx.members.by_name(email)?.id else fail calls.not_found("No account has that address.")
 }
 
 // Adds a member, and mails them a link. Until they've used it, inviting them again sends a new one.
@@ -78,14 +85,16 @@ Invitation is backend.Change {
 }
 
 // Removes someone who hasn't accepted, which ends their link and frees their address.
-export mutation withdraw(staff: Staff, edit db: State, edit tx: Tx, id: Text) {
+export mutation withdraw(staff: Staff, edit db: State, edit tx: Tx, email: Text) {
   access.check_admin(staff)
+  id = id_of(tx, email)
   members.withdraw_invitation(edit tx, id, members.as_staff(staff), database)
   db.names.remove(id)
 }
 
-export mutation set_role(staff: Staff, edit _db: State, edit tx: Tx, id: Text, role: Role) {
+export mutation set_role(staff: Staff, edit _db: State, edit tx: Tx, email: Text, role: Role) {
   access.check_admin(staff)
+  id = id_of(tx, email)
   members.set_role(edit tx, id, role.rank(), members.as_staff(staff), database)
 }
 
@@ -94,10 +103,11 @@ export mutation set_disabled(
   staff: Staff,
   edit _db: State,
   edit tx: Tx,
-  id: Text,
+  email: Text,
   is_disabled: Bool,
 ) {
   access.check_admin(staff)
+  id = id_of(tx, email)
   if is_disabled {
     members.disable(edit tx, id, members.as_staff(staff), database)
   } else {

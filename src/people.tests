@@ -1,23 +1,21 @@
 import tasks
-import test_tabs { css }
-import server/scenarios { TestClient, anonymous, checkpoint, move_clock, stored_rows }
+import test_tabs { BrowserTab, css }
+import server/scenarios {
+  TestClient, anonymous, checkpoint, kill, move_clock, start, stored_rows, wait,
+}
 import ./account { joined, mailed_code, signed_in }
 import ./main { play }
+import ./numbering { play_on_old_store }
 import ./people
 import ./reset
 import ./roles { Role }
 
-// Returns someone whom the admin has invited, and their account's id.
+// Returns someone whom the admin has invited, and their address.
 pub fn invited(name: Str, role: Role = :reader) -> (TestClient, Text) {
   (admin, since) = (signed_in("admin"), checkpoint())
   admin.send(Server.people.invite(name, "{name}@example.com", role))
   anonymous().send(Server.reset.set_password(mailed_code(name, since), "a-password"))
-  (signed_in(name), id_of(admin, name))
-}
-
-fn id_of(staff: TestClient, name: Str) -> Text {
-  everyone = staff.send(Server.people.list())
-  copy (everyone.first_where(it => it.email == "{name}@example.com") else panic("not listed")).id
+  (signed_in(name), "{name}@example.com")
 }
 
 test "an admin invites someone as a writer, demotes them, and disables them"
@@ -51,17 +49,18 @@ test "a writer can't list, invite, promote or shut out anyone" with scenarios {
     expect wes.send(Server.people.list()) fails e and e.kind is :forbidden
     expect wes.send(Server.people.set_role(critic, :writer)) fails e and e.kind is :forbidden
     for person in signed_in("admin").send(Server.people.list()) {
-      expect wes.send(Server.people.set_disabled(person.id, true)) fails e and e.kind is :forbidden
+      expect wes.send(Server.people.set_disabled(person.email, true)) fails e
+        and e.kind is :forbidden
     }
   })
 }
 
 test "an admin can disable another, even the first, but not themselves" with scenarios {
   play(() => {
-    ((ann, ann_id), first) = (invited("ann", :admin), signed_in("admin"))
-    ann.send(Server.people.set_disabled(id_of(ann, "admin"), true))
+    ((ann, ann_email), first) = (invited("ann", :admin), signed_in("admin"))
+    ann.send(Server.people.set_disabled("admin@example.com", true))
     expect first.send(Server.people.list()) fails e and e.kind is :signed_out
-    expect ann.send(Server.people.set_disabled(ann_id, true)) fails e and e.kind is :forbidden
+    expect ann.send(Server.people.set_disabled(ann_email, true)) fails e and e.kind is :forbidden
   })
 }
 
@@ -83,30 +82,65 @@ test "the list of people doesn't say when anyone joined, or who was first" with 
   expect sent.contains("ann@example.com") and sent == list_after_joining("bo", 168h, "ann")
 }
 
+test "an admin manages people after a restart, and those whom an earlier build saved"
+    with scenarios, test_tabs {
+  play_on_old_store(() => {
+    _ = joined("ann")
+    kill()
+    start([])
+    admin = signed_in("admin")
+    office = admin.open_tab("/people")
+    for name in ["ann", "reader1"] {
+      choose(office, name, "Make writer")
+      expect signed_in(name).send(Server.account.me())?.is_writer == true
+      choose(office, name, "Disable")
+      expect anonymous().send(Server.account.sign_in("{name}@example.com", "a-password")) fails _
+      choose(office, name, "Enable")
+      expect signed_in(name).send(Server.account.my_name()) == name
+    }
+
+    _ = invite_writer(admin, "cy")
+    choose(office, "cy", "Withdraw the invitation")
+    expect not admin.send(Server.people.list()).any(it => it.name == "cy")
+
+    expect office.is_disabled("Manage admin@example.com")
+    for own in ["admin@example.com", "ADMIN@example.com"] {
+      expect admin.send(Server.people.set_role(own, :reader)) fails e and e.kind is :forbidden
+      expect admin.send(Server.people.set_disabled(own, true)) fails e and e.kind is :forbidden
+    }
+  })
+}
+
+fn choose(office: BrowserTab, name: Str, item: Str) {
+  wait(5s)
+  office.click("Manage {name}@example.com")
+  office.click(item)
+}
+
 // ## Withdrawing an invitation
 
-// Invites someone who has yet to accept, and returns their account's id and the code in their link.
+// Invites someone who has yet to accept, and returns their address and the code in their link.
 pub fn invite_writer(admin: TestClient, name: Str) -> (Text, Text) {
   since = checkpoint()
   admin.send(Server.people.invite(name, "{name}@example.com", :writer))
-  (id_of(admin, name), mailed_code(name, since))
+  ("{name}@example.com", mailed_code(name, since))
 }
 
-fn has_saved_name(id: Str) -> Bool {
-  stored_rows().any(row => row.table == "names" and row.key.contains(id))
+fn has_saved_name(name: Str) -> Bool {
+  stored_rows().any(row => row.table == "names" and row.value.contains(name))
 }
 
 test "withdrawing an invitation ends its link and its role, and frees the address"
     with scenarios, test_tabs {
   play(() => {
     admin = signed_in("admin")
-    (id, code) = invite_writer(admin, "ann")
-    expect has_saved_name(id)
+    (email, code) = invite_writer(admin, "ann")
+    expect has_saved_name("ann")
     office = admin.open_tab("/people")
     expect office.texts(css("td .badge")) == ["admin", "writer", "invited"]
     office.click("Manage ann@example.com")
     office.click("Withdraw the invitation")
-    expect office.texts(css("td .badge")) == ["admin"] and not has_saved_name(id)
+    expect office.texts(css("td .badge")) == ["admin"] and not has_saved_name("ann")
 
     expect anonymous().send(Server.reset.set_password(code, "a-password")) fails e
       and e.code == "bad-link"
@@ -117,9 +151,9 @@ test "withdrawing an invitation ends its link and its role, and frees the addres
 test "a withdrawn link stays dead when its address is invited again" with scenarios {
   play(() => {
     admin = signed_in("admin")
-    (id, old_code) = invite_writer(admin, "ann")
-    admin.send(Server.people.withdraw(id))
-    expect admin.send(Server.people.withdraw(id)) fails e and e.kind is :not_found
+    (email, old_code) = invite_writer(admin, "ann")
+    admin.send(Server.people.withdraw(email))
+    expect admin.send(Server.people.withdraw(email)) fails e and e.kind is :not_found
 
     (_, new_code) = invite_writer(admin, "ann")
     expect anonymous().send(Server.reset.set_password(old_code, "a-password")) fails e
@@ -132,15 +166,15 @@ test "a withdrawn link stays dead when its address is invited again" with scenar
 test "only an admin withdraws an invitation, and only until it's accepted" with scenarios {
   play(() => {
     (admin, (wes, _), bo) = (signed_in("admin"), invited("wes", :writer), joined("bo"))
-    (id, code) = invite_writer(admin, "ann")
+    (email, code) = invite_writer(admin, "ann")
     for other in [wes, bo] {
-      expect other.send(Server.people.withdraw(id)) fails e and e.kind is :forbidden
+      expect other.send(Server.people.withdraw(email)) fails e and e.kind is :forbidden
     }
 
-    expect anonymous().send(Server.people.withdraw(id)) fails e and e.kind is :signed_out
+    expect anonymous().send(Server.people.withdraw(email)) fails e and e.kind is :signed_out
     anonymous().send(Server.reset.set_password(code, "a-password"))
     for name in ["ann", "bo"] {
-      expect admin.send(Server.people.withdraw(id_of(admin, name))) fails e and e.code == "in_use"
+      expect admin.send(Server.people.withdraw("{name}@example.com")) fails e and e.code == "in_use"
       expect signed_in(name).send(Server.account.my_name()) == name
     }
   })
@@ -149,14 +183,14 @@ test "only an admin withdraws an invitation, and only until it's accepted" with 
 test "if an invitation is accepted as it's withdrawn, just one of those succeeds" with scenarios {
   play(() => {
     admin = signed_in("admin")
-    (id, code) = invite_writer(admin, "ann")
+    (email, code) = invite_writer(admin, "ann")
     replies = simulate(only: [], () => tasks.map_index(2, i => match i {
       0 => anonymous().post_call(Server.reset.set_password(code, "a-password"))
-      else => admin.post_call(Server.people.withdraw(id))
+      else => admin.post_call(Server.people.withdraw(email))
     }))
 
     (is_accepted, is_withdrawn) = (replies[0].status() == 200, replies[1].status() == 200)
-    expect is_accepted != is_withdrawn and has_saved_name(id) == is_accepted
+    expect is_accepted != is_withdrawn and has_saved_name("ann") == is_accepted
     signing_in = anonymous().post_call(Server.account.sign_in("ann@example.com", "a-password"))
     expect (signing_in.status() == 200) == is_accepted
   })

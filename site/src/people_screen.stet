@@ -59,7 +59,7 @@ view PeopleTable(everyone: List<Person>) {
     data_table.column("role", "Role", filter: true),
     data_table.actions_column("Manage"),
   ]
-  live table = data_table.table(everyone, person => person.id, @columns, default_sort: "-role,name")
+  live table = data_table.table(everyone, person => person.email, @columns, default_sort: "-role,name")
 
   <DataTable table={@table} label="Accounts">
     view cell(person, field) {
@@ -88,15 +88,15 @@ view PersonMenu(person: Person) {
   >
     view label() { <Icon name={icons.ellipsis}/> }
     for role in Role.all.filter(it => it != person.role) key role {
-      <menus.MenuItem on.click={Server.people.set_role(person.id, role)}>
+      <menus.MenuItem on.click={Server.people.set_role(person.email, role)}>
         "Make {role.name}"
       </menus.MenuItem>
     }
-    <menus.MenuItem on.click={Server.people.set_disabled(person.id, not person.is_disabled)}>
+    <menus.MenuItem on.click={Server.people.set_disabled(person.email, not person.is_disabled)}>
       if person.is_disabled { "Enable" } else { "Disable" }
     </menus.MenuItem>
     if person.is_invited {
-      <menus.MenuItem on.click={Server.people.withdraw(person.id)}>
+      <menus.MenuItem on.click={Server.people.withdraw(person.email)}>
         "Withdraw the invitation"
       </menus.MenuItem>
     }
