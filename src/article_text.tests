@@ -72,6 +72,28 @@ test "a long number that starts a line is whole and on screen" with scenarios, t
   })
 }
 
+test "a list has room for its numbers, however long they are or become" with scenarios, test_tabs {
+  set_time_limit(2m)
+  longer_by_one = List.filled_by(9, i => 10.pow(i + 1)).flat_map(next => [next - 1, next])
+  (typed, shown) = each(
+    (copy longer_by_one, copy longer_by_one),
+    (List.filled(1_000, 1), List.filled_by(1_000, i => i + 1)),
+  )
+
+  play(() => {
+    wes = writer("wes")
+    steps = typed.map(number => "{number}. Go").join("\n")
+    id = published(wes, "Wi-Fi", body: "{steps}\n{"8".repeat(60)}. That's too long for a step.")
+    tab = wes.open_tab("/")
+    widths = number_widths(wes, tab)
+    tab.resize(320, 900)
+    for place in [Place.article, :preview] {
+      show(tab, id, place)
+      expect_whole(tab, shown, widths)
+    }
+  })
+}
+
 test "steps 1 to 12 line up as one list" with scenarios, test_tabs {
   play(() => {
     wes = writer("wes")
