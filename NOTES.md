@@ -82,7 +82,7 @@
 - Among articles with as many standing complaints, the one with more flags ranks first, and then they go by title.
 - An archived article is hidden from readers, takes no verdicts and isn't ranked. Restoring it brings its complaints and flags back. Nothing is ever deleted.
 - A title has up to 100 characters, a topic up to 40 and an article's text up to 10,000. Topics that differ only in case, or in how an accent was typed, are one topic.
-- A step is shown with the number that was typed, except that a run of steps numbered 1 is counted up.
+- A step is shown with the number that was typed, except that a run of steps numbered 1 is counted up. Every digit is on screen in a window of 320 pixels or more, in the article, in Preview and in the report.
 - A disabled reader's verdicts still count.
 - An admin's change goes to the account that has that address when it arrives, even if an invitation to it was withdrawn and sent again meanwhile.
 - An admin can withdraw an invitation until it's accepted. Its link then stops working, and its address is free again.

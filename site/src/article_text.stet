@@ -14,7 +14,10 @@ view Block(lines: [Line]) {
     :paragraph => <p><Spans spans={first.spans}/></p>
     :heading => <h2><Spans spans={first.spans}/></h2>
     :note => <p class="note"><Spans spans={first.spans}/></p>
-    :step(number) => <ol start={number}><Items lines={lines}/></ol>
+    :step(number) => {
+      last_number = Int(number) + lines.size - 1
+      <ol start={number} style.--digits={"{last_number}".size}><Items lines={lines}/></ol>
+    }
     :bullet => <ul><Items lines={lines}/></ul>
   }
 }
