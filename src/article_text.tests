@@ -105,3 +105,50 @@ test "steps 1 to 12 line up as one list" with scenarios, test_tabs {
     expect steps.size == 12 and steps.all(step => step.x == steps[0].x)
   })
 }
+
+// ## Links
+
+test "a link that the page won't open is plain text, with its address" with scenarios, test_tabs {
+  addresses: [Str] = [
+    "smb://files.example/team",
+    `\\files\team`,
+    "ms-settings:network-wifi",
+    "192.168.1.1:8080",
+    "javascript:alert(1)",
+  ]
+
+  play(() => {
+    wes = writer("wes")
+    body = addresses.map(address => "Open [the team drive]({address}).").join("\n")
+    (id, tab) = (published(wes, "Drives", body: body), wes.open_tab("/"))
+    for place in Place.all {
+      show(tab, id, place)
+      for address in addresses {
+        expect tab.has_text(css(drawn_text), "Open the team drive ({address}).")
+      }
+
+      expect tab.count(css(links)) == 0
+    }
+  })
+}
+
+test "a link that opens shows only its words" with scenarios, test_tabs {
+  addresses: [Str] = ["https://example.com/a_(b)", "mailto:help@example.com", "/verdicts"]
+  play(() => {
+    wes = writer("wes")
+    body = addresses.map(address => "Open [this]({address}).").join("\n")
+    (id, tab) = (published(wes, "Links", body: body), wes.open_tab("/"))
+    for place in Place.all {
+      show(tab, id, place)
+      expect tab.texts(css(links)) == ["this", "this", "this"]
+      for i, address in addresses {
+        expect not tab.has_text(css(drawn_text), address)
+        if place is :report { continue }  // Its links can't be pressed.
+        expect tab.attribute(css(".article-text p:nth-child({i + 1}) a"), "href") == address
+      }
+    }
+  })
+}
+
+const drawn_text = ".article-text, .history .card"
+const links = ".article-text a, .history .card [title]"
