@@ -95,6 +95,27 @@ test "a link and the text round it come out as they were typed" (
   }
 }
 
+test "a link either opens or shows its address as it was typed, and never runs a script" (
+  start: u8,
+  picks: List<u8>,
+) {
+  starts: [Str] = [
+    "https://", "mailto:", "/", "#", "//", "smb://", `\\`, "10.0.0.1:", "data:", "javascript:",
+    " JavaScript:", "java\tscript:", "\u{1}javascript:",
+  ]
+  pieces: [Str] = ["a", "é", ".", "/", ":", "@", " ", `\`, "**b**", "`c`", "(d)", "[e](/f)"]
+  address = "{starts[Int(start) % starts.size]}"
+    + picks.map(pick => pieces[Int(pick) % pieces.size]).join("")
+  [span] = parse_spans("[go]({address})") else panic("it's all one span")
+  if span.style is :link(target) {
+    expect span.text == "go" and safe_href(address) is not none
+    expect safe_href("{target}") == safe_href(address)
+    expect not address.lower_ascii().contains("script:")
+  } else {
+    expect span.text == "go ({address})" and safe_href(address) is none
+  }
+}
+
 test "marks that aren't closed stay as they were typed" {
   text = each("2 ** 3", "a ` b", "[x] (y)", "[x](y", "****")
   expect parse_spans(text) == [plain(text)]
