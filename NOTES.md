@@ -14,6 +14,9 @@
 - Nobody is shown who gave someone else's verdict, not even an admin. Beyond what a reader types and when they act, nothing tells writers or admins who they are, or that two complaints share a reader.
 - Nothing that an admin is sent tells when anyone else's account joined, or which joined first, even by its order.
 
+### Articles
+- No article's text can make a link run a script.
+
 ### Verdicts
 - Each reader has one verdict per version of an article: it helped, or one reason why it didn't.
 - Nobody can give, alter or remove a verdict for someone else.
@@ -83,6 +86,7 @@
 - An archived article is hidden from readers, takes no verdicts and isn't ranked. Restoring it brings its complaints and flags back. Nothing is ever deleted.
 - A title has up to 100 characters, a topic up to 40 and an article's text up to 10,000. Topics that differ only in case, or in how an accent was typed, are one topic.
 - A step is shown with the number that was typed, except that a run of steps numbered 1 is counted up. Every digit is on screen in a window of 320 pixels or more, in the article, in Preview and in the report.
+- A link opens if its address is on this site, or is a valid `http`, `https`, `mailto`, `tel` or `sms` one. Any other is plain text in the article, in Preview and in the report: its words, a space, and its address in parentheses, exactly as typed.
 - A disabled reader's verdicts still count.
 - An admin's change goes to the account that has that address when it arrives, even if an invitation to it was withdrawn and sent again meanwhile.
 - An admin can withdraw an invitation until it's accepted. Its link then stops working, and its address is free again.

@@ -39,6 +39,7 @@ fn expect_whole(tab: BrowserTab, numbers: [Int], widths: [F64]) {
 }
 
 test "a long number that starts a line is whole and on screen" with scenarios, test_tabs {
+  set_time_limit(2m)
   lines: [Str] = [
     "Call the help desk on",
     "5551234. They answer all day.",

@@ -45,7 +45,7 @@ test "a visitor reads an article, whose links can't run a script" with scenarios
     _ = published(writer("wes"), "Wi-Fi", body: body)
     tab = open_tab("/")
     tab.click("Wi-Fi")
-    expect tab.texts(css("article li")) == ["Press Go", "See this or that"]
+    expect tab.texts(css("article li")) == ["Press Go", "See this or that (javascript:go)"]
     expect tab.attribute(css("ol:last-child"), "start") == "2"
     expect tab.texts(css("article a[href]")) == ["this"]
     tab.visit("/articles/nothing")

@@ -7,4 +7,5 @@ ol { padding-inline-start: calc(1.75em + max(0, var(--digits) - 2) * 1.15ch) }
 li { padding-inline-start: 0.25em }
 li + li { margin-top: 0.4em }
 li::marker { color: var(--primary-text); font-weight: 650 }
+.as-typed { white-space: pre-wrap }
 .note { max-width: none; padding: 0.7em 1em; border-inline-start: 3px solid var(--primary); border-radius: 4px; background: var(--tint) }

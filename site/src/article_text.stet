@@ -32,7 +32,8 @@ view Spans(spans: [Span]) {
       :plain => "{span.text}"
       :bold => <strong>{span.text}</strong>
       :code => <code>{span.text}</code>
-      :link(address) => <a href={safe_href(address)}>{span.text}</a>
+      :link(address) => <a href={address}>{span.text}</a>
+      :as_typed => <span class="as-typed">{span.text}</span>
     }
   }
 }

@@ -1,6 +1,7 @@
 // Reads the little formatting that an article can have. Whatever isn't understood stays as text.
 
-pub type Style = plain | bold | code | link(address: Text)
+// A link that the page won't open is `as_typed`, and its text has its address after its words.
+pub type Style = plain | bold | code | link(address: Href) | as_typed
 pub data Span { style: Style, text: Text }
 
 // A step keeps the number that was typed, so a list can go on after a note.
@@ -87,7 +88,9 @@ fn styled_start(text: Str) -> (Span, Str)? {
 
   (label, after_label) = try bracketed(text, '[', ']')
   (address, rest) = try bracketed(after_label, '(', ')')
-  (Span { style: :link(address), text: label }, rest)
+  href =
+    safe_href(address) else return (Span { style: :as_typed, text: "{label} ({address})" }, rest)
+  (Span { style: :link(href), text: label }, rest)
 }
 
 fn enclosed(text: Str, opening: Str, closing: Str) -> (Str, Str)? {

@@ -1,5 +1,7 @@
 fn plain(text: Str) -> Span { Span { style: :plain, text } }
 
+fn link(address: Str) -> Style { :link(safe_href(address) else panic("it has to open")) }
+
 test "a line's first word says what kind it is" {
   kinds =
     parse("# Start\r\n\n 12. Open it\n- Or not\n> Careful\n-5 is cold\n1.5 GB").map(it => it.kind)
@@ -50,7 +52,7 @@ test "a line can have bold words, code and links" {
     plain(" "),
     Span { style: :code, text: "a**b" },
     plain(" "),
-    Span { style: :link("/x"), text: "here" },
+    Span { style: link("/x"), text: "here" },
     plain("é"),
   ]
 }
@@ -58,14 +60,14 @@ test "a line can have bold words, code and links" {
 test "a link's address can have parentheses" {
   expect parse_spans("(See [Terminal](/wiki/Terminal_(macOS)).)") == [
     plain("(See "),
-    Span { style: :link("/wiki/Terminal_(macOS)"), text: "Terminal" },
+    Span { style: link("/wiki/Terminal_(macOS)"), text: "Terminal" },
     plain(".)"),
   ]
 }
 
 test "a bracket that comes before a link isn't part of it" {
   expect parse_spans("Press Ctrl+[ or see [keys](/keys)")
-    == [plain("Press Ctrl+[ or see "), Span { style: :link("/keys"), text: "keys" }]
+    == [plain("Press Ctrl+[ or see "), Span { style: link("/keys"), text: "keys" }]
 }
 
 // Words in which each bracket that's opened is closed.
@@ -90,7 +92,7 @@ test "a link and the text round it come out as they were typed" (
   for before in surroundings {
     for after in surroundings {
       expect parse_spans("{before}[{label}]({address}){after}")
-        == [plain(before), Span { style: :link(address), text: label }, plain(after)]
+        == [plain(before), Span { style: link(address), text: label }, plain(after)]
     }
   }
 }
@@ -108,8 +110,7 @@ test "a link either opens or shows its address as it was typed, and never runs a
     + picks.map(pick => pieces[Int(pick) % pieces.size]).join("")
   [span] = parse_spans("[go]({address})") else panic("it's all one span")
   if span.style is :link(target) {
-    expect span.text == "go" and safe_href(address) is not none
-    expect safe_href("{target}") == safe_href(address)
+    expect span.text == "go" and safe_href(address) == target
     expect not address.lower_ascii().contains("script:")
   } else {
     expect span.text == "go ({address})" and safe_href(address) is none
@@ -125,7 +126,7 @@ test "no word is lost, however the marks are mixed" (picks: List<u8>) {
   pieces: [Str] = ["**", "*", "`", "[", "]", "(", ")", " ", "é"]
   text = picks.map(pick => pieces[Int(pick) % pieces.size]).join("")
   kept = parse_spans(text).map(span => {
-    if span.style is :link(address) { span.text + address } else { span.text }
+    if span.style is :link(address) { "{span.text}{address}" } else { span.text }
   })
 
   expect kept.join("").chars.list().count(c => c == 'é') == text.chars.list().count(c => c == 'é')

@@ -118,9 +118,9 @@ table paragraph_kind(kind: formatting.Kind) -> prose_diff.Kind {
 
 fn marks(style: formatting.Style) -> List<prose_diff.Mark> {
   match style {
-    :plain => []
+    :plain | :as_typed => []
     :bold => [:bold]
     :code => [:code]
-    :link(address) => [:link(address)]
+    :link(address) => [:link("{address}")]
   }
 }
