@@ -1,4 +1,4 @@
-import test_tabs { css, open_tab }
+import test_tabs { BrowserTab, css, open_tab }
 import server/scenarios { becomes_true, wait }
 import ./main { play }
 import ./writing { published, rewritten, writer }
@@ -27,6 +27,38 @@ test "the library is arranged by topic, and a search needs every word" with scen
     tab.type("Search the articles", "wait refunds")
     expect becomes_true(2s, () => tab.is_visible("No article has all of those words. Try fewer."))
   })
+}
+
+test "punctuation round a word doesn't spoil a search" with scenarios, test_tabs {
+  play(() => {
+    wes = writer("wes")
+    _ = published(
+      wes,
+      "Accounts",
+      topic: "Help",
+      body: "Reset your password here. Use C++ or e-mail.",
+    )
+    _ = published(wes, "Printers", topic: "Help", body: "Call the desk.")
+    tab = open_tab("/")
+    searches: [Str] = [
+      "password?",
+      "password ?",
+      `"reset your password"`,
+      "“password, reset!”",
+      "(e-mail)",
+      "C++",
+    ]
+
+    for search in searches { expect found(tab, search) == ["Accounts"] }
+    expect found(tab, "password? printer").is_empty()
+    expect found(tab, "?") == ["Accounts", "Printers"]
+  })
+}
+
+fn found(tab: BrowserTab, search: Str) -> List<Text> {
+  tab.type("Search the articles", search)
+  wait(2s)
+  tab.texts(css(".shelf a"))
 }
 
 test "topics are one if they differ only in case, or in how an accent was typed" with scenarios {
