@@ -55,6 +55,27 @@ test "punctuation round a word doesn't spoil a search" with scenarios, test_tabs
   })
 }
 
+// Each word has marks before it and after it, and may be empty. Marks inside a word count, and so
+// do any that aren't in the list.
+type Typed = List<(List<u8>, u8, List<u8>)> where it.size <= 3
+
+test "a search finds an article just if it has each word, whatever marks are round them" (
+  typed: Typed,
+) {
+  content = Content { title: "Accounts", topic: "Help", body: "Don't reset C++ at a.b or a café" }
+  present: [Str] = ["", "reset", "don't", "C++", "a.b", "CAFÉ", "help"]
+  absent: [Str] = ["printer", "re.set", "a,b", "reset+", "[help]", "-reset"]
+  words = present + absent
+  picked = typed.map(it => words[Int(it.1) % words.size])
+  search = List.filled_by(typed.size, i => "{marks(typed[i].0)}{picked[i]}{marks(typed[i].2)}")
+  expect matches(content, search.join(" ")) == picked.all(word => present.has(word))
+}
+
+fn marks(picks: [u8]) -> Text {
+  all: [Str] = [".", ",", ";", ":", "!", "?", "(", ")", "'", `"`, "‘", "’", "“", "”"]
+  picks[..min(picks.size, 4)].map(pick => all[Int(pick) % all.size]).join("")
+}
+
 fn found(tab: BrowserTab, search: Str) -> List<Text> {
   tab.type("Search the articles", search)
   wait(2s)
