@@ -3,6 +3,7 @@
 ## Open questions about the spec
 
 - Does "nothing that an admin is sent tells when an account joined" cover their own account? Stet's sign-in gives each browser its own account's id, in a cookie and in headers, and that id holds the moment that it joined. The app can't change that. For now the rule covers everyone else's.
+- Should the search boxes on the writers' and admins' tables ignore punctuation too? The ticket speaks only of the readers' search for articles, so for now they don't.
 
 ## Rules that must always hold
 
@@ -87,6 +88,7 @@
 - A title has up to 100 characters, a topic up to 40 and an article's text up to 10,000. Topics that differ only in case, or in how an accent was typed, are one topic.
 - A step is shown with the number that was typed, except that a run of steps numbered 1 is counted up. Every digit is on screen in a window of 320 pixels or more, in the article, in Preview and in the report.
 - A link opens if its address is on this site, or is a valid `http`, `https`, `mailto`, `tel` or `sms` one. Any other is plain text in the article, in Preview and in the report: its words, a space, and its address in parentheses, exactly as typed.
+- A search for articles ignores `. , ; : ! ? ( ) ' " ‘ ’ “ ”` at the start and the end of each word, and reads only its first 200 bytes. A word of nothing else is dropped, and a search with no word left lists every article. Quotes don't ask for a phrase.
 - A disabled reader's verdicts still count.
 - An admin's change goes to the account that has that address when it arrives, even if an invitation to it was withdrawn and sent again meanwhile.
 - An admin can withdraw an invitation until it's accepted. Its link then stops working, and its address is free again.

@@ -39,9 +39,12 @@ export query shelves(db: State, search: Text) -> List<Shelf> by anyone {
 // Anyone can search, so the work that one search can ask for is limited.
 const max_search_bytes = 200
 
+// These are ignored at each end of a word that's searched for. Folding makes curly quotes straight.
+const punctuation = ascii_set(`.,;:!?()'"`)
+
 fn matches(content: Content, search: Str) -> Bool {
   if search.is_blank() { return true }
   text = text_search.fold("{content.title} {content.topic} {content.body}")
   wanted = text_search.fold(search.first_bytes(max_search_bytes))
-  wanted.words().all(word => text.contains(word))
+  wanted.words().all(word => text.contains(word.trim_chars(punctuation)))
 }
