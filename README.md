@@ -111,8 +111,10 @@ Each change is refused if it sets someone else's name and isn't an admin's. So i
 - Titles, authors and notes in the writers' screens, and the order by title among ties.
 - That readers and visitors are refused the writers' routes, and that writers are refused the admins'.
 - That mutations' replies, and the queries about accounts, don't say who gave a verdict.
-- That no reply tells an admin or a writer when someone else joined, or who joined first. Two servers that differ only in that have to send them the same bytes.
+- That no reply tells an admin or a writer when someone else joined, or who joined first. Two servers that differ only in that have to send them the same bytes. Signing in does tell a browser its own account's id, which holds the moment that it joined.
 - Accounts: joining, roles, disabling, and sending or withdrawing an invitation.
+- That a link either opens or shows its address, and never runs a script. Which addresses open is left to Stet's `safe_href`.
+- That a step's number is on screen in a narrow window, as measured in Chromium.
 - The page, including drafts, formatting, and that a verdict goes to the version that was read. A tab knows only what it has shown itself, so someone who reads in one and rates in another isn't asked which version they mean.
 - Archiving and restoring, hiding an archived article from readers, search, races, lost replies and restarts.
 

@@ -136,6 +136,7 @@ export mutation confirm(
 
   prove every reason in ticks { ticked.has(reason) and not known_faults.has(reason) }
   prove every reason in ticks { not meaning.was_raised_against(db, id, content, reason) }
+
   article.latest += 1
   restored = Version {
     content,

@@ -59,7 +59,8 @@ view PeopleTable(everyone: List<Person>) {
     data_table.column("role", "Role", filter: true),
     data_table.actions_column("Manage"),
   ]
-  live table = data_table.table(everyone, person => person.email, @columns, default_sort: "-role,name")
+  live table =
+    data_table.table(everyone, person => person.email, @columns, default_sort: "-role,name")
 
   <DataTable table={@table} label="Accounts">
     view cell(person, field) {
