@@ -1,10 +1,5 @@
 # Notes
 
-## Open questions about the spec
-
-- Does "nothing that an admin is sent tells when an account joined" cover their own account? Stet's sign-in gives each browser its own account's id, in a cookie and in headers, and that id holds the moment that it joined. The app can't change that. For now the rule covers everyone else's.
-- Should the search boxes on the writers' and admins' tables ignore punctuation too? The ticket speaks only of the readers' search for articles, so for now they don't.
-
 ## Rules that must always hold
 
 ### Who may see and do what
@@ -13,7 +8,7 @@
 - A **writer** can also publish, rewrite, archive and restore any article, go back to an earlier version of it, see the ranking, the complaints and the earlier versions, and start a conversation on any complaint.
 - An **admin** can also invite people, give roles and disable accounts. A writer can't, so they can't shut out a critic.
 - Nobody is shown who gave someone else's verdict, not even an admin. Beyond what a reader types and when they act, nothing tells writers or admins who they are, or that two complaints share a reader.
-- Nothing that an admin is sent tells when anyone else's account joined, or which joined first, even by its order.
+- Nothing that an admin is sent tells when anyone else's account joined, or which joined first, even by its order. Their own account isn't covered.
 
 ### Articles
 - No article's text can make a link run a script.
@@ -85,10 +80,10 @@
 - An unpublished article or rewrite stays on its writer's device, with its ticks and its note, until they cancel or discard it.
 - Among articles with as many standing complaints, the one with more flags ranks first, and then they go by title.
 - An archived article is hidden from readers, takes no verdicts and isn't ranked. Restoring it brings its complaints and flags back. Nothing is ever deleted.
-- A title has up to 100 characters, a topic up to 40 and an article's text up to 10,000. Topics that differ only in case, or in how an accent was typed, are one topic.
-- A step is shown with the number that was typed, except that a run of steps numbered 1 is counted up. Every digit is on screen in a window of 320 pixels or more, in the article, in Preview and in the report.
+- A title has up to 100 characters, a topic up to 40 and an article's text up to 10,000. In the library, topics that differ only in case, or in how an accent was typed, are one topic. The ranking's filter offers each spelling separately.
+- A step is shown with the number that was typed. The article and Preview count up a run of steps numbered 1, and the report doesn't. The report doesn't count a step's new number as a change. Every digit is on screen in a window of 320 pixels or more, in the article, in Preview and in the report.
 - A link opens if its address is on this site, or is a valid `http`, `https`, `mailto`, `tel` or `sms` one. Any other is plain text in the article, in Preview and in the report: its words, a space, and its address in parentheses, exactly as typed.
-- A search for articles ignores `. , ; : ! ? ( ) ' " ‘ ’ “ ”` at the start and the end of each word, and reads only its first 200 bytes. A word of nothing else is dropped, and a search with no word left lists every article. Quotes don't ask for a phrase.
+- Only the readers' search for articles, and no table's, ignores `. , ; : ! ? ( ) ' " ‘ ’ “ ”` at the start and the end of each word, and reads only its first 200 bytes. A word of nothing else is dropped, and a search with no word left lists every article. Quotes don't ask for a phrase.
 - A disabled reader's verdicts still count.
 - An admin's change goes to the account that has that address when it arrives, even if an invitation to it was withdrawn and sent again meanwhile.
 - An admin can withdraw an invitation until it's accepted. Its link then stops working, and its address is free again.
