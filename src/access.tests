@@ -3,16 +3,16 @@ import server/access_test { Customer }
 import server/request_search
 import server/scenarios { Reply, TestClient, anonymous, checkpoint, move_clock, wait }
 import server/two_worlds
-import ./account { joined, mailed_code, post_join, signed_in }
-import ./archive { archiving, restoring }
-import ./conversations { answer, ask }
-import ./going_back { gone_back }
+import ./complaints
+import ./conversations
+import ./helpers {
+  answer, archiving, ask, complain, gone_back, invite_writer, invited, joined, mailed_code,
+  post_join, praise, published, restoring, rewritten, signed_in, withdrawing, writer,
+}
 import ./main { play }
 import ./own_conversations
-import ./people { invite_writer, invited }
-import ./verdicts { complain, praise, withdrawing }
-import ./writing { published, rewritten, writer }
-import ./complaints
+import ./people
+import ./verdicts
 
 // This fails if a user can see or change what's another's, or use what's only for staff. It finds
 // each export by itself.

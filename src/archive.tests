@@ -1,11 +1,9 @@
-import calls
 import test_tabs { css }
 import server/scenarios { wait }
 import ./help_center
+import ./helpers { archiving, praise, rewriting }
 import ./main { play }
 import ./state { Content }
-import ./verdicts { praise }
-import ./writing { rewriting }
 
 test "an archived article leaves the ranking, and comes back with its complaints"
     with scenarios, test_tabs {
@@ -50,12 +48,4 @@ test "archiving takes a writer who has seen the latest version" with scenarios {
     expect center.ann.send(archiving(center.vpn, 3)) fails e and e.kind is :forbidden
     expect center.wes.send(archiving(center.vpn, 2)) fails e and e.code == "changed_elsewhere"
   })
-}
-
-pub fn archiving(id: Str, version: Int) -> calls.ExportCall<()> {
-  Server.archive.set_archived(Seen.of(Edition { id, version, is_archived: false }), true)
-}
-
-pub fn restoring(id: Str, version: Int) -> calls.ExportCall<()> {
-  Server.archive.set_archived(Seen.of(Edition { id, version, is_archived: true }), false)
 }

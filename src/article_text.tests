@@ -1,8 +1,8 @@
 // How an article's text is drawn: in the article, in Preview and in the report.
 import test_tabs { BrowserTab, css }
 import server/scenarios { TestClient }
+import ./helpers { published, writer }
 import ./main { play }
-import ./writing { published, writer }
 
 type Place = article | preview | report
 

@@ -1,40 +1,13 @@
 // Conversations, through the page.
 import test_tabs { BrowserTab, css }
-import server/scenarios { TestClient, wait }
-import ./account { joined, signed_in }
-import ./archive { archiving }
-import ./conversations { answer, ask, heard_by }
-import ./main { play }
-import ./numbering { play_on_old_store }
+import server/scenarios { wait }
+import ./helpers {
+  answer, archiving, ask, complain, discussing, heard_by, joined, own_conversation, praise,
+  published, rewritten, send_by_form, shown_messages, signed_in, standing_and_flags,
+  withdraw_by_form, withdrawing, writer,
+}
+import ./main { play, play_on_old_store }
 import ./ranking
-import ./verdicts { complain, praise, withdrawing }
-import ./withdrawals { standing_and_flags, withdraw_by_form }
-import ./writing { published, rewritten, writer }
-
-// Goes from the report to one of its complaints. The first row has the newest.
-pub fn discussing(staff: TestClient, id: Str, row: Int) -> BrowserTab {
-  tab = staff.open_tab("/ranking/{id}")
-  tab.click(css("tbody tr:nth-child({row}) a"))
-  tab
-}
-
-pub fn own_conversation(reader: TestClient) -> BrowserTab {
-  tab = reader.open_tab("/verdicts")
-  tab.click(css("li a.button[href^='/verdicts']"))
-  tab
-}
-
-pub fn send_by_form(tab: BrowserTab, text: Str) {
-  tab.type("Your message", text)
-  tab.click("Send")
-  wait(5s)
-}
-
-pub fn shown_messages(tab: BrowserTab) -> List<Text> {
-  (senders, texts) = (tab.texts(css(".messages b")), tab.texts(css(".messages p")))
-  expect tab.count(css(".messages time")) == texts.size
-  List.filled_by(texts.size, i => "{senders[i]}: {texts[i]}")
-}
 
 test "a message reaches the complaint that its writer chose, however the others change"
     with scenarios, test_tabs {

@@ -1,42 +1,16 @@
 import json
 import tasks
-import server/scenarios { TestClient, anonymous, checkpoint, wait }
+import server/scenarios { anonymous, checkpoint, wait }
 import ../share/reasons { Reason }
-import ./account { joined, signed_in }
-import ./archive { archiving, restoring }
+import ./helpers {
+  answer, archiving, ask, complain, complaints_on, heard_by, invited, joined, praise, published,
+  restoring, rewritten, signed_in, starting, withdrawing, writer,
+}
 import ./main { play }
-import ./numbering { complaints_on }
 import ./own_conversations
-import ./people { invited }
+import ./people
 import ./report
-import ./verdicts { complain, praise, withdrawing }
-import ./writing { published, rewritten, writer }
-
-// The first message on a complaint, from a writer who saw it like this.
-pub fn starting(id: Str, seen: ListedComplaint, text: Str) -> calls.ExportCall<()> {
-  grounds = Grounds { reason: seen.reason, comment: seen.comment }
-  subject = Subject { id, version: seen.version, number: seen.number, grounds }
-  Server.conversations.start(Seen.of(subject), text)
-}
-
-// Starts a conversation on one of the article's complaints, which count from the oldest.
-pub fn ask(staff: TestClient, id: Str, position: Int, text: Str) {
-  staff.send(starting(id, complaints_on(staff, id)[position], text))
-}
-
-pub fn answer(reader: TestClient, id: Str, version: Int, text: Str) {
-  reader.send(Server.own_conversations.reply(id, version, text))
-}
-
-// Is empty if they have no conversation about that version.
-pub fn heard_by(reader: TestClient, id: Str, version: Int) -> List<Text> {
-  own = reader.send(Server.own_conversations.thread(id, version)) catch refusal {
-    expect refusal.kind is :not_found
-    return []
-  }
-
-  own.transcript.messages.map(it => "{it.writer else "The reader"}: {it.text}")
-}
+import ./verdicts
 
 test "only writers, admins and its own reader can read or add to a conversation" with scenarios {
   play(() => {

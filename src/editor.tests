@@ -2,12 +2,10 @@
 import test_tabs { BrowserTab, css }
 import server/scenarios { wait }
 import ../share/reasons { Reason }
-import ./account { joined }
 import ./help_center
+import ./helpers { complain, joined, only_spacing, published, rewritten, writer }
 import ./main { play }
 import ./report
-import ./verdicts { complain }
-import ./writing { only_spacing, published, rewritten, writer }
 
 test "a writer previews an article, mends a mistake and publishes it" with scenarios, test_tabs {
   play(() => {

@@ -1,31 +1,13 @@
 import tasks
 import server/scenarios { TestClient, anonymous }
-import ./account { joined, signed_in }
-import ./archive { archiving }
-import ./conversations { answer, ask, heard_by }
+import ./helpers {
+  answer, answers_of, archiving, ask, complain, confirming, gone_back, heard_by, joined, published,
+  rewriting, rewritten, signed_in, standing_and_flags, ticks_by_version, withdrawing, writer,
+}
 import ./library
 import ./main { play }
 import ./report
-import ./verdicts { answers_of, complain, withdrawing }
-import ./withdrawals { standing_and_flags }
-import ./writing { published, rewriting, rewritten, writer }
-
-pub fn confirming(id: Str, shown: Plan) -> calls.ExportCall<()> {
-  Server.going_back.confirm(id, shown.version, shown.latest, shown.ticks.map(it => it.reason))
-}
-
-// Returns the reasons that the plan named, with their standing counts.
-pub fn gone_back(staff: TestClient, id: Str, version: Int) -> List<(Reason, Int)> {
-  shown = staff.send(Server.going_back.plan(id, version))
-  staff.send(confirming(id, shown))
-  shown.ticks.map(it => (it.reason, it.standing))
-}
-
-// Each version's ticks, oldest first.
-pub fn ticks_by_version(staff: TestClient, id: Str) -> List<List<Reason>> {
-  newest_first = staff.send(Server.report.overview(id)).versions
-  newest_first.reversed().map(version => version.cures.map(it => it.reason))
-}
+import ./writing
 
 test "going back keeps every earlier version, verdict and conversation" with scenarios {
   play(() => {

@@ -1,15 +1,16 @@
 // Going back to an earlier version, through the page.
 import test_tabs { BrowserTab, css }
 import server/scenarios { TestClient, anonymous, becomes_true, kill, start, wait }
-import ./account { joined, signed_in }
-import ./archive { archiving, restoring }
-import ./going_back { ticks_by_version }
+import ./going_back
+import ./helpers {
+  archiving, complain, joined, praise, published, restoring, rewriting, rewritten, signed_in,
+  standing_and_flags, ticks_by_version, withdrawing, writer,
+}
 import ./library
 import ./main { play }
 import ./state { Content }
-import ./verdicts { complain, praise, withdrawing }
-import ./withdrawals { standing_and_flags }
-import ./writing { published, rewriting, rewritten, writer }
+import ./verdicts
+import ./writing
 
 fn versions_tab(staff: TestClient, id: Str) -> BrowserTab {
   staff.open_tab("/ranking/{id}?tab=versions")

@@ -1,8 +1,6 @@
 // A small help center with some history, for the scenes that read figures off the writers' screens.
 import server/scenarios { TestClient, wait }
-import ./account { joined }
-import ./verdicts { complain, praise }
-import ./writing { published, rewritten, writer }
+import ./helpers { complain, joined, praise, published, rewritten, writer }
 
 pub data HelpCenter { wes: TestClient, ann: TestClient, vpn: Text }
 

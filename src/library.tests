@@ -1,7 +1,7 @@
 import test_tabs { BrowserTab, css, open_tab }
 import server/scenarios { becomes_true, wait }
+import ./helpers { published, rewritten, writer }
 import ./main { play }
-import ./writing { published, rewritten, writer }
 
 test "a new server shows a visitor an empty library" with scenarios, test_tabs {
   play(() => {

@@ -6,20 +6,21 @@ import random
 import extra/data_table { Query }
 import server/scenarios { TestClient }
 import ../share/reasons { Reason }
-import ./account { joined, signed_in }
-import ./archive { archiving, restoring }
 import ./complaints
-import ./conversations { heard_by }
+import ./conversations
 import ./feedback { CureOutcome }
-import ./going_back { gone_back }
+import ./helpers {
+  archiving, complain, gone_back, heard_by, joined, praise, published, restoring, rewriting,
+  rewritten, signed_in, withdrawing, writer,
+}
 import ./library
 import ./main { play }
 import ./own_conversations
 import ./ranking { RankedArticle }
 import ./report
 import ./state { Answer, Content, Grounds }
-import ./verdicts { complain, praise, withdrawing }
-import ./writing { published, rewriting, rewritten, writer }
+import ./verdicts
+import ./writing
 
 // ## The model
 

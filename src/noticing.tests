@@ -1,15 +1,14 @@
 // How each side learns that the other has written.
 import test_tabs { BrowserTab, css }
 import server/scenarios { TestClient, kill, start, wait }
-import ./account { joined }
-import ./archive { archiving, restoring }
-import ./conversation_screens { discussing, own_conversation, send_by_form, shown_messages }
-import ./conversations { answer, ask }
+import ./conversations
+import ./helpers {
+  answer, archiving, ask, complain, discussing, joined, own_conversation, praise, published,
+  restoring, rewritten, send_by_form, shown_messages, standing_and_flags, withdraw_by_form,
+  withdrawing, writer,
+}
 import ./main { play }
 import ./own_conversations
-import ./verdicts { complain, praise, withdrawing }
-import ./withdrawals { standing_and_flags, withdraw_by_form }
-import ./writing { published, rewritten, writer }
 
 fn navigation_count(tab: BrowserTab) -> List<Text> {
   wait(5s)

@@ -1,32 +1,10 @@
-import extra/data_table { Query }
-import server/scenarios { TestClient, kill, move_clock, start }
-import ./account { joined, signed_in }
+import server/scenarios { kill, start }
 import ./archive
-import ./complaints { ListedComplaint }
-import ./main { play, play_on }
+import ./helpers {
+  complain, complaints_on, joined, praise, published, signed_in, withdrawing, writer,
+}
+import ./main { play, play_on_old_store }
 import ./ranking
-import ./verdicts { complain, praise, withdrawing }
-import ./writing { published, writer }
-
-// A scene saved this store on the last build whose verdicts had no numbers. It has the writers wes
-// and win, the readers reader1 to reader12, and two articles.
-// - Wi-Fi: each reader in turn found version 1 unclear, with "Comment 1" to "Comment 12".
-// - Fax, which is archived: three readers said at the same moment that version 1 was outdated, one
-//   that it helped, and win that it was unclear. Then win ticked that, and reader1 raised it again.
-const old_store = embed "old_store/"
-
-pub fn play_on_old_store(scene: fn()) {
-  paths = old_store.map(file => "data/{file.0}")
-  play_on(List.filled_by(paths.size, i => (paths[i][..], old_store[i].1[..])), () => {
-    move_clock(48h)  // Each scene sends the same idempotency keys, so the old ones have to expire.
-    scene()
-  })
-}
-
-// Gives the oldest first.
-pub fn complaints_on(staff: TestClient, id: Str) -> List<ListedComplaint> {
-  staff.send(Server.complaints.list(id, Query { sort: "given_at" })).rows
-}
 
 test "an old store's verdicts are numbered once, and not in their readers' order" with scenarios {
   play_on_old_store(() => {

@@ -1,22 +1,10 @@
 import tasks
 import test_tabs { BrowserTab, css }
-import server/scenarios {
-  TestClient, anonymous, checkpoint, kill, move_clock, start, stored_rows, wait,
-}
-import ./account { joined, mailed_code, signed_in }
-import ./main { play }
-import ./numbering { play_on_old_store }
-import ./people
+import server/scenarios { anonymous, checkpoint, kill, move_clock, start, stored_rows, wait }
+import ./account
+import ./helpers { invite_writer, invited, joined, mailed_code, signed_in }
+import ./main { play, play_on_old_store }
 import ./reset
-import ./roles { Role }
-
-// Returns someone whom the admin has invited, and their address.
-pub fn invited(name: Str, role: Role = :reader) -> (TestClient, Text) {
-  (admin, since) = (signed_in("admin"), checkpoint())
-  admin.send(Server.people.invite(name, "{name}@example.com", role))
-  anonymous().send(Server.reset.set_password(mailed_code(name, since), "a-password"))
-  (signed_in(name), "{name}@example.com")
-}
 
 test "an admin invites someone as a writer, demotes them, and disables them"
     with scenarios, test_tabs {
@@ -118,13 +106,6 @@ fn choose(office: BrowserTab, name: Str, item: Str) {
 }
 
 // ## Withdrawing an invitation
-
-// Invites someone who has yet to accept, and returns their address and the code in their link.
-pub fn invite_writer(admin: TestClient, name: Str) -> (Text, Text) {
-  since = checkpoint()
-  admin.send(Server.people.invite(name, "{name}@example.com", :writer))
-  ("{name}@example.com", mailed_code(name, since))
-}
 
 fn has_saved_name(name: Str) -> Bool {
   stored_rows().any(row => row.table == "names" and row.value.contains(name))

@@ -1,10 +1,8 @@
 import test_tabs { css }
 import server/scenarios { anonymous, becomes_true }
-import ./account { joined, signed_in }
 import ./help_center
+import ./helpers { complain, joined, praise, published, rewritten, signed_in, writer }
 import ./main { play }
-import ./verdicts { complain, praise }
-import ./writing { published, rewritten, writer }
 
 test "articles rank by standing complaints, then by flags, then by title" with scenarios {
   play(() => {

@@ -1,11 +1,12 @@
 // The box under an article, through the page.
 import test_tabs { BrowserTab, css, open_tab }
 import server/scenarios { wait }
-import ./account { join_by_form, joined, sign_in_by_form, signed_in }
+import ./helpers {
+  answers_of, complain, join_by_form, joined, published, rewritten, sign_in_by_form, signed_in,
+  writer,
+}
 import ./main { play }
 import ./ranking
-import ./verdicts { answers_of, complain }
-import ./writing { published, rewritten, writer }
 
 test "a visitor signs in under an article, and marks it helpful" with scenarios, test_tabs {
   play(() => {

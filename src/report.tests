@@ -1,10 +1,8 @@
 import test_tabs { BrowserTab, css }
 import server/scenarios { becomes_true, wait }
-import ./account { joined }
 import ./help_center
+import ./helpers { complain, joined, praise, published, rewritten, writer }
 import ./main { play }
-import ./verdicts { complain, praise }
-import ./writing { published, rewritten, writer }
 
 test "a report says which cures held, leaving out the late complaint" with scenarios, test_tabs {
   play(() => {

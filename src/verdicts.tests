@@ -1,43 +1,17 @@
 import tasks
 import test_tabs { css }
 import extra/data_table { Query }
-import server/scenarios { TestClient, anonymous, kill, start, wait }
-import ../share/reasons { Reason }
-import ./account { joined, signed_in }
-import ./archive { archiving }
+import server/scenarios { anonymous, kill, start, wait }
 import ./complaints
+import ./helpers {
+  answers_of, archiving, complain, invited, joined, praise, published, rewriting, rewritten,
+  signed_in, writer,
+}
+import ./library
 import ./main { play }
-import ./people { invited }
+import ./people
 import ./ranking
 import ./state { Content }
-import ./writing { published, rewriting, rewritten, writer }
-import ./library
-
-pub fn complain(reader: TestClient, id: Str, version: Int, reason: Reason, comment: Str = "") {
-  reader.send(Server.verdicts.give(id, version, :failed(reason), comment))
-}
-
-pub fn praise(reader: TestClient, id: Str, version: Int) {
-  reader.send(Server.verdicts.give(id, version, :helpful, ""))
-}
-
-pub fn withdrawing(
-  id: Str,
-  version: Int,
-  reason: Reason,
-  comment: Str = "",
-) -> calls.ExportCall<()> {
-  Server.verdicts.withdraw(Seen.of(Said {
-    article_id: id,
-    version,
-    answer: :failed(reason),
-    comment,
-  }))
-}
-
-pub fn answers_of(reader: TestClient) -> List<(Int, Answer)> {
-  reader.send(Server.verdicts.mine()).map(verdict => (verdict.version, verdict.answer))
-}
 
 test "a reader has one verdict per version, and can change it until a rewrite" with scenarios {
   play(() => {

@@ -4,27 +4,16 @@ import tasks
 import test_tabs { BrowserTab, css }
 import extra/data_table { Query }
 import server/scenarios { TestClient, anonymous, wait }
-import ./account { joined, signed_in }
 import ./complaints
+import ./helpers {
+  complain, joined, praise, published, rewriting, rewritten, signed_in, standing_and_flags,
+  withdraw_by_form, withdrawing, writer,
+}
 import ./library
 import ./main { play }
 import ./report
 import ./state { Content }
-import ./verdicts { complain, praise, withdrawing }
-import ./writing { published, rewriting, rewritten, writer }
-
-// The tab is in Your verdicts.
-pub fn withdraw_by_form(tab: BrowserTab, version: Int) {
-  wait(1s)
-  tab.click("Withdraw your complaint about Wi-Fi, version {version}")
-  tab.click("Withdraw it")
-  wait(5s)
-}
-
-pub fn standing_and_flags(staff: TestClient, id: Str) -> (Int, Int) {
-  summary = staff.send(Server.report.overview(id)).summary
-  (summary.standing, summary.flags)
-}
+import ./verdicts
 
 test "a complaint is withdrawn only once its reader confirms" with scenarios, test_tabs {
   play(() => {

@@ -1,40 +1,11 @@
 import tasks
 import server/scenarios { TestClient, anonymous }
-import ./account { joined, signed_in }
+import ./helpers {
+  complain, joined, only_spacing, published, rewriting, rewritten, signed_in, writer,
+}
 import ./library
 import ./main { play }
-import ./people { invited }
 import ./ranking
-import ./verdicts { complain }
-
-pub fn writer(name: Str) -> TestClient { invited(name, :writer).0 }
-
-// Returns the article's id.
-pub fn published(
-  author: TestClient,
-  title: Str,
-  topic: Str = "Network",
-  body: Str = "Pick Office.",
-) -> Text {
-  author.send(Server.writing.publish(Content { title, topic, body }))
-}
-
-// Saves a version that has one more sentence.
-pub fn rewritten(author: TestClient, id: Str, cures: List<Reason>) {
-  current = author.send(Server.library.article(id)).content
-  _ = author.send(
-    rewriting(id, current, Content { ..current, body: "{current.body} Then wait." }, cures)
-  )
-}
-
-pub fn rewriting(
-  id: Str,
-  was: Content,
-  now: Content,
-  cures: List<Reason>,
-) -> calls.ExportCall<Revision> {
-  Server.writing.rewrite(id, Edit.of(Revision { content: was }, Revision { content: now, cures }))
-}
 
 const wifi = Content { title: "Wi-Fi", topic: "Network", body: "Pick Office." }
 
@@ -75,9 +46,6 @@ test "a rewrite has to change something, and a cure has to change the words" wit
     expect wes.send(rewriting(id, wifi, moved, [])).content.topic == "Office"
   })
 }
-
-pub const only_spacing =
-  "Spacing alone cures nothing. To cure a complaint, change the title or the text."
 
 // For a scene that has one article.
 fn version_and_standing(author: TestClient) -> (Int, Int) {
