@@ -5,10 +5,7 @@ import server/scenarios { Reply, TestClient, anonymous, checkpoint, move_clock, 
 import server/two_worlds
 import ./complaints
 import ./conversations
-import ./helpers {
-  answer, archiving, ask, complain, gone_back, invite_writer, invited, joined, mailed_code,
-  post_join, praise, published, restoring, rewritten, signed_in, withdrawing, writer,
-}
+import ./helpers { address_of, answer, archiving, ask, complain, gone_back, invite_writer, invited, joined, mailed_code, post_join, praise, published, restoring, rewritten, signed_in, withdrawing, writer }
 import ./main { play }
 import ./own_conversations
 import ./people
@@ -32,7 +29,7 @@ test "each route keeps users apart" with scenarios {
 test "only an admin can tell what a member's email address is" with scenarios {
   set_time_limit(5m)
   two_worlds.run(play, worlds => {
-    (admin, (bo, _), (wes, _)) = (signed_in("admin"), invited("bo"), invited("wes", :writer))
+    (admin, bo, wes) = (signed_in("admin"), invited("bo"), writer("wes"))
     _ = worlds.secretly_either(
       owner: admin,
       outsiders: [bo, wes, anonymous()],
@@ -211,7 +208,7 @@ const open_to_readers = [
 fn set_up_users(name: Str) -> Customer {
   (user, signed_out, admin) = (joined(name), joined("old-{name}"), signed_in("admin"))
   expect signed_out.post("/_calls/sign_out", "").status() == 204
-  (author, (leaver, leaver_email)) = (writer("writer-{name}"), invited("left-{name}", :writer))
+  (author, leaver) = (writer("writer-{name}"), writer("left-{name}"))
   id = published(admin, "Wi-Fi")
   complain(user, id, 1, :unclear, comment: "{name} got lost")
   ask(admin, id, 0, "Where did {name} get lost?")
@@ -230,8 +227,10 @@ fn set_up_users(name: Str) -> Customer {
   restored = published(admin, "VPN")
   admin.send(archiving(restored, 1))
   admin.send(restoring(restored, 1))
-  admin.send(Server.people.set_role(invite_writer(admin, "awaited-{name}").0, :reader))
-  admin.send(Server.people.withdraw(invite_writer(admin, "unwanted-{name}").0))
+  _ = invite_writer(admin, "awaited-{name}")
+  admin.send(Server.people.set_role(address_of("awaited-{name}"), :reader))
+  _ = invite_writer(admin, "unwanted-{name}")
+  admin.send(Server.people.withdraw(address_of("unwanted-{name}")))
   Customer {
     people: [copy user],
     staff: [copy admin, copy author],  // They may see every user's data.
@@ -245,6 +244,6 @@ fn set_up_users(name: Str) -> Customer {
       (author, "/_calls/people/*"),
       (user, "/_calls/* except {open_to_readers.join(" ")}"),
     ],
-    leavers: [(leaver, admin.new_call(Server.people.set_disabled(leaver_email, true)))],
+    leavers: [(leaver, admin.new_call(Server.people.set_disabled(address_of("left-{name}"), true)))],
   }
 }

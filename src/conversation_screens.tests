@@ -1,11 +1,7 @@
 // Conversations, through the page.
 import test_tabs { BrowserTab, css }
 import server/scenarios { wait }
-import ./helpers {
-  answer, archiving, ask, complain, discussing, heard_by, joined, own_conversation, praise,
-  published, rewritten, send_by_form, shown_messages, signed_in, standing_and_flags,
-  withdraw_by_form, withdrawing, writer,
-}
+import ./helpers { answer, archiving, ask, complain, discussing, heard_by, joined, own_conversation, praise, published, rewritten, send_by_form, shown_messages, signed_in, standing_and_flags, withdraw_by_form, withdrawing, writer }
 import ./main { play, play_on_old_store }
 import ./ranking
 

@@ -3,8 +3,8 @@ import tasks
 import server/scenarios { anonymous, checkpoint, wait }
 import ../share/reasons { Reason }
 import ./helpers {
-  answer, archiving, ask, complain, complaints_on, heard_by, invited, joined, praise, published,
-  restoring, rewritten, signed_in, starting, withdrawing, writer,
+  address_of, answer, archiving, ask, complain, complaints_on, heard_by, invited, joined, praise,
+  published, restoring, rewritten, signed_in, starting, withdrawing, writer,
 }
 import ./main { play }
 import ./own_conversations
@@ -89,10 +89,10 @@ test "a writer can write on a complaint that's withdrawn, set aside or late" wit
 
 test "a disabled reader's complaint takes a message like any other" with scenarios {
   play(() => {
-    (wes, (ann, ann_email)) = (writer("wes"), invited("ann"))
+    (wes, ann) = (writer("wes"), invited("ann"))
     id = published(wes, "Wi-Fi")
     complain(ann, id, 1, :unclear)
-    signed_in("admin").send(Server.people.set_disabled(ann_email, true))
+    signed_in("admin").send(Server.people.set_disabled(address_of("ann"), true))
     ask(wes, id, 0, "Hello")
     expect wes.send(Server.conversations.thread(id, 1, 1)).transcript?.messages.size == 1
   })

@@ -1,9 +1,6 @@
 import tasks
 import server/scenarios { TestClient, anonymous }
-import ./helpers {
-  answer, answers_of, archiving, ask, complain, confirming, gone_back, heard_by, joined, published,
-  rewriting, rewritten, signed_in, standing_and_flags, ticks_by_version, withdrawing, writer,
-}
+import ./helpers { answer, answers_of, archiving, ask, complain, confirming, gone_back, heard_by, joined, published, rewriting, rewritten, signed_in, standing_and_flags, ticks_by_version, withdrawing, writer }
 import ./library
 import ./main { play }
 import ./report

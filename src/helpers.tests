@@ -28,21 +28,23 @@ import ./writing { Revision }
 
 // ## Accounts
 
+pub fn address_of(name: Str) -> Text { "{name}@example.com" }
+
 pub fn joined(name: Str) -> TestClient {
-  if not anyone_may_join { return invited(name).0 }
+  if not anyone_may_join { return invited(name) }
   since = checkpoint()
   _ = post_join(name, none)
   as_user(name).with_login(post_join(name, mailed_code(name, since)))
 }
 
 pub fn post_join(name: Str, code: Text?) -> Reply {
-  anonymous().post_call(Server.account.join(name, "{name}@example.com", "a-password", code))
+  anonymous().post_call(Server.account.join(name, address_of(name), "a-password", code))
 }
 
 // Returns the code in the newest mail to them, which starts with that or with a link that ends in
 // it.
 pub fn mailed_code(name: Str, since: Checkpoint) -> Text {
-  to_them: Text = "MAIL {name.lower_ascii()}@example.com"
+  to_them: Text = "MAIL {address_of(name).lower_ascii()}"
   expect becomes_true(20s, () => not since.outgoing_calls(to_them).is_empty())
   line = copy last_as_reply(since.outgoing_calls(to_them)).body.lines()[0]
   Text(line.cut('#').1 else line)
@@ -50,25 +52,25 @@ pub fn mailed_code(name: Str, since: Checkpoint) -> Text {
 
 // The settings in `play` add an admin, who is `signed_in("admin")`.
 pub fn signed_in(name: Str) -> TestClient {
-  signing_in = Server.account.sign_in("{name}@example.com", "a-password")
+  signing_in = Server.account.sign_in(address_of(name), "a-password")
   as_user(name).with_login(anonymous().post_call(signing_in))
 }
 
-// Returns someone whom the admin has invited, and their address.
-pub fn invited(name: Str, role: Role = :reader) -> (TestClient, Text) {
+// Returns someone who has accepted the admin's invitation.
+pub fn invited(name: Str, role: Role = :reader) -> TestClient {
   (admin, since) = (signed_in("admin"), checkpoint())
-  admin.send(Server.people.invite(name, "{name}@example.com", role))
+  admin.send(Server.people.invite(name, address_of(name), role))
   anonymous().send(Server.reset.set_password(mailed_code(name, since), "a-password"))
-  (signed_in(name), "{name}@example.com")
+  signed_in(name)
 }
 
-pub fn writer(name: Str) -> TestClient { invited(name, :writer).0 }
+pub fn writer(name: Str) -> TestClient { invited(name, :writer) }
 
-// Invites someone who has yet to accept, and returns their address and the code in their link.
-pub fn invite_writer(admin: TestClient, name: Str) -> (Text, Text) {
+// Invites someone who has yet to accept, and returns the code in their link.
+pub fn invite_writer(admin: TestClient, name: Str) -> Text {
   since = checkpoint()
-  admin.send(Server.people.invite(name, "{name}@example.com", :writer))
-  ("{name}@example.com", mailed_code(name, since))
+  admin.send(Server.people.invite(name, address_of(name), :writer))
+  mailed_code(name, since)
 }
 
 pub fn join_by_form(tab: BrowserTab, name: Str) {
@@ -78,7 +80,7 @@ pub fn join_by_form(tab: BrowserTab, name: Str) {
   }
 
   tab.click("Create an account")
-  tab.type("Email", "{name}@example.com")
+  tab.type("Email", address_of(name))
   tab.type("Name", name)
   tab.type("Password", "a-password")
   since = checkpoint()
@@ -88,7 +90,7 @@ pub fn join_by_form(tab: BrowserTab, name: Str) {
 }
 
 pub fn sign_in_by_form(tab: BrowserTab, name: Str, password: Str) {
-  tab.type("Email", "{name}@example.com")
+  tab.type("Email", address_of(name))
   tab.type("Password", password)
   tab.click("Sign in")
 }

@@ -2,7 +2,7 @@ import tasks
 import test_tabs { BrowserTab, css }
 import server/scenarios { anonymous, checkpoint, kill, move_clock, start, stored_rows, wait }
 import ./account
-import ./helpers { invite_writer, invited, joined, mailed_code, signed_in }
+import ./helpers { address_of, invite_writer, invited, joined, mailed_code, signed_in, writer }
 import ./main { play, play_on_old_store }
 import ./reset
 
@@ -31,11 +31,12 @@ test "an admin invites someone as a writer, demotes them, and disables them"
 
 test "a writer can't list, invite, promote or shut out anyone" with scenarios {
   play(() => {
-    ((wes, _), (_, critic)) = (invited("wes", :writer), invited("bo"))
+    (wes, _) = (writer("wes"), invited("bo"))
     inviting = Server.people.invite("cy", "cy@example.com", :reader)
     expect wes.send(inviting) fails e and e.message == "Only an admin can manage people."
     expect wes.send(Server.people.list()) fails e and e.kind is :forbidden
-    expect wes.send(Server.people.set_role(critic, :writer)) fails e and e.kind is :forbidden
+    expect wes.send(Server.people.set_role(address_of("bo"), :writer)) fails e
+      and e.kind is :forbidden
     for person in signed_in("admin").send(Server.people.list()) {
       expect wes.send(Server.people.set_disabled(person.email, true)) fails e
         and e.kind is :forbidden
@@ -45,10 +46,11 @@ test "a writer can't list, invite, promote or shut out anyone" with scenarios {
 
 test "an admin can disable another, even the first, but not themselves" with scenarios {
   play(() => {
-    ((ann, ann_email), first) = (invited("ann", :admin), signed_in("admin"))
+    (ann, first) = (invited("ann", :admin), signed_in("admin"))
     ann.send(Server.people.set_disabled("admin@example.com", true))
     expect first.send(Server.people.list()) fails e and e.kind is :signed_out
-    expect ann.send(Server.people.set_disabled(ann_email, true)) fails e and e.kind is :forbidden
+    expect ann.send(Server.people.set_disabled(address_of("ann"), true)) fails e
+      and e.kind is :forbidden
   })
 }
 
@@ -82,7 +84,7 @@ test "an admin manages people after a restart, and those whom an earlier build s
       choose(office, name, "Make writer")
       expect signed_in(name).send(Server.account.me())?.is_writer == true
       choose(office, name, "Disable")
-      expect anonymous().send(Server.account.sign_in("{name}@example.com", "a-password")) fails _
+      expect anonymous().send(Server.account.sign_in(address_of(name), "a-password")) fails _
       choose(office, name, "Enable")
       expect signed_in(name).send(Server.account.my_name()) == name
     }
@@ -115,7 +117,7 @@ test "withdrawing an invitation ends its link and its role, and frees the addres
     with scenarios, test_tabs {
   play(() => {
     admin = signed_in("admin")
-    (email, code) = invite_writer(admin, "ann")
+    code = invite_writer(admin, "ann")
     expect has_saved_name("ann")
     office = admin.open_tab("/people")
     expect office.texts(css("td .badge")) == ["admin", "writer", "invited"]
@@ -132,11 +134,11 @@ test "withdrawing an invitation ends its link and its role, and frees the addres
 test "a withdrawn link stays dead when its address is invited again" with scenarios {
   play(() => {
     admin = signed_in("admin")
-    (email, old_code) = invite_writer(admin, "ann")
-    admin.send(Server.people.withdraw(email))
-    expect admin.send(Server.people.withdraw(email)) fails e and e.kind is :not_found
+    old_code = invite_writer(admin, "ann")
+    admin.send(Server.people.withdraw(address_of("ann")))
+    expect admin.send(Server.people.withdraw(address_of("ann"))) fails e and e.kind is :not_found
 
-    (_, new_code) = invite_writer(admin, "ann")
+    new_code = invite_writer(admin, "ann")
     expect anonymous().send(Server.reset.set_password(old_code, "a-password")) fails e
       and e.code == "bad-link"
     anonymous().send(Server.reset.set_password(new_code, "a-password"))
@@ -146,16 +148,17 @@ test "a withdrawn link stays dead when its address is invited again" with scenar
 
 test "only an admin withdraws an invitation, and only until it's accepted" with scenarios {
   play(() => {
-    (admin, (wes, _), bo) = (signed_in("admin"), invited("wes", :writer), joined("bo"))
-    (email, code) = invite_writer(admin, "ann")
+    (admin, wes, bo) = (signed_in("admin"), writer("wes"), joined("bo"))
+    code = invite_writer(admin, "ann")
     for other in [wes, bo] {
-      expect other.send(Server.people.withdraw(email)) fails e and e.kind is :forbidden
+      expect other.send(Server.people.withdraw(address_of("ann"))) fails e and e.kind is :forbidden
     }
 
-    expect anonymous().send(Server.people.withdraw(email)) fails e and e.kind is :signed_out
+    expect anonymous().send(Server.people.withdraw(address_of("ann"))) fails e
+      and e.kind is :signed_out
     anonymous().send(Server.reset.set_password(code, "a-password"))
     for name in ["ann", "bo"] {
-      expect admin.send(Server.people.withdraw("{name}@example.com")) fails e and e.code == "in_use"
+      expect admin.send(Server.people.withdraw(address_of(name))) fails e and e.code == "in_use"
       expect signed_in(name).send(Server.account.my_name()) == name
     }
   })
@@ -164,10 +167,10 @@ test "only an admin withdraws an invitation, and only until it's accepted" with 
 test "if an invitation is accepted as it's withdrawn, just one of those succeeds" with scenarios {
   play(() => {
     admin = signed_in("admin")
-    (email, code) = invite_writer(admin, "ann")
+    code = invite_writer(admin, "ann")
     replies = simulate(only: [], () => tasks.map_index(2, i => match i {
       0 => anonymous().post_call(Server.reset.set_password(code, "a-password"))
-      else => admin.post_call(Server.people.withdraw(email))
+      else => admin.post_call(Server.people.withdraw(address_of("ann")))
     }))
 
     (is_accepted, is_withdrawn) = (replies[0].status() == 200, replies[1].status() == 200)

@@ -1,10 +1,7 @@
 // The box under an article, through the page.
 import test_tabs { BrowserTab, css, open_tab }
 import server/scenarios { wait }
-import ./helpers {
-  answers_of, complain, join_by_form, joined, published, rewritten, sign_in_by_form, signed_in,
-  writer,
-}
+import ./helpers { answers_of, complain, join_by_form, joined, published, rewritten, sign_in_by_form, signed_in, writer }
 import ./main { play }
 import ./ranking
 

@@ -4,8 +4,8 @@ import extra/data_table { Query }
 import server/scenarios { anonymous, kill, start, wait }
 import ./complaints
 import ./helpers {
-  answers_of, archiving, complain, invited, joined, praise, published, rewriting, rewritten,
-  signed_in, writer,
+  address_of, answers_of, archiving, complain, invited, joined, praise, published, rewriting,
+  rewritten, signed_in, writer,
 }
 import ./library
 import ./main { play }
@@ -47,13 +47,13 @@ const own_article = "You can't rate an article once you've saved a version of it
 
 test "nobody rates an article after saving a version of it, whatever their role" with scenarios {
   play(() => {
-    ((wes, wes_email), win, wyn) = (invited("wes", :writer), writer("win"), writer("wyn"))
+    (wes, win, wyn) = (writer("wes"), writer("win"), writer("wyn"))
     id = published(wes, "Wi-Fi")
     first = win.send(Server.library.article(id)).content
     _ = win.send(rewriting(id, first, Content { ..first, topic: "Office" }, []))
     expect praise(wes, id, 2) fails e and e.message == own_article
     expect praise(win, id, 1) fails e and e.message == own_article
-    signed_in("admin").send(Server.people.set_role(wes_email, :reader))
+    signed_in("admin").send(Server.people.set_role(address_of("wes"), :reader))
     expect praise(wes, id, 2) fails e and e.message == own_article
 
     praise(wyn, id, 2)
@@ -180,11 +180,11 @@ test "a verdict that races the archiving is saved just if its reader is told so"
 
 test "disabling a critic stops their verdicts, and leaves those that they gave" with scenarios {
   play(() => {
-    (admin, (ann, ann_email)) = (signed_in("admin"), invited("ann"))
+    (admin, ann) = (signed_in("admin"), invited("ann"))
     id = published(admin, "Wi-Fi")
     rewritten(admin, id, [:unclear])
     complain(ann, id, 2, :unclear)
-    admin.send(Server.people.set_disabled(ann_email, true))
+    admin.send(Server.people.set_disabled(address_of("ann"), true))
     expect praise(ann, id, 2) fails e and e.kind is :signed_out
     expect admin.send(Server.ranking.articles()).map(it => (it.standing, it.flags)) == [(1, 1)]
   })

@@ -1,8 +1,6 @@
 import tasks
 import server/scenarios { TestClient, anonymous }
-import ./helpers {
-  complain, joined, only_spacing, published, rewriting, rewritten, signed_in, writer,
-}
+import ./helpers { complain, joined, only_spacing, published, rewriting, rewritten, signed_in, writer }
 import ./library
 import ./main { play }
 import ./ranking
