@@ -1,9 +1,8 @@
 import test_tabs { css }
 import server/scenarios { wait }
 import ./help_center
-import ./helpers { archiving, praise, rewriting }
+import ./helpers { archiving, praise, revising }
 import ./main { play }
-import ./state { Content }
 
 test "an archived article leaves the ranking, and comes back with its complaints"
     with scenarios, test_tabs {
@@ -30,15 +29,14 @@ test "an archived article leaves the ranking, and comes back with its complaints
 test "an archived article can't be found, read, rated or rewritten" with scenarios {
   play(() => {
     help_center.HelpCenter { wes, ann, vpn } = help_center.set_up()
-    content = ann.send(Server.library.article(vpn)).content
+    rewrite = revising(wes, vpn, [], it => it.body = "Ask.")
     wes.send(archiving(vpn, 3))
 
     archived = "That article has been archived."
     expect ann.send(Server.library.shelves("VPN")).is_empty()
     expect ann.send(Server.library.article(vpn)) fails e and e.message == archived
     expect praise(ann, vpn, 3) fails e and e.message == archived
-    changed = Content { ..content, body: "Ask." }
-    expect wes.send(rewriting(vpn, content, changed, [])) fails e and e.message == archived
+    expect wes.send(rewrite) fails e and e.message == archived
   })
 }
 

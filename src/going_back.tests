@@ -1,10 +1,13 @@
 import tasks
 import server/scenarios { TestClient, anonymous }
-import ./helpers { answer, answers_of, archiving, ask, complain, confirming, gone_back, heard_by, joined, published, rewriting, rewritten, signed_in, standing_and_flags, ticks_by_version, withdrawing, writer }
+import ./helpers {
+  answer, answers_of, archiving, ask, complain, confirming, gone_back, heard_by, joined, published,
+  revised, revising, rewriting, rewritten, signed_in, standing_and_flags, ticks_by_version,
+  wifi_article, withdrawing, writer,
+}
 import ./library
 import ./main { play }
 import ./report
-import ./writing
 
 test "going back keeps every earlier version, verdict and conversation" with scenarios {
   play(() => {
@@ -60,15 +63,13 @@ test "a complaint about other words that no longer stands doesn't hold its reaso
 
 test "an earlier version's complaint holds its reason back if its title and text are the same"
     with scenarios {
-  first = Content { title: "Wi-Fi", topic: "Network", body: "Pick Office." }
   title = each("Wi-Fi", "WLAN")
   play(() => {
     (wes, ann) = (writer("wes"), joined("ann"))
-    id = wes.send(Server.writing.publish(first))
+    id = published(wes, "Wi-Fi")
     complain(ann, id, 1, :outdated)
     rewritten(wes, id, [:outdated])
-    second = wes.send(Server.library.article(id)).content
-    _ = wes.send(rewriting(id, second, Content { ..first, title }, []))
+    revised(wes, id, [], it => it = Content { ..wifi_article, title })
     rewritten(wes, id, [])
     complain(ann, id, 4, :outdated)
     expect gone_back(wes, id, 3) == if title == "WLAN" { [(Reason.outdated, 1)] } else { [] }
@@ -76,18 +77,20 @@ test "an earlier version's complaint holds its reason back if its title and text
 }
 
 test "going back over a change of spacing or topic ticks nothing" with scenarios {
-  first = Content { title: "Wi-Fi", topic: "Network", body: "Pick Office." }
-  second = each(Content { ..first, topic: "Office" }, Content { ..first, body: "Pick  Office." })
+  second = each(
+    Content { ..wifi_article, topic: "Office" },
+    Content { ..wifi_article, body: "Pick  Office." },
+  )
   play(() => {
     wes = writer("wes")
-    id = wes.send(Server.writing.publish(first))
-    _ = wes.send(rewriting(id, first, second, []))
+    id = published(wes, "Wi-Fi")
+    _ = wes.send(rewriting(id, wifi_article, second, []))
     complain(joined("ann"), id, 2, :off_topic)
     expect wes.send(Server.going_back.confirm(id, 1, 2, [:off_topic])) fails e
       and e.message.contains("cures nothing")
 
     expect gone_back(wes, id, 1).is_empty() and standing_and_flags(wes, id) == (1, 0)
-    expect wes.send(Server.library.article(id)).content == first
+    expect wes.send(Server.library.article(id)).content == wifi_article
   })
 }
 
@@ -145,9 +148,9 @@ test "of three writers who go back or rewrite at once, only one succeeds" with s
     writers = ["wes", "win", "wyn"].map(name => writer(name))
     id = published(writers[0], "Wi-Fi")
     for _ in 2..=3 { rewritten(writers[0], id, []) }
-    third = anonymous().send(Server.library.article(id)).content
+    rewrite = revising(writers[0], id, [], it => it.body = "Ask.")
     replies = simulate(only: [], () => tasks.map_index(3, i => match i {
-      0 => writers[i].post_call(rewriting(id, third, Content { ..third, body: "Ask." }, []))
+      0 => writers[i].post_call(rewrite)
       else => writers[i].post_call(Server.going_back.confirm(id, i, 3, []))
     }))
 

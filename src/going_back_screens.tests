@@ -2,7 +2,10 @@
 import test_tabs { BrowserTab, css }
 import server/scenarios { TestClient, anonymous, becomes_true, kill, start, wait }
 import ./going_back
-import ./helpers { archiving, complain, joined, praise, published, restoring, rewriting, rewritten, signed_in, standing_and_flags, ticks_by_version, withdrawing, writer }
+import ./helpers {
+  archiving, complain, joined, praise, published, restoring, revised, rewriting, rewritten,
+  signed_in, standing_and_flags, ticks_by_version, wifi_article, withdrawing, writer,
+}
 import ./library
 import ./main { play }
 import ./state { Content }
@@ -44,7 +47,7 @@ test "going back saves the chosen version's content in the writer's name, to be 
   play(() => {
     (wes, xia, ann) = (writer("wes"), writer("xia"), joined("ann"))
     body = "Pick  **Office**, or [ask](https://example.com/a?b=1).\n\n1. Wait.\n  1. Café."
-    first = Content { title: "Wi-Fi", topic: "Network", body }
+    first = Content { ..wifi_article, body }
     id = wes.send(Server.writing.publish(first))
     praise(ann, id, 1)
     _ = wes.send(rewriting(id, first, Content { title: "WLAN", topic: "IT", body: "Ask." }, []))
@@ -158,16 +161,17 @@ test "going back doesn't clear a fault that both texts have had" with scenarios,
   })
 }
 
-const wifi = Content { title: "Wi-Fi", topic: "Network", body: "Pick Office." }
-
 test "a complaint about a later version with the same words holds its reason back, unless withdrawn"
     with scenarios, test_tabs {
-  second = each(Content { ..wifi, topic: "Office" }, Content { ..wifi, body: "Pick  Office." })
+  second = each(
+    Content { ..wifi_article, topic: "Office" },
+    Content { ..wifi_article, body: "Pick  Office." },
+  )
   is_withdrawn = each(false, true)
   play(() => {
     (wes, ann) = (writer("wes"), joined("ann"))
-    id = wes.send(Server.writing.publish(wifi))
-    _ = wes.send(rewriting(id, wifi, second, []))
+    id = published(wes, "Wi-Fi")
+    _ = wes.send(rewriting(id, wifi_article, second, []))
     complain(ann, id, 2, :unclear)
     rewritten(wes, id, [])
     complain(joined("bo"), id, 3, :missing_step)
@@ -188,8 +192,8 @@ test "going back is refused if its words gain a named complaint while the confir
     with scenarios, test_tabs {
   play(() => {
     wes = writer("wes")
-    id = wes.send(Server.writing.publish(wifi))
-    _ = wes.send(rewriting(id, wifi, Content { ..wifi, topic: "Office" }, []))
+    id = published(wes, "Wi-Fi")
+    revised(wes, id, [], it => it.topic = "Office")
     rewritten(wes, id, [])
     complain(joined("bo"), id, 3, :unclear)
     tab = versions_tab(wes, id)
@@ -212,8 +216,7 @@ test "the confirmation names several reasons, or says why a new topic has none"
     wes = writer("wes")
     id = published(wes, "Wi-Fi")
     rewritten(wes, id, [])
-    second = wes.send(Server.library.article(id)).content
-    _ = wes.send(rewriting(id, second, Content { ..second, topic: "Office" }, []))
+    revised(wes, id, [], it => it.topic = "Office")
     complain(joined("ann"), id, 3, :outdated)
     for name in ["bo", "cy"] { complain(joined(name), id, 3, :off_topic) }
 

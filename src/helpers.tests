@@ -97,24 +97,42 @@ pub fn sign_in_by_form(tab: BrowserTab, name: Str, password: Str) {
 
 // ## Articles
 
+// The article that most scenes start from, as `published(author, "Wi-Fi")`.
+pub const wifi_article = Content { title: "Wi-Fi", topic: "Network", body: "Pick Office." }
+
 // Returns the article's id.
 pub fn published(
   author: TestClient,
   title: Str,
-  topic: Str = "Network",
-  body: Str = "Pick Office.",
+  topic: Str = wifi_article.topic,
+  body: Str = wifi_article.body,
 ) -> Text {
   author.send(Server.writing.publish(Content { title, topic, body }))
 }
 
 // Saves a version that has one more sentence.
 pub fn rewritten(author: TestClient, id: Str, cures: List<Reason>) {
-  current = author.send(Server.library.article(id)).content
-  _ = author.send(
-    rewriting(id, current, Content { ..current, body: "{current.body} Then wait." }, cures)
-  )
+  revised(author, id, cures, it => it.body = "{it.body} Then wait.")
 }
 
+// Saves the current version with this edit.
+pub fn revised(author: TestClient, id: Str, cures: List<Reason>, make_edit: fn(edit Content)) {
+  _ = author.send(revising(author, id, cures, make_edit))
+}
+
+pub fn revising(
+  author: TestClient,
+  id: Str,
+  cures: List<Reason>,
+  make_edit: fn(edit Content),
+) -> calls.ExportCall<Revision> {
+  was = author.send(Server.library.article(id)).content
+  var now = copy was
+  make_edit(edit now)
+  rewriting(id, was, now, cures)
+}
+
+// A rewrite from an editor that was opened on `was`.
 pub fn rewriting(
   id: Str,
   was: Content,

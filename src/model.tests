@@ -9,13 +9,16 @@ import ../share/reasons { Reason }
 import ./complaints
 import ./conversations
 import ./feedback { CureOutcome }
-import ./helpers { archiving, complain, gone_back, heard_by, joined, praise, published, restoring, rewriting, rewritten, signed_in, withdrawing, writer }
+import ./helpers {
+  archiving, complain, gone_back, heard_by, joined, praise, published, restoring, revising,
+  rewritten, signed_in, withdrawing, writer,
+}
 import ./library
 import ./main { play }
 import ./own_conversations
 import ./ranking { RankedArticle }
 import ./report
-import ./state { Answer, Content, Grounds }
+import ./state { Answer, Grounds }
 import ./verdicts
 import ./writing
 
@@ -350,9 +353,8 @@ fn compare_with_model(steps: [Step]) {
           model.rewrite(ticks)
         }
         :respace(ticks) => {
-          was = admin.send(Server.library.article(id)).content
-          now = Content { ..was, body: was.body.replace("Pick", "Pick ") }
-          is_refused = admin.send(rewriting(id, was, now, ticks)) fails _
+          respacing = revising(admin, id, ticks, it => it.body = it.body.replace("Pick", "Pick "))
+          is_refused = admin.send(respacing) fails _
           expect is_refused == (ticks.size > 0)
           if ticks.is_empty() { model.rewrite([], sentences: 0, spaces: 1) }
         }

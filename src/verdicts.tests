@@ -4,14 +4,12 @@ import extra/data_table { Query }
 import server/scenarios { anonymous, kill, start, wait }
 import ./complaints
 import ./helpers {
-  address_of, answers_of, archiving, complain, invited, joined, praise, published, rewriting,
-  rewritten, signed_in, writer,
+  address_of, answers_of, archiving, complain, invited, joined, praise, published, revised,
+  revising, rewritten, signed_in, writer,
 }
-import ./library
 import ./main { play }
 import ./people
 import ./ranking
-import ./state { Content }
 
 test "a reader has one verdict per version, and can change it until a rewrite" with scenarios {
   play(() => {
@@ -49,8 +47,7 @@ test "nobody rates an article after saving a version of it, whatever their role"
   play(() => {
     (wes, win, wyn) = (writer("wes"), writer("win"), writer("wyn"))
     id = published(wes, "Wi-Fi")
-    first = win.send(Server.library.article(id)).content
-    _ = win.send(rewriting(id, first, Content { ..first, topic: "Office" }, []))
+    revised(win, id, [], it => it.topic = "Office")
     expect praise(wes, id, 2) fails e and e.message == own_article
     expect praise(win, id, 1) fails e and e.message == own_article
     signed_in("admin").send(Server.people.set_role(address_of("wes"), :reader))
@@ -113,11 +110,10 @@ test "verdicts that race each other and a rewrite leave each reader with one" wi
   play(() => {
     (wes, readers) = (writer("wes"), [joined("ann"), joined("bo")])
     id = published(wes, "Wi-Fi")
-    first = wes.send(Server.library.article(id)).content
-    changed = Content { ..first, body: "Ask." }
+    cure = revising(wes, id, [:unclear], it => it.body = "Ask.")
     simulate(only: [], () => {
       _ = tasks.map_index(5, i => match i {
-        0 => wes.post_call(rewriting(id, first, changed, [:unclear]))
+        0 => wes.post_call(cure)
         1 | 2 => readers[i - 1].post_call(Server.verdicts.give(id, 1, :helpful, ""))
         else => readers[i - 3].post_call(Server.verdicts.give(id, 1, :failed(:unclear), ""))
       })
@@ -131,10 +127,9 @@ test "a complaint that races a cure is set aside or late, and never raises a fla
   play(() => {
     (admin, ann) = (signed_in("admin"), joined("ann"))
     id = published(admin, "Wi-Fi")
-    first = admin.send(Server.library.article(id)).content
-    changed = Content { ..first, body: "Ask." }
+    cure = revising(admin, id, [:unclear], it => it.body = "Ask.")
     replies = simulate(only: [], () => tasks.map_index(2, i => match i {
-      0 => admin.post_call(rewriting(id, first, changed, [:unclear]))
+      0 => admin.post_call(cure)
       else => ann.post_call(Server.verdicts.give(id, 1, :failed(:unclear), ""))
     }))
 
@@ -151,10 +146,9 @@ test "a verdict that races its own reader's rewrite is saved only if it comes fi
   play(() => {
     (admin, wes) = (signed_in("admin"), writer("wes"))
     id = published(admin, "Wi-Fi")
-    first = admin.send(Server.library.article(id)).content
-    changed = Content { ..first, body: "Ask." }
+    rewrite = revising(wes, id, [], it => it.body = "Ask.")
     replies = simulate(only: [], () => tasks.map_index(2, i => match i {
-      0 => wes.post_call(rewriting(id, first, changed, []))
+      0 => wes.post_call(rewrite)
       else => wes.post_call(Server.verdicts.give(id, 1, :failed(:unclear), ""))
     }))
 

@@ -5,11 +5,12 @@ import test_tabs { BrowserTab, css }
 import extra/data_table { Query }
 import server/scenarios { TestClient, anonymous, wait }
 import ./complaints
-import ./helpers { complain, joined, praise, published, rewriting, rewritten, signed_in, standing_and_flags, withdraw_by_form, withdrawing, writer }
-import ./library
+import ./helpers {
+  complain, joined, praise, published, revised, revising, rewritten, signed_in, standing_and_flags,
+  withdraw_by_form, withdrawing, writer,
+}
 import ./main { play }
 import ./report
-import ./state { Content }
 import ./verdicts
 
 test "a complaint is withdrawn only once its reader confirms" with scenarios, test_tabs {
@@ -65,8 +66,7 @@ test "withdrawing a complaint on a replaced version takes down its flag, for goo
     complain(ann, id, 2, :outdated)
     tab = wes.open_tab("/ranking/{id}?tab=versions")
     expect_cure(tab, "Raised again", "1 of 5 later verdicts raised it again.")
-    second = wes.send(Server.library.article(id)).content
-    _ = wes.send(rewriting(id, second, Content { ..second, topic: "Office" }, []))
+    revised(wes, id, [], it => it.topic = "Office")
     expect standing_and_flags(wes, id) == (1, 1)
 
     withdraw_by_form(ann.open_tab("/verdicts"), 2)
@@ -146,9 +146,9 @@ test "a withdrawal that races a cure is either refused or isn't set aside" with 
     (admin, ann) = (signed_in("admin"), joined("ann"))
     id = published(admin, "Wi-Fi")
     complain(ann, id, 1, :unclear)
-    first = admin.send(Server.library.article(id)).content
+    cure = revising(admin, id, [:unclear], it => it.body = "Ask.")
     replies = simulate(only: [], () => tasks.map_index(2, i => match i {
-      0 => admin.post_call(rewriting(id, first, Content { ..first, body: "Ask." }, [:unclear]))
+      0 => admin.post_call(cure)
       else => ann.post_call(withdrawing(id, 1, :unclear))
     }))
 

@@ -1,16 +1,16 @@
 import tasks
 import server/scenarios { TestClient, anonymous }
-import ./helpers { complain, joined, only_spacing, published, rewriting, rewritten, signed_in, writer }
+import ./helpers {
+  complain, joined, only_spacing, published, rewriting, rewritten, signed_in, wifi_article, writer,
+}
 import ./library
 import ./main { play }
 import ./ranking
 
-const wifi = Content { title: "Wi-Fi", topic: "Network", body: "Pick Office." }
-
 test "a rewrite becomes the version that everyone reads" with scenarios {
   play(() => {
     id = published(writer("wes"), " Wi-Fi ")
-    expect anonymous().send(Server.library.article(id)).content == wifi
+    expect anonymous().send(Server.library.article(id)).content == wifi_article
     rewritten(writer("win"), id, [:unclear, :outdated, :unclear])
     page = anonymous().send(Server.library.article(id))
     expect (page.version, page.author) == (2, "win")
@@ -21,10 +21,10 @@ test "a rewrite becomes the version that everyone reads" with scenarios {
 test "only a writer can publish or rewrite" with scenarios {
   play(() => {
     (id, ann) = (published(signed_in("admin"), "Wi-Fi"), joined("ann"))
-    changed = Content { ..wifi, body: "Buy my pills." }
-    expect ann.send(Server.writing.publish(wifi)) fails e and e.kind is :forbidden
-    expect ann.send(rewriting(id, wifi, changed, [])) fails e and e.kind is :forbidden
-    expect anonymous().send(Server.writing.publish(wifi)) fails e and e.kind is :signed_out
+    changed = Content { ..wifi_article, body: "Buy my pills." }
+    expect ann.send(Server.writing.publish(wifi_article)) fails e and e.kind is :forbidden
+    expect ann.send(rewriting(id, wifi_article, changed, [])) fails e and e.kind is :forbidden
+    expect anonymous().send(Server.writing.publish(wifi_article)) fails e and e.kind is :signed_out
   })
 }
 
@@ -32,16 +32,16 @@ test "a rewrite has to change something, and a cure has to change the words" wit
   play(() => {
     wes = writer("wes")
     id = published(wes, "Wi-Fi")
-    padded = Content { ..wifi, body: "Pick Office.\n\u{a0}" }
-    moved = Content { ..wifi, topic: "Office" }
-    expect wes.send(rewriting(id, wifi, padded, [])) fails e
+    padded = Content { ..wifi_article, body: "Pick Office.\n\u{a0}" }
+    moved = Content { ..wifi_article, topic: "Office" }
+    expect wes.send(rewriting(id, wifi_article, padded, [])) fails e
       and e.message == "Nothing has changed, so there's nothing to save."
     for changed in [padded, copy moved] {
-      expect wes.send(rewriting(id, wifi, changed, [:unclear])) fails e
+      expect wes.send(rewriting(id, wifi_article, changed, [:unclear])) fails e
         and e.message == only_spacing
     }
 
-    expect wes.send(rewriting(id, wifi, moved, [])).content.topic == "Office"
+    expect wes.send(rewriting(id, wifi_article, moved, [])).content.topic == "Office"
   })
 }
 
@@ -53,7 +53,7 @@ fn version_and_standing(author: TestClient) -> (Int, Int) {
 
 test "an extra space cures nothing, but can be saved without ticks" with scenarios {
   play(() => {
-    (wes, menu) = (writer("wes"), Content { ..wifi, body: "Open the menu." })
+    (wes, menu) = (writer("wes"), Content { ..wifi_article, body: "Open the menu." })
     id = wes.send(Server.writing.publish(menu))
     complain(joined("ann"), id, 1, :unclear)
     doubled = Content { ..menu, body: "Open  the menu." }
@@ -73,7 +73,7 @@ test "a blank line or an indent cures nothing, but splitting a word or a line ca
   cure = each("Type ipconfig /all.\nWait. Press Enter.", "Type ipconfig/all.\nWait.\nPress Enter.")
   play(() => {
     (wes, first) =
-      (writer("wes"), Content { ..wifi, body: "Type ipconfig/all.\nWait. Press Enter." })
+      (writer("wes"), Content { ..wifi_article, body: "Type ipconfig/all.\nWait. Press Enter." })
     id = wes.send(Server.writing.publish(first))
     complain(joined("ann"), id, 1, :unclear)
     for line_break in ["\n\n", "\n  "] {
@@ -93,8 +93,8 @@ test "of three writers who rewrite one version at once, only one succeeds" with 
     id = published(writers[0], "Wi-Fi")
     simulate(only: [], () => {
       replies = tasks.map_index(writers.size, i => {
-        changed = Content { ..wifi, body: "Pick network {i}." }
-        writers[i].post_call(rewriting(id, wifi, changed, []))
+        changed = Content { ..wifi_article, body: "Pick network {i}." }
+        writers[i].post_call(rewriting(id, wifi_article, changed, []))
       })
 
       expect replies.count(reply => reply.status() == 200) == 1
@@ -108,7 +108,7 @@ test "a rewrite is saved once, even if the server crashes or its disk fails" wit
   play(() => {
     id = published(signed_in("admin"), "Wi-Fi")
     sender = signed_in("admin").with_header("idempotency-key", "one-rewrite")
-    call = rewriting(id, wifi, Content { ..wifi, body: "Ask." }, [])
+    call = rewriting(id, wifi_article, Content { ..wifi_article, body: "Ask." }, [])
     _ = simulate(() => sender.post_call(call))
     _ = sender.send(call)
     expect anonymous().send(Server.library.article(id)).version == 2
