@@ -69,7 +69,7 @@ test "neither a writer nor an admin can tell which reader complained" with scena
   })
 }
 
-test "nor can they tell from the order of verdicts that came at the same moment" with scenarios {
+test "the order of verdicts that came at one moment doesn't tell staff who gave them" with scenarios {
   set_time_limit(5m)
   two_worlds.run(play, worlds => {
     (ann, bo, cy, wes) = (joined("ann"), joined("bo"), joined("cy"), writer("wes"))
@@ -95,7 +95,7 @@ fn give_three_verdicts(id: Str, first: TestClient, second: TestClient, third: Te
   third.post_call(Server.verdicts.give(id, 1, :failed(:unclear), "Where is it?"))
 }
 
-test "nor when an account joined, or which joined first" with scenarios {
+test "neither a writer nor an admin can tell when an account joined, or which was first" with scenarios {
   set_time_limit(5m)
 
   // An outsider would sign in with the newcomer's password, and Stet tells a browser its own id.
@@ -133,7 +133,7 @@ fn join_in_turn(first: (Text, Text), gap: Duration, second: (Text, Text)) -> Rep
   post_join(second.0, second.1)
 }
 
-test "nor can they tell that two conversations share a reader" with scenarios {
+test "neither a writer nor an admin can tell that two conversations share a reader" with scenarios {
   set_time_limit(5m)
   two_worlds.run(play, worlds => {
     (ann, bo, wes) = (joined("ann"), joined("bo"), writer("wes"))

@@ -289,13 +289,13 @@ fn expect_same_own_lists(readers: [TestClient], model: Model) {
 
 // ## The histories that are tried
 
-test "the server agrees with a pile of slips after every step" (steps: Steps) with scenarios {
+test "the server agrees with the model after every step" (steps: Steps) with scenarios {
   set_time_limit(5m)
   compare_with_model(steps)
 }
 
 // Generated lists are mostly too short for a reason to be cured, fail and be cured again.
-test "and it still agrees through a long history" with scenarios {
+test "the server agrees with the model through a long history" with scenarios {
   set_time_limit(5m)
   var dice = random.new(each(1, 2, 3, 4)), steps = List<Step>()
   for number in 1..=120 {
@@ -316,7 +316,7 @@ test "and it still agrees through a long history" with scenarios {
 }
 
 // The same words come round again and again here, and get the same few complaints.
-test "and when writers keep going back" with scenarios {
+test "the server agrees with the model when writers keep going back" with scenarios {
   set_time_limit(5m)
   var dice = random.new(each(1, 2, 3, 4)), steps = List<Step>()
   for _ in 0..8 {

@@ -99,7 +99,7 @@ test "a verdict goes to the version that was read, however its reader gets back 
   expect_verdict_on_what_was_read(before + [Move.rewrite] + after)
 }
 
-test "and so it does if their tab has shown three versions" with scenarios, test_tabs {
+test "a verdict goes to the version that was read, even if its tab has shown three" with scenarios, test_tabs {
   way_back = each(Move.reload, Move.go_back, Move.find_it_again, Move.sign_in)
   expect_verdict_on_what_was_read([:rewrite, :reload, :read, :rewrite, way_back])
 }

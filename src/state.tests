@@ -185,7 +185,7 @@ test "an archived article isn't rated or rewritten" {
   expect not is_allowed("ann", writer, are_archived: true, db => add_version(edit db, 2, "ann"))
 }
 
-test "nor is it rated in the change that archives or restores it" {
+test "an article isn't rated in the change that archives or restores it" {
   (was_archived, is_rated) = (each(false, true), each(false, true))
   is_saved = is_allowed("cy", writer, are_archived: was_archived, db => {
     db.articles.put("vpn", Article { latest: 2, is_archived: not was_archived })
