@@ -1,7 +1,11 @@
 // Conversations, through the page.
 import test_tabs { BrowserTab, css }
 import server/scenarios { wait }
-import ./helpers { answer, archiving, ask, complain, discussing, heard_by, joined, own_conversation, praise, published, rewritten, send_by_form, shown_messages, signed_in, standing_and_flags, withdraw_by_form, withdrawing, writer }
+import ./helpers {
+  answer, archiving, ask, complain, discussing, heard_by, joined, own_conversation, praise,
+  published, revised, rewritten, send_by_form, shown_messages, signed_in, standing_and_flags,
+  withdraw_by_form, withdrawing, writer,
+}
 import ./main { play, play_on_old_store }
 import ./ranking
 
@@ -94,6 +98,60 @@ test "a complaint in the report offers its conversation once it has one" with sc
     expect shown_messages(tab) == ["wes: To Ann"]
     tab.visit("/ranking/{other}")
     expect tab.texts(css("td a")) == ["Discuss"]
+  })
+}
+
+test "a complaint on the report's second page offers its conversation" with scenarios, test_tabs {
+  play(() => {
+    wes = writer("wes")
+    id = published(wes, "Wi-Fi")
+    for number in 1..=26 { complain(joined("reader{number}"), id, 1, :unclear) }
+    ask(wes, id, 0, "Hello")
+    tab = wes.open_tab("/ranking/{id}")
+    expect tab.texts(css("td a")) == List.filled(25, "Discuss")
+    tab.click("Next page")
+    expect tab.texts(css("td a")) == ["Conversation"]
+  })
+}
+
+test "every screen quotes a comment, unless it's blank" with scenarios, test_tabs {
+  (comment, quotes) = each(("Which?", 1), ("   ", 0))
+  play(() => {
+    (wes, ann) = (writer("wes"), joined("ann"))
+    id = published(wes, "Wi-Fi")
+    complain(ann, id, 1, :unclear, comment: comment)
+    ask(wes, id, 0, "Hello")
+    tabs = [
+      ann.open_tab("/articles/{id}"),
+      ann.open_tab("/verdicts"),
+      own_conversation(ann),
+      discussing(wes, id, 1),
+      wes.open_tab("/ranking/{id}"),
+      wes.open_tab("/ranking/{id}?tab=conversations"),
+      wes.open_tab("/ranking/{id}/rewrite"),
+    ]
+
+    for tab in tabs {
+      expect tab.has_text(css("main"), "Unclear") and tab.count(css("q")) == quotes
+    }
+  })
+}
+
+test "a reader sees the title that they rated, and writers see the current one"
+    with scenarios, test_tabs {
+  play(() => {
+    (wes, ann) = (writer("wes"), joined("ann"))
+    id = published(wes, "Wi-Fi")
+    complain(ann, id, 1, :unclear)
+    ask(wes, id, 0, "Which part?")
+    answer(ann, id, 1, "Step 2")
+    revised(wes, id, [], it => it.title = "WLAN")
+    for tab in [ann.open_tab("/verdicts"), own_conversation(ann)] {
+      expect tab.texts(css("li .title")) == ["Wi-Fi"]
+    }
+
+    expect wes.open_tab("/ranking").texts(css(".waiting a")) == ["WLAN"]
+    expect discussing(wes, id, 1).texts(css("h1")) == ["WLAN"]
   })
 }
 

@@ -3,7 +3,7 @@ import test_tabs { BrowserTab, css }
 import server/scenarios { wait }
 import ../share/reasons { Reason }
 import ./help_center
-import ./helpers { complain, joined, only_spacing, published, rewritten, writer }
+import ./helpers { complain, joined, only_spacing, published, rewritten, withdrawing, writer }
 import ./main { play }
 import ./report
 
@@ -65,6 +65,25 @@ test "the ticked complaints are set aside, and the rest carry forward" with scen
 
     tab.click("Rewrite")
     expect not tab.is_checked("Outdated") and tab.value("Text") == "Use the new menu."
+  })
+}
+
+test "the editor counts a late complaint but doesn't flag it, and drops a withdrawn one"
+    with scenarios, test_tabs {
+  play(() => {
+    (wes, ann, bo) = (writer("wes"), joined("ann"), joined("bo"))
+    id = published(wes, "Wi-Fi")
+    rewritten(wes, id, [:outdated])
+    complain(ann, id, 1, :outdated, comment: "Slow")
+    complain(bo, id, 2, :outdated, comment: "Old")
+    tab = wes.open_tab("/ranking/{id}/rewrite")
+    expect tab.texts(css(".count"))[0] == "2 standing" and tab.is_visible("Raised again")
+    expect tab.texts(css(".cure q")) == ["Old", "Slow"]
+
+    bo.send(withdrawing(id, 2, :outdated, comment: "Old"))
+    wait(5s)
+    expect tab.texts(css(".count"))[0] == "1 standing" and not tab.is_visible("Raised again")
+    expect tab.texts(css(".cure q")) == ["Slow"]
   })
 }
 

@@ -120,6 +120,56 @@ test "a complaint about the chosen version isn't set aside, however late it come
   })
 }
 
+const cures_nothing = "Version 1 differs only in spacing or topic, so it cures nothing."
+
+const sets_aside_older =
+  "That would now set aside a complaint about version 1 or an earlier one. Please start again."
+
+const has_had_it =
+  "Version 1's title and text have had one of those complaints too. Please start again."
+
+test "a tick that's refused is told why" with scenarios {
+  (second, cures, refusal) = each<(Content, List<Reason>, Text)>(
+    (Content { ..wifi_article, topic: "Office" }, [], cures_nothing),
+    (Content { ..wifi_article, body: "Ask." }, [], sets_aside_older),
+    (Content { ..wifi_article, body: "Ask." }, [:outdated], has_had_it),
+  )
+
+  play(() => {
+    wes = writer("wes")
+    id = published(wes, "Wi-Fi")
+    complain(joined("ann"), id, 1, :outdated)
+    _ = wes.send(rewriting(id, wifi_article, second, cures))
+    expect wes.send(Server.going_back.confirm(id, 1, 2, [:outdated])) fails e
+      and e.message == refusal
+  })
+}
+
+test "when two ticks are refused, the older complaint is named whichever tick it's for"
+    with scenarios {
+  cured = each(Reason.outdated, Reason.unclear)
+  play(() => {
+    wes = writer("wes")
+    id = published(wes, "Wi-Fi")
+    complain(joined("ann"), id, 1, :outdated)
+    complain(joined("bo"), id, 1, :unclear)
+    rewritten(wes, id, [cured])
+    expect wes.send(Server.going_back.confirm(id, 1, 2, [:outdated, :unclear])) fails e
+      and e.message == sets_aside_older
+  })
+}
+
+test "a rewrite and going back both save each tick once, in the reasons' order" with scenarios {
+  play(() => {
+    wes = writer("wes")
+    id = published(wes, "Wi-Fi")
+    ticks: List<Reason> = [:off_topic, :unclear, :off_topic]
+    rewritten(wes, id, ticks)
+    wes.send(Server.going_back.confirm(id, 1, 2, ticks))
+    expect ticks_by_version(wes, id) == [[], [:unclear, :off_topic], [:unclear, :off_topic]]
+  })
+}
+
 test "only a writer can go back, and only to an earlier version of a published article"
     with scenarios {
   play(() => {

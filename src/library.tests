@@ -1,5 +1,5 @@
 import test_tabs { BrowserTab, css, open_tab }
-import server/scenarios { becomes_true, wait }
+import server/scenarios { anonymous, becomes_true, wait }
 import ./helpers { published, rewritten, writer }
 import ./main { play }
 
@@ -52,6 +52,16 @@ test "punctuation round a word doesn't spoil a search" with scenarios, test_tabs
     for search in searches { expect found(tab, search) == ["Accounts"] }
     expect found(tab, "password? printer").is_empty()
     expect found(tab, "?") == ["Accounts", "Printers"]
+  })
+}
+
+test "a search reads only its first 200 bytes" with scenarios {
+  play(() => {
+    _ = published(writer("wes"), "Accounts", body: "Reset your password.")
+    for (spaces, shelves) in [(1, 0), (191, 0), (192, 1)] {
+      search = "password{" ".repeat(spaces)}zebra"
+      expect anonymous().send(Server.library.shelves(search)).size == shelves
+    }
   })
 }
 

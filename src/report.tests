@@ -21,6 +21,18 @@ test "a report says which cures held, leaving out the late complaint" with scena
   })
 }
 
+test "the cures that were raised again come first, and are marked" with scenarios, test_tabs {
+  play(() => {
+    wes = writer("wes")
+    id = published(wes, "Wi-Fi")
+    rewritten(wes, id, [:outdated, :unclear, :off_topic])
+    complain(joined("ann"), id, 2, :off_topic)
+    tab = wes.open_tab("/ranking/{id}")
+    expect tab.texts(css(".cures b")) == ["Off topic", "Outdated", "Unclear"]
+    expect tab.texts(css(".cures .failed b")) == ["Off topic"]
+  })
+}
+
 test "a second cure starts afresh, and can fail in its turn" with scenarios, test_tabs {
   play(() => {
     center = help_center.set_up()
