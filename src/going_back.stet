@@ -8,7 +8,8 @@ import ./feedback { Feedback, Tally }
 import ./meaning
 import ./meaning_proofs
 import ./roles { Role }
-import ./state { Content, State, Version }
+import ./state { Content, State }
+import ./writing { Revision }
 
 // What a writer is asked to confirm. `version` is the chosen one, and `latest` is the one that it
 // would replace. `ticks` has each reason that it would tick, commonest first.
@@ -105,7 +106,7 @@ export mutation confirm(
     }
   }
 
-  var article = access.published_article(db, id)
+  article = access.published_article(db, id)
   if article.latest != latest {
     fail calls.invalid(
       "Someone has saved version {article.latest} meanwhile. Look at it before you go back."
@@ -137,17 +138,8 @@ export mutation confirm(
   prove every reason in ticks { ticked.has(reason) and not known_faults.has(reason) }
   prove every reason in ticks { not meaning.was_raised_against(db, id, content, reason) }
 
-  article.latest += 1
-  restored = Version {
-    content,
-    author_id: tx.user_id,
-    saved_at: tx.now,
-    cures: ticked,
-    note: "Back to version {version}",
-  }
-
-  db.versions.insert((id, article.latest), restored)
-  db.articles.put(id, article)
+  restored = Revision { content, cures: ticked, note: "Back to version {version}" }
+  writing.save_next_version(edit db, tx, id, article, restored)
 }
 
 fn content_to_restore(db: State, id: Str, version: Int, current: Content) -> Content {

@@ -92,24 +92,29 @@ export mutation rewrite(
       }
   }
 
-  var article = access.published_article(db, id)
+  article = access.published_article(db, id)
   current = db.version(id, article.latest).content
   revision = change.over(Revision { content: current })
   content = trimmed(revision.content)
   check_changed(current, content, revision.cures)
+  save_next_version(edit db, tx, id, article, Revision { ..revision, content })
+  Revision { content }
+}
 
-  article.latest += 1
+// Makes the revision the article's current version, in the caller's name. A caller may have sent a
+// tick twice, so each is saved once, in the reasons' order.
+pub fn save_next_version(edit db: State, tx: Tx, id: Text, article: Article, revision: Revision) {
+  latest = article.latest + 1
   version = Version {
-    content,
+    content: revision.content,
     author_id: tx.user_id,
     saved_at: tx.now,
     cures: Reason.all.filter(reason => revision.cures.has(reason)),
     note: revision.note,
   }
 
-  db.versions.insert((id, article.latest), version)
-  db.articles.put(id, article)
-  Revision { content }
+  db.versions.insert((id, latest), version)
+  db.articles.put(id, Article { ..article, latest })
 }
 
 // Without this, a writer could wave complaints away by ticking them and saving the same words.

@@ -1,6 +1,8 @@
 import tasks
 import server/scenarios { TestClient, anonymous }
-import ./helpers { complain, joined, only_spacing, published, rewriting, rewritten, signed_in, wifi_article, writer }
+import ./helpers {
+  complain, joined, only_spacing, published, rewriting, rewritten, signed_in, wifi_article, writer,
+}
 import ./library
 import ./main { play }
 import ./ranking
