@@ -11,6 +11,10 @@ import ./state { Article, Conversation, Message, NumberedKey, State, Verdict, Ve
 pub fn is_writer(user: User) -> Bool { user.role >= Role.writer.rank() }
 pub fn is_admin(user: User) -> Bool { user.role >= Role.admin.rank() }
 
+pub fn check_writer(staff: Staff) {
+  if staff.role < Role.writer.rank() { fail calls.forbidden("Only a writer can see that.") }
+}
+
 pub fn check_admin(staff: Staff) {
   if not is_admin(User.of_staff(staff)) { fail calls.forbidden("Only an admin can manage people.") }
 }
@@ -121,7 +125,7 @@ pub fn feedback_on(db: State, staff: Staff, article_id: Str) -> Feedback {
   claim succeeds == (staff.role >= Role.writer.rank())
   claim if succeeds { meaning.is_feedback_on(db, article_id, result) }
 
-  if staff.role < Role.writer.rank() { fail calls.forbidden("Only a writer can see that.") }
+  check_writer(staff)
   rows = db.verdict_rows(article_id)
   verdicts = rows.filter_map(((_, stored)) => copy stored.read(private_rows.read_as(stored.owner)))
 

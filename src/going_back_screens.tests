@@ -2,7 +2,10 @@
 import test_tabs { BrowserTab, css }
 import server/scenarios { TestClient, anonymous, becomes_true, kill, start, wait }
 import ./going_back
-import ./helpers { archiving, complain, joined, praise, published, restoring, revised, rewriting, rewritten, signed_in, standing_and_flags, ticks_by_version, wifi_article, withdrawing, writer }
+import ./helpers {
+  archiving, complain, joined, praise, published, restoring, revised, rewriting, rewritten,
+  signed_in, standing_and_flags, ticks_by_version, wifi_article, withdrawing, writer,
+}
 import ./library
 import ./main { play }
 import ./state { Content }
