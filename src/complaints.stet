@@ -52,7 +52,7 @@ fn page_of(heard: Feedback, query: Query) -> ServerPage<ListedComplaint> {
 }
 
 // This leaves `has_conversation` false, so that `list` can look it up for just one page.
-pub fn oldest_first(heard: Feedback) -> List<ListedComplaint> {
+fn oldest_first(heard: Feedback) -> List<ListedComplaint> {
   heard.verdicts.filter_map(verdict => listed(verdict, heard.rewrites, false))
 }
 

@@ -52,6 +52,16 @@ pub fn Feedback.tally(self, reason: Reason) -> Tally {
   }
 }
 
+// The comments of a reason's standing complaints, newest first and without the blank ones.
+pub fn Feedback.standing_comments(self, reason: Reason) -> List<Text> {
+  found = @verdicts.filter_map(it => {
+    if it.answer != :failed(reason) or it.comment.is_blank() { return none }
+    if cures.is_standing(it.as_complaint(reason), @rewrites) { Text(it.comment) } else { none }
+  })
+
+  found.reversed()
+}
+
 // Has the reasons with standing complaints, commonest first.
 pub fn Feedback.tallies(self) -> List<Tally> {
   claim result.all_distinct(it => it.reason)

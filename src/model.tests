@@ -9,7 +9,10 @@ import ../share/reasons { Reason }
 import ./complaints
 import ./conversations
 import ./feedback { CureOutcome }
-import ./helpers { archiving, complain, gone_back, heard_by, joined, praise, published, restoring, revising, rewritten, signed_in, withdrawing, writer }
+import ./helpers {
+  archiving, complain, gone_back, heard_by, joined, praise, published, restoring, revising,
+  rewritten, signed_in, withdrawing, writer,
+}
 import ./library
 import ./main { play }
 import ./own_conversations

@@ -5,9 +5,9 @@ import server/backend { Staff, Tx }
 import ../share/reasons { Reason }
 import ./access
 import ./account
-import ./complaints { ListedComplaint }
-import ./feedback { Feedback }
+import ./feedback { Feedback, Tally }
 import ./meaning
+import ./meaning_proofs
 import ./state { Article, Body, ChangeNote, Content, State, Title, Topic, Version }
 
 export query byline(staff: Staff, db: State) -> Text { account.name_of(db, staff.id) }
@@ -36,34 +36,32 @@ pub data Brief { version: Int, content: Content, grievances: List<Grievance> }
 const comments_shown = 3
 
 export query brief(staff: Staff, db: State, id: Text) -> Brief {
+  // Its counts and flags are those of the saved verdicts and ticks.
+  claim if succeeds {
+    result.grievances.map(it => it.reason) == Reason.all and every it in result.grievances {
+      it.standing == meaning.standing(db, id, it.reason)
+        and it.is_flagged == (meaning.raised_again(db, id, it.reason) > 0)
+    }
+  }
+
   version = access.published_article(db, id).latest
-  grievances = grievances_in(access.feedback_on(db, staff, id))
+  heard = access.feedback_on(db, staff, id)
+  proof meaning_proofs.tallies_agree(db, id, heard)
+  grievances = Reason.all.map(reason => grievance(heard, reason))
   Brief { version, content: db.version(id, version).content, grievances }
 }
 
-fn grievances_in(heard: Feedback) -> List<Grievance> {
-  standing = newest_standing(heard)
-  Reason.all.map(reason => {
-    found = standing.filter(it => it.reason == reason)
-    var comments = comments_in(found)
-    comment_count = comments.size
-    comments.truncate(comments_shown)
-    is_flagged = found.any(it => it.failed_cure is not none)
-    Grievance { reason, standing: found.size, is_flagged, comments, comment_count }
-  })
+fn grievance(heard: Feedback, reason: Reason) -> Grievance {
+  Tally { standing, raised_again, .. } = heard.tally(reason)
+  var comments = heard.standing_comments(reason)
+  comment_count = comments.size
+  comments.truncate(comments_shown)
+  Grievance { reason, standing, is_flagged: raised_again > 0, comments, comment_count }
 }
 
 // The comment of each complaint that ticking this reason would set aside, newest first.
 export query all_comments(staff: Staff, db: State, id: Text, reason: Reason) -> List<Text> {
-  comments_in(newest_standing(access.feedback_on(db, staff, id)).filter(it => it.reason == reason))
-}
-
-fn newest_standing(heard: Feedback) -> List<ListedComplaint> {
-  complaints.oldest_first(heard).filter(it => it.status is :standing).reversed()
-}
-
-fn comments_in(found: [ListedComplaint]) -> List<Text> {
-  found.map(it => it.comment).filter(comment => not comment.is_blank())
+  access.feedback_on(db, staff, id).standing_comments(reason)
 }
 
 // All that a writer enters for a rewrite. It's one record, so that the editor's draft keeps it all.
