@@ -5,7 +5,10 @@ import server/scenarios { Reply, TestClient, anonymous, checkpoint, move_clock, 
 import server/two_worlds
 import ./complaints
 import ./conversations
-import ./helpers { address_of, answer, archiving, ask, complain, gone_back, invite_writer, invited, joined, mailed_code, post_join, praise, published, restoring, rewritten, signed_in, withdrawing, writer }
+import ./helpers {
+  address_of, answer, archiving, ask, complain, gone_back, invite_writer, invited, joined,
+  mailed_code, post_join, praise, published, restoring, rewritten, signed_in, withdrawing, writer,
+}
 import ./main { play }
 import ./own_conversations
 import ./people
@@ -69,7 +72,8 @@ test "neither a writer nor an admin can tell which reader complained" with scena
   })
 }
 
-test "the order of verdicts that came at one moment doesn't tell staff who gave them" with scenarios {
+test "the order of verdicts that came at one moment doesn't tell staff who gave them"
+    with scenarios {
   set_time_limit(5m)
   two_worlds.run(play, worlds => {
     (ann, bo, cy, wes) = (joined("ann"), joined("bo"), joined("cy"), writer("wes"))
@@ -95,7 +99,8 @@ fn give_three_verdicts(id: Str, first: TestClient, second: TestClient, third: Te
   third.post_call(Server.verdicts.give(id, 1, :failed(:unclear), "Where is it?"))
 }
 
-test "neither a writer nor an admin can tell when an account joined, or which was first" with scenarios {
+test "neither a writer nor an admin can tell when an account joined, or which was first"
+    with scenarios {
   set_time_limit(5m)
 
   // An outsider would sign in with the newcomer's password, and Stet tells a browser its own id.
@@ -244,6 +249,8 @@ fn set_up_users(name: Str) -> Customer {
       (author, "/_calls/people/*"),
       (user, "/_calls/* except {open_to_readers.join(" ")}"),
     ],
-    leavers: [(leaver, admin.new_call(Server.people.set_disabled(address_of("left-{name}"), true)))],
+    leavers: [
+      (leaver, admin.new_call(Server.people.set_disabled(address_of("left-{name}"), true))),
+    ],
   }
 }

@@ -2,7 +2,10 @@ import json
 import tasks
 import server/scenarios { anonymous, checkpoint, wait }
 import ../share/reasons { Reason }
-import ./helpers { address_of, answer, archiving, ask, complain, complaints_on, heard_by, invited, joined, praise, published, restoring, rewritten, signed_in, starting, withdrawing, writer }
+import ./helpers {
+  address_of, answer, archiving, ask, complain, complaints_on, heard_by, invited, joined, praise,
+  published, restoring, rewritten, signed_in, starting, withdrawing, writer,
+}
 import ./main { play }
 import ./own_conversations
 import ./people

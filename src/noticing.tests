@@ -2,7 +2,11 @@
 import test_tabs { BrowserTab, css }
 import server/scenarios { TestClient, kill, start, wait }
 import ./conversations
-import ./helpers { answer, archiving, ask, complain, discussing, joined, own_conversation, praise, published, restoring, rewritten, send_by_form, shown_messages, standing_and_flags, withdraw_by_form, withdrawing, writer }
+import ./helpers {
+  answer, archiving, ask, complain, discussing, joined, own_conversation, praise, published,
+  restoring, rewritten, send_by_form, shown_messages, standing_and_flags, withdraw_by_form,
+  withdrawing, writer,
+}
 import ./main { play }
 import ./own_conversations
 

@@ -1,6 +1,8 @@
 import server/scenarios { kill, start }
 import ./archive
-import ./helpers { complain, complaints_on, joined, praise, published, signed_in, withdrawing, writer }
+import ./helpers {
+  complain, complaints_on, joined, praise, published, signed_in, withdrawing, writer,
+}
 import ./main { play, play_on_old_store }
 import ./ranking
 

@@ -1,7 +1,10 @@
 // The box under an article, through the page.
 import test_tabs { BrowserTab, css, open_tab }
 import server/scenarios { wait }
-import ./helpers { answers_of, complain, join_by_form, joined, published, rewritten, sign_in_by_form, signed_in, writer }
+import ./helpers {
+  answers_of, complain, join_by_form, joined, published, rewritten, sign_in_by_form, signed_in,
+  writer,
+}
 import ./main { play }
 import ./ranking
 
@@ -99,7 +102,8 @@ test "a verdict goes to the version that was read, however its reader gets back 
   expect_verdict_on_what_was_read(before + [Move.rewrite] + after)
 }
 
-test "a verdict goes to the version that was read, even if its tab has shown three" with scenarios, test_tabs {
+test "a verdict goes to the version that was read, even if its tab has shown three"
+    with scenarios, test_tabs {
   way_back = each(Move.reload, Move.go_back, Move.find_it_again, Move.sign_in)
   expect_verdict_on_what_was_read([:rewrite, :reload, :read, :rewrite, way_back])
 }

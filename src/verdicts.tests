@@ -3,7 +3,10 @@ import test_tabs { css }
 import extra/data_table { Query }
 import server/scenarios { anonymous, kill, start, wait }
 import ./complaints
-import ./helpers { address_of, answers_of, archiving, complain, invited, joined, praise, published, revised, revising, rewritten, signed_in, writer }
+import ./helpers {
+  address_of, answers_of, archiving, complain, invited, joined, praise, published, revised,
+  revising, rewritten, signed_in, writer,
+}
 import ./main { play }
 import ./people
 import ./ranking

@@ -5,7 +5,10 @@ import test_tabs { BrowserTab, css }
 import extra/data_table { Query }
 import server/scenarios { TestClient, anonymous, wait }
 import ./complaints
-import ./helpers { complain, joined, praise, published, revised, revising, rewritten, signed_in, standing_and_flags, withdraw_by_form, withdrawing, writer }
+import ./helpers {
+  complain, joined, praise, published, revised, revising, rewritten, signed_in, standing_and_flags,
+  withdraw_by_form, withdrawing, writer,
+}
 import ./main { play }
 import ./report
 import ./verdicts
