@@ -5,7 +5,6 @@ import extra/data_table { Query, ServerPage }
 import server/backend { Staff }
 import ../share/reasons { Reason }
 import ./access
-import ./cures
 import ./cures { Rewrite }
 import ./feedback { Feedback }
 import ./state { State, Verdict }
@@ -28,35 +27,42 @@ pub data ListedComplaint {
 pub ListedComplaint is fields.Fields
 
 export query list(staff: Staff, db: State, id: Text, query: Query) -> ServerPage<ListedComplaint> {
-  page = page_of(access.feedback_on(db, staff, id), query)
-  rows = page.rows.map(it => ListedComplaint {
-    ..it,
-    has_conversation: db.conversations.has((id, it.version, it.number)),
-  })
-
-  ServerPage { ..page, rows }
+  heard = access.feedback_on(db, staff, id)
+  page = query.page_of(matching(heard, query))
+  rows = all_listed(db, id, page.rows, heard.rewrites)
+  ServerPage { rows, total: page.total, query: page.query }
 }
 
-fn page_of(heard: Feedback, query: Query) -> ServerPage<ListedComplaint> {
+// The complaints that the query asks for, in the order that it asks for.
+fn matching(heard: Feedback, query: Query) -> List<Verdict> {
   (reasons, statuses) = (query.filter_values("reason"), query.filter_values("status"))
   words = query.search_words()
-  var found = oldest_first(heard)
-  found.retain(it => reasons.is_empty() or reasons.has(it.reason.name))
-  found.retain(it => statuses.is_empty() or statuses.has(it.status.name))
-  found.retain(it => words.all(word => text_search.contains(it.comment, word)))
+  var found = heard.verdicts.filter(verdict => {
+    complaint = verdict.complaint() else return false
+    status = status_of(complaint.is_withdrawn, cures.set_aside_by(complaint, heard.rewrites))
+    (reasons.is_empty() or reasons.has(complaint.reason.name))
+      and (statuses.is_empty() or statuses.has(status.name))
+      and words.all(word => text_search.contains(verdict.comment, word))
+  })
 
-  order = query.order("-given_at")
+  order = query.order("-given_at")  // Feedback already has the oldest first.
   if order.field == "version" { found.sort_by(it => it.version) }
   if order.is_descending { found.reverse() }
-  query.page_of(found)
+  found
 }
 
-// This leaves `has_conversation` false, so that `list` can look it up for just one page.
-fn oldest_first(heard: Feedback) -> List<ListedComplaint> {
-  heard.verdicts.filter_map(verdict => listed(verdict, heard.rewrites, false))
+// privacy.stet can only follow `list` if this is a function of its own.
+fn all_listed(
+  db: State,
+  id: Str,
+  verdicts: [Verdict],
+  rewrites: [Rewrite],
+) -> List<ListedComplaint> {
+  verdicts.filter_map(verdict => listed(db, id, verdict, rewrites))
 }
 
-pub fn listed(verdict: Verdict, rewrites: [Rewrite], has_conversation: Bool) -> ListedComplaint? {
+// Gives none if the verdict says that the article helped.
+pub fn listed(db: State, id: Str, verdict: Verdict, rewrites: [Rewrite]) -> ListedComplaint? {
   complaint = try verdict.complaint()
   set_aside_by = cures.set_aside_by(complaint, rewrites)
   ListedComplaint {
@@ -69,7 +75,7 @@ pub fn listed(verdict: Verdict, rewrites: [Rewrite], has_conversation: Bool) -> 
     status: status_of(complaint.is_withdrawn, set_aside_by),
     set_aside_by,
     failed_cure: cures.failed_cure(complaint, rewrites),
-    has_conversation,
+    has_conversation: db.conversations.has((id, verdict.version, verdict.number)),
   }
 }
 

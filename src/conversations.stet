@@ -36,7 +36,7 @@ pub fn listed(db: State, staff: Staff, id: Text, heard: Feedback) -> List<Listed
       version: verdict.version,
       number: verdict.number,
       grounds: conversation.grounds,
-      complaint: complaints.listed(verdict, heard.rewrites, true),
+      complaint: complaints.listed(db, id, verdict, heard.rewrites),
       messages: conversation.messages.size,
       last_sent_at: conversation.messages.last()?.sent_at,
     }
@@ -61,7 +61,7 @@ export query thread(staff: Staff, db: State, id: Text, version: Int, number: Int
   Thread {
     title: db.version(id, article.latest).content.title,
     is_archived: article.is_archived,
-    complaint: complaints.listed(verdict, heard.rewrites, conversation is not none),
+    complaint: complaints.listed(db, id, verdict, heard.rewrites),
     transcript: conversation.map(it => messages.transcript(db, it)),
     is_waiting: access.waiting_message(db, staff, (id, version, number)) is not none,
   }
