@@ -10,6 +10,8 @@ import ./cures { Complaint, Rewrite }
 import ./meaning
 import ./roles { Role }
 
+part state_rules
+
 // A form shows the message that follows each `where`.
 pub type UserName = Text
   where not it.is_blank() and it.char_count() <= 100, "Enter a name of up to 100 characters."
@@ -165,7 +167,7 @@ pub fn State.rewrites(self, article_id: Str) -> List<Rewrite> {
   claim meaning.are_rewrites_of(self, article_id, result)
 
   history = @versions.all().under(article_id).to_list()
-  history.map(((key, version)) => Rewrite { number: key.1, cures: version.cures })
+  history.map((((_, number), version)) => Rewrite { number, cures: version.cures })
 }
 
 pub fn State.verdict_rows(self, article_id: Str) -> List<(VerdictKey, Private<Verdict>)> {
@@ -187,33 +189,6 @@ fn verdict_in(stored: Private<Verdict>?) -> Verdict? {
   row.read(private_rows.read_as(row.owner))
 }
 
-fn State.was_given_by(self, key: NumberedKey, user_id: Str) -> Bool {
-  verdict_in(@verdicts.get((key.0, key.1, user_id)))?.number == key.2
-}
-
-// True if an edit withdraws a verdict, and leaves the rest of it as it was.
-fn is_withdrawal(was: Private<Verdict>?, now: Private<Verdict>?) -> Bool {
-  verdict_in(was) is some(given) and verdict_in(now) == Verdict { ..given, is_withdrawn: true }
-}
-
-// True if an edit gives a verdict its first number, and leaves the rest of it as it was.
-pub fn is_numbering(was: Private<Verdict>?, now: Private<Verdict>?) -> Bool {
-  verdict_in(now) is some(numbered)
-    and verdict_in(was) == Verdict { ..numbered, number: 0 }
-    and was?.owner == now?.owner
-}
-
-// Tests each verdict that has changed, unless it has only been numbered.
-fn all_altered(
-  before: State,
-  after: State,
-  rule: pure fn(VerdictKey, Private<Verdict>?, Private<Verdict>?) -> Bool,
-) -> Bool {
-  after.verdicts.all_changes(before.verdicts, (key, was, now) => {
-    is_numbering(was, now) or rule(key, was, now)
-  })
-}
-
 pub const database = saved_state.Database<State>.new()
 
 // Users sign in with an email address that they've shown is theirs. Their session is in a cookie.
@@ -232,173 +207,126 @@ pub State is saved_state.Stored {
   staff_role = Role.writer.rank()  // The lowest rank for an export that takes `Staff`.
 
   // This runs after every change, whichever mutation, job or sign-up made it. If a rule is broken,
-  // nothing is saved. Each has a test in state.tests.
+  // nothing is saved. Each rule is a function in state_rules.stet, and a test in state.tests has
+  // its sentence as a title.
+  //
+  // `keeps_rule` checks a rule as the change is made. The `proved require` after it never runs, and
+  // has `stet prove` show that no mutation or job can break that rule.
   fn rules(before: State, after: State, edit tx: saved_state.Tx) {
+    // A new table won't compile until it's listed here, so that nobody forgets its rules.
     State {
-      names,
-      articles,
-      versions,
-      verdicts,
-      conversations,
-      opened_by_readers,
-      opened_by_writers,
+      names: _,
+      articles: _,
+      versions: _,
+      verdicts: _,
+      conversations: _,
+      opened_by_readers: _,
+      opened_by_writers: _,
     } = after
 
-    only_own_name = names.all_changes(before.names, (member_id, _, _) => member_id == tx.user_id)
-    tx.guard_rule(
-      "only an admin can set someone else's name",
-      only_own_name or tx.role >= Role.admin.rank(),
+    // This rule isn't proved, and is only checked as each change is made.
+    tx.guard_rule("only an admin can set someone else's name", names_are_own(before, after, tx))
+
+    // ## Articles
+
+    var kept = tx.keeps_rule("a saved version never changes", versions_are_fixed(before, after))
+    proved require kept
+
+    kept = tx.keeps_rule(
+      "only a writer changes an article, in their own name",
+      articles_are_by_writers(before, after, tx),
     )
+    proved require kept
 
-    versions_are_fixed = versions.all_old_rows(before.versions, _ => false)
-    kept_versions = tx.keeps_rule("a saved version never changes", versions_are_fixed)
-    proved require kept_versions
+    kept = tx.keeps_rule(
+      "an article stays, and gains one version at a time",
+      versions_come_in_order(before, after),
+    )
+    proved require kept
 
-    is_writer = tx.role >= Role.writer.rank()
-    only_writers = articles.all_changes(before.articles, (_, _, _) => is_writer)
-      and versions.all_changes(before.versions, (_, _, version) => {
-        is_writer and version?.author_id == tx.user_id
-      })
+    kept = tx.keeps_rule(
+      "a rewrite changes something, and a cure changes the words",
+      rewrites_change_enough(before, after),
+    )
+    proved require kept
 
-    kept_writers =
-      tx.keeps_rule("only a writer changes an article, in their own name", only_writers)
-    proved require kept_writers
+    kept = tx.keeps_rule(
+      "an archived article isn't rated or rewritten",
+      archive_is_closed(before, after),
+    )
+    proved require kept
 
-    in_order = articles.all_changes(before.articles, (id, old_article, new_article) => {
-      article = new_article else return false
-      article.latest == old_article?.latest
-        or (article.latest - 1 == (old_article?.latest else 0)
-          and versions.has((id, article.latest)))
-    })
-      and versions.all_changes(before.versions, (key, _, _) => articles.get(key.0)?.latest == key.1)
-    kept_order = tx.keeps_rule("an article stays, and gains one version at a time", in_order)
-    proved require kept_order
+    // ## Verdicts
 
-    changes_enough = versions.all_changes(before.versions, (key, _, saved) => {
-      version = saved else return true
-      if not before.articles.has(key.0) { return version.cures.is_empty() }
-      previous = versions.get((key.0, key.1 - 1)) else return false
-      (was, now) = (previous.content, version.content)
-      if version.cures.is_empty() { now != was } else { not now.has_same_words(was) }
-    })
+    kept = tx.keeps_rule(
+      "only its reader gives or alters a verdict, and nobody removes one",
+      verdicts_are_own(before, after, tx),
+    )
+    proved require kept
 
-    kept_changes =
-      tx.keeps_rule("a rewrite changes something, and a cure changes the words", changes_enough)
-    proved require kept_changes
+    kept = tx.keeps_rule(
+      "a verdict is on a version of an article that only others wrote",
+      authors_never_rate(before, after),
+    )
+    proved require kept
 
-    archive_is_closed = all_altered(before, after, (key, _, _) => {
-      not before.is_archived(key.0) and not after.is_archived(key.0)
-    }) and versions.all_changes(before.versions, (key, _, _) => not before.is_archived(key.0))
+    kept = tx.keeps_rule(
+      "a verdict on a replaced version can only be withdrawn",
+      past_verdicts_are_fixed(before, after),
+    )
+    proved require kept
 
-    kept_archive = tx.keeps_rule("an archived article isn't rated or rewritten", archive_is_closed)
-    proved require kept_archive
+    kept = tx.keeps_rule(
+      "only a standing complaint is withdrawn, and as it was",
+      withdrawals_were_standing(before, after),
+    )
+    proved require kept
 
-    only_own = all_altered(before, after, (key, _, stored) => {
-      key.2 == tx.user_id and stored?.owner == tx.user_id
-    })
+    kept = tx.keeps_rule(
+      "a verdict records its version, and the current one",
+      verdicts_are_dated(before, after),
+    )
+    proved require kept
 
-    kept_own =
-      tx.keeps_rule("only its reader gives or alters a verdict, and nobody removes one", only_own)
-    proved require kept_own
+    kept = tx.keeps_rule(
+      "a replaced version takes verdicts for a day at most",
+      verdicts_are_in_time(before, after, tx),
+    )
+    proved require kept
 
-    by_others = all_altered(before, after, (key, _, _) => {
-      versions.has((key.0, key.1)) and not after.has_version_by(key.0, key.2)
-    })
+    kept = tx.keeps_rule("a verdict keeps its number", numbers_are_fixed(before, after))
+    proved require kept
 
-    kept_others =
-      tx.keeps_rule("a verdict is on a version of an article that only others wrote", by_others)
-    proved require kept_others
+    // ## Conversations
 
-    past_is_fixed = all_altered(before, after, (key, was, now) => {
-      was is none or articles.get(key.0)?.latest == key.1 or is_withdrawal(was, now)
-    })
+    kept = tx.keeps_rule(
+      "a conversation only ever gains a message, at its end",
+      conversations_only_grow(before, after),
+    )
+    proved require kept
 
-    kept_past =
-      tx.keeps_rule("a verdict on a replaced version can only be withdrawn", past_is_fixed)
-    proved require kept_past
+    kept = tx.keeps_rule(
+      "a message is a writer's in their own name, or its reader's answer",
+      messages_are_by_a_party(before, after, tx),
+    )
+    proved require kept
 
-    only_standing = all_altered(before, after, (key, was, now) => {
-      if verdict_in(now)?.is_withdrawn != true { return true }
-      complaint = verdict_in(was)?.complaint() else return false
-      is_withdrawal(was, now) and cures.is_standing(complaint, after.rewrites(key.0))
-    })
+    kept = tx.keeps_rule(
+      "only a published article takes messages",
+      messages_need_a_published_article(before, after),
+    )
+    proved require kept
 
-    kept_standing =
-      tx.keeps_rule("only a standing complaint is withdrawn, and as it was", only_standing)
-    proved require kept_standing
+    kept = tx.keeps_rule(
+      "no message changes a verdict or an article",
+      messages_change_no_figure(before, after),
+    )
+    proved require kept
 
-    // Which complaints are set aside, and which are failed cures, depends on these two numbers.
-    is_dated = all_altered(before, after, (key, was, stored) => {
-      if is_withdrawal(was, stored) { return true }
-      verdict = (stored else return true).read(private_rows.read_as(key.2)) else return false
-      verdict.version == key.1 and articles.get(key.0)?.latest == verdict.given_during
-    })
-
-    kept_dates = tx.keeps_rule("a verdict records its version, and the current one", is_dated)
-    proved require kept_dates
-
-    in_time = all_altered(before, after, (key, was, now) => {
-      if key.1 >= (articles.get(key.0)?.latest else 0) or is_withdrawal(was, now) { return true }
-      versions.get((key.0, key.1 + 1)) is some(next) and tx.now <= next.saved_at + 24h
-    })
-
-    kept_time = tx.keeps_rule("a replaced version takes verdicts for a day at most", in_time)
-    proved require kept_time
-
-    keeps_number = verdicts.all_changes(before.verdicts, (_, was, now) => {
-      number = verdict_in(was)?.number else 0
-      number == 0 or verdict_in(now)?.number == number
-    })
-
-    kept_numbers = tx.keeps_rule("a verdict keeps its number", keeps_number)
-    proved require kept_numbers
-
-    only_grows = conversations.all_changes(before.conversations, (_, was, now) => {
-      later = now else return false
-      earlier = was else return later.messages.size == 1
-      later.grounds == earlier.grounds
-        and later.messages.size == earlier.messages.size + 1
-        and later.messages[..earlier.messages.size] == earlier.messages
-    })
-
-    kept_messages =
-      tx.keeps_rule("a conversation only ever gains a message, at its end", only_grows)
-    proved require kept_messages
-
-    by_a_party = conversations.all_changes(before.conversations, (key, was, now) => {
-      message = (now else return true).messages.last() else return true
-      message.sent_at == tx.now and match message.sender {
-        :writer(id) => is_writer and id == tx.user_id
-        :reader => was is not none and after.was_given_by(key, tx.user_id)
-      }
-    })
-
-    kept_parties =
-      tx.keeps_rule("a message is a writer's in their own name, or its reader's answer", by_a_party)
-    proved require kept_parties
-
-    is_published = conversations.all_changes(before.conversations, (key, _, _) => {
-      articles.get(key.0)?.is_archived == false
-    })
-
-    kept_published = tx.keeps_rule("only a published article takes messages", is_published)
-    proved require kept_published
-
-    // Every count, flag and outcome is worked out from these three tables.
-    is_only_talk = conversations.all_changes(before.conversations, (_, _, _) => false)
-      or (verdicts.all_changes(before.verdicts, (_, _, _) => false)
-        and versions.all_changes(before.versions, (_, _, _) => false)
-        and articles.all_changes(before.articles, (_, _, _) => false))
-
-    kept_figures = tx.keeps_rule("no message changes a verdict or an article", is_only_talk)
-    proved require kept_figures
-
-    by_own_side = opened_by_writers.all_changes(before.opened_by_writers, (_, _, _) => is_writer)
-      and opened_by_readers.all_changes(before.opened_by_readers, (key, _, _) => {
-        after.was_given_by(key, tx.user_id)
-      })
-
-    kept_unopened = tx.keeps_rule("nobody opens a conversation for the other side", by_own_side)
-    proved require kept_unopened
+    kept = tx.keeps_rule(
+      "nobody opens a conversation for the other side",
+      each_side_opens_its_own(before, after, tx),
+    )
+    proved require kept
   }
 }
