@@ -2,7 +2,7 @@
 import random
 import server/private_rows { Private }
 import server/rules
-import ./state { State, Verdict, VerdictKey, database }
+import ./state { State, Verdict, VerdictKey, database, verdict_in }
 
 // A change can only write so much.
 const batch_size = 1_000
@@ -19,9 +19,9 @@ pub fn number_old_verdicts() {
 fn numbers_to_give(db: State, edit dice: random.Rng) -> List<(VerdictKey, Int)> {
   var by_version = Map<(Text, Int), List<VerdictKey>>()
   for row in db.verdicts.all() {
-    key = row.key()
-    if row.read(stored => opened(stored).number == 0) {
-      by_version.get_or_insert((key.0, key.1), []).push(key)
+    if row.read(stored => verdict_in(stored)?.number == 0) {
+      (article_id, version, _) = row.key()
+      by_version.get_or_insert((article_id, version), []).push(row.key())
     }
   }
 
@@ -46,13 +46,9 @@ fn give_numbers(edit db: State, numbers: [(VerdictKey, Int)]) {
     }
 
     stored = db.verdicts.get(key) else panic("a verdict is never removed")
-    verdict = opened(stored)
+    verdict = verdict_in(stored) else panic("its owner can read it")
     if verdict.number == 0 {
       db.verdicts.put(key, Private(stored.owner, Verdict { ..verdict, number }))
     }
   }
-}
-
-fn opened(stored: Private<Verdict>) -> read Verdict {
-  stored.read(private_rows.read_as(stored.owner)) else panic("that's its owner")
 }

@@ -48,7 +48,8 @@ test "numbering that was cut short goes on from where it stopped" (seed: u32) {
   give_numbers(edit db, planned[..dice.below(7)])
   rest = numbers_to_give(db, edit dice)
   give_numbers(edit db, rest)
-  expect db.verdicts.all().values().map(it => (opened(it).version, opened(it).number)).sorted()
+  numbered = db.verdicts.all().values().filter_map(stored => copy verdict_in(stored))
+  expect numbered.map(it => (it.version, it.number)).sorted()
     == [(1, 1), (1, 2), (1, 3), (2, 1), (2, 2), (2, 3)]
 }
 

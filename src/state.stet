@@ -91,6 +91,7 @@ pub type NumberedKey = (Text, Int, Int)
 pub data VerdictIndexes { reader: store.Index<Text>, number: store.Index<NumberedKey> }
 
 pub VerdictIndexes is store.Indexes<VerdictKey, Private<Verdict>> {
+  // Stet takes any edit to this function, even to a name, for a change to the saved types.
   fn add_keys(edit self, key: VerdictKey, verdict: Private<Verdict>) {
     @reader.add(key.2)
     number = verdict.read_for_index(@number).number
@@ -184,7 +185,8 @@ pub fn State.verdict_rows(self, article_id: Str) -> List<(VerdictKey, Private<Ve
   rows
 }
 
-fn verdict_in(stored: Private<Verdict>?) -> Verdict? {
+// This looks inside anyone's verdict, so the claim in main.stet limits what may call it.
+pub fn verdict_in(stored: read Private<Verdict>?) -> read Verdict? {
   row = try stored
   row.read(private_rows.read_as(row.owner))
 }

@@ -234,7 +234,7 @@ test "a verdict on a replaced version can only be withdrawn" {
 
 // Edits Bo's verdict on a version of "vpn".
 fn alter(edit db: State, version: Int, make_edit: fn(edit Verdict)) {
-  var verdict = verdict_in(db.verdicts.get(("vpn", version, "bo"))) else panic("Bo rated both")
+  var verdict = copy verdict_in(db.verdicts.get(("vpn", version, "bo"))) else panic("Bo rated both")
   make_edit(edit verdict)
   db.verdicts.put(("vpn", version, "bo"), Private("bo", verdict))
 }
