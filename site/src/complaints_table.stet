@@ -4,6 +4,7 @@ import extra/data_table { DataTable, FilterOption, Query, ServerPage }
 import widgets/relative_time { RelativeTime }
 import ../../share/reasons { Reason }
 import ../../src/complaints { ListedComplaint }
+import ./complaint_parts { Fate, QuotedComment, complaint_address }
 import ./reason_badge { ReasonBadge }
 
 fn columns() -> List<data_table.Column> {
@@ -45,14 +46,12 @@ pub view ComplaintsTable(
     view cell(complaint, field) {
       match field {
         "reason" => <ReasonBadge reason={complaint.reason}/>
-        "comment" => if not complaint.comment.is_blank() {
-          <q class="comment">{complaint.comment}</q>
-        }
+        "comment" => <QuotedComment comment={complaint.comment}/>
         "given_at" => <RelativeTime at={complaint.given_at} is_past={true}/>
         "status" => <Fate complaint={complaint}/>
         "actions" => <a
           class="button small"
-          href="/ranking/{id}/complaints/{complaint.version}/{complaint.number}"
+          href={complaint_address(id, complaint.version, complaint.number)}
         >
           if complaint.has_conversation { "Conversation" } else { "Discuss" }
         </a>
@@ -60,18 +59,4 @@ pub view ComplaintsTable(
       }
     }
   </DataTable>
-}
-
-pub view Fate(complaint: ListedComplaint) {
-  if complaint.status is :withdrawn {
-    <span class="status muted">"Withdrawn"</span>
-  } else if complaint.set_aside_by is some(cure) {
-    <span class="status muted">"Set aside by version {cure}"</span>
-  } else if complaint.failed_cure is some(cure) {
-    <span class="status danger">"Raised again, despite version {cure}"</span>
-  } else if complaint.is_late {
-    <span class="status warning">"Standing, sent after a rewrite"</span>
-  } else {
-    <span class="status warning">"Standing"</span>
-  }
 }

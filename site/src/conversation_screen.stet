@@ -2,8 +2,7 @@
 import calls
 import tab
 import ../../src/conversations { MessageText, Subject }
-import ../../src/state { Grounds }
-import ./complaints_table { Fate }
+import ./complaint_parts { Fate, grounds_for_writer }
 import ./layout { BackLink, Shell }
 import ./reason_badge { AnswerBadge }
 import ./transcript { Complaint, MessageForm, Messages }
@@ -14,7 +13,7 @@ view ConversationScreen(
   number: Int,
 ) at "/ranking/{id}/complaints/{version}/{number}" in Shell {
   live thread = await Server.conversations.thread(id, version, number)
-  live grounds = @thread.complaint.map(it => Grounds { reason: it.reason, comment: it.comment })
+  live grounds = grounds_for_writer(@thread.complaint)
   live decision = calls.deciding_on(Subject { id, version, number, grounds: @grounds })
   live shown = @thread.transcript?.messages.size else 0
 

@@ -2,7 +2,7 @@
 import extra/data_table { DataTable }
 import widgets/relative_time { RelativeTime }
 import ../../src/conversations
-import ./complaints_table { Fate }
+import ./complaint_parts { Fate, QuotedComment, complaint_address }
 import ./reason_badge { AnswerBadge, ReasonBadge }
 
 pub view ConversationsTable(id: Text) {
@@ -27,9 +27,7 @@ pub view ConversationsTable(id: Text) {
     view cell(row, field) {
       match field {
         "grounds.reason" => <ReasonBadge reason={row.grounds.reason}/>
-        "grounds.comment" => if not row.grounds.comment.is_blank() {
-          <q class="comment">{row.grounds.comment}</q>
-        }
+        "grounds.comment" => <QuotedComment comment={row.grounds.comment}/>
         "now" => if row.complaint is some(complaint) {
           <div class="row">
             <ReasonBadge reason={complaint.reason}/><Fate complaint={complaint}/>
@@ -38,10 +36,7 @@ pub view ConversationsTable(id: Text) {
           <AnswerBadge answer={:helpful}/>
         }
         "last_sent_at" => if row.last_sent_at is some(at) { <RelativeTime at={at} is_past={true}/> }
-        "actions" => <a
-          class="button small"
-          href="/ranking/{id}/complaints/{row.version}/{row.number}"
-        >
+        "actions" => <a class="button small" href={complaint_address(id, row.version, row.number)}>
           "Open"
         </a>
         else => "{@table.cell_text(row, field)}"

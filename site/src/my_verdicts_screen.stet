@@ -4,8 +4,8 @@ import tab
 import widgets/dialog
 import widgets/relative_time { RelativeTime }
 import ../../src/own_conversations
-import ../../src/state { Grounds }
 import ../../src/verdicts { OwnVerdict, Said }
+import ./complaint_parts { QuotedComment, Withdrawn, grounds_for_reader }
 import ./layout { BackLink, Shell }
 import ./reason_badge { AnswerBadge }
 import ./transcript { MessageForm, Messages }
@@ -60,7 +60,7 @@ view OwnConversationScreen(id: Text, version: Int) at "/verdicts/{id}/{version}"
       <h2>"Your verdict now"</h2>
       <ul class="list"><VerdictRow verdict={@thread.verdict}/></ul>
     </section>
-    <Messages transcript={@thread.transcript} grounds_now={grounds_of(@thread.verdict)}/>
+    <Messages transcript={@thread.transcript} grounds_now={grounds_for_reader(@thread.verdict)}/>
     <MessageForm
       is_archived={@thread.verdict.is_archived}
       is_full={@thread.transcript.is_full}
@@ -68,11 +68,6 @@ view OwnConversationScreen(id: Text, version: Int) at "/verdicts/{id}/{version}"
       on.send={await Server.own_conversations.reply(id, version, value)}
     />
   </main>
-}
-
-fn grounds_of(verdict: OwnVerdict) -> Grounds? {
-  :failed(reason) = verdict.answer else return none
-  Grounds { reason, comment: verdict.comment }
 }
 
 view VerdictRow(verdict: OwnVerdict, children: view() = view() {}) {
@@ -86,11 +81,11 @@ view VerdictRow(verdict: OwnVerdict, children: view() = view() {}) {
       <small>
         "Version {verdict.version}, rated "<RelativeTime at={verdict.given_at} is_past={true}/>
       </small>
-      if not verdict.comment.is_blank() { <q class="comment">{verdict.comment}</q> }
+      <QuotedComment comment={verdict.comment}/>
       <div class="row">
         <AnswerBadge answer={verdict.answer}/>
         if verdict.is_withdrawn {
-          <span class="status muted">"Withdrawn"</span>
+          <Withdrawn/>
         } else if verdict.set_aside_by is some(cure) {
           <span class="status primary">"Version {cure} was meant to cure this"</span>
         } else if verdict.answer != :helpful {

@@ -8,6 +8,7 @@ import ../../src/conversations { Waiting }
 import ../../src/feedback { Tally }
 import ../../src/library { Listing }
 import ../../src/ranking { RankedArticle }
+import ./complaint_parts { complaint_address }
 import ./figures { ScoreBar, Tallies }
 import ./layout { Shell }
 
@@ -75,7 +76,7 @@ view WaitingList(conversations: [Waiting]) {
       for it in conversations key (it.id, it.version, it.number) {
         <li>
           <div>
-            <a href="/ranking/{it.id}/complaints/{it.version}/{it.number}">{it.title}</a>
+            <a href={complaint_address(it.id, it.version, it.number)}>{it.title}</a>
             <small>"The reader, "<RelativeTime at={it.sent_at} is_past={true}/></small>
             <q class="comment">{it.text}</q>
           </div>

@@ -4,6 +4,7 @@ import ../../share/reasons { Reason }
 import ../../src/library { ArticlePage }
 import ../../src/state { Answer }
 import ../../src/verdicts { Ballot, Comment, OwnVerdict }
+import ./complaint_parts { QuotedComment, Withdrawn }
 import ./reason_badge { AnswerBadge, ReasonIcon }
 import ./sign_in { SignInButton }
 
@@ -88,12 +89,12 @@ view ReaderRating(id: Text, version: Int, is_current: Bool, verdicts: [OwnVerdic
   if @given is some(given) and not (@is_changing and is_current) {
     <div class="row">
       <p role="status">"Thank you. You said: "<AnswerBadge answer={given.answer}/></p>
-      if given.is_withdrawn { <span class="status muted">"Withdrawn"</span> }
+      if given.is_withdrawn { <Withdrawn/> }
       if is_current {
         <button class="small end" on.click={@is_changing = true}>"Change my answer"</button>
       }
     </div>
-    if not given.comment.is_blank() { <q class="comment">{given.comment}</q> }
+    <QuotedComment comment={given.comment}/>
   } else {
     if @previous is some(previous) { <Reminder previous={previous} shown={version}/> }
     <Question given={@given} on.answer={await give(value.0, value.1)}/>

@@ -3,11 +3,12 @@ import widgets/relative_time { RelativeTime }
 import ../../src/conversations { MessageText }
 import ../../src/messages { Transcript }
 import ../../src/state { Grounds }
+import ./complaint_parts { QuotedComment }
 import ./reason_badge { ReasonBadge }
 
 pub view Complaint(grounds: Grounds) {
   <div><ReasonBadge reason={grounds.reason}/></div>
-  if not grounds.comment.is_blank() { <q class="comment">{grounds.comment}</q> }
+  <QuotedComment comment={grounds.comment}/>
 }
 
 // `grounds_now` is what the verdict says now, or none if that's that the article helped.
