@@ -9,6 +9,7 @@ import ./conversation_screen
 import ./editor_screens
 import ./library_screen
 import ./my_verdicts_screen
+import ./own_conversation_screen
 import ./people_screen
 import ./ranking_screen
 import ./report_screen
