@@ -11,8 +11,8 @@ pub view LatestCures(results: [CureResult]) {
     <p class="muted">"No rewrite has ticked a reason yet."</p>
   } else {
     <ul class="cures">
-      for cure in @latest.sorted_by(it => it.raised_again == 0) {
-        <li class="card" class.failed={cure.raised_again > 0}>
+      for cure in @latest.sorted_by(it => it.outcome is not :raised_again) {
+        <li class="card" class.failed={cure.outcome is :raised_again}>
           <div class="row">
             <ReasonIcon reason={cure.reason}/>
             <b>{cure.reason.label}</b>

@@ -20,6 +20,7 @@ view NewArticleScreen() at "/ranking/new" in Shell {
         <h1>"New article"</h1><p>"Anyone will be able to read it, under the name {@name}."</p>
       </hgroup>
     </header>
+    // A form that edits needs a key for its record. A new article has no id, so a constant will do.
     <form
       edits={edit @draft}
       key={1}

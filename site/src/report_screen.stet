@@ -30,14 +30,8 @@ view ReportScreen(
   edit page_size: Int = 25,
 ) at "/ranking/{id}" in Shell {
   live overview = await Server.report.overview(id)
-  live found = await Server.complaints.list(id, Query {
-    search: @search,
-    filter: @filter,
-    sort: @sort,
-    page: @page,
-    page_size: @page_size,
-  })
-
+  live found =
+    await Server.complaints.list(id, query_of(@search, @filter, @sort, @page, @page_size))
   live summary = @overview.summary
 
   <title>"Report on {@summary.title}"</title>
@@ -77,18 +71,18 @@ view ReportScreen(
         <ComplaintsTable
           id={id}
           found={@found}
-          query={Query {
-            search: @search,
-            filter: @filter,
-            sort: @sort,
-            page: @page,
-            page_size: @page_size,
-          }}
+          query={query_of(@search, @filter, @sort, @page, @page_size)}
           on.query={(@search, @filter, @sort, @page, @page_size) = value.parts()}
         />
       }
     </tabs.Panel>
   </main>
+}
+
+// The table's state is kept in the address, a part at a time. This can't be a live value, since an
+// awaited query may use only its screen's parameters.
+fn query_of(search: Text, filter: Text, sort: Text, page: Int, page_size: Int) -> Query {
+  Query { search, filter, sort, page, page_size }
 }
 
 view Actions(edition: Edition) {

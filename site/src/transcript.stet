@@ -41,6 +41,8 @@ pub view MessageForm(is_archived: Bool, is_full: Bool, hint: Str, on.send: Messa
   } else if is_full {
     <p class="alert">"This conversation is full, so it takes no more messages."</p>
   } else {
+    // The key never changes, which tells the page that typing is safe to put back after a reload,
+    // even if more messages have come meanwhile.
     <form
       key={1}
       on.submit={
