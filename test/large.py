@@ -1,7 +1,6 @@
 #!/usr/bin/env python3
-"""Fills the built server with the longest articles and comments, from several readers at once.
-Then it restarts the server, checks the ranking, and fills some conversations. Last, it times each
-query about articles that have long histories, and takes them back to earlier versions."""
+"""Runs the built server at large sizes, with the longest titles, texts and messages. It tries a
+help center that has many articles, and then articles that have long histories."""
 import http.client
 import json
 import os
@@ -9,13 +8,14 @@ import re
 import subprocess
 import tempfile
 import time
+from collections import namedtuple
 from concurrent.futures import ThreadPoolExecutor
 from contextlib import contextmanager
 from pathlib import Path
 
-ARTICLES, VERSIONS, READERS = 200, 3, 5
 PASSWORD = "a-password"
 REASONS = ["outdated", "unclear", "missing_step", "did_not_work", "off_topic"]
+TIME_LIMIT = 0.5  # seconds
 
 
 class Client:
@@ -33,21 +33,22 @@ class Client:
             self.cookie = "; ".join(cookie.split(";")[0] for cookie in cookies)
         return json.loads(body)
 
-    def timed(self, export, **arguments):
+    def call_and_print_time(self, export, **arguments):
+        """Never fails for being slow."""
         start = time.monotonic()
         result = self.call(export, **arguments)
         print(f"{export}: {1000 * (time.monotonic() - start):.0f} ms")
         return result
 
-    def quick(self, export, **arguments):
-        """Goes by the best of three calls, since other tests share the machine."""
+    def query_within_limit(self, export, **arguments):
+        """Fails if it's slow. It goes by the best of three, since other tests share the machine."""
         times = []
         for _ in range(3):
             start = time.monotonic()
             result = self.call(export, **arguments)
             times.append(time.monotonic() - start)
         print(f"{export}: {1000 * min(times):.0f} ms")
-        assert min(times) < 0.5, f"{export} took {min(times):.1f} s"
+        assert min(times) < TIME_LIMIT, f"{export} took {min(times):.1f} s"
         return result
 
 
@@ -79,6 +80,12 @@ def server(folder):
         process.wait()
 
 
+def signed_in_admin():
+    admin = Client()
+    admin.call("account/sign_in", email="admin@example.com", password=PASSWORD)
+    return admin
+
+
 def joined(log, name):
     reader = Client()
     details = {"name": name, "email": f"{name}@example.com", "password": PASSWORD}
@@ -90,6 +97,7 @@ def joined(log, name):
 
 
 def content(version):
+    """The text ends in the version's number, so each version has its own words."""
     return {"title": "🛟" * 100, "topic": "é" * 40, "body": str(version).rjust(10_000, "🛟")}
 
 
@@ -99,8 +107,29 @@ def rewrite(writer, article, version, cures):
     writer.call("writing/rewrite", id=article, change={"was": was, "now": now})
 
 
+def first_page(size):
+    return {"search": "", "filter": "", "sort": "", "page": 1, "page_size": size}
+
+
+def start_conversations(writer, article, count):
+    """Writes on the article's newest complaints, and returns them."""
+    complaints = writer.call("complaints/list", id=article, query=first_page(count))["rows"]
+    for complaint in complaints:
+        grounds = {"reason": complaint["reason"], "comment": complaint["comment"]}
+        seen = {"id": article, "version": complaint["version"], "number": complaint["number"]}
+        writer.call("conversations/start", seen=seen | {"grounds": grounds}, text="🛟" * 500)
+    return complaints
+
+
+# ## Many articles
+
+ARTICLES, VERSIONS, READERS = 200, 3, 5
+MAX_MESSAGES = 50
+
+
 def add_article(writer, readers):
-    """The first reader finds every version unclear, and the rest find it outdated."""
+    """The first reader finds every version unclear, and the rest find it outdated. Each rewrite
+    ticks "outdated"."""
     article = writer.call("writing/publish", content=content(1))
     for version in range(1, VERSIONS + 1):
         if version > 1:
@@ -111,120 +140,181 @@ def add_article(writer, readers):
             reader.call("verdicts/give", article_id=article, **verdict)
 
 
-def start_conversations(writer, article, count):
-    """Writes on the article's newest complaints, and returns them."""
-    query = {"search": "", "filter": "", "sort": "", "page": 1, "page_size": count}
-    complaints = writer.call("complaints/list", id=article, query=query)["rows"]
-    for complaint in complaints:
-        grounds = {"reason": complaint["reason"], "comment": complaint["comment"]}
-        seen = {"id": article, "version": complaint["version"], "number": complaint["number"]}
-        writer.call("conversations/start", seen=seen | {"grounds": grounds}, text="🛟" * 500)
-    return complaints
+def check_lists(writer, reader):
+    """Returns the id of the first article in the ranking."""
+    ranked = writer.call_and_print_time("ranking/articles")
+    # Every "unclear" stands. So does each "outdated" on the last version, which flags that reason.
+    standing = VERSIONS + (READERS - 1)
+    assert [(row["standing"], row["flags"]) for row in ranked] == [(standing, 1)] * ARTICLES
+    [shelf] = Client().call_and_print_time("library/shelves", search=str(VERSIONS))
+    assert len(shelf["articles"]) == ARTICLES
+    assert len(reader.call_and_print_time("verdicts/mine")) == ARTICLES * VERSIONS
+    return ranked[0]["id"]
 
 
 def check_full_conversations(writer, readers, article):
-    """Each complaint about the article gets 50 of the longest messages."""
-    count = len(start_conversations(writer, article, VERSIONS * READERS))
+    """Each complaint about the article gets a writer's message, and its reader sends the rest."""
+    count = VERSIONS * READERS
+    assert len(start_conversations(writer, article, count)) == count
 
     def fill(reader):
         for version in range(1, VERSIONS + 1):
             own = {"article_id": article, "version": version}
-            for _ in range(49):
+            for _ in range(MAX_MESSAGES - 1):
                 reader.call("own_conversations/reply", text="🛟" * 500, **own)
 
     with ThreadPoolExecutor(READERS) as pool:
         list(pool.map(fill, readers))
-    assert len(writer.quick("conversations/waiting")) == count == VERSIONS * READERS
-    assert [row["messages"] for row in writer.quick("conversations/list", id=article)] == [50] * count
-    assert readers[0].quick("own_conversations/unopened") == VERSIONS
-    own = readers[0].quick("own_conversations/thread", article_id=article, version=1)
+    assert len(writer.query_within_limit("conversations/waiting")) == count
+    listed = writer.query_within_limit("conversations/list", id=article)
+    assert [row["messages"] for row in listed] == [MAX_MESSAGES] * count
+    assert readers[0].query_within_limit("own_conversations/unopened") == VERSIONS
+    own = readers[0].query_within_limit("own_conversations/thread", article_id=article, version=1)
     assert own["transcript"]["is_full"]
 
 
-def rate(readers, article, version):
-    """The version helps 50 readers, and gets 10 complaints for each reason."""
-    answers = ["helpful"] * 50 + [{"failed": reason} for reason in REASONS] * 10
+def try_many_articles(folder):
+    """Fills the server from several threads at once, and checks it after a restart."""
+    with server(folder) as log, ThreadPoolExecutor(8) as pool:
+        admin = signed_in_admin()
+        readers = [joined(log, f"reader{number}") for number in range(READERS)]
+        list(pool.map(lambda _: add_article(admin, readers), range(ARTICLES)))
 
+    with server(folder):
+        article = check_lists(admin, readers[0])
+        check_full_conversations(admin, readers, article)
+
+
+# ## Long histories
+
+LAST_VERSION = 200
+PAGE_SIZE = 25
+
+# Each version gets these answers, from the same readers in the same order.
+PER_REASON = 10
+COMPLAINTS = [{"failed": reason} for reason in REASONS] * PER_REASON
+ANSWERS = ["helpful"] * 50 + COMPLAINTS
+
+# What the report says of one tick. `verdicts` counts those that tested it.
+Cure = namedtuple("Cure", "set_aside raised_again verdicts")
+
+
+def expected_cures(versions_before, versions_tested):
+    """For a version that ticks every reason. It sets aside the complaints about `versions_before`
+    versions, and is tested by the verdicts on `versions_tested`, until the next one to tick."""
+    cure = Cure(
+        set_aside=PER_REASON * versions_before,
+        raised_again=PER_REASON * versions_tested,
+        verdicts=len(ANSWERS) * versions_tested,
+    )
+    return [cure] * len(REASONS)
+
+
+def rate(readers, article, version):
     def give(reader, answer):
         reader.call("verdicts/give", article_id=article, version=version, answer=answer, comment="")
 
     with ThreadPoolExecutor(8) as pool:
-        list(pool.map(give, readers, answers))
+        list(pool.map(give, readers, ANSWERS))
 
 
 def add_long_history(writer, readers, ticked):
-    """Each of 200 versions is rated. Those in `ticked` tick every reason."""
+    """Each version is rated. Those in `ticked` tick every reason."""
     article = writer.call("writing/publish", content=content(1))
-    for version in range(1, 201):
+    for version in range(1, LAST_VERSION + 1):
         if version > 1:
             rewrite(writer, article, version, REASONS if version in ticked else [])
         rate(readers, article, version)
     return article
 
 
-def check_going_back(writer, readers, article):
-    """Version 1 has had every complaint, so going back to it cures none. Version 201 has had none."""
-    assert writer.quick("going_back/plan", id=article, version=1)["ticks"] == []
-    rewrite(writer, article, 201, REASONS)
-    rewrite(writer, article, 202, [])
-    rate(readers, article, 202)
-    plan = writer.quick("going_back/plan", id=article, version=201)
-    assert [tick["standing"] for tick in plan["ticks"]] == [10] * 5
-    repeated = REASONS * 2_000  # A caller may name a reason more than once.
-    writer.timed("going_back/confirm", id=article, version=201, latest=202, ticks=repeated)
-    assert writer.call("library/article", id=article)["content"] == content(201)
-    assert writer.call("report/overview", id=article)["summary"]["standing"] == 0
+def check_conversations(writer, article):
+    newest = start_conversations(writer, article, PAGE_SIZE)[0]
+    assert len(writer.query_within_limit("conversations/list", id=article)) == PAGE_SIZE
+    writer.query_within_limit(
+        "conversations/thread", id=article, version=LAST_VERSION, number=newest["number"]
+    )
+    listed = writer.query_within_limit("complaints/list", id=article, query=first_page(PAGE_SIZE))
+    assert [row["has_conversation"] for row in listed["rows"]] == [True] * PAGE_SIZE
 
 
-def check_long_history(writer, readers, ticked):
-    """Every query about the article has to be quick. Returns each tick's figures."""
-    article = add_long_history(writer, readers, ticked)
-    query = {"search": "", "filter": "", "sort": "", "page": 1, "page_size": 25}
-    newest = start_conversations(writer, article, 25)[0]
-    assert len(writer.quick("conversations/list", id=article)) == 25
-    writer.quick("conversations/thread", id=article, version=200, number=newest["number"])
-    writer.quick("writing/all_comments", id=article, reason="unclear")
-    readers[0].quick("own_conversations/unopened")
-    writer.quick("ranking/articles")
-    listed = writer.quick("complaints/list", id=article, query=query)
-    assert [row["has_conversation"] for row in listed["rows"]] == [True] * 25
-    writer.quick("writing/brief", id=article)
-    readers[0].quick("library/article", id=article)
-    readers[0].quick("verdicts/ballot", article_id=article)
-    readers[0].quick("verdicts/mine")
-    report = writer.quick("report/overview", id=article)
-    assert (report["summary"]["standing"], report["summary"]["flags"]) == (50, 5)
-    said = {"article_id": article, "version": 200, "answer": {"failed": REASONS[-1]}, "comment": ""}
-    readers[-1].timed("verdicts/withdraw", seen=said)
-    assert writer.call("report/overview", id=article)["summary"]["standing"] == 49
-    check_going_back(writer, readers, article)
+def check_other_queries_are_quick(writer, reader, article):
+    writer.query_within_limit("ranking/articles")
+    writer.query_within_limit("writing/brief", id=article)
+    writer.query_within_limit("writing/all_comments", id=article, reason="unclear")
+    reader.query_within_limit("library/article", id=article)
+    reader.query_within_limit("verdicts/ballot", article_id=article)
+    reader.query_within_limit("verdicts/mine")
+    reader.query_within_limit("own_conversations/unopened")
+
+
+def check_report(writer, article, expected):
+    """The last version ticked every reason, so just its complaints stand, and flag them all."""
+    report = writer.query_within_limit("report/overview", id=article)
+    summary = report["summary"]
+    assert (summary["standing"], summary["flags"]) == (len(COMPLAINTS), len(REASONS))
     cures = [cure for version in report["versions"] for cure in version["cures"]]
-    return [(cure["set_aside"], cure["raised_again"], cure["verdicts"]) for cure in cures]
+    assert [Cure(it["set_aside"], it["raised_again"], it["verdicts"]) for it in cures] == expected
 
 
-with tempfile.TemporaryDirectory() as folder:
-    admin = Client()
-    with server(folder) as log, ThreadPoolExecutor(8) as pool:
-        admin.call("account/sign_in", email="admin@example.com", password=PASSWORD)
-        readers = [joined(log, f"reader{number}") for number in range(READERS)]
-        list(pool.map(lambda _: add_article(admin, readers), range(ARTICLES)))
+def standing_on(writer, article):
+    return writer.call("report/overview", id=article)["summary"]["standing"]
 
-    with server(folder):
-        ranked = admin.timed("ranking/articles")
-        standing = VERSIONS + (READERS - 1)
-        assert [(row["standing"], row["flags"]) for row in ranked] == [(standing, 1)] * ARTICLES
-        [shelf] = Client().timed("library/shelves", search=str(VERSIONS))
-        assert len(shelf["articles"]) == ARTICLES
-        assert len(readers[0].timed("verdicts/mine")) == ARTICLES * VERSIONS
-        check_full_conversations(admin, readers, ranked[0]["id"])
 
-with tempfile.TemporaryDirectory() as folder, server(folder) as log:
-    admin = Client()
-    admin.call("account/sign_in", email="admin@example.com", password=PASSWORD)
-    with ThreadPoolExecutor(4) as pool:
-        readers = list(pool.map(lambda number: joined(log, f"reader{number}"), range(100)))
-    assert check_long_history(admin, readers, range(2, 201)) == [(10, 10, 100)] * 199 * 5
+def check_withdrawal(writer, readers, article):
+    said = {"article_id": article, "version": LAST_VERSION, "answer": ANSWERS[-1], "comment": ""}
+    readers[-1].call_and_print_time("verdicts/withdraw", seen=said)
+    assert standing_on(writer, article) == len(COMPLAINTS) - 1
 
-    # With few ticks, it's a long way from a verdict to the cures on either side of it.
-    figures = [(1_980, 10, 100)] * 5 + [(10, 1_980, 19_800)] * 5
-    assert check_long_history(admin, readers, [2, 200]) == figures
+
+def check_going_back(writer, readers, article):
+    """Version 1 has had every complaint, so going back to it cures none. Going back to a version
+    that nobody rated cures them all."""
+    assert writer.query_within_limit("going_back/plan", id=article, version=1)["ticks"] == []
+
+    unrated, latest = LAST_VERSION + 1, LAST_VERSION + 2
+    rewrite(writer, article, unrated, REASONS)
+    rewrite(writer, article, latest, [])
+    rate(readers, article, latest)
+    plan = writer.query_within_limit("going_back/plan", id=article, version=unrated)
+    assert [tick["standing"] for tick in plan["ticks"]] == [PER_REASON] * len(REASONS)
+    repeated = REASONS * 2_000  # A caller may name a reason more than once.
+    writer.call_and_print_time(
+        "going_back/confirm", id=article, version=unrated, latest=latest, ticks=repeated
+    )
+    assert writer.call("library/article", id=article)["content"] == content(unrated)
+    assert standing_on(writer, article) == 0
+
+
+def try_long_history(writer, readers, ticked, cures):
+    """`cures` is what the report should say of each tick, newest first."""
+    article = add_long_history(writer, readers, ticked)
+    check_conversations(writer, article)
+    check_other_queries_are_quick(writer, readers[0], article)
+    check_report(writer, article, cures)
+    check_withdrawal(writer, readers, article)
+    check_going_back(writer, readers, article)
+
+
+def try_long_histories(folder):
+    with server(folder) as log:
+        admin = signed_in_admin()
+        with ThreadPoolExecutor(4) as pool:
+            names = [f"reader{number}" for number in range(len(ANSWERS))]
+            readers = list(pool.map(lambda name: joined(log, name), names))
+
+        # If every rewrite ticks, the report has the most cures to work out.
+        rewrites = range(2, LAST_VERSION + 1)
+        each = expected_cures(versions_before=1, versions_tested=1)
+        try_long_history(admin, readers, ticked=rewrites, cures=each * len(rewrites))
+
+        # If only the first and the last do, it's a long way from a verdict to the cures round it.
+        between = len(range(2, LAST_VERSION))
+        first = expected_cures(versions_before=1, versions_tested=between)
+        last = expected_cures(versions_before=between, versions_tested=1)
+        try_long_history(admin, readers, ticked=[2, LAST_VERSION], cures=last + first)
+
+
+for trial in [try_many_articles, try_long_histories]:
+    with tempfile.TemporaryDirectory() as folder:
+        trial(folder)
