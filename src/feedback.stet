@@ -41,25 +41,46 @@ pub proof fn stored_order_is_lost(one: [Verdict], other: [Verdict]) {
 pub data Tally { key reason: Reason, standing: Int, raised_again: Int }
 
 pub fn Feedback.tally(self, reason: Reason) -> Tally {
+  // The counts are those of the whole history.
+  claim result.standing == @verdicts.count(
+    it => it.answer == :failed(reason) and cures.is_standing(it.as_complaint(reason), @rewrites)
+  )
+  claim result.raised_again == @verdicts.count(
+    it => it.answer == :failed(reason) and cures.raises_flag(it.as_complaint(reason), @rewrites)
+  )
+
+  ticking = @rewrites_ticking(reason)
   Tally {
     reason,
     standing: @verdicts.count(
-      it => it.answer == :failed(reason) and cures.is_standing(it.as_complaint(reason), @rewrites)
+      it => it.answer == :failed(reason) and cures.is_standing(it.as_complaint(reason), ticking)
     ),
     raised_again: @verdicts.count(
-      it => it.answer == :failed(reason) and cures.raises_flag(it.as_complaint(reason), @rewrites)
+      it => it.answer == :failed(reason) and cures.raises_flag(it.as_complaint(reason), ticking)
     ),
   }
 }
 
 // The comments of a reason's standing complaints, newest first and without the blank ones.
 pub fn Feedback.standing_comments(self, reason: Reason) -> List<Text> {
+  ticking = @rewrites_ticking(reason)
   found = @verdicts.filter_map(it => {
     if it.answer != :failed(reason) or it.comment.is_blank() { return none }
-    if cures.is_standing(it.as_complaint(reason), @rewrites) { Text(it.comment) } else { none }
+    if cures.is_standing(it.as_complaint(reason), ticking) { Text(it.comment) } else { none }
   })
 
   found.reversed()
+}
+
+// No other rewrite affects a complaint with this reason, and a long history may have few of these.
+fn Feedback.rewrites_ticking(self, reason: Reason) -> List<Rewrite> {
+  claim every it: Verdict {
+    complaint = it.as_complaint(reason)
+    cures.is_standing(complaint, result) == cures.is_standing(complaint, @rewrites)
+      and cures.raises_flag(complaint, result) == cures.raises_flag(complaint, @rewrites)
+  }
+
+  @rewrites.filter(it => it.cures.has(reason))
 }
 
 // Has the reasons with standing complaints, commonest first.
