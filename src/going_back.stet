@@ -38,13 +38,8 @@ export query plan(staff: Staff, db: State, id: Text, version: Int) -> Plan {
 
   latest = access.published_article(db, id).latest
   choice = choose(db, staff, id, version, latest)
-
-  // The claims count saved rows, and this ties the tallies to those.
-  if choice.evidence is some(it) {
-    proof meaning_proofs.tallies_agree(db, id, it.heard)
-  }
-
-  Plan { version, latest, ticks: choice.proposed_ticks(), has_same_words: choice.evidence is none }
+  ticks = proposed_ticks(db, choice)
+  Plan { version, latest, ticks, has_same_words: choice.heard is none }
 }
 
 // `latest` and `ticks` are those of the plan that the writer confirmed. The ticks aren't worked out
@@ -113,90 +108,33 @@ export mutation confirm(
   }
 
   choice = choose(db, staff, id, version, latest)
-  if choice.first_objection(ticks) is some(it) { fail calls.invalid(refusal(it, version)) }
-
+  check_ticks(db, choice, ticks)
   restored = Revision { content: choice.content, cures: ticks, note: "Back to version {version}" }
   writing.save_next_version(edit db, tx, id, article, restored)
 }
 
-// ## Which reasons it may tick
+// ## The chosen version
 
-// Why a reason can't be ticked. If several apply to a writer's ticks, they're told the first.
-type Objection = only_spacing | older_complaint | raised_against_its_words
+// `heard` is none if going back would change only spacing or the topic, since no verdict could then
+// allow a tick.
+data Choice { id: Text, version: Int, content: Content, heard: Feedback? }
 
-fn refusal(objection: Objection, version: Int) -> Text {
-  match objection {
-    :only_spacing => "Version {version} differs only in spacing or topic, so it cures nothing."
-    :older_complaint => "That would now set aside a complaint about version {version} or an earlier one. Please start again."
-    :raised_against_its_words =>
-      "Version {version}'s title and text have had one of those complaints too. Please start again."
-  }
-}
-
-// The version that a writer has chosen. `evidence` is none if going back to it would change only
-// spacing or the topic, since no verdict could then allow a tick.
-data Choice { content: Content, evidence: Evidence? }
-
-// `version` is the chosen one, and `alike` has each version with the same words, including itself.
-data Evidence { heard: Feedback, version: Int, alike: List<Int> }
-
-// The rule for a tick. `plan` leaves out a reason that has an objection, and `confirm` refuses it.
-fn Choice.objection_to(self, reason: Reason) -> Objection? {
-  evidence = @evidence else return :only_spacing
-  if evidence.has_older_complaint(reason) { return :older_complaint }
-  if evidence.was_raised_against_its_words(reason) { return :raised_against_its_words }
-  none
-}
-
-// True if a complaint with this reason stands against the chosen version or an earlier one.
-fn Evidence.has_older_complaint(self, reason: Reason) -> Bool {
-  @heard.verdicts.any(it => {
-    it.version <= @version
-      and it.answer == :failed(reason)
-      and cures.is_standing(it.as_complaint(reason), @heard.rewrites)
-  })
-}
-
-// A complaint counts even if it's late or set aside, but not if it's withdrawn.
-fn Evidence.was_raised_against_its_words(self, reason: Reason) -> Bool {
-  @heard.verdicts.any(it => {
-    it.answer == :failed(reason) and not it.is_withdrawn and @alike.has(it.version)
-  })
-}
-
-// The reasons that have standing complaints and no objection, commonest first.
-fn Choice.proposed_ticks(self) -> List<Tally> {
-  claim result.all_distinct(it => it.reason)
-  claim every it in result { it == @evidence?.heard.tally(it.reason) }
-  claim every reason: Reason {
-    (any it in result { it.reason == reason })
-      == (@evidence is some(evidence)
-        and evidence.heard.tally(reason).standing > 0
-        and @objection_to(reason) is none)
-  }
-
-  evidence = @evidence else return []
-  evidence.heard.tallies().filter(it => @objection_to(it.reason) is none)
-}
-
-fn Choice.first_objection(self, ticks: [Reason]) -> Objection? {
-  claim (result is none) == every reason in ticks { @objection_to(reason) is none }
-
-  // Each reason is weighed once, however often a caller has repeated it.
-  ticked = Reason.all.filter(reason => ticks.has(reason))
-  ticked.filter_map(reason => @objection_to(reason)).min_by(it => Int(it))
+spec fn Choice.is_true(self, db: State) -> Bool {
+  db.versions.row((@id, @version))?.content == @content
+    and if @heard is some(heard) { meaning.is_feedback_on(db, @id, heard) }
 }
 
 fn choose(db: State, staff: Staff, id: Text, version: Int, latest: Int) -> Choice {
   proved require meaning.is_published(db, id) and db.articles.row(id)?.latest == latest
   claim succeeds == (staff.role >= Role.writer.rank() and meaning.can_go_back(db, id, version))
-  claim if succeeds { db.versions.row((id, version))?.content == result.content }
-  claim if succeeds and result.evidence is some(it) { meaning.is_feedback_on(db, id, it.heard) }
+  claim if succeeds {
+    result.id == id and result.version == version and result.is_true(db)
+  }
 
-  // It objects to just the reasons that meaning.stet says can't be ticked.
+  // Its objections are to just the reasons that meaning.stet says can't be ticked.
   claim if succeeds {
     every reason: Reason {
-      (result.objection_to(reason) is none) == meaning.may_tick(db, id, version, reason)
+      has_no_objection(db, result, reason) == meaning.may_tick(db, id, version, reason)
     }
   }
 
@@ -210,11 +148,112 @@ fn choose(db: State, staff: Staff, id: Text, version: Int, latest: Int) -> Choic
     )
   }
 
-  if content.has_same_words(current) { return Choice { content, evidence: none } }
-  heard = access.feedback_on(db, staff, id)
-  evidence = Evidence { heard, version, alike: versions_with(db, id, content) }
-  proof evidence_agrees(db, id, evidence, content)
-  Choice { content, evidence }
+  heard = if content.has_same_words(current) { none } else { access.feedback_on(db, staff, id) }
+  Choice { id, version, content, heard }
+}
+
+// ## The rule for a tick
+// `barred_by` is the rule. A plan leaves out what any objection bars, and a confirmation is refused
+// for the first objection that bars one of its ticks.
+
+// These go from the cheapest to test to the dearest.
+type Objection = only_spacing | older_complaint | raised_against_its_words
+
+fn refusal(objection: Objection, version: Int) -> Text {
+  match objection {
+    :only_spacing => "Version {version} differs only in spacing or topic, so it cures nothing."
+    :older_complaint => "That would now set aside a complaint about version {version} or an earlier one. Please start again."
+    :raised_against_its_words =>
+      "Version {version}'s title and text have had one of those complaints too. Please start again."
+  }
+}
+
+// Those of `reasons` that this objection keeps from being ticked.
+fn barred_by(db: State, choice: Choice, objection: Objection, reasons: [Reason]) -> List<Reason> {
+  proved require choice.is_true(db)
+  claim every reason: Reason {
+    result.has(reason) == (reasons.has(reason) and applies(db, choice, objection, reason))
+  }
+
+  heard = choice.heard else return reasons.filter(_ => objection is :only_spacing)
+  match objection {
+    :only_spacing => []
+    :older_complaint => reasons.filter(it => has_older_complaint(heard, choice.version, it))
+    :raised_against_its_words => {
+      alike = versions_with(db, choice.id, choice.content)
+      reasons.filter(it => was_raised_against(heard, alike, it))
+    }
+  }
+}
+
+// What each objection means, in terms of the saved rows.
+spec fn applies(db: State, choice: Choice, objection: Objection, reason: Reason) -> Bool {
+  Choice { id, version, content, .. } = choice
+  if choice.heard is none { return objection is :only_spacing }
+  match objection {
+    :only_spacing => false
+    :older_complaint => not meaning.came_after(db, id, version, reason)
+    :raised_against_its_words => meaning.was_raised_against(db, id, content, reason)
+  }
+}
+
+spec fn has_no_objection(db: State, choice: Choice, reason: Reason) -> Bool {
+  not applies(db, choice, :only_spacing, reason)
+    and not applies(db, choice, :older_complaint, reason)
+    and not applies(db, choice, :raised_against_its_words, reason)
+}
+
+// The reasons that have standing complaints and no objection, commonest first.
+fn proposed_ticks(db: State, choice: Choice) -> List<Tally> {
+  proved require choice.is_true(db)
+  claim result.all_distinct(it => it.reason)
+  claim every it in result { it.standing == meaning.standing(db, choice.id, it.reason) }
+  claim every reason: Reason {
+    (any it in result { it.reason == reason })
+      == (meaning.standing(db, choice.id, reason) > 0 and has_no_objection(db, choice, reason))
+  }
+
+  heard = choice.heard else return []
+  proof meaning_proofs.tallies_agree(db, choice.id, heard)
+  tallies = heard.tallies()
+  reasons = tallies.map(it => it.reason)
+  barred = Objection.all.flat_map(objection => barred_by(db, choice, objection, reasons))
+
+  // The prover needs this to see through the flat_map.
+  prove every it in tallies {
+    barred.has(it.reason) != has_no_objection(db, choice, it.reason)
+  }
+
+  tallies.filter(it => not barred.has(it.reason))
+}
+
+fn check_ticks(db: State, choice: Choice, ticks: [Reason]) {
+  proved require choice.is_true(db)
+  claim succeeds == every reason in ticks { has_no_objection(db, choice, reason) }
+
+  reasons = Reason.all.filter(reason => ticks.has(reason))  // A caller may have repeated them.
+  for objection in Objection.all {
+    if barred_by(db, choice, objection, reasons).first() is some(barred) {
+      prove ticks.has(barred) and applies(db, choice, objection, barred)
+      fail calls.invalid(refusal(objection, choice.version))
+    }
+  }
+}
+
+// True if a complaint with this reason stands against this version or an earlier one.
+fn has_older_complaint(heard: Feedback, version: Int, reason: Reason) -> Bool {
+  heard.verdicts.any(it => {
+    it.version <= version
+      and it.answer == :failed(reason)
+      and cures.is_standing(it.as_complaint(reason), heard.rewrites)
+  })
+}
+
+// A complaint counts even if it's late or set aside, but not if it's withdrawn.
+fn was_raised_against(heard: Feedback, versions: [Int], reason: Reason) -> Bool {
+  heard.verdicts.any(it => {
+    it.answer == :failed(reason) and not it.is_withdrawn and versions.has(it.version)
+  })
 }
 
 // The numbers of the versions that have this title and text, spacing apart.
@@ -247,22 +286,4 @@ fn versions_with(db: State, id: Str, words: Content) -> List<Int> {
   }
 
   alike.map(row => row.0.1)
-}
-
-// The evidence answers its two questions as meaning.stet does from the saved rows.
-proof fn evidence_agrees(db: State, id: Text, evidence: Evidence, words: Content) {
-  require meaning.is_feedback_on(db, id, evidence.heard)
-  require every number: Int {
-    evidence.alike.has(number)
-      == (db.versions.row((id, number)) is some(saved) and saved.content.has_same_words(words))
-  }
-
-  claim every reason: Reason {
-    evidence.has_older_complaint(reason) != meaning.came_after(db, id, evidence.version, reason)
-  }
-
-  claim every reason: Reason {
-    evidence.was_raised_against_its_words(reason)
-      == meaning.was_raised_against(db, id, words, reason)
-  }
 }
