@@ -119,11 +119,6 @@ export mutation confirm(
 // allow a tick.
 data Choice { id: Text, version: Int, content: Content, heard: Feedback? }
 
-spec fn Choice.is_true(self, db: State) -> Bool {
-  db.versions.row((@id, @version))?.content == @content
-    and if @heard is some(heard) { meaning.is_feedback_on(db, @id, heard) }
-}
-
 fn choose(db: State, staff: Staff, id: Text, version: Int, latest: Int) -> Choice {
   proved require meaning.is_published(db, id) and db.articles.row(id)?.latest == latest
   claim succeeds == (staff.role >= Role.writer.rank() and meaning.can_go_back(db, id, version))
@@ -175,7 +170,7 @@ fn barred_by(db: State, choice: Choice, objection: Objection, reasons: [Reason])
     result.has(reason) == (reasons.has(reason) and applies(db, choice, objection, reason))
   }
 
-  heard = choice.heard else return reasons.filter(_ => objection is :only_spacing)
+  heard = choice.heard else return if objection is :only_spacing { reasons } else { [] }
   match objection {
     :only_spacing => []
     :older_complaint => reasons.filter(it => has_older_complaint(heard, choice.version, it))
@@ -184,23 +179,6 @@ fn barred_by(db: State, choice: Choice, objection: Objection, reasons: [Reason])
       reasons.filter(it => was_raised_against(heard, alike, it))
     }
   }
-}
-
-// What each objection means, in terms of the saved rows.
-spec fn applies(db: State, choice: Choice, objection: Objection, reason: Reason) -> Bool {
-  Choice { id, version, content, .. } = choice
-  if choice.heard is none { return objection is :only_spacing }
-  match objection {
-    :only_spacing => false
-    :older_complaint => not meaning.came_after(db, id, version, reason)
-    :raised_against_its_words => meaning.was_raised_against(db, id, content, reason)
-  }
-}
-
-spec fn has_no_objection(db: State, choice: Choice, reason: Reason) -> Bool {
-  not applies(db, choice, :only_spacing, reason)
-    and not applies(db, choice, :older_complaint, reason)
-    and not applies(db, choice, :raised_against_its_words, reason)
 }
 
 // The reasons that have standing complaints and no objection, commonest first.
@@ -214,12 +192,14 @@ fn proposed_ticks(db: State, choice: Choice) -> List<Tally> {
   }
 
   heard = choice.heard else return []
+
+  // The claims count saved rows, and this ties the tallies to those.
   proof meaning_proofs.tallies_agree(db, choice.id, heard)
   tallies = heard.tallies()
   reasons = tallies.map(it => it.reason)
   barred = Objection.all.flat_map(objection => barred_by(db, choice, objection, reasons))
 
-  // The prover needs this to see through the flat_map.
+  // For the last claim: the objections' lists together have just the reasons that can't be ticked.
   prove every it in tallies {
     barred.has(it.reason) != has_no_objection(db, choice, it.reason)
   }
@@ -234,6 +214,7 @@ fn check_ticks(db: State, choice: Choice, ticks: [Reason]) {
   reasons = Reason.all.filter(reason => ticks.has(reason))  // A caller may have repeated them.
   for objection in Objection.all {
     if barred_by(db, choice, objection, reasons).first() is some(barred) {
+      // For the claim, this is the tick that has an objection.
       prove ticks.has(barred) and applies(db, choice, objection, barred)
       fail calls.invalid(refusal(objection, choice.version))
     }
@@ -286,4 +267,28 @@ fn versions_with(db: State, id: Str, words: Content) -> List<Int> {
   }
 
   alike.map(row => row.0.1)
+}
+
+// ## What the helpers' claims say, in terms of the saved rows
+
+// It has that version's content, and the article's own verdicts and ticks.
+spec fn Choice.is_true(self, db: State) -> Bool {
+  db.versions.row((@id, @version))?.content == @content
+    and if @heard is some(heard) { meaning.is_feedback_on(db, @id, heard) }
+}
+
+spec fn applies(db: State, choice: Choice, objection: Objection, reason: Reason) -> Bool {
+  Choice { id, version, content, .. } = choice
+  if choice.heard is none { return objection is :only_spacing }
+  match objection {
+    :only_spacing => false
+    :older_complaint => not meaning.came_after(db, id, version, reason)
+    :raised_against_its_words => meaning.was_raised_against(db, id, content, reason)
+  }
+}
+
+spec fn has_no_objection(db: State, choice: Choice, reason: Reason) -> Bool {
+  not applies(db, choice, :only_spacing, reason)
+    and not applies(db, choice, :older_complaint, reason)
+    and not applies(db, choice, :raised_against_its_words, reason)
 }
