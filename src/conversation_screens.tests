@@ -6,7 +6,8 @@ import ./helpers {
   published, revised, rewritten, send_by_form, shown_messages, signed_in, standing_and_flags,
   withdraw_by_form, withdrawing, writer,
 }
-import ./main { play, play_on_old_store }
+import ./main { play }
+import ./old_store { play_on_old_store }
 import ./ranking
 
 test "a message reaches the complaint that its writer chose, however the others change"

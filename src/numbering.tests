@@ -3,7 +3,8 @@ import ./archive
 import ./helpers {
   complain, complaints_on, joined, praise, published, signed_in, withdrawing, writer,
 }
-import ./main { play, play_on_old_store }
+import ./main { play }
+import ./old_store { play_on_old_store }
 import ./ranking
 
 test "an old store's verdicts are numbered once, and not in their readers' order" with scenarios {

@@ -3,7 +3,8 @@ import test_tabs { BrowserTab, css }
 import server/scenarios { anonymous, checkpoint, kill, move_clock, start, stored_rows, wait }
 import ./account
 import ./helpers { address_of, invite_writer, invited, joined, mailed_code, signed_in, writer }
-import ./main { play, play_on_old_store }
+import ./main { play }
+import ./old_store { play_on_old_store }
 import ./reset
 
 test "an admin invites someone as a writer, demotes them, and disables them"
